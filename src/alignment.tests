@@ -1,0 +1,47 @@
+import random
+import ./words { Vocabulary }
+
+// Aligns two versions whose passages are separated by "|". For each new passage, it gives the old
+// one's position, with the similarity if it was edited and a * if it moved, or "new".
+fn origins(old_version: Str, new_version: Str) -> Text {
+  var vocabulary = Vocabulary.new()
+  old_texts = old_version.split('|').map(text => vocabulary.encode(text))
+  new_texts = new_version.split('|').map(text => vocabulary.encode(text))
+  align(old_texts, new_texts).new_entries.map(entry => describe(entry)).join(" ")
+}
+
+fn describe(entry: Entry) -> Text {
+  link = entry.link else return "new"
+  edit_mark = if entry.is_kept() { "" } else { "~{link.similarity}" }
+  "{link.partner}{edit_mark}{if link.is_moved { "*" } else { "" }}"
+}
+
+test "passages are followed through insertions, deletions and moves" {
+  expect origins("a|b|c", "a|b|c") == "0 1 2"
+  expect origins("a|b|c", "x|a|c") == "new 0 2"
+  expect origins("a|b|c", "c|a|b") == "2* 0 1"
+}
+
+test "a second copy of a passage is new" { expect origins("a|b", "a|b|a") == "0 1 new" }
+
+test "neighbors say which copy of a repeated passage survived" {
+  expect origins("a|x|b|x|c", "a|b|x|c") == "0 2 3 4"
+  expect origins("a|x|b|x|c", "a|x|b|c") == "0 1 2 4"
+  expect origins("a|b|x|c|d|s|x", "s|x|a|b|c|d") == "5* 6* 0 1 3 4"
+}
+
+// With so few words, passages are often alike or the same.
+type FewWords = Int where 0 <= it < 4
+
+fn texts_of(version: [List<FewWords>]) -> List<List<Word>> {
+  version.map(text => text.map(word => Word(word)))
+}
+
+test "reordering keeps every passage" (version: List<List<FewWords>>, seed: u64) {
+  old_texts = texts_of(version)
+  var new_texts = copy old_texts, rng = random.new(seed)
+  rng.shuffle(edit new_texts)
+  aligned = align(old_texts, new_texts)
+  expect aligned.old_entries.all(entry => entry.is_kept())
+  expect aligned.new_entries.all(entry => entry.is_kept())
+}
