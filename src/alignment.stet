@@ -2,6 +2,7 @@
 import diff
 import ./distance { Percent, similarity }
 import ./matching { Matching }
+import ./similar { Threshold }
 import ./words { Word }
 
 // Ties a passage to its partner, which is a position in the other version.
@@ -16,8 +17,11 @@ pub fn Entry.is_kept(self) -> Bool { @link is some(link) and link.similarity == 
 // Has an entry for each passage of each version, in order.
 pub data Alignment { old_entries: List<Entry>, new_entries: List<Entry> }
 
-pub fn align(old_texts: [List<Word>], new_texts: [List<Word>]) -> Alignment {
-  matching = pair_identical(old_texts, new_texts)
+pub fn align(old_texts: [List<Word>], new_texts: [List<Word>], threshold: Threshold) -> Alignment {
+  // Identical passages go first, so that an edited one can't take the partner of one that moved.
+  var matching = pair_identical(old_texts, new_texts)
+  pairs = similar.find_pairs(old_texts, new_texts, matching, threshold)
+  for (i, j) in pairs { matching.pair(i, j) }
 
   moves = matching.moves()
   new_entries = List.filled_by(new_texts.size, j => Entry {

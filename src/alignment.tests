@@ -7,7 +7,7 @@ fn origins(old_version: Str, new_version: Str) -> Text {
   var vocabulary = Vocabulary.new()
   old_texts = old_version.split('|').map(text => vocabulary.encode(text))
   new_texts = new_version.split('|').map(text => vocabulary.encode(text))
-  align(old_texts, new_texts).new_entries.map(entry => describe(entry)).join(" ")
+  align(old_texts, new_texts, 50).new_entries.map(entry => describe(entry)).join(" ")
 }
 
 fn describe(entry: Entry) -> Text {
@@ -30,6 +30,31 @@ test "neighbors say which copy of a repeated passage survived" {
   expect origins("a|b|x|c|d|s|x", "s|x|a|b|c|d") == "5* 6* 0 1 3 4"
 }
 
+test "an edited passage is followed, even if it also moved" {
+  expect origins("a b c d|x|y", "a b c e|x|y") == "0~75 1 2"
+  expect origins("a b c d|x|y", "x|y|a b c e") == "1 2 0~75*"
+}
+
+test "a passage under the threshold is new" {
+  expect origins("a b c d", "a b x y") == "0~50"
+  expect origins("a b c d", "a x y z") == "new"
+  expect origins("a b c d", "d c b a") == "new"
+  expect origins("a|", "|b") == "1 new"
+}
+
+test "an edited copy doesn't take the partner of a passage that moved" {
+  expect origins("a b c d|x|y", "a b c e|x|y|a b c d") == "new 1 2 0*"
+}
+
+test "the most similar passage wins, and then the nearest" {
+  expect origins("a b x y|a b c y", "a b c d") == "1~75"
+  expect origins("h|a b 1|a b 2", "n|n|h|a b 3|a b 4") == "new new 0 1~66 2~66"
+}
+
+test "of a passage that was split, one half is edited and the other is new" {
+  expect origins("a b c d e", "a b c|d e") == "0~60 new"
+}
+
 // With so few words, passages are often alike or the same.
 type FewWords = Int where 0 <= it < 4
 
@@ -41,7 +66,7 @@ test "reordering keeps every passage" (version: List<List<FewWords>>, seed: u64)
   old_texts = texts_of(version)
   var new_texts = copy old_texts, rng = random.new(seed)
   rng.shuffle(edit new_texts)
-  aligned = align(old_texts, new_texts)
+  aligned = align(old_texts, new_texts, 50)
   expect aligned.old_entries.all(entry => entry.is_kept())
   expect aligned.new_entries.all(entry => entry.is_kept())
 }

@@ -1,0 +1,140 @@
+// Pairs the passages that were edited: the most similar free pair first, then the next, and so on.
+//
+// Listing every pair in order would take quadratic memory. But two passages that are each other's
+// best partner get paired in that order whatever else happens, so this follows a chain of best
+// partners until it comes to such a pair (the nearest-neighbor chain algorithm).
+import ./distance { Percent, similarity }
+import ./matching { Matching }
+import ./words { Word }
+
+// How similar two passages must be for one to count as an edit of the other.
+pub type Threshold = Int where 1 <= it <= 100
+
+// Returns the pairs, as old and new positions, among the passages that `matching` leaves free.
+pub fn find_pairs(
+  old_texts: [List<Word>],
+  new_texts: [List<Word>],
+  matching: Matching,
+  threshold: Threshold,
+) -> List<(Size, Size)> {
+  var old_side = Side.new(old_texts, matching.new_of, List.filled_by(old_texts.size, i => i))
+  var new_side = Side.new(new_texts, matching.old_of, expected_places(matching))
+  var pairs = List<(Size, Size)>()
+  for first in 0..old_texts.size {
+    if not old_side.is_free[first] { continue }
+
+    // The chain alternates between the versions, and begins in the old one.
+    var chain: List<Size> = [first]
+    while chain.last() is some(last) {
+      is_old = chain.size % 2 == 1
+      best = if is_old {
+        new_side.best_partner(old_texts[last], old_side.places[last], threshold)
+      } else {
+        old_side.best_partner(new_texts[last], new_side.places[last], threshold)
+      }
+
+      partner = best else break  // Only `first` can have none, since the others have a neighbor.
+      if chain.get(chain.size - 2) == partner {
+        (i, j) = if is_old { (last, partner) } else { (partner, last) }
+        pairs.push((i, j))
+        old_side.is_free[i] = false
+        new_side.is_free[j] = false
+        chain.truncate(chain.size - 2)
+      } else {
+        chain.push(partner)
+      }
+    }
+  }
+
+  pairs
+}
+
+// Guesses where each new passage stood in the old version, by counting on from the last one that
+// has a partner. A plain position would be thrown off by every insertion above it.
+fn expected_places(matching: Matching) -> List<Int> {
+  var places = List<Int>(), place = -1
+  for partner in matching.old_of {
+    place = partner else (place + 1)
+    places.push(place)
+  }
+
+  places
+}
+
+// One version's passages, with an index of the words in those that were free at the start.
+type Side {
+  texts: [List<Word>],
+  places: List<Int>,
+  is_free: List<Bool>,
+  uses: Map<Word, List<Use>>,
+}
+
+data Use { passage: Size, count: Int }
+
+fn Side.new(texts: [List<Word>], partners: [Size?], take places: List<Int>) -> Side {
+  is_free = partners.map(partner => partner is none)
+  var uses = Map<Word, List<Use>>()
+  for passage, text in texts {
+    if not is_free[passage] { continue }
+    for word, count in word_counts(text) {
+      uses.get_or_insert(word, []).push(Use { passage, count })
+    }
+  }
+
+  Side { texts, places, is_free, uses }
+}
+
+fn word_counts(text: [Word]) -> Map<Word, Int> {
+  var counts = Map<Word, Int>()
+  for word in text { counts.increment(word) }
+  counts
+}
+
+// The better partner is the more similar, then the nearer, and then the earlier. The chain only
+// ends because there are no ties, and because a pair ranks the same from either version.
+data Candidate { passage: Size, similarity: Percent, drift: Int }
+
+fn Candidate.beats(self, other: Candidate) -> Bool {
+  (-@similarity, @drift, @passage) < (-other.similarity, other.drift, other.passage)
+}
+
+// Returns the free passage that is the best partner for a text that stands at `place`.
+fn Side.best_partner(self, text: [Word], place: Int, threshold: Threshold) -> Size? {
+  var best: Candidate? = none
+  for hope in @hopes(text, place, threshold) {
+    if best is some(leader) and leader.beats(hope) { continue }
+    actual = Candidate { ..hope, similarity: similarity(text, @texts[hope.passage]) }
+    if actual.similarity < threshold { continue }
+    if best is some(leader) and leader.beats(actual) { continue }
+    best = actual
+  }
+
+  best?.passage
+}
+
+// Lists the free passages that may reach the threshold, each with the most that its similarity
+// could be: a word can only go unedited if both texts have it. The best hope comes first, so that
+// most of the others never need an edit distance.
+fn Side.hopes(self, text: [Word], place: Int, threshold: Threshold) -> List<Candidate> {
+  var in_common = List.filled(@texts.size, 0)
+  for word, count in word_counts(text) {
+    for use in @uses.get(word) else continue { in_common[use.passage] += min(count, use.count) }
+  }
+
+  var hopes = List<Candidate>()
+  for passage, common in in_common {
+    if common == 0 or not @is_free[passage] { continue }
+    longer = max(text.size, @texts[passage].size)
+    if common * 100 < threshold * longer { continue }
+    hope = Candidate {
+      passage,
+      similarity: common * 100 / longer,
+      drift: (@places[passage] - place).abs(),
+    }
+
+    hopes.push(hope)
+    if hope.beats(hopes[0]) { hopes.swap(0, hopes.size - 1) }
+  }
+
+  hopes
+}
