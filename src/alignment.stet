@@ -17,11 +17,46 @@ pub fn Entry.is_kept(self) -> Bool { @link is some(link) and link.similarity == 
 // Has an entry for each passage of each version, in order.
 pub data Alignment { old_entries: List<Entry>, new_entries: List<Entry> }
 
+// The entries count the texts' words, each link is returned by its partner, and a passage is kept
+// just when its partner has the same text.
+spec fn describes(
+  entries: [Entry],
+  texts: [List<Word>],
+  others: [Entry],
+  other_texts: [List<Word>],
+) -> Bool {
+  entries.size == texts.size and others.size == other_texts.size and every at, entry in entries {
+    entry.words == texts[at].size
+      and if entry.link is some(link) {
+        link.partner < others.size
+          and others[link.partner].link == Link { ..link, partner: at }
+          and (link.similarity == 100) == (texts[at] == other_texts[link.partner])
+      }
+  }
+}
+
 pub fn align(old_texts: [List<Word>], new_texts: [List<Word>], threshold: Threshold) -> Alignment {
+  claim describes(result.old_entries, old_texts, result.new_entries, new_texts)
+  claim describes(result.new_entries, new_texts, result.old_entries, old_texts)
+
+  // No text is dropped from one version and also counted as new or edited in the other.
+  claim every i in 0..old_texts.size {
+    every j in 0..new_texts.size {
+      if old_texts[i] == new_texts[j] {
+        result.old_entries[i].is_kept() or result.new_entries[j].is_kept()
+      }
+    }
+  }
+
   // Identical passages go first, so that an edited one can't take the partner of one that moved.
   var matching = pair_identical(old_texts, new_texts)
   pairs = similar.find_pairs(old_texts, new_texts, matching, threshold)
-  for (i, j) in pairs { matching.pair(i, j) }
+  spec identical_pairs = matching
+  for (i, j) in pairs {
+    invariant matching.extends(identical_pairs)
+
+    matching.pair(i, j)
+  }
 
   moves = matching.moves()
   new_entries = List.filled_by(new_texts.size, j => Entry {
@@ -48,14 +83,29 @@ pub fn align(old_texts: [List<Word>], new_texts: [List<Word>], threshold: Thresh
 // Pairs passages that are the same word for word. Where a text is repeated, its neighbors say which
 // copy is which, and that matters because a translator may have done only one of them.
 fn pair_identical(old_texts: [List<Word>], new_texts: [List<Word>]) -> Matching {
+  claim pairs_only_copies(result, old_texts, new_texts)
+  claim every j, text in new_texts {
+    if result.old_of[j] is none { has_no_free_copy(result, old_texts, text) }
+  }
+
   var matching = Matching.new(old_texts.size, new_texts.size)
   for change in diff.items(old_texts, new_texts) {
-    if change is :same(i, j) { matching.pair(i, j) }
+    invariant pairs_only_copies(matching, old_texts, new_texts)
+
+    if change is :same(i, j) {
+      if old_texts[i] != new_texts[j] { panic("diff only calls equal items the same") }
+      matching.pair(i, j)
+    }
   }
 
   // What's left has moved, often in a block, so each search starts after the last partner.
   var start: Size = 0
   for j, text in new_texts {
+    invariant pairs_only_copies(matching, old_texts, new_texts)
+    invariant every k in 0..j {
+      if matching.old_of[k] is none { has_no_free_copy(matching, old_texts, new_texts[k]) }
+    }
+
     if matching.old_of[j] is none and find_free_copy(matching, old_texts, text, start) is some(i) {
       matching.pair(i, j)
     }
@@ -68,6 +118,10 @@ fn pair_identical(old_texts: [List<Word>], new_texts: [List<Word>]) -> Matching 
 
 // Finds an old passage with this text and no partner, looking first from `start` on.
 fn find_free_copy(matching: Matching, old_texts: [List<Word>], text: [Word], start: Size) -> Size? {
+  require matching.new_of.size == old_texts.size, start <= old_texts.size
+  claim if result is some(i) { i < old_texts.size and old_texts[i] == text }
+  claim if result is none { has_no_free_copy(matching, old_texts, text) }
+
   for i in start..old_texts.size {
     if matching.new_of[i] is none and old_texts[i] == text { return i }
   }
@@ -77,4 +131,22 @@ fn find_free_copy(matching: Matching, old_texts: [List<Word>], text: [Word], sta
   }
 
   none
+}
+
+spec fn pairs_only_copies(
+  matching: Matching,
+  old_texts: [List<Word>],
+  new_texts: [List<Word>],
+) -> Bool {
+  matching.new_of.size == old_texts.size
+    and matching.old_of.size == new_texts.size
+    and every j, partner in matching.old_of {
+      if partner is some(i) { old_texts[i] == new_texts[j] }
+    }
+}
+
+spec fn has_no_free_copy(matching: Matching, old_texts: [List<Word>], text: [Word]) -> Bool {
+  every i, other in old_texts {
+    if other == text { matching.new_of.get(i) is some(some(_)) }
+  }
 }

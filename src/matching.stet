@@ -21,6 +21,14 @@ pub fn Matching.pair(edit self, i: Size, j: Size) {
   @old_of[j] = i
 }
 
+// Returns true if every pair of `earlier` is still a pair.
+pub spec fn Matching.extends(self, earlier: Matching) -> Bool {
+  @new_of.size == earlier.new_of.size
+    and @old_of.size == earlier.old_of.size
+    and (every i, partner in earlier.new_of { partner is none or @new_of[i] == partner })
+    and (every j, partner in earlier.old_of { partner is none or @old_of[j] == partner })
+}
+
 // Says for each new passage whether it has moved. The longest run of pairs that are in the same
 // order in both versions stays put, so inserting or deleting a passage moves no other.
 pub fn Matching.moves(self) -> List<Bool> {
