@@ -1,0 +1,51 @@
+// A translator's rate and discount bands, and what words cost under them.
+import ./distance { Percent }
+
+pub type Money = Decimal(2)
+pub type Rate = Decimal(4) where it >= 0, "can't be negative"
+
+// Text that is at least this similar to finished work earns this share of the rate.
+pub data Discount { min_similarity: Percent, pay_percent: Percent }
+
+// The rate is for one word. The discounts may be in any order.
+pub data Tariff { rate: Rate, discounts: List<Discount> }
+
+// An amount doesn't fit in Money.
+pub data TooLarge {}
+
+// Returns the position of the discount with the highest minimum that this similarity reaches.
+pub fn Tariff.find_discount(self, similarity: Percent) -> Size? {
+  claim (result is none) == @discounts.all(discount => similarity < discount.min_similarity)
+  claim if result is some(at) {
+    at < @discounts.size
+      and @discounts[at].min_similarity <= similarity
+      and every other in @discounts {
+        not @discounts[at].min_similarity < other.min_similarity <= similarity
+      }
+  }
+
+  var best: Size? = none
+  for at, discount in @discounts {
+    if discount.min_similarity > similarity { continue }
+    if best is some(leader) and @discounts[leader].min_similarity >= discount.min_similarity {
+      continue
+    }
+
+    best = at
+  }
+
+  best
+}
+
+// The exact price in cents, with half a cent rounded up.
+pub spec fn Tariff.cents(self, words: Int, pay_percent: Int) -> Int {
+  (words * pay_percent * @rate.units + 5_000) / 10_000
+}
+
+pub fn Tariff.price(self, words: Size, pay_percent: Percent = 100) -> Money fails TooLarge {
+  claim if succeeds { result.units == @cents(words, pay_percent) and result >= 0 }
+  claim fails == (@cents(words, pay_percent) > Int.max_value())
+
+  cents = @rate.units.mul_div(words * pay_percent, 10_000, :half_up) else fail TooLarge {}
+  Money.units(cents)
+}
