@@ -1,0 +1,57 @@
+import ./alignment { Link }
+
+const usual = Tariff { rate: 1, discounts: [Discount { min_similarity: 75, pay_percent: 40 }] }
+
+fn amended(aligned: Alignment, done: Size) -> Money { amend_fee(aligned, [done], usual).amended }
+
+// One passage of 100 words, which now has `words`.
+fn revised(words: Size, similarity: Percent, is_moved: Bool = false) -> Alignment {
+  link = Link { partner: 0, similarity, is_moved }
+  Alignment { old_entries: [Entry { words: 100, link }], new_entries: [Entry { words, link }] }
+}
+
+test "a deleted passage is paid as far as it was done, and the rest is credited" {
+  deleted = Alignment { old_entries: [Entry { words: 100, link: none }], new_entries: [] }
+  expect amended(deleted, 100) == 100
+  expect amended(deleted, 30) == 30
+  expect amended(deleted, 0) == 0
+}
+
+test "a moved passage changes nothing, however much was done" {
+  expect amended(revised(100, 100, is_moved: true), each(0, 30, 100)) == 100
+}
+
+test "an edit to finished work is charged on top, in its band" {
+  expect amended(revised(110, 80), 100) == 100 + 44
+  expect amended(revised(110, 74), 100) == 100 + 110
+}
+
+test "an edit to a passage that wasn't started just replaces it" {
+  expect amended(revised(110, 80), 0) == 110
+}
+
+test "an edit to half-done work is discounted for that half" {
+  expect amend_fee(revised(111, 80), [50], usual) == Fee {
+    agreed_words: 100,
+    agreed: 100,
+    credited_words: 50,
+    credit: 50,
+    charges: [
+      Charge { band: :carried_over, words: 0, amount: 0 },
+      Charge { band: :discounted(usual.discounts[0]), words: 55, amount: 22 },
+      Charge { band: :full_rate, words: 56, amount: 56 },
+    ],
+    amended: 128,
+  }
+}
+
+test "rounding the credit doesn't take a cent from finished work" {
+  deleted = Alignment { old_entries: [Entry { words: 2, link: none }], new_entries: [] }
+  fee = amend_fee(deleted, [1], Tariff { rate: 0.185, discounts: [] })
+  expect fee.agreed == 0.37 and fee.credit == 0.18 and fee.amended == 0.19
+}
+
+test "a total that doesn't fit is refused, even if each line does" {
+  dear = Tariff { rate: 900_000_000_000_000, discounts: [] }
+  expect amend_fee(revised(100, 60), [100], dear) fails TooLarge {}
+}
