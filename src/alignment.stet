@@ -17,6 +17,10 @@ pub fn Entry.is_kept(self) -> Bool { @link is some(link) and link.similarity == 
 // Has an entry for each passage of each version, in order.
 pub data Alignment { old_entries: List<Entry>, new_entries: List<Entry> }
 
+pub spec fn Alignment.keeps_everything(self) -> Bool {
+  @old_entries.all(entry => entry.is_kept()) and @new_entries.all(entry => entry.is_kept())
+}
+
 // The entries count the texts' words, each link is returned by its partner, and a passage is kept
 // just when its partner has the same text.
 spec fn describes(

@@ -33,6 +33,19 @@ pub fn credited_words(entry: Entry, done: Size) -> Size {
 // one is discounted. The rest of the old one is credited, and the rest of the new one is paid in
 // full.
 pub fn split_words(entry: Entry, old_entries: [Entry], done: [Size], tariff: Tariff) -> Split {
+  require done.size == old_entries.size
+  claim result.carried_over + (result.discounted?.words else 0) + result.full_rate == entry.words
+  claim result.carried_over == if entry.is_kept() { entry.words } else { 0 }
+
+  // A discount needs similar text that was translated, and covers no more than the share that was.
+  claim if result.discounted is some(share) {
+    entry.link is some(link)
+      and share.discount < tariff.discounts.size
+      and tariff.discounts[share.discount].min_similarity <= link.similarity
+      and done[link.partner] > 0
+      and share.words * old_entries[link.partner].words <= entry.words * done[link.partner]
+  }
+
   if entry.is_kept() { return Split { carried_over: entry.words } }
 
   if entry.link is some(link)
@@ -58,11 +71,63 @@ pub data Fee {
   amended: Money,
 }
 
+// Of the first `count` old passages, the words that are still paid for under the agreed fee.
+pub spec fn words_owed(old_entries: [Entry], done: [Size], count: Int) -> Int {
+  require 0 <= count <= old_entries.size, done.size == old_entries.size
+
+  range_list(0, count)
+    .sum(i => if old_entries[i].is_kept() { old_entries[i].words } else { done[i] })
+}
+
+// The agreed fee is for the whole old version, and the credit is for exactly what isn't owed.
+pub spec fn Fee.credits_fairly(self, old_entries: [Entry], done: [Size], tariff: Tariff) -> Bool {
+  require done.size == old_entries.size
+
+  old_words = old_entries.sum(entry => entry.words)
+  owed = words_owed(old_entries, done, done.size)
+  @agreed_words == old_words
+    and @credited_words == old_words - owed
+    and @agreed.units == tariff.cents(old_words, 100)
+    and @agreed.units - @credit.units == tariff.cents(owed, 100)
+}
+
+// The bands hold every word of the new version once, and carry over just the kept passages.
+pub spec fn Fee.covers(self, new_entries: [Entry]) -> Bool {
+  @charges.sum(charge => charge.words) == new_entries.sum(entry => entry.words)
+    and @charges.sum(charge => if charge.band is :carried_over { charge.words } else { 0 })
+      == new_entries.sum(entry => if entry.is_kept() { entry.words } else { 0 })
+}
+
+pub spec fn Fee.adds_up(self, tariff: Tariff) -> Bool {
+  @amended.units == @agreed.units - @credit.units + @charges.sum(charge => charge.amount.units)
+    and every charge in @charges {
+      charge.amount.units == tariff.cents(charge.words, charge.band.pay_percent())
+    }
+}
+
 pub fn amend_fee(alignment: Alignment, done: [Size], tariff: Tariff) -> Fee fails TooLarge {
   require done.size == alignment.old_entries.size
+  claim if succeeds {
+    result.credits_fairly(alignment.old_entries, done, tariff)
+      and result.covers(alignment.new_entries)
+      and result.adds_up(tariff)
+  }
+
+  // Whatever the revision, the fee is never less than the price of the work that was done.
+  claim if succeeds { result.amended.units >= tariff.cents(done.sum(), 100) }
+
+  // A revision that only moves passages costs nothing.
+  claim if succeeds and alignment.keeps_everything() {
+    result.amended == result.agreed and result.credited_words == 0
+  }
 
   var agreed_words: Size = 0, credited: Size = 0
   for i, entry in alignment.old_entries {
+    invariant agreed_words == alignment.old_entries[..i].sum(each => each.words)
+    invariant agreed_words - credited == words_owed(alignment.old_entries, done, i)
+    invariant done[..i].sum() <= agreed_words - credited
+    invariant if alignment.keeps_everything() { credited == 0 }
+
     agreed_words += entry.words
     credited += credited_words(entry, done[i])
   }
@@ -89,9 +154,24 @@ pub fn amend_fee(alignment: Alignment, done: [Size], tariff: Tariff) -> Fee fail
 }
 
 fn words_by_band(alignment: Alignment, done: [Size], tariff: Tariff) -> List<(Band, Size)> {
+  claim result.sum(band => band.1) == alignment.new_entries.sum(entry => entry.words)
+  claim result.sum(band => if band.0 is :carried_over { band.1 } else { 0 })
+    == alignment.new_entries.sum(entry => if entry.is_kept() { entry.words } else { 0 })
+  claim if alignment.keeps_everything() {
+    every band in result { band.0 is :carried_over or band.1 == 0 }
+  }
+
   var carried_over: Size = 0, full_rate: Size = 0
   var discounted = List<Size>.filled(tariff.discounts.size, 0)
-  for entry in alignment.new_entries {
+  for j, entry in alignment.new_entries {
+    invariant carried_over + discounted.sum() + full_rate
+      == alignment.new_entries[..j].sum(each => each.words)
+    invariant carried_over
+      == alignment.new_entries[..j].sum(each => if each.is_kept() { each.words } else { 0 })
+    invariant if alignment.keeps_everything() {
+      full_rate == 0 and discounted.all(words => words == 0)
+    }
+
     split = split_words(entry, alignment.old_entries, done, tariff)
     carried_over += split.carried_over
     full_rate += split.full_rate
@@ -99,7 +179,12 @@ fn words_by_band(alignment: Alignment, done: [Size], tariff: Tariff) -> List<(Ba
   }
 
   var bands: List<(Band, Size)> = [(:carried_over, carried_over)]
-  for at, words in discounted { bands.push((:discounted(tariff.discounts[at]), words)) }
+  for at, words in discounted {
+    invariant bands.sum(band => band.1) == carried_over + discounted[..at].sum()
+
+    bands.push((:discounted(tariff.discounts[at]), words))
+  }
+
   bands.push((:full_rate, full_rate))
   bands
 }
