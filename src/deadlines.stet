@@ -1,0 +1,76 @@
+// Turns a revision's extra work into working days, and those into a later deadline.
+import time { Date, DayNumber }
+import ./distance { Percent }
+import ./pricing { Band, Fee }
+
+pub type WordsPerDay = Int where it >= 1
+
+// The share of a new word's time that a word in this band takes. That follows its pay, except that
+// even a band that's free leaves time for the words that may have changed.
+fn effort_percent(band: Band) -> Percent {
+  match band {
+    :carried_over => 0
+    :discounted(discount) => max(discount.pay_percent, 100 - discount.min_similarity)
+    :full_rate => 100
+  }
+}
+
+// Returns the whole days that the charged words take, beyond the time that the credited ones free.
+pub fn extra_days(fee: Fee, words_per_day: WordsPerDay) -> Size {
+  claim result * words_per_day * 100 >= net_effort(fee)
+  claim result == 0 or (result - 1) * words_per_day * 100 < net_effort(fee)
+
+  effort = net_effort(fee)
+  if effort <= 0 { return 0 }
+  effort.ceil_div(100).ceil_div(words_per_day)
+}
+
+// In hundredths of a new word.
+fn net_effort(fee: Fee) -> Int {
+  fee.charges.sum(charge => charge.words * effort_percent(charge.band)) - fee.credited_words * 100
+}
+
+// People work from Monday to Friday, except on these holidays.
+pub type Calendar { holidays: Set<DayNumber> }
+
+pub fn Calendar.new(holidays: [Date]) -> Calendar {
+  Calendar { holidays: Set.of(holidays.map(date => date.day_number())) }
+}
+
+fn Calendar.is_working_day(self, day: Int) -> Bool {
+  is_weekday = (day + 3).floor_mod(7) < 5  // Day 0 was a Thursday.
+  is_weekday and not (DayNumber.of(day) is some(number) and @holidays.has(number))
+}
+
+// Adds working days to a deadline. They count from the revision if that came after the deadline,
+// since days that have already passed are no use. Returns none for a date after the year 9999.
+pub fn Calendar.extend(self, deadline: Date, revised_on: Date, days: Size) -> Date? {
+  claim if days == 0 { result == deadline }
+  claim if days > 0 and result is some(date) {
+    date.day_number() > max(deadline.day_number(), revised_on.day_number())
+      and @is_working_day(date.day_number())
+      and @working_days(max(deadline.day_number(), revised_on.day_number()), date.day_number())
+        == days
+  }
+
+  if days == 0 { return deadline }
+  start = max(deadline.day_number(), revised_on.day_number())
+  var day = start, counted = 0
+  while counted < days {
+    invariant start <= day and counted <= days and counted == @working_days(start, day)
+    invariant counted < days or (day > start and @is_working_day(day))
+
+    day = try DayNumber.of(day + 1)
+    if @is_working_day(day) { counted += 1 }
+  }
+
+  Date.from_day_number(day)
+}
+
+// Counts the working days after `start`, up to and including `end`.
+spec fn Calendar.working_days(self, start: Int, end: Int) -> Int {
+  decreases end - start
+
+  if end <= start { return 0 }
+  @working_days(start, end - 1) + if @is_working_day(end) { 1 } else { 0 }
+}
