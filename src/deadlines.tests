@@ -1,4 +1,5 @@
 import ./pricing { Charge }
+import ./samples { january }
 import ./tariff { Discount }
 
 fn days_for(band: Band, words: Size, credited_words: Size = 0) -> Size {
@@ -25,8 +26,6 @@ test "discounted words take their share of the time, and some even if they're fr
 }
 
 // January 8, 2027 is a Friday.
-fn january(day: time.Day) -> Date { Date { year: 2027, month: 1, day } }
-
 test "weekends and holidays don't count" {
   expect Calendar.new([]).extend(january(7), january(4), 1) == january(8)
   expect Calendar.new([]).extend(january(each(8, 9, 10)), january(4), 1) == january(11)

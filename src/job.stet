@@ -1,0 +1,148 @@
+// What the language service supplies, and the ways in which it can be refused.
+import time { Date }
+import ./deadlines { WordsPerDay }
+import ./distance { Percent }
+import ./similar { Threshold }
+import ./tariff { Discount, Rate, Tariff }
+
+// A number is a label such as "12" or "4a". It names a passage within one version only.
+pub data Passage { number: Text, text: Text }
+
+pub data Job {
+  old_version: List<Passage>,
+  new_version: List<Passage>,
+  revised_on: Date,
+  assignments: List<Assignment>,
+  currency: Text = "EUR",
+  holidays: List<Date> = [],
+  min_similarity: Threshold = 50,
+}
+
+// One language's terms and progress. Progress names passages by their numbers in the old version,
+// and `started` has the words done of each passage that's under way.
+pub data Assignment {
+  language: Text,
+  translator: Text,
+  purchase_order: Text,
+  rate: Rate,
+  words_per_day: WordsPerDay,
+  deadline: Date,
+  discounts: List<Discount> = [],
+  finished: Set<Text> = Set(),
+  started: Map<Text, Size> = Map(),
+}
+
+pub type Problem =
+  | repeated_old_number(Text)
+  | repeated_new_number(Text)
+  | in_language(Text, LanguageProblem)
+
+pub type LanguageProblem =
+  | repeated_language
+  | repeated_discount(min_similarity: Percent)
+  | discount_below_threshold(min_similarity: Percent)
+  | unknown_passage(number: Text)
+  | finished_and_started(number: Text)
+  | too_many_words_done(number: Text, words: Size)
+  | amount_too_large
+  | deadline_too_late
+
+Problem is Shown {
+  fn text(self) -> Text {
+    match self {
+      :repeated_old_number(number) => "the old version has two passages numbered {number}"
+      :repeated_new_number(number) => "the new version has two passages numbered {number}"
+      :in_language(language, problem) => "language {language}: {problem.message()}"
+    }
+  }
+}
+
+fn LanguageProblem.message(self) -> Text {
+  match self {
+    :repeated_language => "it has two assignments"
+    :repeated_discount(percent) => "two discounts start at {percent}%"
+    :discount_below_threshold(percent) =>
+      "a discount starts at {percent}%, which is below the job's min_similarity"
+    :unknown_passage(number) =>
+      "its progress names passage {number}, which isn't in the old version"
+    :finished_and_started(number) => "passage {number} is listed as both finished and started"
+    :too_many_words_done(number, words) =>
+      "more words are done than the {words} in passage {number}"
+    :amount_too_large => "an amount is too large to work out"
+    :deadline_too_late => "the deadline would be after the year 9999"
+  }
+}
+
+// Refuses a job that contradicts itself, since guessing what it meant could misprice an order.
+pub fn Job.check(self) fails Problem {
+  old_numbers = @old_version.map(passage => passage.number)
+  if first_repeat(old_numbers) is some(number) { fail :repeated_old_number(number) }
+  if first_repeat(@new_version.map(passage => passage.number)) is some(number) {
+    fail :repeated_new_number(number)
+  }
+
+  if first_repeat(@assignments.map(assignment => assignment.language)) is some(language) {
+    fail :in_language(language, :repeated_language)
+  }
+
+  known = Set.of(old_numbers)
+  for assignment in @assignments {
+    problem = assignment.discount_problem(@min_similarity) else assignment.progress_problem(known)
+    if problem is some(found) { fail assignment.refusal(found) }
+  }
+}
+
+pub fn Assignment.refusal(self, take problem: LanguageProblem) -> Problem {
+  :in_language(@language, problem)
+}
+
+fn Assignment.discount_problem(self, threshold: Threshold) -> LanguageProblem? {
+  if first_repeat(@discounts.map(discount => discount.min_similarity)) is some(percent) {
+    return :repeated_discount(percent)
+  }
+
+  // Passages under the threshold aren't paired, so they would silently miss such a discount.
+  for discount in @discounts {
+    if discount.min_similarity < threshold and discount.pay_percent < 100 {
+      return :discount_below_threshold(discount.min_similarity)
+    }
+  }
+
+  none
+}
+
+fn Assignment.progress_problem(self, old_numbers: Set<Text>) -> LanguageProblem? {
+  for number in @finished {
+    if not old_numbers.has(number) { return :unknown_passage(number) }
+  }
+
+  for number, _ in @started {
+    if not old_numbers.has(number) { return :unknown_passage(number) }
+    if @finished.has(number) { return :finished_and_started(number) }
+  }
+
+  none
+}
+
+fn first_repeat<T: Key + Copy + Owned>(items: [T]) -> T? {
+  var seen = Set<T>()
+  for item in items {
+    if seen.has(item) { return item }
+    seen.add(item)
+  }
+
+  none
+}
+
+pub fn Assignment.tariff(self) -> Tariff { Tariff { rate: @rate, discounts: @discounts } }
+
+// Returns how much is translated of the old passage that has this number and this many words.
+pub fn Assignment.words_done(self, number: Str, words: Size) -> Size fails Problem {
+  claim if succeeds { result <= words }
+  claim if @finished.has(number) { succeeds and result == words }
+
+  if @finished.has(number) { return words }
+  done = @started.get(number) else return 0
+  if done > words { fail @refusal(:too_many_words_done(number, words)) }
+  done
+}

@@ -1,0 +1,35 @@
+// Small jobs for the other tests.
+import time { Date }
+import ./job { Assignment, Job, Passage }
+import ./tariff { Discount }
+
+// January 4, 2027 is a Monday.
+pub fn january(day: time.Day) -> Date { Date { year: 2027, month: 1, day } }
+
+// Passages are separated by "|", and numbered from 1.
+pub fn version(passages: Str) -> List<Passage> {
+  texts = passages.split('|').list()
+  List.filled_by(texts.size, at => Passage { number: "{at + 1}", text: texts[at] })
+}
+
+// A translator who charges 1.00 a word, does four words a day and hasn't started.
+pub fn assignment(language: Str) -> Assignment {
+  Assignment {
+    language,
+    translator: "Ana",
+    purchase_order: "PO-{language}",
+    rate: 1,
+    words_per_day: 4,
+    deadline: january(11),
+    discounts: [Discount { min_similarity: 75, pay_percent: 50 }],
+  }
+}
+
+pub fn job_of(old_version: Str, new_version: Str, take assignments: List<Assignment>) -> Job {
+  Job {
+    old_version: version(old_version),
+    new_version: version(new_version),
+    revised_on: january(7),
+    assignments,
+  }
+}
