@@ -57,3 +57,44 @@ test "a job that can't be priced is refused, and names the language" {
   ]
   expect amend(job) fails :in_language("de", :deadline_too_late)
 }
+
+fn relayed(language: Str, from: Str, length_percent: tariff.LengthPercent = 100) -> Assignment {
+  Assignment { ..assignment(language), relay: Relay { language: from, length_percent } }
+}
+
+test "a relay language is priced on its own progress, and waits for the one that it works from" {
+  english = finished("en", ["1", "2", "3", "4", "5"])
+  assignments = [relayed("ga", "mt"), relayed("mt", "en", 250), english]
+  orders = amend(job_of(first_draft, second_draft, assignments)).orders
+  expect orders.map(order => order.fee.agreed) == [11, 27.5, 11]
+  expect orders.map(order => order.fee.amended) == [13, 32.5, 18]
+  expect orders.map(order => order.extension.waiting_days) == [4, 2, 0]
+  expect orders.map(order => order.extension.amended_deadline)
+    == [january(18), january(15), january(13)]
+}
+
+test "a relay language waits even if it has less to do than before" {
+  job = job_of("a b c|d", "x y|d", [finished("en", ["1"]), relayed("mt", "en")])
+  expect amend(job).orders[1].extension == Extension {
+    agreed_deadline: january(11),
+    working_days: 1,
+    waiting_days: 1,
+    amended_deadline: january(12),
+  }
+}
+
+test "a relay has to lead back to the original, in time" {
+  expect amend(job_of("a", "b", [relayed("mt", "en")])) fails :in_language(
+    "mt",
+    :unknown_relay("en"),
+  )
+  expect amend(job_of("a", "b", [relayed("mt", "en"), relayed("en", "mt")])) fails :in_language(
+    "mt",
+    :circular_relay,
+  )
+  late = Assignment { ..assignment("en"), deadline: january(12) }
+  expect amend(job_of("a", "b", [relayed("mt", "en"), late])) fails :in_language(
+    "mt",
+    :due_before_relay("en"),
+  )
+}

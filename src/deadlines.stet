@@ -2,6 +2,7 @@
 import time { Date, DayNumber }
 import ./distance { Percent }
 import ./pricing { Band, Fee }
+import ./tariff { LengthPercent }
 
 pub type WordsPerDay = Int where it >= 1
 
@@ -16,13 +17,13 @@ fn effort_percent(band: Band) -> Percent {
 }
 
 // Returns the whole days that the charged words take, beyond the time that the credited ones free.
-pub fn extra_days(fee: Fee, words_per_day: WordsPerDay) -> Size {
-  claim result * words_per_day * 100 >= net_effort(fee)
-  claim result == 0 or (result - 1) * words_per_day * 100 < net_effort(fee)
+pub fn extra_days(fee: Fee, length_percent: LengthPercent, words_per_day: WordsPerDay) -> Size {
+  claim result * words_per_day * 10_000 >= net_effort(fee) * length_percent
+  claim result == 0 or (result - 1) * words_per_day * 10_000 < net_effort(fee) * length_percent
 
-  effort = net_effort(fee)
+  effort = net_effort(fee) * length_percent
   if effort <= 0 { return 0 }
-  effort.ceil_div(100).ceil_div(words_per_day)
+  effort.ceil_div(10_000).ceil_div(words_per_day)
 }
 
 // In hundredths of a new word.

@@ -5,7 +5,7 @@ import ./tariff { Discount }
 fn days_for(band: Band, words: Size, credited_words: Size = 0) -> Size {
   charges: List<Charge> = [Charge { band, words, amount: 0 }]
   fee = Fee { agreed_words: 9000, agreed: 0, credited_words, credit: 0, charges, amended: 0 }
-  extra_days(fee, 1000)
+  extra_days(fee, 100, 1000)
 }
 
 test "part of a day's work earns a whole day" {

@@ -3,7 +3,7 @@ import time { Date }
 import ./deadlines { WordsPerDay }
 import ./distance { Percent }
 import ./similar { Threshold }
-import ./tariff { Discount, Rate, Tariff }
+import ./tariff { Discount, LengthPercent, Rate, Tariff }
 
 // A number is a label such as "12" or "4a". It names a passage within one version only.
 pub data Passage { number: Text, text: Text }
@@ -30,7 +30,11 @@ pub data Assignment {
   discounts: List<Discount> = [],
   finished: Set<Text> = Set(),
   started: Map<Text, Size> = Map(),
+  relay: Relay? = none,
 }
+
+// The translator works from this language's translation, and not from the original.
+pub data Relay { language: Text, length_percent: LengthPercent = 100 }
 
 pub type Problem =
   | repeated_old_number(Text)
@@ -44,6 +48,9 @@ pub type LanguageProblem =
   | unknown_passage(number: Text)
   | finished_and_started(number: Text)
   | too_many_words_done(number: Text, words: Size)
+  | unknown_relay(language: Text)
+  | due_before_relay(language: Text)
+  | circular_relay
   | amount_too_large
   | deadline_too_late
 
@@ -68,6 +75,9 @@ fn LanguageProblem.message(self) -> Text {
     :finished_and_started(number) => "passage {number} is listed as both finished and started"
     :too_many_words_done(number, words) =>
       "more words are done than the {words} in passage {number}"
+    :unknown_relay(language) => "it is translated from {language}, which has no assignment"
+    :due_before_relay(language) => "it is due before {language}, which it is translated from"
+    :circular_relay => "its relays go round in a circle, and never reach the original"
     :amount_too_large => "an amount is too large to work out"
     :deadline_too_late => "the deadline would be after the year 9999"
   }
@@ -90,6 +100,27 @@ pub fn Job.check(self) fails Problem {
     problem = assignment.discount_problem(@min_similarity) else assignment.progress_problem(known)
     if problem is some(found) { fail assignment.refusal(found) }
   }
+}
+
+// Returns the position of the assignment that this one works from, or none if that's the original.
+pub fn Job.source_of(self, assignment: Assignment) -> Size? fails Problem {
+  claim if succeeds {
+    match assignment.relay {
+      none => result is none
+      some(relay) => result is some(at)
+        and at < @assignments.size
+        and @assignments[at].language == relay.language
+    }
+  }
+
+  relay = try assignment.relay
+  at = @assignments.find_where(other => other.language == relay.language)
+    else fail assignment.refusal(:unknown_relay(relay.language))
+  if assignment.deadline < @assignments[at].deadline {
+    fail assignment.refusal(:due_before_relay(relay.language))
+  }
+
+  at
 }
 
 pub fn Assignment.refusal(self, take problem: LanguageProblem) -> Problem {
@@ -134,7 +165,9 @@ fn first_repeat<T: Key + Copy + Owned>(items: [T]) -> T? {
   none
 }
 
-pub fn Assignment.tariff(self) -> Tariff { Tariff { rate: @rate, discounts: @discounts } }
+pub fn Assignment.tariff(self) -> Tariff {
+  Tariff { rate: @rate, discounts: @discounts, length_percent: @relay?.length_percent else 100 }
+}
 
 // Returns how much is translated of the old passage that has this number and this many words.
 pub fn Assignment.words_done(self, number: Str, words: Size) -> Size fails Problem {

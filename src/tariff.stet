@@ -7,8 +7,12 @@ pub type Rate = Decimal(4) where it >= 0, "can't be negative"
 // Text that is at least this similar to finished work earns this share of the rate.
 pub data Discount { min_similarity: Percent, pay_percent: Percent }
 
-// The rate is for one word. The discounts may be in any order.
-pub data Tariff { rate: Rate, discounts: List<Discount> }
+// The words that a translator reads for each hundred of the original's.
+pub type LengthPercent = Int where 1 <= it <= 1000
+
+// The rate is for one word that the translator reads, and prices are asked for in words of the
+// original. The discounts may be in any order.
+pub data Tariff { rate: Rate, discounts: List<Discount>, length_percent: LengthPercent = 100 }
 
 // An amount doesn't fit in Money.
 pub data TooLarge {}
@@ -39,13 +43,14 @@ pub fn Tariff.find_discount(self, similarity: Percent) -> Size? {
 
 // The exact price in cents, with half a cent rounded up.
 pub spec fn Tariff.cents(self, words: Int, pay_percent: Int) -> Int {
-  (words * pay_percent * @rate.units + 5_000) / 10_000
+  (words * @length_percent * pay_percent * @rate.units + 500_000) / 1_000_000
 }
 
 pub fn Tariff.price(self, words: Size, pay_percent: Percent = 100) -> Money fails TooLarge {
   claim if succeeds { result.units == @cents(words, pay_percent) and result >= 0 }
   claim fails == (@cents(words, pay_percent) > Int.max_value())
 
-  cents = @rate.units.mul_div(words * pay_percent, 10_000, :half_up) else fail TooLarge {}
+  cents = @rate.units.mul_div(words * @length_percent * pay_percent, 1_000_000, :half_up)
+    else fail TooLarge {}
   Money.units(cents)
 }

@@ -22,6 +22,10 @@ test "a price is rounded once, with half a cent going up" {
   expect tariff.price(7, 0) == 0
 }
 
+test "a longer relay text is paid for, without rounding its words" {
+  expect Tariff { rate: 0.2, discounts: [], length_percent: 115 }.price(3) == 0.69
+}
+
 test "a price that doesn't fit is refused" {
   expect Tariff { rate: 900_000_000_000_000, discounts: [] }.price(1000) fails TooLarge {}
 }
