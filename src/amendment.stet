@@ -31,12 +31,42 @@ pub data Extension {
 
 pub fn amend(job: Job) -> Amendment fails Problem {
   job.check()
-  aligned = align_versions(job)
-  fees = job.assignments.map(assignment => fee_for(job, aligned, assignment))
-  extensions = extend_deadlines(job, fees)
+  orders = amend_orders(job, align_versions(job))
+  Amendment { revised_on: job.revised_on, currency: job.currency, orders }
+}
 
+fn align_versions(job: Job) -> Alignment {
+  var vocabulary = Vocabulary.new()
+  old_texts = job.old_version.map(passage => vocabulary.encode(passage.text))
+  new_texts = job.new_version.map(passage => vocabulary.encode(passage.text))
+  alignment.align(old_texts, new_texts, job.min_similarity)
+}
+
+fn amend_orders(job: Job, aligned: Alignment) -> List<Order> fails Problem {
+  require aligned.old_entries.size == job.old_version.size
+  claim if succeeds {
+    result.size == job.assignments.size and every at, assignment in job.assignments {
+      pays_fairly(job, aligned, assignment, result[at].fee)
+        and gives_time(assignment, result[at].extension)
+    }
+  }
+
+  var fees = List<Fee>()
+  for at, assignment in job.assignments {
+    invariant fees.size == at
+    invariant every k in 0..at { pays_fairly(job, aligned, job.assignments[k], fees[k]) }
+
+    fees.push(fee_for(job, aligned, assignment))
+  }
+
+  extensions = extend_deadlines(job, fees)
   var orders = List<Order>()
   for at, assignment in job.assignments {
+    invariant orders.size == at
+    invariant every k in 0..at {
+      orders[k].fee == fees[k] and orders[k].extension == extensions[k]
+    }
+
     orders.push(Order {
       language: assignment.language,
       translator: assignment.translator,
@@ -48,17 +78,68 @@ pub fn amend(job: Job) -> Amendment fails Problem {
     })
   }
 
-  Amendment { revised_on: job.revised_on, currency: job.currency, orders }
+  orders
+}
+
+// The fee covers all that the translator reported as done, and its bands hold the new version.
+spec fn pays_fairly(job: Job, aligned: Alignment, assignment: Assignment, fee: Fee) -> Bool {
+  require aligned.old_entries.size == job.old_version.size
+
+  done = words_reported(job, aligned, assignment, job.old_version.size)
+  fee.amended.units >= assignment.tariff().cents(done, 100) and fee.covers(aligned.new_entries)
+}
+
+// Of the first `count` old passages, the words that the translator says are done.
+spec fn words_reported(job: Job, aligned: Alignment, assignment: Assignment, count: Int) -> Int {
+  require 0 <= count <= job.old_version.size, aligned.old_entries.size == job.old_version.size
+
+  range_list(0, count).sum(i => {
+    number = job.old_version[i].number
+    if assignment.finished.has(number) {
+      aligned.old_entries[i].words
+    } else {
+      assignment.started.get(number) else 0
+    }
+  })
 }
 
 fn fee_for(job: Job, aligned: Alignment, assignment: Assignment) -> Fee fails Problem {
+  require aligned.old_entries.size == job.old_version.size
+  claim if succeeds { pays_fairly(job, aligned, assignment, result) }
+
   done = progress(job, aligned, assignment)
   pricing.amend_fee(aligned, done, assignment.tariff()) catch _ {
     fail assignment.refusal(:amount_too_large)
   }
 }
 
+// Returns the words done of each old passage.
+fn progress(job: Job, aligned: Alignment, assignment: Assignment) -> List<Size> fails Problem {
+  require aligned.old_entries.size == job.old_version.size
+  claim if succeeds {
+    result.sum() == words_reported(job, aligned, assignment, job.old_version.size)
+  }
+
+  var done = List<Size>()
+  for i, passage in job.old_version {
+    invariant done.sum() == words_reported(job, aligned, assignment, i)
+
+    done.push(assignment.words_done(passage.number, aligned.old_entries[i].words))
+  }
+
+  done
+}
+
+spec fn gives_time(assignment: Assignment, extension: Extension) -> Bool {
+  extension.amended_deadline.day_number() >= assignment.deadline.day_number()
+}
+
 fn extend_deadlines(job: Job, fees: [Fee]) -> List<Extension> fails Problem {
+  claim if succeeds {
+    result.size == job.assignments.size
+      and every at, assignment in job.assignments { gives_time(assignment, result[at]) }
+  }
+
   var own_days = List<Size>(), sources = List<Size?>()
   for at, assignment in job.assignments {
     length_percent = assignment.tariff().length_percent
@@ -73,6 +154,9 @@ fn extend_deadlines(job: Job, fees: [Fee]) -> List<Extension> fails Problem {
   calendar = Calendar.new(job.holidays)
   var extensions = List<Extension>()
   for at, assignment in job.assignments {
+    invariant extensions.size == at
+    invariant every k in 0..at { gives_time(job.assignments[k], extensions[k]) }
+
     amended_deadline = calendar.extend(assignment.deadline, job.revised_on, days[at])
       else fail assignment.refusal(:deadline_too_late)
     extensions.push(Extension {
@@ -84,21 +168,4 @@ fn extend_deadlines(job: Job, fees: [Fee]) -> List<Extension> fails Problem {
   }
 
   extensions
-}
-
-fn align_versions(job: Job) -> Alignment {
-  var vocabulary = Vocabulary.new()
-  old_texts = job.old_version.map(passage => vocabulary.encode(passage.text))
-  new_texts = job.new_version.map(passage => vocabulary.encode(passage.text))
-  alignment.align(old_texts, new_texts, job.min_similarity)
-}
-
-// Returns the words done of each old passage.
-fn progress(job: Job, aligned: Alignment, assignment: Assignment) -> List<Size> fails Problem {
-  var done = List<Size>()
-  for i, passage in job.old_version {
-    done.push(assignment.words_done(passage.number, aligned.old_entries[i].words))
-  }
-
-  done
 }
