@@ -1,6 +1,7 @@
 // The library's entry point: `amend` takes a job, and returns each language's amended order.
 import time { Date }
 import ./alignment { Alignment }
+import ./changes { Change }
 import ./deadlines { Calendar }
 import ./job { Assignment, Job, Problem, Relay }
 import ./pricing { Fee }
@@ -19,6 +20,7 @@ pub data Order {
   relay: Relay?,
   fee: Fee,
   extension: Extension,
+  passages: List<Change>,
 }
 
 // Of the working days, `waiting_days` are spent waiting for the relay language.
@@ -75,6 +77,7 @@ fn amend_orders(job: Job, aligned: Alignment) -> List<Order> fails Problem {
       relay: assignment.relay,
       fee: fees[at],
       extension: extensions[at],
+      passages: changes.list(job, aligned, progress(job, aligned, assignment), assignment.tariff()),
     })
   }
 
