@@ -1,0 +1,168 @@
+// Checks whole amendments of random jobs against the rules, worked out the slow way. It takes only
+// the pairing of passages from the library, and checks that against the texts.
+import random { Rng }
+import time { Date }
+import ./amendment { Order }
+import ./job { Assignment, Job, Passage, Relay }
+import ./samples { january }
+import ./tariff { Discount, Rate }
+
+fn random_text(edit rng: Rng) -> Text {
+  List.filled_by(rng.below(9), _ => "w{rng.below(5)}").join(" ")
+}
+
+fn revise(edit rng: Rng, old_texts: [Text]) -> List<Text> {
+  var texts = List<Text>()
+  for text in old_texts {
+    match rng.below(6) {
+      0 => {}
+      1 => texts.push("{text} extra")
+      2 => texts.push(text.replace("w0", "other"))
+      3 => texts.insert(rng.below(texts.size + 1), text)
+      else => texts.push(text)
+    }
+
+    if rng.below(5) == 0 { texts.push(random_text(edit rng)) }
+  }
+
+  texts
+}
+
+fn random_assignment(edit rng: Rng, at: Int, old_version: [Passage]) -> Assignment {
+  var assignment = samples.assignment("l{at}")
+  assignment.rate = Rate.units(rng.below(5000))
+  assignment.words_per_day = rng.between(1, 9)
+  assignment.deadline = january(4 + 2 * at)
+  assignment.discounts =
+    [85, 50, 70].map(from => Discount { min_similarity: from, pay_percent: rng.below(101) })
+  if at > 0 and rng.below(3) > 0 {
+    assignment.relay = Relay { language: "l{rng.below(at)}", length_percent: rng.between(80, 130) }
+  }
+
+  for passage in old_version {
+    match rng.below(3) {
+      0 => assignment.finished.add(passage.number)
+      1 => assignment.started[passage.number] = rng.below(size_of(passage) + 1)
+      else => {}
+    }
+  }
+
+  assignment
+}
+
+fn random_job(seed: u64) -> Job {
+  var rng = random.new(seed)
+  old_texts = List.filled_by(rng.below(12), _ => random_text(edit rng))
+  new_texts = revise(edit rng, old_texts)
+  old_version = List.filled_by(old_texts.size, i => Passage { number: "{i}", text: old_texts[i] })
+  new_version = List.filled_by(new_texts.size, j => Passage { number: "{j}", text: new_texts[j] })
+  var assignments = List.filled_by(4, at => random_assignment(edit rng, at, old_version))
+  rng.shuffle(edit assignments)
+  Job { old_version, new_version, revised_on: january(7), assignments, holidays: [january(12)] }
+}
+
+fn size_of(passage: Passage) -> Int { passage.text.words().count() }
+
+fn numbered(version: [Passage], number: Str) -> Passage {
+  version.first_where(passage => passage.number == number) else panic("no such passage")
+}
+
+fn done_of(assignment: Assignment, passage: Passage) -> Int {
+  if assignment.finished.has(passage.number) { return size_of(passage) }
+  assignment.started.get(passage.number) else 0
+}
+
+fn cents(assignment: Assignment, words: Int, pay_percent: Int) -> Int {
+  millionths =
+    words * assignment.rate.units * pay_percent * (assignment.relay?.length_percent else 100)
+  millionths / 1_000_000 + Int(millionths % 1_000_000 >= 500_000)
+}
+
+// The words still owed under the agreed fee, and those charged at each discount and in full.
+data Tally { owed: Int = 0, discounted: [Int; 3] = [0; 3], full: Int = 0 }
+
+fn tally(job: Job, assignment: Assignment, order: Order) -> Tally {
+  var sums = Tally {}
+  for change in order.passages {
+    was = change.was.map(passage => numbered(job.old_version, passage.number))
+    now = change.number.map(number => numbered(job.new_version, number))
+    done = was.map(passage => done_of(assignment, passage)) else 0
+    size = now.map(passage => size_of(passage)) else 0
+    if was is some(a) and now is some(b) and a.text.trim() == b.text.trim() {
+      expect change.kind is :unchanged | :moved
+      sums.owed += size
+      continue
+    }
+
+    sums.owed += done
+    sums.full += size
+    if was is some(passage) and change.similarity is some(score) {
+      expect change.kind is :edited and 50 <= score < 100
+      reused = size * done / size_of(passage)
+      sums.discounted[if score >= 85 { 0 } else if score >= 70 { 2 } else { 1 }] += reused
+      sums.full -= reused
+    }
+  }
+
+  sums
+}
+
+test "every passage is listed once, and its words add up to the order's" (seed: u64) {
+  job = random_job(seed)
+  for order in amendment.amend(job).orders {
+    expect order.passages.filter_map(change => change.number)
+      == job.new_version.map(passage => passage.number)
+    expect order.passages.filter_map(change => change.was?.number).sorted()
+      == job.old_version.map(passage => passage.number).sorted()
+    expect order.passages.sum(change => change.was?.credited_words else 0)
+      == order.fee.credited_words
+    expect order.fee.charges.sum(charge => charge.words)
+      == job.new_version.sum(passage => size_of(passage))
+    listed = order.passages.flat_map(change => change.bands)
+    for charge in order.fee.charges {
+      expect listed.filter(share => share.band == charge.band).sum(share => share.words)
+        == charge.words
+    }
+  }
+}
+
+test "fees and deadlines match the model" (seed: u64) {
+  job = random_job(seed)
+  orders = amendment.amend(job).orders
+  old_words = job.old_version.sum(passage => size_of(passage))
+  for at, assignment in job.assignments {
+    order = orders[at]
+    sums = tally(job, assignment, order)
+    var fee = cents(assignment, sums.owed, 100) + cents(assignment, sums.full, 100)
+    var effort = (sums.full + sums.owed - old_words) * 100
+    for k, discount in assignment.discounts {
+      fee += cents(assignment, sums.discounted[k], discount.pay_percent)
+      effort += sums.discounted[k] * max(discount.pay_percent, 100 - discount.min_similarity)
+    }
+
+    expect order.fee.agreed.units == cents(assignment, old_words, 100)
+    expect order.fee.amended.units == fee
+
+    var days = 0
+    effort *= assignment.relay?.length_percent else 100
+    while days * assignment.words_per_day * 10_000 < effort { days += 1 }
+    if orders.first_where(other => other.language == assignment.relay?.language) is some(source) {
+      expect order.extension.waiting_days == source.extension.working_days
+      expect order.extension.amended_deadline >= source.extension.amended_deadline
+      days += source.extension.working_days
+    }
+
+    expect order.extension.working_days == days
+    expect order.extension.amended_deadline == deadline_after(job, assignment.deadline, days)
+  }
+}
+
+fn deadline_after(job: Job, deadline: Date, days: Int) -> Date {
+  var date = deadline, left = days
+  while left > 0 {
+    date = date.plus_days(1) else panic("these dates are in 2027")
+    if date > job.revised_on and date.weekday() <= 5 and not job.holidays.has(date) { left -= 1 }
+  }
+
+  date
+}
