@@ -1,4 +1,5 @@
 // The library's entry point: `amend` takes a job, and returns each language's amended order.
+import json { Json }
 import time { Date }
 import ./alignment { Alignment }
 import ./changes { Change }
@@ -11,6 +12,8 @@ import ./words { Vocabulary }
 
 // The orders are in the same sequence as the job's assignments.
 pub data Amendment { revised_on: Date, currency: Text, orders: List<Order> }
+
+pub Amendment is Json
 
 pub data Order {
   language: Text,

@@ -1,4 +1,5 @@
 // What the language service supplies, and the ways in which it can be refused.
+import json { Json }
 import time { Date }
 import ./deadlines { WordsPerDay }
 import ./distance { Percent }
@@ -17,6 +18,8 @@ pub data Job {
   holidays: List<Date> = [],
   min_similarity: Threshold = 50,
 }
+
+pub Job is Json
 
 // One language's terms and progress. Progress names passages by their numbers in the old version,
 // and `started` has the words done of each passage that's under way.

@@ -1,10 +1,13 @@
 // Works out one translator's amended fee, from what changed and what they had already done.
+import json { Json }
 import ./alignment { Alignment, Entry }
 import ./distance { Percent }
 import ./tariff { Discount, Money, Tariff, TooLarge }
 
 // Words that are carried over are in a kept passage, so the agreed fee already covers them.
 pub type Band = carried_over | discounted(Discount) | full_rate
+
+pub Band is Json { tag = :member("kind") }
 
 pub fn Band.pay_percent(self) -> Percent {
   match self {
