@@ -5,13 +5,15 @@ import json
 import system
 import ./amendment
 import ./job { Job }
+import ./report
 
 // Amends translators' purchase orders and deadlines after a source document is revised.
 data Options {
   file: cli.FileOrDash?,  // the job, as JSON (standard input if it's left out)
+  as_json: Bool,          // print the orders as JSON, with every passage
 }
 
-Options is cli.Cli { file as "JOB" }
+Options is cli.Cli { file as "JOB", as_json as "--json" }
 
 // Prints the message on standard error, with any control characters escaped, and returns the code.
 fn report_error(exit_code: u8, message: Str) -> u8 {
@@ -28,7 +30,12 @@ fn main() -> u8 {
   supplied = json.decode_strict<Job>(input) catch e { return report_error(1, "{e}") }
   amended = amendment.amend(supplied) catch e { return report_error(1, "{e}") }
 
-  output = "{json.pretty(json.encode(amended))}\n"
+  output = if options.as_json {
+    "{json.pretty(json.encode(amended))}\n"
+  } else {
+    report.text(amended)
+  }
+
   io.with_stdout(add => add(output)) catch e {
     return report_error(3, "the output is incomplete: {e}")
   }

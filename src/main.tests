@@ -2,6 +2,7 @@
 import server/scenarios { CommandResult, run_command }
 
 const example_bytes: [u8] = embed "../examples/report.json"
+const example_orders: [u8] = embed "../examples/report.txt"
 
 fn example() -> Text { example_bytes.utf8() else panic("the example is UTF-8") }
 
@@ -11,9 +12,16 @@ fn with_tool(scene: fn()) {
 
 test "the example is read from a file or standard input" with scenarios {
   with_tool(() => {
-    result = run_command("job.json")
+    expected = CommandResult { stdout: example_orders.utf8_lossy() }
+    expect run_command("job.json") == expected
+    expect run_command(each("", "-"), input: example()) == expected
+  })
+}
+
+test "the orders can be printed as JSON" with scenarios {
+  with_tool(() => {
+    result = run_command("--json job.json")
     expect result.exit_code == 0 and result.stderr == ""
-    expect run_command(each("", "-"), input: example()) == result
 
     printed = json.parse(result.stdout)
     latvian = printed.at("orders").item(1)

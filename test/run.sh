@@ -18,7 +18,11 @@ expect_text() {
   grep -qF -- "$2" "$1" || { echo "expected '$2' in $1, but got: $(cat "$1")"; exit 1; }
 }
 
-expect_exit 0 "$PROGRAM" "$(dirname "$0")/../examples/report.json"
+examples="$(dirname "$0")/../examples"
+expect_exit 0 "$PROGRAM" "$examples/report.json"
+diff "$examples/report.txt" out
+
+expect_exit 0 "$PROGRAM" --json < "$examples/report.json"
 expect_text out '"amended_deadline": "2027-01-20"'
 
 echo '{}' > empty.json
