@@ -54,7 +54,7 @@ pub fn similarity(a: [Word], b: [Word]) -> Percent {
   claim (result == 100) == (a == b)
 
   proof zero_only_if_same(a, b, min(a.size, b.size))
+  if a == b { return 100 }
   longer = max(a.size, b.size)
-  if longer == 0 { return 100 }
   (longer - edit_distance(a, b)) * 100 / longer
 }
