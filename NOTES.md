@@ -21,3 +21,32 @@ The spec is a short brief. These are the answers taken for now.
 5. I get a discounted rate only for text that is like something that I have already translated.
 6. My deadline never comes forward, and if I work from another translation, I get all of its delay
    as well as my own extra time.
+
+## Other rules
+- Words are separated by any Unicode space. Case and punctuation count in a comparison, and spacing
+  and the encoding of accents don't. Punctuation that stands alone is part of the word beside it.
+- A language that is written without spaces isn't supported as the source.
+- Passages are paired by their text, never by their numbers. Identical ones are paired first, and
+  then the most similar. A tie goes to the nearest, and then to the earliest.
+- Where a text is repeated, the unchanged passages around it decide which copy survived.
+- A passage has one partner at most. So an added copy of a passage is new, and of one that is split
+  or merged, only the most similar part can be edited. The others are new or deleted.
+- A passage that is less alike than `min_similarity` is one deleted passage and one new one.
+- As few passages as possible are labeled as moved. One that was also edited is priced as edited.
+- An edited passage is at most 99% alike, so a band that starts at 100% is never used.
+- The discounted share of a half-done passage is rounded down to whole words.
+- Each line of an order is rounded once, with half a cent going up. The credit is the agreed fee less
+  the price of the words still owed, so it can differ by a cent from its own words at the rate.
+- A discounted word takes its band's `pay_percent` of a new word's time, but at least the share that
+  the band allows to differ: 5% in a band from 95%.
+- Working days are Monday to Friday, except the job's holidays. Part of a day counts as a whole one.
+- If the revision comes after the deadline, extra days count from the revision. With no extra days,
+  the deadline stays, even if it has passed.
+- A relay's `length_percent` scales its prices and its own days. Its order still shows the
+  original's words. Its progress needn't agree with its source's, since it may work from drafts.
+- A whole job is refused, with the first reason found, if:
+  - a passage number, a language, a finished passage or a band's start is given twice
+  - progress names an unknown passage, has more words than the passage, or is both finished and started
+  - a band that pays under 100% starts below `min_similarity`, where it could silently be missed
+  - a relay language is missing, is due after the one that works from it, or leads round in a circle
+  - an amount or a date is too large to hold
