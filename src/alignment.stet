@@ -94,8 +94,6 @@ fn pair_identical(old_texts: [List<Word>], new_texts: [List<Word>]) -> Matching 
 
   var matching = Matching.new(old_texts.size, new_texts.size)
   for change in diff.items(old_texts, new_texts) {
-    invariant pairs_only_copies(matching, old_texts, new_texts)
-
     if change is :same(i, j) {
       if old_texts[i] != new_texts[j] { panic("diff only calls equal items the same") }
       matching.pair(i, j)
@@ -105,7 +103,6 @@ fn pair_identical(old_texts: [List<Word>], new_texts: [List<Word>]) -> Matching 
   // What's left has moved, often in a block, so each search starts after the last partner.
   var start: Size = 0
   for j, text in new_texts {
-    invariant pairs_only_copies(matching, old_texts, new_texts)
     invariant every k in 0..j {
       if matching.old_of[k] is none { has_no_free_copy(matching, old_texts, new_texts[k]) }
     }

@@ -27,16 +27,17 @@ pub fn edit_distance(a: [Word], b: [Word]) -> Size {
 
   var row = List.filled_by(b.size + 1, j => j)
   for i, word in a {
-    invariant row.size == b.size + 1
     invariant every k in 0..=b.size { row[k] == levenshtein(a, b, i, k) }
 
     var diagonal = i, left = i + 1
     row[0] = left
     for j, other in b {
-      invariant row.size == b.size + 1
       invariant diagonal == levenshtein(a, b, i, j) and left == levenshtein(a, b, i + 1, j)
-      invariant every k in 0..=j { row[k] == levenshtein(a, b, i + 1, k) }
-      invariant every k in j + 1..=b.size { row[k] == levenshtein(a, b, i, k) }
+
+      // The new row overwrites the previous one from the left.
+      invariant every k in 0..=b.size {
+        row[k] == levenshtein(a, b, if k <= j { i + 1 } else { i }, k)
+      }
 
       above = row[j + 1]
       left = min(diagonal + Int(word != other), min(above, left) + 1)

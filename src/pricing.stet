@@ -171,9 +171,6 @@ fn words_by_band(alignment: Alignment, done: [Size], tariff: Tariff) -> List<(Ba
       == alignment.new_entries[..j].sum(each => each.words)
     invariant carried_over
       == alignment.new_entries[..j].sum(each => if each.is_kept() { each.words } else { 0 })
-    invariant if alignment.keeps_everything() {
-      full_rate == 0 and discounted.all(words => words == 0)
-    }
 
     split = split_words(entry, alignment.old_entries, done, tariff)
     carried_over += split.carried_over

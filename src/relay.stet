@@ -19,7 +19,6 @@ pub fn total_days(own_days: [Size], sources: [Size?]) -> List<Size> fails Circul
 
   var totals = List.filled(own_days.size, Size(0)), is_settled = List.filled(own_days.size, false)
   while is_settled.find(false) is some(waiting) {
-    invariant totals.size == own_days.size and is_settled.size == own_days.size
     invariant every k, source in sources {
       if is_settled[k] {
         match source {
