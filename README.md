@@ -69,8 +69,8 @@ Proved, for every call that returns an answer:
 - An amended fee is never less than the price of the words that the translator reported as done.
 - The credit is for exactly the words not done in deleted and edited passages, and the amended fee
   is the agreed one, less the credit, plus each band's words at its price.
-- The bands' words add up to the new version's, and so do each passage's. The band that costs
-  nothing by rule, "carried over", has just the words of the unchanged and moved passages.
+- The bands' words add up to the new version's, and so do each passage's. The "carried over" band
+  costs nothing, and has just the words of the unchanged and moved passages.
 - No passage has two partners. A passage is unchanged or moved only if its partner has the same
   words, and no text is deleted or edited in the old version while it is new or edited in the new.
   If every passage is unchanged or moved, the fee stays as agreed.
@@ -84,7 +84,8 @@ Proved, for every call that returns an answer:
 Only tested, by examples and against slow models on random jobs:
 - splitting and counting words, the similarity percentage, which edited passages are paired, and
   which are labeled as moved
-- which discount line an order's words are added to, and the list of passages in an order
+- that an order is priced on its own assignment's terms, which discount line its words are added to,
+  and its list of passages
 - how much time each band takes, which days are working days, and that each order is given the days
   of the right relay language
 - that good jobs are accepted and bad ones refused, and the JSON and printed forms

@@ -34,7 +34,9 @@ spec fn describes(
       and if entry.link is some(link) {
         link.partner < others.size
           and others[link.partner].link == Link { ..link, partner: at }
-          and (link.similarity == 100) == (texts[at] == other_texts[link.partner])
+          and entry.is_kept() == (texts[at] == other_texts[link.partner])
+      } else {
+        not entry.is_kept()
       }
   }
 }

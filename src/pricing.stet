@@ -104,7 +104,11 @@ pub spec fn Fee.covers(self, new_entries: [Entry]) -> Bool {
 pub spec fn Fee.adds_up(self, tariff: Tariff) -> Bool {
   @amended.units == @agreed.units - @credit.units + @charges.sum(charge => charge.amount.units)
     and every charge in @charges {
-      charge.amount.units == tariff.cents(charge.words, charge.band.pay_percent())
+      charge.amount.units == match charge.band {
+        :carried_over => 0
+        :discounted(discount) => tariff.cents(charge.words, discount.pay_percent)
+        :full_rate => tariff.cents(charge.words, 100)
+      }
     }
 }
 
