@@ -30,6 +30,25 @@ pub fn credited_words(entry: Entry, done: Size) -> Size {
   if entry.is_kept() { 0 } else { entry.words - done }
 }
 
+// The words of a new passage that are due the discount at position `at`. That has to be the highest
+// band that the edit reaches, and it covers the share of the old passage that was done.
+pub spec fn discounted_words(
+  entry: Entry,
+  old_entries: [Entry],
+  done: [Size],
+  tariff: Tariff,
+  at: Int,
+) -> Int {
+  link = entry.link else return 0
+  old_words = old_entries.get(link.partner)?.words else 0
+  if entry.is_kept() or old_words == 0 or not tariff.is_band_for(at, link.similarity) { return 0 }
+  entry.words * (done.get(link.partner) else 0) / old_words
+}
+
+pub spec fn Split.words_at(self, at: Int) -> Int {
+  if @discounted is some(share) and share.discount == at { share.words } else { 0 }
+}
+
 // Divides a passage of the new version. `done` has the words translated of each old passage.
 //
 // Only translated text can be reused, so if a third of the old passage was done, a third of the new
@@ -39,6 +58,10 @@ pub fn split_words(entry: Entry, old_entries: [Entry], done: [Size], tariff: Tar
   require done.size == old_entries.size
   claim result.carried_over + (result.discounted?.words else 0) + result.full_rate == entry.words
   claim result.carried_over == if entry.is_kept() { entry.words } else { 0 }
+
+  claim every at in 0..tariff.discounts.size {
+    result.words_at(at) == discounted_words(entry, old_entries, done, tariff, at)
+  }
 
   // A discount needs similar text that was translated, and covers no more than the share that was.
   claim if result.discounted is some(share) {
@@ -101,6 +124,25 @@ pub spec fn Fee.covers(self, new_entries: [Entry]) -> Bool {
       == new_entries.sum(entry => if entry.is_kept() { entry.words } else { 0 })
 }
 
+// The lines are the carried-over words, each of the tariff's discounts and the full rate, and each
+// discount's line has just the words that are due it.
+pub spec fn Fee.discounts_fairly(self, alignment: Alignment, done: [Size], tariff: Tariff) -> Bool {
+  @charges.size == tariff.discounts.size + 2
+    and @charges[0].band is :carried_over
+    and @charges[@charges.size - 1].band is :full_rate
+    and every at, discount in tariff.discounts {
+      @charges[at + 1].band == :discounted(discount)
+        and @charges[at + 1].words == words_due(alignment, done, tariff, at)
+    }
+}
+
+// The words of the whole new version that are due the discount at position `at`.
+pub spec fn words_due(alignment: Alignment, done: [Size], tariff: Tariff, at: Int) -> Int {
+  alignment.new_entries.sum(entry => {
+    discounted_words(entry, alignment.old_entries, done, tariff, at)
+  })
+}
+
 pub spec fn Fee.adds_up(self, tariff: Tariff) -> Bool {
   @amended.units == @agreed.units - @credit.units + @charges.sum(charge => charge.amount.units)
     and every charge in @charges {
@@ -117,6 +159,7 @@ pub fn amend_fee(alignment: Alignment, done: [Size], tariff: Tariff) -> Fee fail
   claim if succeeds {
     result.credits_fairly(alignment.old_entries, done, tariff)
       and result.covers(alignment.new_entries)
+      and result.discounts_fairly(alignment, done, tariff)
       and result.adds_up(tariff)
   }
 
@@ -168,6 +211,13 @@ fn words_by_band(alignment: Alignment, done: [Size], tariff: Tariff) -> List<(Ba
     every band in result { band.0 is :carried_over or band.1 == 0 }
   }
 
+  claim result.size == tariff.discounts.size + 2
+  claim result[0].0 is :carried_over and result[result.size - 1].0 is :full_rate
+  claim every at, discount in tariff.discounts {
+    result[at + 1].0 == :discounted(discount)
+      and result[at + 1].1 == words_due(alignment, done, tariff, at)
+  }
+
   var carried_over: Size = 0, full_rate: Size = 0
   var discounted = List<Size>.filled(tariff.discounts.size, 0)
   for j, entry in alignment.new_entries {
@@ -175,6 +225,11 @@ fn words_by_band(alignment: Alignment, done: [Size], tariff: Tariff) -> List<(Ba
       == alignment.new_entries[..j].sum(each => each.words)
     invariant carried_over
       == alignment.new_entries[..j].sum(each => if each.is_kept() { each.words } else { 0 })
+    invariant every at, words in discounted {
+      words == alignment.new_entries[..j].sum(each => {
+        discounted_words(each, alignment.old_entries, done, tariff, at)
+      })
+    }
 
     split = split_words(entry, alignment.old_entries, done, tariff)
     carried_over += split.carried_over
@@ -185,6 +240,10 @@ fn words_by_band(alignment: Alignment, done: [Size], tariff: Tariff) -> List<(Ba
   var bands: List<(Band, Size)> = [(:carried_over, carried_over)]
   for at, words in discounted {
     invariant bands.sum(band => band.1) == carried_over + discounted[..at].sum()
+    invariant bands.size == at + 1 and bands[0].0 is :carried_over
+    invariant every k in 0..at {
+      bands[k + 1] == (:discounted(tariff.discounts[k]), discounted[k])
+    }
 
     bands.push((:discounted(tariff.discounts[at]), words))
   }

@@ -55,3 +55,24 @@ test "a total that doesn't fit is refused, even if each line does" {
   dear = Tariff { rate: 900_000_000_000_000, discounts: [] }
   expect amend_fee(revised(100, 60), [100], dear) fails TooLarge {}
 }
+
+test "each edit goes on the line of the highest band that it reaches" {
+  tariff = Tariff {
+    rate: 1,
+    discounts: [
+      Discount { min_similarity: 85, pay_percent: 50 },
+      Discount { min_similarity: 95, pay_percent: 50 },
+      Discount { min_similarity: 75, pay_percent: 70 },
+    ],
+  }
+
+  edits: [(Size, Percent); 6] = [(1, 74), (2, 75), (4, 84), (8, 85), (16, 94), (32, 95)]
+  entries = List.filled_by(edits.size, partner => Entry {
+    words: edits[partner].0,
+    link: Link { partner, similarity: edits[partner].1, is_moved: false },
+  })
+
+  aligned = Alignment { old_entries: entries, new_entries: entries }
+  fee = amend_fee(aligned, entries.map(entry => entry.words), tariff)
+  expect fee.charges.map(charge => charge.words) == [0, 8 + 16, 32, 2 + 4, 1]
+}

@@ -17,16 +17,22 @@ pub data Tariff { rate: Rate, discounts: List<Discount>, length_percent: LengthP
 // An amount doesn't fit in Money.
 pub data TooLarge {}
 
+// Of the discounts that this similarity reaches, the one at `at` has the highest minimum, and is
+// the first that does.
+pub spec fn Tariff.is_band_for(self, at: Int, similarity: Int) -> Bool {
+  0 <= at < @discounts.size
+    and @discounts[at].min_similarity <= similarity
+    and every k, other in @discounts {
+      other.min_similarity > similarity
+        or other.min_similarity < @discounts[at].min_similarity
+        or (other.min_similarity == @discounts[at].min_similarity and at <= k)
+    }
+}
+
 // Returns the position of the discount with the highest minimum that this similarity reaches.
 pub fn Tariff.find_discount(self, similarity: Percent) -> Size? {
   claim (result is none) == @discounts.all(discount => similarity < discount.min_similarity)
-  claim if result is some(at) {
-    at < @discounts.size
-      and @discounts[at].min_similarity <= similarity
-      and every other in @discounts {
-        not @discounts[at].min_similarity < other.min_similarity <= similarity
-      }
-  }
+  claim if result is some(at) { @is_band_for(at, similarity) }
 
   var best: Size? = none
   for at, discount in @discounts {
