@@ -1,6 +1,6 @@
 // Works out what became of each passage between two versions of a document.
 import diff
-import ./distance { Percent, similarity }
+import ./distance { Percent, percent_alike, similarity }
 import ./matching { Matching }
 import ./similar { Threshold }
 import ./words { Word }
@@ -21,13 +21,27 @@ pub spec fn Alignment.keeps_everything(self) -> Bool {
   @old_entries.all(entry => entry.is_kept()) and @new_entries.all(entry => entry.is_kept())
 }
 
+// This is a true account of how one version became the other. A passage is a list of words, which
+// may be spelled out or numbered.
+pub spec fn Alignment.is_true_to<T: Exact>(
+  self,
+  old_texts: [List<T>],
+  new_texts: [List<T>],
+  threshold: Int,
+) -> Bool {
+  describes(@old_entries, old_texts, @new_entries, new_texts)
+    and describes(@new_entries, new_texts, @old_entries, old_texts)
+    and @measures_edits(old_texts, new_texts, threshold)
+    and @misses_no_copy(old_texts, new_texts)
+}
+
 // The entries count the texts' words, each link is returned by its partner, and a passage is kept
 // just when its partner has the same text.
-spec fn describes(
+spec fn describes<T: Exact>(
   entries: [Entry],
-  texts: [List<Word>],
+  texts: [List<T>],
   others: [Entry],
-  other_texts: [List<Word>],
+  other_texts: [List<T>],
 ) -> Bool {
   entries.size == texts.size and others.size == other_texts.size and every at, entry in entries {
     entry.words == texts[at].size
@@ -41,18 +55,39 @@ spec fn describes(
   }
 }
 
-pub fn align(old_texts: [List<Word>], new_texts: [List<Word>], threshold: Threshold) -> Alignment {
-  claim describes(result.old_entries, old_texts, result.new_entries, new_texts)
-  claim describes(result.new_entries, new_texts, result.old_entries, old_texts)
-
-  // No text is dropped from one version and also counted as new or edited in the other.
-  claim every i in 0..old_texts.size {
-    every j in 0..new_texts.size {
-      if old_texts[i] == new_texts[j] {
-        result.old_entries[i].is_kept() or result.new_entries[j].is_kept()
-      }
+// Each link has its two texts' real similarity, which reaches the threshold.
+spec fn Alignment.measures_edits<T: Exact>(
+  self,
+  old_texts: [List<T>],
+  new_texts: [List<T>],
+  threshold: Int,
+) -> Bool {
+  @new_entries.size == new_texts.size and every j, entry in @new_entries {
+    if entry.link is some(link) {
+      link.partner < old_texts.size
+        and link.similarity == percent_alike(old_texts[link.partner], new_texts[j])
+        and link.similarity >= threshold
     }
   }
+}
+
+// No text is dropped from one version and also counted as new or edited in the other.
+spec fn Alignment.misses_no_copy<T: Exact>(
+  self,
+  old_texts: [List<T>],
+  new_texts: [List<T>],
+) -> Bool {
+  @old_entries.size == old_texts.size
+    and @new_entries.size == new_texts.size
+    and every i in 0..old_texts.size {
+      every j in 0..new_texts.size {
+        if old_texts[i] == new_texts[j] { @old_entries[i].is_kept() or @new_entries[j].is_kept() }
+      }
+    }
+}
+
+pub fn align(old_texts: [List<Word>], new_texts: [List<Word>], threshold: Threshold) -> Alignment {
+  claim result.is_true_to(old_texts, new_texts, threshold)
 
   // Identical passages go first, so that an edited one can't take the partner of one that moved.
   var matching = pair_identical(old_texts, new_texts)
@@ -60,6 +95,9 @@ pub fn align(old_texts: [List<Word>], new_texts: [List<Word>], threshold: Thresh
   spec identical_pairs = matching
   for (i, j) in pairs {
     invariant matching.extends(identical_pairs)
+    invariant every k, partner in matching.old_of {
+      if partner is some(at) { percent_alike(old_texts[at], new_texts[k]) >= threshold }
+    }
 
     matching.pair(i, j)
   }

@@ -4,7 +4,7 @@ import ./words { Word }
 pub type Percent = Int where 0 <= it <= 100
 
 // The textbook definition, for the first i words of a and the first j words of b.
-spec fn levenshtein(a: [Word], b: [Word], i: Int, j: Int) -> Int {
+spec fn levenshtein<T: Exact>(a: [T], b: [T], i: Int, j: Int) -> Int {
   require 0 <= i <= a.size, 0 <= j <= b.size
   decreases i + j
   claim max(i - j, j - i) <= result <= max(i, j)
@@ -14,11 +14,32 @@ spec fn levenshtein(a: [Word], b: [Word], i: Int, j: Int) -> Int {
   min(replaced, min(levenshtein(a, b, i - 1, j), levenshtein(a, b, i, j - 1)) + 1)
 }
 
-proof fn zero_only_if_same(a: [Word], b: [Word], n: Int) {
+// 100% less the edit distance as a share of the longer passage, rounded down.
+pub spec fn percent_alike<T: Exact>(a: [T], b: [T]) -> Int {
+  opaque
+
+  claim if a == b { result == 100 } by { zero_only_if_same(a, b, min(a.size, b.size)) }
+
+  longer = max(a.size, b.size)
+  if longer == 0 { 100 } else { (longer - levenshtein(a, b, a.size, b.size)) * 100 / longer }
+}
+
+proof fn zero_only_if_same<T: Exact>(a: [T], b: [T], n: Int) {
   require 0 <= n <= a.size, n <= b.size
   claim (levenshtein(a, b, n, n) == 0) == every k in 0..n { a[k] == b[k] }
 
   if n > 0 { zero_only_if_same(a, b, n - 1) }
+}
+
+pub proof fn alike_both_ways<T: Exact>(a: [T], b: [T]) {
+  claim percent_alike(a, b) == percent_alike(b, a)
+
+  same_both_ways(a, b, a.size, b.size)
+}
+
+proof fn same_both_ways<T: Exact>(a: [T], b: [T], i: Int, j: Int) {
+  require 0 <= i <= a.size, 0 <= j <= b.size
+  claim levenshtein(a, b, i, j) == levenshtein(b, a, j, i)
 }
 
 // Returns the fewest words that have to be inserted, removed or replaced to turn a into b.
@@ -51,6 +72,8 @@ pub fn edit_distance(a: [Word], b: [Word]) -> Size {
 
 // Returns the share of the longer passage that needs no edit, rounded down.
 pub fn similarity(a: [Word], b: [Word]) -> Percent {
+  claim result == percent_alike(a, b)
+
   // However long a passage is, one changed word never rounds away.
   claim (result == 100) == (a == b)
 

@@ -3,7 +3,7 @@
 // Listing every pair in order would take quadratic memory. But two passages that are each other's
 // best partner get paired in that order whatever else happens, so this follows a chain of best
 // partners until it comes to such a pair (the nearest-neighbor chain algorithm).
-import ./distance { Percent, similarity }
+import ./distance { Percent, percent_alike, similarity }
 import ./matching { Matching }
 import ./words { Word }
 
@@ -17,6 +17,12 @@ pub fn find_pairs(
   matching: Matching,
   threshold: Threshold,
 ) -> List<(Size, Size)> {
+  claim every pair in result {
+    pair.0 < old_texts.size
+      and pair.1 < new_texts.size
+      and percent_alike(old_texts[pair.0], new_texts[pair.1]) >= threshold
+  }
+
   var old_side = Side.new(old_texts, matching.new_of, List.filled_by(old_texts.size, i => i))
   var new_side = Side.new(new_texts, matching.old_of, expected_places(matching))
   var pairs = List<(Size, Size)>()
@@ -36,6 +42,7 @@ pub fn find_pairs(
       partner = best else break  // Only `first` can have none, since the others have a neighbor.
       if chain.get(chain.size - 2) == partner {
         (i, j) = if is_old { (last, partner) } else { (partner, last) }
+        proof distance.alike_both_ways(old_texts[i], new_texts[j])
         pairs.push((i, j))
         old_side.is_free[i] = false
         new_side.is_free[j] = false
@@ -100,6 +107,10 @@ fn Candidate.beats(self, other: Candidate) -> Bool {
 
 // Returns the free passage that is the best partner for a text that stands at `place`.
 fn Side.best_partner(self, text: [Word], place: Int, threshold: Threshold) -> Size? {
+  claim if result is some(passage) {
+    passage < @texts.size and percent_alike(text, @texts[passage]) >= threshold
+  }
+
   var best: Candidate? = none
   for hope in @hopes(text, place, threshold) {
     if best is some(leader) and leader.beats(hope) { continue }
