@@ -1,4 +1,6 @@
 // Works out what became of each passage between two versions of a document.
+part proofs/alignment
+
 import diff
 import ./distance { Percent, percent_alike, similarity }
 import ./matching { Matching }

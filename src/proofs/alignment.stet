@@ -1,0 +1,55 @@
+// Lemmas about what follows from a true alignment.
+part of alignment
+
+// The same passages in any order are all kept, however often a text is repeated.
+pub proof fn reordering_keeps_everything<T: Exact>(
+  aligned: Alignment,
+  old_texts: [List<T>],
+  new_texts: [List<T>],
+  threshold: Int,
+) {
+  require aligned.is_true_to(old_texts, new_texts, threshold), is_permutation(old_texts, new_texts)
+  claim aligned.keeps_everything()
+
+  prove every i in 0..old_texts.size { aligned.old_entries[i].is_kept() } by {
+    permutation_count_of(old_texts, new_texts, old_texts[i])
+    copy_is_kept(aligned.old_entries, old_texts, aligned.new_entries, new_texts, i)
+  }
+
+  prove every j in 0..new_texts.size { aligned.new_entries[j].is_kept() } by {
+    permutation_count_of(old_texts, new_texts, new_texts[j])
+    copy_is_kept(aligned.new_entries, new_texts, aligned.old_entries, old_texts, j)
+  }
+}
+
+// If the other version has as many copies of a text, and they are all kept, then their partners use
+// up every copy in this version.
+proof fn copy_is_kept<T: Exact>(
+  entries: [Entry],
+  texts: [List<T>],
+  others: [Entry],
+  other_texts: [List<T>],
+  at: Int,
+) {
+  require describes(others, other_texts, entries, texts), 0 <= at < texts.size
+  require texts.count_of(texts[at]) == other_texts.count_of(texts[at])
+  claim if every k, other in others { other_texts[k] != texts[at] or other.is_kept() } {
+    entries[at].is_kept()
+  }
+
+  if every k, other in others { other_texts[k] != texts[at] or other.is_kept() } {
+    copies = positions_of(texts, texts[at])
+    other_copies = positions_of(other_texts, texts[at])
+    pigeonhole(other_copies, k => others.get(k)?.link?.partner else -1, copies)
+  }
+}
+
+spec fn positions_of<T: Exact>(texts: [List<T>], text: List<T>) -> [Int] {
+  claim result.size == texts.count_of(text) and result.all_distinct(at => at)
+  claim every at in result { 0 <= at < texts.size and texts[at] == text }
+  claim every at in 0..texts.size { texts[at] != text or result.has(at) }
+
+  last = texts.last() else return []
+  earlier = positions_of(texts[..texts.size - 1], text)
+  if last == text { earlier + [texts.size - 1] } else { earlier }
+}
