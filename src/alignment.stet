@@ -5,7 +5,7 @@ import diff
 import ./distance { Percent, percent_alike, similarity }
 import ./matching { Matching }
 import ./similar { Threshold }
-import ./words { Word }
+import ./words { Word, spells_each }
 
 // Ties a passage to its partner, which is a position in the other version.
 pub data Link { partner: Size, similarity: Percent, is_moved: Bool }

@@ -4,11 +4,11 @@ import time { Date }
 import ./alignment { Alignment }
 import ./changes { Change }
 import ./deadlines { Calendar }
-import ./job { Assignment, Job, Problem, Relay }
+import ./job { Assignment, Job, Passage, Problem, Relay, texts_of }
 import ./pricing { Fee }
 import ./relay
 import ./tariff { Rate }
-import ./words { Vocabulary }
+import ./words { Vocabulary, Word, spells_each }
 
 // The orders are in the same sequence as the job's assignments.
 pub data Amendment { revised_on: Date, currency: Text, orders: List<Order> }
@@ -41,10 +41,37 @@ pub fn amend(job: Job) -> Amendment fails Problem {
 }
 
 fn align_versions(job: Job) -> Alignment {
+  claim result.is_true_to(texts_of(job.old_version), texts_of(job.new_version), job.min_similarity)
+
   var vocabulary = Vocabulary.new()
-  old_texts = job.old_version.map(passage => vocabulary.encode(passage.text))
-  new_texts = job.new_version.map(passage => vocabulary.encode(passage.text))
-  alignment.align(old_texts, new_texts, job.min_similarity)
+  old_texts = encode_version(edit vocabulary, job.old_version)
+  new_texts = encode_version(edit vocabulary, job.new_version)
+  aligned = alignment.align(old_texts, new_texts, job.min_similarity)
+  proof alignment.numbering_changes_nothing(
+    aligned,
+    vocabulary.spellings(),
+    old_texts,
+    new_texts,
+    texts_of(job.old_version),
+    texts_of(job.new_version),
+    job.min_similarity,
+  )
+  aligned
+}
+
+fn encode_version(edit vocabulary: Vocabulary, version: [Passage]) -> List<List<Word>> {
+  claim spells_each(vocabulary.spellings(), result, texts_of(version))
+  claim (old vocabulary).spellings().is_prefix_of(vocabulary.spellings())
+
+  var texts = List<List<Word>>()
+  for at, passage in version {
+    invariant spells_each(vocabulary.spellings(), texts, texts_of(version)[..at])
+    invariant (old vocabulary).spellings().is_prefix_of(vocabulary.spellings())
+
+    texts.push(vocabulary.encode(passage.text))
+  }
+
+  texts
 }
 
 fn amend_orders(job: Job, aligned: Alignment) -> List<Order> fails Problem {

@@ -1,5 +1,5 @@
 // Measures how alike two passages are, by word edit distance.
-import ./words { Word }
+import ./words { Word, spells }
 
 pub type Percent = Int where 0 <= it <= 100
 
@@ -40,6 +40,31 @@ pub proof fn alike_both_ways<T: Exact>(a: [T], b: [T]) {
 proof fn same_both_ways<T: Exact>(a: [T], b: [T], i: Int, j: Int) {
   require 0 <= i <= a.size, 0 <= j <= b.size
   claim levenshtein(a, b, i, j) == levenshtein(b, a, j, i)
+}
+
+// Similarity only depends on which words are equal, so numbering the words doesn't change it.
+pub proof fn numbering_keeps_similarity(
+  spellings: [Text],
+  a: [Word],
+  b: [Word],
+  a_words: [Text],
+  b_words: [Text],
+) {
+  require spellings.all_distinct(word => word)
+  require spells(spellings, a, a_words), spells(spellings, b, b_words)
+  claim percent_alike(a, b) == percent_alike(a_words, b_words)
+  claim (a == b) == (a_words == b_words)
+
+  same_comparisons(a, b, a_words, b_words, a.size, b.size)
+}
+
+proof fn same_comparisons(a: [Word], b: [Word], a_words: [Text], b_words: [Text], i: Int, j: Int) {
+  require 0 <= i <= a.size, 0 <= j <= b.size, a.size == a_words.size, b.size == b_words.size
+  require every m in 0..a.size {
+    every n in 0..b.size { (a[m] == b[n]) == (a_words[m] == b_words[n]) }
+  }
+
+  claim levenshtein(a, b, i, j) == levenshtein(a_words, b_words, i, j)
 }
 
 // Returns the fewest words that have to be inserted, removed or replaced to turn a into b.

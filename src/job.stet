@@ -5,9 +5,15 @@ import ./deadlines { WordsPerDay }
 import ./distance { Percent }
 import ./similar { Threshold }
 import ./tariff { Discount, LengthPercent, Rate, Tariff }
+import ./words { words_of }
 
 // A number is a label such as "12" or "4a". It names a passage within one version only.
 pub data Passage { number: Text, text: Text }
+
+// Each passage of a version, as its words.
+pub spec fn texts_of(version: [Passage]) -> [List<Text>] {
+  version.map(passage => words_of(passage.text))
+}
 
 pub data Job {
   old_version: List<Passage>,

@@ -22,17 +22,50 @@ pub fn split(text: Str) -> List<Text> {
   words
 }
 
+// The words of a passage, for claims. It covers the calls of `split` that return.
+pub spec fn words_of(text: Str) -> List<Text> {
+  opaque
+
+  if split(text) returns _ { split(text) } else { [] }
+}
+
 // A word's number in a Vocabulary.
 pub type Word = Size
 
 // Gives each different word a number, counting from 0, since numbers are quicker to compare.
 pub type Vocabulary { numbers: Map<Text, Word> = Map() }
+  claim every at, entry in @numbers.entry_list() { entry.value == at }
 
 pub fn Vocabulary.new() -> Vocabulary { Vocabulary {} }
 
+// Each word's number is its position here.
+pub spec fn Vocabulary.spellings(self) -> [Text] {
+  claim result.all_distinct(word => word)
+
+  @numbers.keys()
+}
+
+// Looking the numbers up gives these words.
+pub spec fn spells(spellings: [Text], encoded: [Word], words: [Text]) -> Bool {
+  encoded.size == words.size
+    and every at, number in encoded { number < spellings.size and spellings[number] == words[at] }
+}
+
+pub spec fn spells_each(spellings: [Text], encoded: [List<Word>], texts: [List<Text>]) -> Bool {
+  encoded.size == texts.size and every at, text in texts { spells(spellings, encoded[at], text) }
+}
+
 pub fn Vocabulary.encode(edit self, text: Str) -> List<Word> {
+  claim spells(@spellings(), result, words_of(text))
+  claim (old self).spellings().is_prefix_of(@spellings())
+
+  words = split(text)
   var encoded = List<Word>()
-  for word in split(text) {
+  for at, word in words {
+    invariant spells(@spellings(), encoded, words[..at])
+    invariant (old self).spellings().is_prefix_of(@spellings())
+    invariant every k, entry in @numbers.entry_list() { entry.value == k }
+
     next = @numbers.size
     encoded.push(@numbers.get_or_insert(word, next))
   }

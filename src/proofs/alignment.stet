@@ -53,3 +53,33 @@ spec fn positions_of<T: Exact>(texts: [List<T>], text: List<T>) -> [Int] {
   earlier = positions_of(texts[..texts.size - 1], text)
   if last == text { earlier + [texts.size - 1] } else { earlier }
 }
+
+// An alignment of numbered words is just as true of the words themselves.
+pub proof fn numbering_changes_nothing(
+  aligned: Alignment,
+  spellings: [Text],
+  old_texts: [List<Word>],
+  new_texts: [List<Word>],
+  old_words: [List<Text>],
+  new_words: [List<Text>],
+  threshold: Int,
+) {
+  require aligned.is_true_to(old_texts, new_texts, threshold), spellings.all_distinct(word => word)
+  require spells_each(spellings, old_texts, old_words), spells_each(spellings, new_texts, new_words)
+  claim aligned.is_true_to(old_words, new_words, threshold)
+
+  prove every i in 0..old_texts.size {
+    every j in 0..new_texts.size {
+      percent_alike(old_texts[i], new_texts[j]) == percent_alike(old_words[i], new_words[j])
+        and (old_texts[i] == new_texts[j]) == (old_words[i] == new_words[j])
+    }
+  } by {
+    distance.numbering_keeps_similarity(
+      spellings,
+      old_texts[i],
+      new_texts[j],
+      old_words[i],
+      new_words[j],
+    )
+  }
+}
