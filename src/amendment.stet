@@ -1,4 +1,6 @@
 // The library's entry point: `amend` takes a job, and returns each language's amended order.
+part rules
+
 import json { Json }
 import time { Date }
 import ./alignment { Alignment }
@@ -8,7 +10,7 @@ import ./job { Assignment, Job, Passage, Problem, Relay, texts_of }
 import ./pricing { Fee }
 import ./relay
 import ./tariff { Rate }
-import ./words { Vocabulary, Word, spells_each }
+import ./words { Vocabulary, Word, spells_each, words_of }
 
 // The orders are in the same sequence as the job's assignments.
 pub data Amendment { revised_on: Date, currency: Text, orders: List<Order> }
@@ -35,6 +37,19 @@ pub data Extension {
 }
 
 pub fn amend(job: Job) -> Amendment fails Problem {
+  // The alignment is true to the job's texts, and each order is exactly what follows from it.
+  spec aligned = align_versions(job)
+
+  claim if succeeds {
+    aligned.is_true_to(texts_of(job.old_version), texts_of(job.new_version), job.min_similarity)
+  }
+
+  claim if succeeds {
+    result.revised_on == job.revised_on
+      and result.currency == job.currency
+      and are_right(result.orders, job, aligned)
+  }
+
   job.check()
   orders = amend_orders(job, align_versions(job))
   Amendment { revised_on: job.revised_on, currency: job.currency, orders }
@@ -75,18 +90,16 @@ fn encode_version(edit vocabulary: Vocabulary, version: [Passage]) -> List<List<
 }
 
 fn amend_orders(job: Job, aligned: Alignment) -> List<Order> fails Problem {
-  require aligned.old_entries.size == job.old_version.size
-  claim if succeeds {
-    result.size == job.assignments.size and every at, assignment in job.assignments {
-      pays_fairly(job, aligned, assignment, result[at].fee)
-        and gives_time(assignment, result[at].extension)
-    }
-  }
+  proved require counts_old_words(aligned, job)
+  claim if succeeds { are_right(result, job, aligned) }
 
   var fees = List<Fee>()
   for at, assignment in job.assignments {
     invariant fees.size == at
-    invariant every k in 0..at { pays_fairly(job, aligned, job.assignments[k], fees[k]) }
+    invariant every k in 0..at {
+      is_priced(fees[k], job, aligned, job.assignments[k])
+        and pays_for_work_done(fees[k], job, job.assignments[k])
+    }
 
     fees.push(fee_for(job, aligned, assignment))
   }
@@ -96,7 +109,9 @@ fn amend_orders(job: Job, aligned: Alignment) -> List<Order> fails Problem {
   for at, assignment in job.assignments {
     invariant orders.size == at
     invariant every k in 0..at {
-      orders[k].fee == fees[k] and orders[k].extension == extensions[k]
+      orders[k].is_for(job.assignments[k])
+        and orders[k].fee == fees[k]
+        and orders[k].extension == extensions[k]
     }
 
     orders.push(Order {
@@ -114,31 +129,11 @@ fn amend_orders(job: Job, aligned: Alignment) -> List<Order> fails Problem {
   orders
 }
 
-// The fee covers all that the translator reported as done, and its bands hold the new version.
-spec fn pays_fairly(job: Job, aligned: Alignment, assignment: Assignment, fee: Fee) -> Bool {
-  require aligned.old_entries.size == job.old_version.size
-
-  done = words_reported(job, aligned, assignment, job.old_version.size)
-  fee.amended.units >= assignment.tariff().cents(done, 100) and fee.covers(aligned.new_entries)
-}
-
-// Of the first `count` old passages, the words that the translator says are done.
-spec fn words_reported(job: Job, aligned: Alignment, assignment: Assignment, count: Int) -> Int {
-  require 0 <= count <= job.old_version.size, aligned.old_entries.size == job.old_version.size
-
-  range_list(0, count).sum(i => {
-    number = job.old_version[i].number
-    if assignment.finished.has(number) {
-      aligned.old_entries[i].words
-    } else {
-      assignment.started.get(number) else 0
-    }
-  })
-}
-
 fn fee_for(job: Job, aligned: Alignment, assignment: Assignment) -> Fee fails Problem {
-  require aligned.old_entries.size == job.old_version.size
-  claim if succeeds { pays_fairly(job, aligned, assignment, result) }
+  proved require counts_old_words(aligned, job)
+  claim if succeeds {
+    is_priced(result, job, aligned, assignment) and pays_for_work_done(result, job, assignment)
+  }
 
   done = progress(job, aligned, assignment)
   pricing.amend_fee(aligned, done, assignment.tariff()) catch _ {
@@ -148,14 +143,12 @@ fn fee_for(job: Job, aligned: Alignment, assignment: Assignment) -> Fee fails Pr
 
 // Returns the words done of each old passage.
 fn progress(job: Job, aligned: Alignment, assignment: Assignment) -> List<Size> fails Problem {
-  require aligned.old_entries.size == job.old_version.size
-  claim if succeeds {
-    result.sum() == words_reported(job, aligned, assignment, job.old_version.size)
-  }
+  proved require counts_old_words(aligned, job)
+  claim if succeeds { result == words_reported(job, assignment) }
 
   var done = List<Size>()
   for i, passage in job.old_version {
-    invariant done.sum() == words_reported(job, aligned, assignment, i)
+    invariant done == words_reported(job, assignment)[..i]
 
     done.push(assignment.words_done(passage.number, aligned.old_entries[i].words))
   }

@@ -175,6 +175,9 @@ fn first_repeat<T: Key + Copy + Owned>(items: [T]) -> T? {
 }
 
 pub fn Assignment.tariff(self) -> Tariff {
+  claim result.rate == @rate and result.discounts == @discounts
+  claim result.length_percent == if @relay is some(relay) { relay.length_percent } else { 100 }
+
   Tariff { rate: @rate, discounts: @discounts, length_percent: @relay?.length_percent else 100 }
 }
 

@@ -35,7 +35,7 @@ pub fn credited_words(entry: Entry, done: Size) -> Size {
 pub spec fn discounted_words(
   entry: Entry,
   old_entries: [Entry],
-  done: [Size],
+  done: [Int],
   tariff: Tariff,
   at: Int,
 ) -> Int {
@@ -98,7 +98,7 @@ pub data Fee {
 }
 
 // Of the first `count` old passages, the words that are still paid for under the agreed fee.
-pub spec fn words_owed(old_entries: [Entry], done: [Size], count: Int) -> Int {
+pub spec fn words_owed(old_entries: [Entry], done: [Int], count: Int) -> Int {
   require 0 <= count <= old_entries.size, done.size == old_entries.size
 
   range_list(0, count)
@@ -106,7 +106,7 @@ pub spec fn words_owed(old_entries: [Entry], done: [Size], count: Int) -> Int {
 }
 
 // The agreed fee is for the whole old version, and the credit is for exactly what isn't owed.
-pub spec fn Fee.credits_fairly(self, old_entries: [Entry], done: [Size], tariff: Tariff) -> Bool {
+pub spec fn Fee.credits_fairly(self, old_entries: [Entry], done: [Int], tariff: Tariff) -> Bool {
   require done.size == old_entries.size
 
   old_words = old_entries.sum(entry => entry.words)
@@ -126,7 +126,7 @@ pub spec fn Fee.covers(self, new_entries: [Entry]) -> Bool {
 
 // The lines are the carried-over words, each of the tariff's discounts and the full rate, and each
 // discount's line has just the words that are due it.
-pub spec fn Fee.discounts_fairly(self, alignment: Alignment, done: [Size], tariff: Tariff) -> Bool {
+pub spec fn Fee.discounts_fairly(self, alignment: Alignment, done: [Int], tariff: Tariff) -> Bool {
   @charges.size == tariff.discounts.size + 2
     and @charges[0].band is :carried_over
     and @charges[@charges.size - 1].band is :full_rate
@@ -137,7 +137,7 @@ pub spec fn Fee.discounts_fairly(self, alignment: Alignment, done: [Size], tarif
 }
 
 // The words of the whole new version that are due the discount at position `at`.
-pub spec fn words_due(alignment: Alignment, done: [Size], tariff: Tariff, at: Int) -> Int {
+pub spec fn words_due(alignment: Alignment, done: [Int], tariff: Tariff, at: Int) -> Int {
   alignment.new_entries.sum(entry => {
     discounted_words(entry, alignment.old_entries, done, tariff, at)
   })
@@ -145,23 +145,30 @@ pub spec fn words_due(alignment: Alignment, done: [Size], tariff: Tariff, at: In
 
 pub spec fn Fee.adds_up(self, tariff: Tariff) -> Bool {
   @amended.units == @agreed.units - @credit.units + @charges.sum(charge => charge.amount.units)
-    and every charge in @charges {
-      charge.amount.units == match charge.band {
-        :carried_over => 0
-        :discounted(discount) => tariff.cents(charge.words, discount.pay_percent)
-        :full_rate => tariff.cents(charge.words, 100)
-      }
-    }
+    and every charge in @charges { charge.is_priced(tariff) }
+}
+
+spec fn Charge.is_priced(self, tariff: Tariff) -> Bool {
+  @amount.units == match @band {
+    :carried_over => 0
+    :discounted(discount) => tariff.cents(@words, discount.pay_percent)
+    :full_rate => tariff.cents(@words, 100)
+  }
+}
+
+// Together, these fix every field of the fee.
+pub spec fn Fee.is_exact(self, alignment: Alignment, done: [Int], tariff: Tariff) -> Bool {
+  done.size == alignment.old_entries.size
+    and (every i, entry in alignment.old_entries { 0 <= done[i] <= entry.words })
+    and @credits_fairly(alignment.old_entries, done, tariff)
+    and @covers(alignment.new_entries)
+    and @discounts_fairly(alignment, done, tariff)
+    and @adds_up(tariff)
 }
 
 pub fn amend_fee(alignment: Alignment, done: [Size], tariff: Tariff) -> Fee fails TooLarge {
   require done.size == alignment.old_entries.size
-  claim if succeeds {
-    result.credits_fairly(alignment.old_entries, done, tariff)
-      and result.covers(alignment.new_entries)
-      and result.discounts_fairly(alignment, done, tariff)
-      and result.adds_up(tariff)
-  }
+  claim if succeeds { result.is_exact(alignment, done, tariff) }
 
   // Whatever the revision, the fee is never less than the price of the work that was done.
   claim if succeeds { result.amended.units >= tariff.cents(done.sum(), 100) }
@@ -187,7 +194,12 @@ pub fn amend_fee(alignment: Alignment, done: [Size], tariff: Tariff) -> Fee fail
   still_owed = tariff.price(agreed_words - credited)
 
   var charges = List<Charge>(), amended = still_owed
-  for (band, words) in words_by_band(alignment, done, tariff) {
+  bands = words_by_band(alignment, done, tariff)
+  for at, (band, words) in bands {
+    invariant charges.map(charge => (charge.band, charge.words)) == bands[..at]
+    invariant every charge in charges { charge.is_priced(tariff) }
+    invariant amended.units == still_owed.units + charges.sum(charge => charge.amount.units)
+
     amount = tariff.price(words, band.pay_percent())
     charges.push(Charge { band, words, amount })
     amended = amended.checked_add(amount) else fail TooLarge {}
