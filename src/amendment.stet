@@ -1,11 +1,12 @@
 // The library's entry point: `amend` takes a job, and returns each language's amended order.
-part rules
+part rules, proofs/amendment
 
 import json { Json }
 import time { Date }
 import ./alignment { Alignment }
 import ./changes { Change }
 import ./deadlines { Calendar }
+import ./distance { percent_alike }
 import ./job { Assignment, Job, Passage, Problem, Relay, texts_of }
 import ./pricing { Fee }
 import ./relay
@@ -40,9 +41,7 @@ pub fn amend(job: Job) -> Amendment fails Problem {
   // The alignment is true to the job's texts, and each order is exactly what follows from it.
   spec aligned = align_versions(job)
 
-  claim if succeeds {
-    aligned.is_true_to(texts_of(job.old_version), texts_of(job.new_version), job.min_similarity)
-  }
+  claim if succeeds { is_true_to_job(aligned, job) }
 
   claim if succeeds {
     result.revised_on == job.revised_on
@@ -56,7 +55,7 @@ pub fn amend(job: Job) -> Amendment fails Problem {
 }
 
 fn align_versions(job: Job) -> Alignment {
-  claim result.is_true_to(texts_of(job.old_version), texts_of(job.new_version), job.min_similarity)
+  claim is_true_to_job(result, job)
 
   var vocabulary = Vocabulary.new()
   old_texts = encode_version(edit vocabulary, job.old_version)
@@ -90,7 +89,7 @@ fn encode_version(edit vocabulary: Vocabulary, version: [Passage]) -> List<List<
 }
 
 fn amend_orders(job: Job, aligned: Alignment) -> List<Order> fails Problem {
-  proved require counts_old_words(aligned, job)
+  proved require is_true_to_job(aligned, job)
   claim if succeeds { are_right(result, job, aligned) }
 
   var fees = List<Fee>()
@@ -98,7 +97,7 @@ fn amend_orders(job: Job, aligned: Alignment) -> List<Order> fails Problem {
     invariant fees.size == at
     invariant every k in 0..at {
       is_priced(fees[k], job, aligned, job.assignments[k])
-        and pays_for_work_done(fees[k], job, job.assignments[k])
+        and is_fair(fees[k], job, job.assignments[k])
     }
 
     fees.push(fee_for(job, aligned, assignment))
@@ -130,20 +129,24 @@ fn amend_orders(job: Job, aligned: Alignment) -> List<Order> fails Problem {
 }
 
 fn fee_for(job: Job, aligned: Alignment, assignment: Assignment) -> Fee fails Problem {
-  proved require counts_old_words(aligned, job)
+  proved require is_true_to_job(aligned, job)
   claim if succeeds {
-    is_priced(result, job, aligned, assignment) and pays_for_work_done(result, job, assignment)
+    is_priced(result, job, aligned, assignment) and is_fair(result, job, assignment)
   }
 
   done = progress(job, aligned, assignment)
-  pricing.amend_fee(aligned, done, assignment.tariff()) catch _ {
+  fee = pricing.amend_fee(aligned, done, assignment.tariff()) catch _ {
     fail assignment.refusal(:amount_too_large)
   }
+
+  proof exact_fee_counts_words(fee, job, aligned, assignment)
+  proof exact_fee_needs_reuse(fee, job, aligned, assignment)
+  fee
 }
 
 // Returns the words done of each old passage.
 fn progress(job: Job, aligned: Alignment, assignment: Assignment) -> List<Size> fails Problem {
-  proved require counts_old_words(aligned, job)
+  proved require is_true_to_job(aligned, job)
   claim if succeeds { result == words_reported(job, assignment) }
 
   var done = List<Size>()

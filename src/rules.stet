@@ -12,6 +12,10 @@ spec fn words_reported(job: Job, assignment: Assignment) -> [Int] {
   })
 }
 
+spec fn is_true_to_job(aligned: Alignment, job: Job) -> Bool {
+  aligned.is_true_to(texts_of(job.old_version), texts_of(job.new_version), job.min_similarity)
+}
+
 spec fn Order.is_for(self, assignment: Assignment) -> Bool {
   @language == assignment.language
     and @translator == assignment.translator
@@ -25,23 +29,72 @@ spec fn is_priced(fee: Fee, job: Job, aligned: Alignment, assignment: Assignment
   fee.is_exact(aligned, words_reported(job, assignment), assignment.tariff())
 }
 
+spec fn are_right(orders: [Order], job: Job, aligned: Alignment) -> Bool {
+  orders.size == job.assignments.size and every at, assignment in job.assignments {
+    orders[at].is_for(assignment)
+      and is_priced(orders[at].fee, job, aligned, assignment)
+      and is_fair(orders[at].fee, job, assignment)
+      and gives_time(assignment, orders[at].extension)
+  }
+}
+
+// The rest are NOTES.md's rules. They compare an order with the job alone, and don't mention the
+// alignment, so that a mistake in the exact claims above can't hide here too.
+
 // Rule 1: the fee covers all that the translator reported as done.
 spec fn pays_for_work_done(fee: Fee, job: Job, assignment: Assignment) -> Bool {
   fee.amended.units >= assignment.tariff().cents(words_reported(job, assignment).sum(), 100)
 }
 
-spec fn are_right(orders: [Order], job: Job, aligned: Alignment) -> Bool {
-  orders.size == job.assignments.size and every at, assignment in job.assignments {
-    orders[at].is_for(assignment)
-      and is_priced(orders[at].fee, job, aligned, assignment)
-      and pays_for_work_done(orders[at].fee, job, assignment)
-      and gives_time(assignment, orders[at].extension)
+// Rule 2: what wasn't done of a text that has gone is credited. And at whatever price, no more
+// words are paid for than those done and those of the new version.
+spec fn credits_unneeded_work(fee: Fee, job: Job, assignment: Assignment) -> Bool {
+  old_texts = texts_of(job.old_version)
+  new_texts = texts_of(job.new_version)
+  done = words_reported(job, assignment)
+  unneeded = range_list(0, done.size)
+    .sum(i => if new_texts.has(old_texts[i]) { 0 } else { old_texts[i].size - done[i] })
+  fee.credited_words >= unneeded and words_paid(fee) <= done.sum() + word_count(job.new_version)
+}
+
+// Rule 4: the bands add up to the new version, and none of its words goes unpaid by being both
+// credited and carried over.
+spec fn bands_every_word(fee: Fee, job: Job) -> Bool {
+  fee.agreed_words == word_count(job.old_version)
+    and fee.charges.sum(charge => charge.words) == word_count(job.new_version)
+    and words_paid(fee) >= word_count(job.new_version)
+}
+
+// Rule 5: a discount's line is empty unless some new passage is as like translated text as that
+// discount asks.
+spec fn discounts_only_reuse(fee: Fee, job: Job, assignment: Assignment) -> Bool {
+  every charge in fee.charges {
+    if charge.band is :discounted(discount) and charge.words > 0 {
+      assignment.discounts.has(discount) and has_reuse(job, assignment, discount.min_similarity)
+    }
   }
 }
 
-// The alignment has each old passage's number of words.
-spec fn counts_old_words(aligned: Alignment, job: Job) -> Bool {
-  aligned.old_entries.size == job.old_version.size and every i, passage in job.old_version {
-    aligned.old_entries[i].words == words_of(passage.text).size
+spec fn has_reuse(job: Job, assignment: Assignment, min_similarity: Int) -> Bool {
+  any i, old_text in texts_of(job.old_version) {
+    words_reported(job, assignment)[i] > 0 and any new_text in texts_of(job.new_version) {
+      percent_alike(old_text, new_text) >= min_similarity
+    }
   }
+}
+
+spec fn word_count(version: [Passage]) -> Int { texts_of(version).sum(text => text.size) }
+
+// The words that are still under the agreed fee, and those that are charged for on top.
+spec fn words_paid(fee: Fee) -> Int {
+  fee.agreed_words
+    - fee.credited_words
+    + fee.charges.sum(charge => if charge.band is :carried_over { 0 } else { charge.words })
+}
+
+spec fn is_fair(fee: Fee, job: Job, assignment: Assignment) -> Bool {
+  pays_for_work_done(fee, job, assignment)
+    and credits_unneeded_work(fee, job, assignment)
+    and bands_every_word(fee, job)
+    and discounts_only_reuse(fee, job, assignment)
 }

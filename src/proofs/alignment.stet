@@ -83,3 +83,63 @@ pub proof fn numbering_changes_nothing(
     )
   }
 }
+
+// Both versions have the same number of kept words. This adds up a table that has a row for each
+// old passage and a column for each new one, first by rows and then by columns.
+pub proof fn kept_words_agree<T: Exact>(
+  aligned: Alignment,
+  old_texts: [List<T>],
+  new_texts: [List<T>],
+  threshold: Int,
+) {
+  require aligned.is_true_to(old_texts, new_texts, threshold)
+  claim aligned.old_entries.sum(entry => if entry.is_kept() { entry.words } else { 0 })
+    == aligned.new_entries.sum(entry => if entry.is_kept() { entry.words } else { 0 })
+
+  olds = aligned.old_entries
+  news = aligned.new_entries
+  rows = range_list(0, olds.size)
+  columns = range_list(0, news.size)
+  prove every i in rows {
+    kept_words(olds, i) == columns.sum(j => words_kept_as(olds, i, j))
+  } by {
+    one_partner(olds, i, news.size)
+  }
+
+  prove every j in columns {
+    kept_words(news, j) == rows.sum(i => words_kept_as(olds, i, j))
+  } by {
+    one_partner(news, j, olds.size)
+    sum_same(rows, i => words_kept_as(olds, i, j), i => words_kept_as(news, j, i))
+  }
+
+  sum_by_rows_or_columns(
+    rows,
+    columns,
+    (i, j) => words_kept_as(olds, i, j),
+    i => kept_words(olds, i),
+    j => kept_words(news, j),
+  )
+}
+
+proof fn one_partner(entries: [Entry], at: Int, count: Int) {
+  require 0 <= at < entries.size, count >= 0
+  claim range_list(0, count).sum(other => words_kept_as(entries, at, other))
+    == if entries[at].link is some(link) and link.partner < count {
+      kept_words(entries, at)
+    } else {
+      0
+    }
+}
+
+spec fn kept_words(entries: [Entry], at: Int) -> Int {
+  if entries.get(at) is some(entry) and entry.is_kept() { entry.words } else { 0 }
+}
+
+spec fn words_kept_as(entries: [Entry], at: Int, partner: Int) -> Int {
+  if entries.get(at)?.link is some(link) and link.partner == partner {
+    kept_words(entries, at)
+  } else {
+    0
+  }
+}
