@@ -38,6 +38,8 @@ pub data Extension {
 }
 
 pub fn amend(job: Job) -> Amendment fails Problem {
+  claim if succeeds { job.is_consistent() }
+
   // The alignment is true to the job's texts, and each order is exactly what follows from it.
   spec aligned = align_versions(job)
 

@@ -98,3 +98,21 @@ test "a relay has to lead back to the original, in time" {
     :due_before_relay("en"),
   )
 }
+
+fn refusal_of(take assignments: List<Assignment>) -> Text {
+  _ = amend(job_of("a", "x ".repeat(200), assignments)) catch problem { return "{problem}" }
+  "accepted"
+}
+
+test "a refusal that comes up while pricing says what's wrong" {
+  late = Assignment { ..assignment("en"), deadline: Date { year: 9999, month: 12, day: 1 } }
+  expect refusal_of([relayed("mt", "en")])
+    == "language mt: it is translated from en, which has no assignment"
+  expect refusal_of([relayed("mt", "en"), late])
+    == "language mt: it is due before en, which it is translated from"
+  expect refusal_of([assignment("en"), relayed("mt", "mt")])
+    == "language mt: its relays go round in a circle, and never reach the original"
+  expect refusal_of([Assignment { ..assignment("de"), rate: 900_000_000_000_000 }])
+    == "language de: an amount is too large to work out"
+  expect refusal_of([late]) == "language en: the deadline would be after the year 9999"
+}

@@ -92,8 +92,32 @@ fn LanguageProblem.message(self) -> Text {
   }
 }
 
+// Each number and language names one thing, and each assignment's terms and progress make sense.
+pub spec fn Job.is_consistent(self) -> Bool {
+  @old_version.all_distinct(passage => passage.number)
+    and @new_version.all_distinct(passage => passage.number)
+    and @assignments.all_distinct(assignment => assignment.language)
+    and every assignment in @assignments {
+      assignment.has_sound_discounts(@min_similarity)
+        and assignment.has_sound_progress(@old_version.map(passage => passage.number))
+    }
+}
+
+spec fn Assignment.has_sound_discounts(self, threshold: Int) -> Bool {
+  @discounts.all_distinct(discount => discount.min_similarity) and every discount in @discounts {
+    discount.min_similarity >= threshold or discount.pay_percent == 100
+  }
+}
+
+spec fn Assignment.has_sound_progress(self, old_numbers: [Text]) -> Bool {
+  (every number in @finished { old_numbers.has(number) })
+    and (every number, _ in @started { old_numbers.has(number) and not @finished.has(number) })
+}
+
 // Refuses a job that contradicts itself, since guessing what it meant could misprice an order.
 pub fn Job.check(self) fails Problem {
+  claim succeeds == @is_consistent()
+
   old_numbers = @old_version.map(passage => passage.number)
   if first_repeat(old_numbers) is some(number) { fail :repeated_old_number(number) }
   if first_repeat(@new_version.map(passage => passage.number)) is some(number) {
@@ -137,6 +161,8 @@ pub fn Assignment.refusal(self, take problem: LanguageProblem) -> Problem {
 }
 
 fn Assignment.discount_problem(self, threshold: Threshold) -> LanguageProblem? {
+  claim (result is none) == @has_sound_discounts(threshold)
+
   if first_repeat(@discounts.map(discount => discount.min_similarity)) is some(percent) {
     return :repeated_discount(percent)
   }
@@ -152,6 +178,8 @@ fn Assignment.discount_problem(self, threshold: Threshold) -> LanguageProblem? {
 }
 
 fn Assignment.progress_problem(self, old_numbers: Set<Text>) -> LanguageProblem? {
+  claim (result is none) == @has_sound_progress(old_numbers.keys())
+
   for number in @finished {
     if not old_numbers.has(number) { return :unknown_passage(number) }
   }
@@ -165,8 +193,12 @@ fn Assignment.progress_problem(self, old_numbers: Set<Text>) -> LanguageProblem?
 }
 
 fn first_repeat<T: Key + Copy + Owned>(items: [T]) -> T? {
+  claim (result is none) == items.all_distinct(item => item)
+
   var seen = Set<T>()
-  for item in items {
+  for at, item in items {
+    invariant seen.keys() == items[..at]
+
     if seen.has(item) { return item }
     seen.add(item)
   }
@@ -185,6 +217,7 @@ pub fn Assignment.tariff(self) -> Tariff {
 pub fn Assignment.words_done(self, number: Str, words: Size) -> Size fails Problem {
   claim if succeeds { result <= words }
   claim if @finished.has(number) { succeeds and result == words }
+  claim fails == (not @finished.has(number) and (@started.get(number) else 0) > words)
 
   if @finished.has(number) { return words }
   done = @started.get(number) else return 0

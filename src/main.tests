@@ -65,6 +65,8 @@ test "a bad job is refused with its reason, and prints no order" with scenarios 
       `"2": -7`,
       `"assignments[1].started.*, line 43": must be at least 0, and not too large`,
     )
+    expect_refusal(`["1"]`, `["1", "1"]`, `"assignments[1].finished[1]": appears twice`)
+    expect_refusal(`"2": 7`, `"2": 7, "2": 1`, `"assignments[1].started.*, line 43": appears twice`)
     expect_refusal(`"2": 7`, `"2": 70`, "language lv: more words are done than the 14 in passage 2")
   })
 }
