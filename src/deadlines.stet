@@ -1,7 +1,7 @@
 // Turns a revision's extra work into working days, and those into a later deadline.
 import time { Date, DayNumber }
 import ./distance { Percent }
-import ./pricing { Band, Fee }
+import ./pricing { Band, Charge, Fee }
 import ./tariff { LengthPercent }
 
 pub type WordsPerDay = Int where it >= 1
@@ -16,10 +16,27 @@ fn effort_percent(band: Band) -> Percent {
   }
 }
 
+// These are the fewest whole days that hold the charged words, less the credited ones.
+pub spec fn are_days_needed(days: Int, fee: Fee, length_percent: Int, words_per_day: Int) -> Bool {
+  work = (fee.charges.sum(charge => work_of(charge)) - fee.credited_words * 100) * length_percent
+  a_day = words_per_day * 10_000
+  days >= 0 and days * a_day >= work and (days == 0 or (days - 1) * a_day < work)
+}
+
+// In hundredths of a new word. This doesn't call `effort_percent`, since it's what checks that.
+spec fn work_of(charge: Charge) -> Int {
+  if charge.band is :discounted(discount) {
+    charge.words * max(discount.pay_percent, 100 - discount.min_similarity)
+  } else if charge.band is :full_rate {
+    charge.words * 100
+  } else {
+    0
+  }
+}
+
 // Returns the whole days that the charged words take, beyond the time that the credited ones free.
 pub fn extra_days(fee: Fee, length_percent: LengthPercent, words_per_day: WordsPerDay) -> Size {
-  claim result * words_per_day * 10_000 >= net_effort(fee) * length_percent
-  claim result == 0 or (result - 1) * words_per_day * 10_000 < net_effort(fee) * length_percent
+  claim are_days_needed(result, fee, length_percent, words_per_day)
 
   effort = net_effort(fee) * length_percent
   if effort <= 0 { return 0 }
@@ -28,6 +45,8 @@ pub fn extra_days(fee: Fee, length_percent: LengthPercent, words_per_day: WordsP
 
 // In hundredths of a new word.
 fn net_effort(fee: Fee) -> Int {
+  claim result == fee.charges.sum(charge => work_of(charge)) - fee.credited_words * 100
+
   fee.charges.sum(charge => charge.words * effort_percent(charge.band)) - fee.credited_words * 100
 }
 
@@ -35,6 +54,10 @@ fn net_effort(fee: Fee) -> Int {
 pub type Calendar { holidays: Set<DayNumber> }
 
 pub fn Calendar.new(holidays: [Date]) -> Calendar {
+  claim every date: Date {
+    result.is_working_day(date.day_number()) == (date.weekday() <= 5 and not holidays.has(date))
+  }
+
   Calendar { holidays: Set.of(holidays.map(date => date.day_number())) }
 }
 
@@ -43,16 +66,26 @@ fn Calendar.is_working_day(self, day: Int) -> Bool {
   is_weekday and not (DayNumber.of(day) is some(number) and @holidays.has(number))
 }
 
+// The date is `days` working days after the deadline, or after the revision if that came later.
+pub spec fn Calendar.is_extension(
+  self,
+  date: Date,
+  deadline: Date,
+  revised_on: Date,
+  days: Int,
+) -> Bool {
+  if days == 0 { return date == deadline }
+  start = max(deadline.day_number(), revised_on.day_number())
+  date.day_number() > start
+    and @is_working_day(date.day_number())
+    and @working_days(start, date.day_number()) == days
+}
+
 // Adds working days to a deadline. They count from the revision if that came after the deadline,
 // since days that have already passed are no use. Returns none for a date after the year 9999.
 pub fn Calendar.extend(self, deadline: Date, revised_on: Date, days: Size) -> Date? {
   claim if days == 0 { result == deadline }
-  claim if days > 0 and result is some(date) {
-    date.day_number() > max(deadline.day_number(), revised_on.day_number())
-      and @is_working_day(date.day_number())
-      and @working_days(max(deadline.day_number(), revised_on.day_number()), date.day_number())
-        == days
-  }
+  claim if result is some(date) { @is_extension(date, deadline, revised_on, days) }
 
   if days == 0 { return deadline }
   start = max(deadline.day_number(), revised_on.day_number())

@@ -1,4 +1,3 @@
-import ./pricing { Charge }
 import ./samples { january }
 import ./tariff { Discount }
 
