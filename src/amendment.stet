@@ -48,7 +48,7 @@ pub fn amend(job: Job) -> Amendment fails Problem {
   claim if succeeds {
     result.revised_on == job.revised_on
       and result.currency == job.currency
-      and are_right(result.orders, job, aligned)
+      and are_right(result.orders, job, aligned, Calendar.new(job.holidays))
   }
 
   job.check()
@@ -92,7 +92,7 @@ fn encode_version(edit vocabulary: Vocabulary, version: [Passage]) -> List<List<
 
 fn amend_orders(job: Job, aligned: Alignment) -> List<Order> fails Problem {
   proved require is_true_to_job(aligned, job)
-  claim if succeeds { are_right(result, job, aligned) }
+  claim if succeeds { are_right(result, job, aligned, Calendar.new(job.holidays)) }
 
   var fees = List<Fee>()
   for at, assignment in job.assignments {
@@ -161,18 +161,24 @@ fn progress(job: Job, aligned: Alignment, assignment: Assignment) -> List<Size> 
   done
 }
 
-spec fn gives_time(assignment: Assignment, extension: Extension) -> Bool {
-  extension.amended_deadline.day_number() >= assignment.deadline.day_number()
-}
-
 fn extend_deadlines(job: Job, fees: [Fee]) -> List<Extension> fails Problem {
-  claim if succeeds {
-    result.size == job.assignments.size
-      and every at, assignment in job.assignments { gives_time(assignment, result[at]) }
-  }
+  proved require fees.size == job.assignments.size
+  claim if succeeds { are_timed(result, fees, job, Calendar.new(job.holidays)) }
 
   var own_days = List<Size>(), sources = List<Size?>()
   for at, assignment in job.assignments {
+    invariant own_days.size == at and sources.size == at
+    invariant every k in 0..at {
+      deadlines.are_days_needed(
+        own_days[k],
+        fees[k],
+        job.assignments[k].tariff().length_percent,
+        job.assignments[k].words_per_day,
+      )
+    }
+
+    invariant every k in 0..at { job.is_source(job.assignments[k], sources[k]) }
+
     length_percent = assignment.tariff().length_percent
     own_days.push(deadlines.extra_days(fees[at], length_percent, assignment.words_per_day))
     sources.push(job.source_of(assignment))
@@ -186,7 +192,11 @@ fn extend_deadlines(job: Job, fees: [Fee]) -> List<Extension> fails Problem {
   var extensions = List<Extension>()
   for at, assignment in job.assignments {
     invariant extensions.size == at
-    invariant every k in 0..at { gives_time(job.assignments[k], extensions[k]) }
+    invariant every k in 0..at {
+      is_timed(extensions[k], fees[k], job, calendar, job.assignments[k])
+        and extensions[k].working_days == days[k]
+        and extensions[k].waiting_days == days[k] - own_days[k]
+    }
 
     amended_deadline = calendar.extend(assignment.deadline, job.revised_on, days[at])
       else fail assignment.refusal(:deadline_too_late)
@@ -196,6 +206,10 @@ fn extend_deadlines(job: Job, fees: [Fee]) -> List<Extension> fails Problem {
       waiting_days: days[at] - own_days[at],
       amended_deadline,
     })
+  }
+
+  prove every at in 0..job.assignments.size { waits_for_source(extensions, job, calendar, at) } by {
+    if sources[at] is some(from) { relay_is_timed(extensions, fees, job, calendar, at, from) }
   }
 
   extensions

@@ -116,3 +116,12 @@ test "a refusal that comes up while pricing says what's wrong" {
     == "language de: an amount is too large to work out"
   expect refusal_of([late]) == "language en: the deadline would be after the year 9999"
 }
+
+test "a source that was due before the revision passes on its extra days, not the days since" {
+  english = Assignment { ..finished("en", ["1"]), deadline: january(4) }
+  maltese = Assignment { ..relayed("mt", "en"), deadline: january(15) }
+  var job = job_of("a", "a|w x y z", [english, maltese])
+  job.revised_on = january(14)
+  expect amend(job).orders.map(order => order.extension.amended_deadline)
+    == [january(15), january(19)]
+}

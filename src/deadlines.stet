@@ -1,4 +1,6 @@
 // Turns a revision's extra work into working days, and those into a later deadline.
+part proofs/deadlines
+
 import time { Date, DayNumber }
 import ./distance { Percent }
 import ./pricing { Band, Charge, Fee }
@@ -101,49 +103,8 @@ pub fn Calendar.extend(self, deadline: Date, revised_on: Date, days: Size) -> Da
   Date.from_day_number(day)
 }
 
-// A relay language isn't due before its source and gets at least its days, so it stays no earlier.
-pub proof fn extending_keeps_order(
-  calendar: Calendar,
-  revised_on: Date,
-  source_deadline: Date,
-  source_days: Size,
-  deadline: Date,
-  days: Size,
-) {
-  require source_deadline.day_number() <= deadline.day_number(), source_days <= days
-  claim if calendar.extend(source_deadline, revised_on, source_days) is some(source_date)
-      and calendar.extend(deadline, revised_on, days) is some(date) {
-    source_date.day_number() <= date.day_number()
-  }
-
-  if calendar.extend(source_deadline, revised_on, source_days) is some(source_date)
-      and calendar.extend(deadline, revised_on, days) is some(date) {
-    source_start = max(source_deadline.day_number(), revised_on.day_number())
-    start = max(deadline.day_number(), revised_on.day_number())
-    longer_span_has_more(
-      calendar,
-      source_start,
-      start,
-      date.day_number(),
-      source_date.day_number() - 1,
-    )
-  }
-}
-
-proof fn longer_span_has_more(calendar: Calendar, early: Int, start: Int, end: Int, late: Int) {
-  decreases late - early
-  claim calendar.working_days(early, late) >= 0
-  claim if early <= start and end <= late {
-    calendar.working_days(start, end) <= calendar.working_days(early, late)
-  }
-
-  if late > early {
-    longer_span_has_more(calendar, early, start, min(end, late - 1), late - 1)
-  }
-}
-
 // Counts the working days after `start`, up to and including `end`.
-spec fn Calendar.working_days(self, start: Int, end: Int) -> Int {
+pub spec fn Calendar.working_days(self, start: Int, end: Int) -> Int {
   decreases end - start
 
   if end <= start { return 0 }

@@ -135,16 +135,18 @@ pub fn Job.check(self) fails Problem {
   }
 }
 
+// `source` is the assignment that this one names as its relay, and isn't due after it.
+pub spec fn Job.is_source(self, assignment: Assignment, source: Size?) -> Bool {
+  relay = assignment.relay else return source is none
+  source is some(at)
+    and at < @assignments.size
+    and @assignments[at].language == relay.language
+    and @assignments[at].deadline.day_number() <= assignment.deadline.day_number()
+}
+
 // Returns the position of the assignment that this one works from, or none if that's the original.
 pub fn Job.source_of(self, assignment: Assignment) -> Size? fails Problem {
-  claim if succeeds {
-    match assignment.relay {
-      none => result is none
-      some(relay) => result is some(at)
-        and at < @assignments.size
-        and @assignments[at].language == relay.language
-    }
-  }
+  claim if succeeds { @is_source(assignment, result) }
 
   relay = try assignment.relay
   at = @assignments.find_where(other => other.language == relay.language)

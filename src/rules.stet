@@ -29,13 +29,55 @@ spec fn is_priced(fee: Fee, job: Job, aligned: Alignment, assignment: Assignment
   fee.is_exact(aligned, words_reported(job, assignment), assignment.tariff())
 }
 
-spec fn are_right(orders: [Order], job: Job, aligned: Alignment) -> Bool {
-  orders.size == job.assignments.size and every at, assignment in job.assignments {
-    orders[at].is_for(assignment)
-      and is_priced(orders[at].fee, job, aligned, assignment)
-      and is_fair(orders[at].fee, job, assignment)
-      and gives_time(assignment, orders[at].extension)
+// The days are the language's own plus those that it waits, and the deadline moves by just those.
+spec fn is_timed(
+  extension: Extension,
+  fee: Fee,
+  job: Job,
+  calendar: Calendar,
+  assignment: Assignment,
+) -> Bool {
+  extension.agreed_deadline == assignment.deadline
+    and deadlines.are_days_needed(
+      extension.working_days - extension.waiting_days,
+      fee,
+      assignment.tariff().length_percent,
+      assignment.words_per_day,
+    )
+    and calendar.is_extension(
+      extension.amended_deadline, assignment.deadline, job.revised_on, extension.working_days,
+    )
+}
+
+// A relay language waits for all the days of the one that it names, and no other language waits.
+spec fn waits_for_source(extensions: [Extension], job: Job, calendar: Calendar, at: Int) -> Bool {
+  require 0 <= at < job.assignments.size, extensions.size == job.assignments.size
+
+  relay = job.assignments[at].relay else return extensions[at].waiting_days == 0
+  any from, source in job.assignments {
+    source.language == relay.language
+      and extensions[at].waiting_days == extensions[from].working_days
+      and leaves_own_days(extensions[from], extensions[at], calendar)
   }
+}
+
+spec fn are_timed(extensions: [Extension], fees: [Fee], job: Job, calendar: Calendar) -> Bool {
+  extensions.size == job.assignments.size
+    and fees.size == job.assignments.size
+    and every at, assignment in job.assignments {
+      is_timed(extensions[at], fees[at], job, calendar, assignment)
+        and waits_for_source(extensions, job, calendar, at)
+        and gives_time(assignment, extensions[at])
+    }
+}
+
+spec fn are_right(orders: [Order], job: Job, aligned: Alignment, calendar: Calendar) -> Bool {
+  are_timed(orders.map(order => order.extension), orders.map(order => order.fee), job, calendar)
+    and every at, assignment in job.assignments {
+      orders[at].is_for(assignment)
+        and is_priced(orders[at].fee, job, aligned, assignment)
+        and is_fair(orders[at].fee, job, assignment)
+    }
 }
 
 // The rest are NOTES.md's rules. They compare an order with the job alone, and don't mention the
@@ -81,6 +123,20 @@ spec fn has_reuse(job: Job, assignment: Assignment, min_similarity: Int) -> Bool
       percent_alike(old_text, new_text) >= min_similarity
     }
   }
+}
+
+// Rule 6: a deadline never comes forward.
+spec fn gives_time(assignment: Assignment, extension: Extension) -> Bool {
+  extension.amended_deadline.day_number() >= assignment.deadline.day_number()
+}
+
+// Rule 6: a relay language is never due before its source, and still has its own extra days after
+// the source's new deadline.
+spec fn leaves_own_days(source: Extension, extension: Extension, calendar: Calendar) -> Bool {
+  arrival = source.amended_deadline.day_number()
+  due = extension.amended_deadline.day_number()
+  arrival <= due
+    and calendar.working_days(arrival, due) >= extension.working_days - extension.waiting_days
 }
 
 spec fn word_count(version: [Passage]) -> Int { texts_of(version).sum(text => text.size) }

@@ -35,3 +35,30 @@ proof fn exact_fee_needs_reuse(fee: Fee, job: Job, aligned: Alignment, assignmen
     }
   }
 }
+
+proof fn relay_is_timed(
+  extensions: [Extension],
+  fees: [Fee],
+  job: Job,
+  calendar: Calendar,
+  at: Size,
+  from: Size,
+) {
+  require extensions.size == job.assignments.size, fees.size == job.assignments.size
+  require at < job.assignments.size, job.is_source(job.assignments[at], from)
+  require is_timed(extensions[at], fees[at], job, calendar, job.assignments[at])
+  require is_timed(extensions[from], fees[from], job, calendar, job.assignments[from])
+  require extensions[at].waiting_days == extensions[from].working_days
+  claim waits_for_source(extensions, job, calendar, at)
+
+  deadlines.extending_leaves_own_days(
+    calendar,
+    job.revised_on,
+    job.assignments[from].deadline,
+    extensions[from].amended_deadline,
+    extensions[from].working_days,
+    job.assignments[at].deadline,
+    extensions[at].amended_deadline,
+    extensions[at].working_days,
+  )
+}

@@ -1,0 +1,77 @@
+// Lemmas about counting working days.
+part of deadlines
+
+// A relay language isn't due before its source and gets at least its days, so it stays no earlier.
+pub proof fn extending_keeps_order(
+  calendar: Calendar,
+  revised_on: Date,
+  source_deadline: Date,
+  source_days: Size,
+  deadline: Date,
+  days: Size,
+) {
+  require source_deadline.day_number() <= deadline.day_number(), source_days <= days
+  claim if calendar.extend(source_deadline, revised_on, source_days) is some(source_date)
+      and calendar.extend(deadline, revised_on, days) is some(date) {
+    source_date.day_number() <= date.day_number()
+  }
+
+  if calendar.extend(source_deadline, revised_on, source_days) is some(source_date)
+      and calendar.extend(deadline, revised_on, days) is some(date) {
+    source_start = max(source_deadline.day_number(), revised_on.day_number())
+    start = max(deadline.day_number(), revised_on.day_number())
+    longer_span_has_more(
+      calendar,
+      source_start,
+      start,
+      date.day_number(),
+      source_date.day_number() - 1,
+    )
+  }
+}
+
+proof fn longer_span_has_more(calendar: Calendar, early: Int, start: Int, end: Int, late: Int) {
+  decreases late - early
+  claim calendar.working_days(early, late) >= 0
+  claim if early <= start and end <= late {
+    calendar.working_days(start, end) <= calendar.working_days(early, late)
+  }
+
+  if late > early {
+    longer_span_has_more(calendar, early, start, min(end, late - 1), late - 1)
+  }
+}
+
+// A relay language's own days are all left to it after its source's new deadline.
+pub proof fn extending_leaves_own_days(
+  calendar: Calendar,
+  revised_on: Date,
+  source_deadline: Date,
+  source_date: Date,
+  source_days: Int,
+  deadline: Date,
+  date: Date,
+  days: Int,
+) {
+  require source_deadline.day_number() <= deadline.day_number(), 0 <= source_days <= days
+  require calendar.is_extension(source_date, source_deadline, revised_on, source_days)
+  require calendar.is_extension(date, deadline, revised_on, days)
+  claim source_date.day_number() <= date.day_number()
+  claim calendar.working_days(source_date.day_number(), date.day_number()) >= days - source_days
+
+  source_start = max(source_deadline.day_number(), revised_on.day_number())
+  start = max(deadline.day_number(), revised_on.day_number())
+  source_end = source_date.day_number()
+  end = date.day_number()
+  longer_span_has_more(calendar, source_start, start, end, source_end - 1)
+  longer_span_has_more(calendar, source_start, start, end, end)
+  longer_span_has_more(calendar, source_end, start, end, end)
+  spans_add_up(calendar, source_start, source_end, end)
+}
+
+proof fn spans_add_up(calendar: Calendar, start: Int, middle: Int, end: Int) {
+  claim if start <= middle <= end {
+    calendar.working_days(start, end)
+      == calendar.working_days(start, middle) + calendar.working_days(middle, end)
+  }
+}
