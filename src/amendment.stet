@@ -51,6 +51,11 @@ pub fn amend(job: Job) -> Amendment fails Problem {
       and are_right(result.orders, job, aligned, Calendar.new(job.holidays))
   }
 
+  // Moving and renumbering passages changes no fee and no deadline.
+  claim if succeeds and only_moves(job) {
+    every at, assignment in job.assignments { is_as_agreed(result.orders[at], assignment) }
+  }
+
   job.check()
   orders = amend_orders(job, align_versions(job))
   Amendment { revised_on: job.revised_on, currency: job.currency, orders }
@@ -93,6 +98,9 @@ fn encode_version(edit vocabulary: Vocabulary, version: [Passage]) -> List<List<
 fn amend_orders(job: Job, aligned: Alignment) -> List<Order> fails Problem {
   proved require is_true_to_job(aligned, job)
   claim if succeeds { are_right(result, job, aligned, Calendar.new(job.holidays)) }
+  claim if succeeds and only_moves(job) {
+    every at, assignment in job.assignments { is_as_agreed(result[at], assignment) }
+  }
 
   var fees = List<Fee>()
   for at, assignment in job.assignments {
@@ -101,6 +109,8 @@ fn amend_orders(job: Job, aligned: Alignment) -> List<Order> fails Problem {
       is_priced(fees[k], job, aligned, job.assignments[k])
         and is_fair(fees[k], job, job.assignments[k])
     }
+
+    invariant if only_moves(job) { fees.all(fee => costs_nothing(fee)) }
 
     fees.push(fee_for(job, aligned, assignment))
   }
@@ -136,6 +146,17 @@ fn fee_for(job: Job, aligned: Alignment, assignment: Assignment) -> Fee fails Pr
     is_priced(result, job, aligned, assignment) and is_fair(result, job, assignment)
   }
 
+  claim if succeeds and only_moves(job) { costs_nothing(result) }
+
+  prove if only_moves(job) { aligned.keeps_everything() } by {
+    alignment.reordering_keeps_everything(
+      aligned,
+      texts_of(job.old_version),
+      texts_of(job.new_version),
+      job.min_similarity,
+    )
+  }
+
   done = progress(job, aligned, assignment)
   fee = pricing.amend_fee(aligned, done, assignment.tariff()) catch _ {
     fail assignment.refusal(:amount_too_large)
@@ -164,6 +185,9 @@ fn progress(job: Job, aligned: Alignment, assignment: Assignment) -> List<Size> 
 fn extend_deadlines(job: Job, fees: [Fee]) -> List<Extension> fails Problem {
   proved require fees.size == job.assignments.size
   claim if succeeds { are_timed(result, fees, job, Calendar.new(job.holidays)) }
+  claim if succeeds and fees.all(fee => costs_nothing(fee)) {
+    result.all(extension => extension.working_days == 0)
+  }
 
   var own_days = List<Size>(), sources = List<Size?>()
   for at, assignment in job.assignments {
@@ -178,6 +202,7 @@ fn extend_deadlines(job: Job, fees: [Fee]) -> List<Extension> fails Problem {
     }
 
     invariant every k in 0..at { job.is_source(job.assignments[k], sources[k]) }
+    invariant if fees.all(fee => costs_nothing(fee)) { own_days.all(days => days == 0) }
 
     length_percent = assignment.tariff().length_percent
     own_days.push(deadlines.extra_days(fees[at], length_percent, assignment.words_per_day))

@@ -175,7 +175,9 @@ pub fn amend_fee(alignment: Alignment, done: [Size], tariff: Tariff) -> Fee fail
 
   // A revision that only moves passages costs nothing.
   claim if succeeds and alignment.keeps_everything() {
-    result.amended == result.agreed and result.credited_words == 0
+    result.amended == result.agreed
+      and result.credited_words == 0
+      and result.charges.all(charge => charge.band is :carried_over or charge.words == 0)
   }
 
   var agreed_words: Size = 0, credited: Size = 0

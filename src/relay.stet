@@ -17,6 +17,8 @@ pub fn total_days(own_days: [Size], sources: [Size?]) -> List<Size> fails Circul
     }
   }
 
+  claim if succeeds and own_days.all(days => days == 0) { result.all(days => days == 0) }
+
   var totals = List.filled(own_days.size, Size(0)), is_settled = List.filled(own_days.size, false)
   while is_settled.find(false) is some(waiting) {
     invariant every k, source in sources {
@@ -28,6 +30,8 @@ pub fn total_days(own_days: [Size], sources: [Size?]) -> List<Size> fails Circul
         }
       }
     }
+
+    invariant if own_days.all(days => days == 0) { totals.all(days => days == 0) }
 
     at = next_ready(sources, is_settled) else fail Circular { at: waiting }
     totals[at] = own_days[at] + if sources[at] is some(from) { totals[from] } else { 0 }

@@ -99,6 +99,23 @@ spec fn credits_unneeded_work(fee: Fee, job: Job, assignment: Assignment) -> Boo
   fee.credited_words >= unneeded and words_paid(fee) <= done.sum() + word_count(job.new_version)
 }
 
+// Rule 3: the new version has the same passages, in any order and with any numbers.
+spec fn only_moves(job: Job) -> Bool {
+  is_permutation(texts_of(job.old_version), texts_of(job.new_version))
+}
+
+spec fn is_as_agreed(order: Order, assignment: Assignment) -> Bool {
+  costs_nothing(order.fee)
+    and order.extension.working_days == 0
+    and order.extension.amended_deadline == assignment.deadline
+}
+
+spec fn costs_nothing(fee: Fee) -> Bool {
+  fee.amended == fee.agreed
+    and fee.credited_words == 0
+    and fee.charges.all(charge => charge.band is :carried_over or charge.words == 0)
+}
+
 // Rule 4: the bands add up to the new version, and none of its words goes unpaid by being both
 // credited and carried over.
 spec fn bands_every_word(fee: Fee, job: Job) -> Bool {
