@@ -125,6 +125,10 @@ fn amend_orders(job: Job, aligned: Alignment) -> List<Order> fails Problem {
         and orders[k].extension == extensions[k]
     }
 
+    invariant every k in 0..at {
+      is_explained(orders[k].passages, job, aligned, job.assignments[k])
+    }
+
     orders.push(Order {
       language: assignment.language,
       translator: assignment.translator,

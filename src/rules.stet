@@ -29,6 +29,15 @@ spec fn is_priced(fee: Fee, job: Job, aligned: Alignment, assignment: Assignment
   fee.is_exact(aligned, words_reported(job, assignment), assignment.tariff())
 }
 
+spec fn is_explained(
+  passages: [Change],
+  job: Job,
+  aligned: Alignment,
+  assignment: Assignment,
+) -> Bool {
+  changes.explains(passages, job, aligned, words_reported(job, assignment), assignment.tariff())
+}
+
 // The days are the language's own plus those that it waits, and the deadline moves by just those.
 spec fn is_timed(
   extension: Extension,
@@ -77,6 +86,7 @@ spec fn are_right(orders: [Order], job: Job, aligned: Alignment, calendar: Calen
       orders[at].is_for(assignment)
         and is_priced(orders[at].fee, job, aligned, assignment)
         and is_fair(orders[at].fee, job, assignment)
+        and is_explained(orders[at].passages, job, aligned, assignment)
     }
 }
 
