@@ -35,6 +35,7 @@ pub spec fn Alignment.is_true_to<T: Exact>(
     and describes(@new_entries, new_texts, @old_entries, old_texts)
     and @measures_edits(old_texts, new_texts, threshold)
     and @misses_no_copy(old_texts, new_texts)
+    and @misses_no_edit(old_texts, new_texts, threshold)
 }
 
 // The entries count the texts' words, each link is returned by its partner, and a passage is kept
@@ -88,6 +89,24 @@ spec fn Alignment.misses_no_copy<T: Exact>(
     }
 }
 
+// No deleted passage is so like a new one that they should have been a pair.
+spec fn Alignment.misses_no_edit<T: Exact>(
+  self,
+  old_texts: [List<T>],
+  new_texts: [List<T>],
+  threshold: Int,
+) -> Bool {
+  @old_entries.size == old_texts.size
+    and @new_entries.size == new_texts.size
+    and every i in 0..old_texts.size {
+      every j in 0..new_texts.size {
+        if @old_entries[i].link is none and @new_entries[j].link is none {
+          percent_alike(old_texts[i], new_texts[j]) < threshold
+        }
+      }
+    }
+}
+
 pub fn align(old_texts: [List<Word>], new_texts: [List<Word>], threshold: Threshold) -> Alignment {
   claim result.is_true_to(old_texts, new_texts, threshold)
 
@@ -95,7 +114,8 @@ pub fn align(old_texts: [List<Word>], new_texts: [List<Word>], threshold: Thresh
   var matching = pair_identical(old_texts, new_texts)
   pairs = similar.find_pairs(old_texts, new_texts, matching, threshold)
   spec identical_pairs = matching
-  for (i, j) in pairs {
+  for count, (i, j) in pairs {
+    invariant every pair in pairs[..count] { matching.new_of.get(pair.0) == some(some(pair.1)) }
     invariant matching.extends(identical_pairs)
     invariant every k, partner in matching.old_of {
       if partner is some(at) { percent_alike(old_texts[at], new_texts[k]) >= threshold }

@@ -1,4 +1,6 @@
 // Measures how alike two passages are, by word edit distance.
+part proofs/distance
+
 import ./words { Word, spells }
 
 pub type Percent = Int where 0 <= it <= 100
@@ -22,49 +24,6 @@ pub spec fn percent_alike<T: Exact>(a: [T], b: [T]) -> Int {
 
   longer = max(a.size, b.size)
   if longer == 0 { 100 } else { (longer - levenshtein(a, b, a.size, b.size)) * 100 / longer }
-}
-
-proof fn zero_only_if_same<T: Exact>(a: [T], b: [T], n: Int) {
-  require 0 <= n <= a.size, n <= b.size
-  claim (levenshtein(a, b, n, n) == 0) == every k in 0..n { a[k] == b[k] }
-
-  if n > 0 { zero_only_if_same(a, b, n - 1) }
-}
-
-pub proof fn alike_both_ways<T: Exact>(a: [T], b: [T]) {
-  claim percent_alike(a, b) == percent_alike(b, a)
-
-  same_both_ways(a, b, a.size, b.size)
-}
-
-proof fn same_both_ways<T: Exact>(a: [T], b: [T], i: Int, j: Int) {
-  require 0 <= i <= a.size, 0 <= j <= b.size
-  claim levenshtein(a, b, i, j) == levenshtein(b, a, j, i)
-}
-
-// Similarity only depends on which words are equal, so numbering the words doesn't change it.
-pub proof fn numbering_keeps_similarity(
-  spellings: [Text],
-  a: [Word],
-  b: [Word],
-  a_words: [Text],
-  b_words: [Text],
-) {
-  require spellings.all_distinct(word => word)
-  require spells(spellings, a, a_words), spells(spellings, b, b_words)
-  claim percent_alike(a, b) == percent_alike(a_words, b_words)
-  claim (a == b) == (a_words == b_words)
-
-  same_comparisons(a, b, a_words, b_words, a.size, b.size)
-}
-
-proof fn same_comparisons(a: [Word], b: [Word], a_words: [Text], b_words: [Text], i: Int, j: Int) {
-  require 0 <= i <= a.size, 0 <= j <= b.size, a.size == a_words.size, b.size == b_words.size
-  require every m in 0..a.size {
-    every n in 0..b.size { (a[m] == b[n]) == (a_words[m] == b_words[n]) }
-  }
-
-  claim levenshtein(a, b, i, j) == levenshtein(a_words, b_words, i, j)
 }
 
 // Returns the fewest words that have to be inserted, removed or replaced to turn a into b.

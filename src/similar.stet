@@ -3,12 +3,19 @@
 // Listing every pair in order would take quadratic memory. But two passages that are each other's
 // best partner get paired in that order whatever else happens, so this follows a chain of best
 // partners until it comes to such a pair (the nearest-neighbor chain algorithm).
-import ./distance { Percent, percent_alike, similarity }
+part proofs/similar
+
+import ./distance { Percent, percent_alike, similarity, words_in_common }
 import ./matching { Matching }
 import ./words { Word }
 
 // How similar two passages must be for one to count as an edit of the other.
 pub type Threshold = Int where 1 <= it <= 100
+
+// Equal texts are left out, since they were paired before this module was called.
+pub spec fn is_edit(text: [Word], other: [Word], threshold: Int) -> Bool {
+  text != other and percent_alike(text, other) >= threshold
+}
 
 // Returns the pairs, as old and new positions, among the passages that `matching` leaves free.
 pub fn find_pairs(
@@ -23,15 +30,38 @@ pub fn find_pairs(
       and percent_alike(old_texts[pair.0], new_texts[pair.1]) >= threshold
   }
 
+  // No two passages that are left over are alike enough to be a pair.
+  claim every i, old_text in old_texts {
+    every j, new_text in new_texts {
+      if is_edit(old_text, new_text, threshold) {
+        matching.new_of.get(i) is some(some(_))
+          or matching.old_of.get(j) is some(some(_))
+          or result.any(pair => pair.0 == i or pair.1 == j)
+      }
+    }
+  }
+
   var old_side = Side.new(old_texts, matching.new_of, List.filled_by(old_texts.size, i => i))
   var new_side = Side.new(new_texts, matching.old_of, expected_places(matching))
   var pairs = List<(Size, Size)>()
   for first in 0..old_texts.size {
+    invariant is_searching(old_side, new_side, old_texts, new_texts, matching, pairs)
+    invariant every k in 0..first {
+      not old_side.is_free[k] or new_side.has_no_partner(old_texts[k], threshold)
+    }
+
     if not old_side.is_free[first] { continue }
 
     // The chain alternates between the versions, and begins in the old one.
     var chain: List<Size> = [first]
     while chain.last() is some(last) {
+      invariant is_searching(old_side, new_side, old_texts, new_texts, matching, pairs)
+      invariant every k in 0..first {
+        not old_side.is_free[k] or new_side.has_no_partner(old_texts[k], threshold)
+      }
+
+      invariant if chain.is_empty() { not old_side.is_free[first] } else { chain[0] == first }
+
       is_old = chain.size % 2 == 1
       best = if is_old {
         new_side.best_partner(old_texts[last], old_side.places[last], threshold)
@@ -39,7 +69,14 @@ pub fn find_pairs(
         old_side.best_partner(new_texts[last], new_side.places[last], threshold)
       }
 
-      partner = best else break  // Only `first` can have none, since the others have a neighbor.
+      partner = best else {
+        if chain.size > 1 {
+          panic("a later passage in the chain could pair with the one before it")
+        }
+
+        break
+      }
+
       if chain.get(chain.size - 2) == partner {
         (i, j) = if is_old { (last, partner) } else { (partner, last) }
         proof distance.alike_both_ways(old_texts[i], new_texts[j])
@@ -79,11 +116,25 @@ type Side {
 data Use { passage: Size, count: Int }
 
 fn Side.new(texts: [List<Word>], partners: [Size?], take places: List<Int>) -> Side {
+  require partners.size == texts.size
+  claim result.is_indexed() and result.texts == texts
+  claim result.is_free == partners.map(partner => partner is none)
+
   is_free = partners.map(partner => partner is none)
   var uses = Map<Word, List<Use>>()
   for passage, text in texts {
+    invariant has_no_negative_count(uses)
+    invariant every k in 0..passage { not is_free[k] or indexes(uses, k, texts[k]) }
+
     if not is_free[passage] { continue }
-    for word, count in word_counts(text) {
+    counts = word_counts(text)
+    for word, count in counts {
+      invariant has_no_negative_count(uses)
+      invariant every k in 0..passage { not is_free[k] or indexes(uses, k, texts[k]) }
+      invariant every each in text {
+        _rest.has(each) or has_use(uses, each, passage, text.count_of(each))
+      }
+
       uses.get_or_insert(word, []).push(Use { passage, count })
     }
   }
@@ -92,8 +143,15 @@ fn Side.new(texts: [List<Word>], partners: [Size?], take places: List<Int>) -> S
 }
 
 fn word_counts(text: [Word]) -> Map<Word, Int> {
+  claim every word: Word { (result.get(word) else 0) == text.count_of(word) }
+
   var counts = Map<Word, Int>()
-  for word in text { counts.increment(word) }
+  for at, word in text {
+    invariant every each: Word { (counts.get(each) else 0) == text[..at].count_of(each) }
+
+    counts.increment(word)
+  }
+
   counts
 }
 
@@ -107,9 +165,12 @@ fn Candidate.beats(self, other: Candidate) -> Bool {
 
 // Returns the free passage that is the best partner for a text that stands at `place`.
 fn Side.best_partner(self, text: [Word], place: Int, threshold: Threshold) -> Size? {
+  proved require @is_indexed()
   claim if result is some(passage) {
     passage < @texts.size and percent_alike(text, @texts[passage]) >= threshold
   }
+
+  claim if result is none { @has_no_partner(text, threshold) }
 
   var best: Candidate? = none
   for hope in @hopes(text, place, threshold) {
@@ -127,13 +188,26 @@ fn Side.best_partner(self, text: [Word], place: Int, threshold: Threshold) -> Si
 // could be: a word can only go unedited if both texts have it. The best hope comes first, so that
 // most of the others never need an edit distance.
 fn Side.hopes(self, text: [Word], place: Int, threshold: Threshold) -> List<Candidate> {
-  var in_common = List.filled(@texts.size, 0)
-  for word, count in word_counts(text) {
-    for use in @uses.get(word) else continue { in_common[use.passage] += min(count, use.count) }
+  proved require @is_indexed()
+  claim every passage, other in @texts {
+    if @is_free[passage] and is_edit(text, other, threshold) {
+      result.any(hope => hope.passage == passage)
+    }
   }
 
+  in_common = @count_common_words(text)
   var hopes = List<Candidate>()
   for passage, common in in_common {
+    invariant every k in 0..passage {
+      if @is_free[k] and is_edit(text, @texts[k], threshold) {
+        hopes.any(hope => hope.passage == k)
+      }
+    }
+
+    prove if @is_free[passage] and is_edit(text, @texts[passage], threshold) {
+      common > 0 and common * 100 >= threshold * max(text.size, @texts[passage].size)
+    }
+
     if common == 0 or not @is_free[passage] { continue }
     longer = max(text.size, @texts[passage].size)
     if common * 100 < threshold * longer { continue }
@@ -148,4 +222,51 @@ fn Side.hopes(self, text: [Word], place: Int, threshold: Threshold) -> List<Cand
   }
 
   hopes
+}
+
+// Returns how many words each free passage shares with the text.
+fn Side.count_common_words(self, text: [Word]) -> List<Int> {
+  proved require @is_indexed()
+  claim result.size == @texts.size
+  claim every passage, other in @texts {
+    if @is_free[passage] and text != other {
+      percent_alike(text, other) * max(text.size, other.size) <= result[passage] * 100
+    }
+  }
+
+  counts = word_counts(text)
+  var in_common = List.filled(@texts.size, 0)
+  for word, count in counts {
+    invariant in_common.size == @texts.size
+    invariant every passage, other in @texts {
+      if @is_free[passage] {
+        in_common[passage] + words_in_common(_rest.keys(), text, other)
+          >= words_in_common(counts.keys(), text, other)
+      }
+    }
+
+    uses = @uses.get(word) else continue
+    spec before = in_common
+    for at, use in uses {
+      invariant in_common.size == before.size
+      invariant every k in 0..before.size { in_common[k] >= before[k] }
+      invariant every seen in uses[..at] {
+        seen.passage < before.size
+          and in_common[seen.passage] >= before[seen.passage] + min(count, seen.count)
+      }
+
+      in_common[use.passage] += min(count, use.count)
+    }
+  }
+
+  prove every other in @texts {
+    if text != other {
+      percent_alike(text, other) * max(text.size, other.size)
+        <= words_in_common(counts.keys(), text, other) * 100
+    }
+  } by {
+    distance.alike_needs_common_words(counts.keys(), text, other)
+  }
+
+  in_common
 }
