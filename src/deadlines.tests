@@ -44,5 +44,7 @@ test "the working days are Monday to Friday in any year" (day: DayNumber) {
 }
 
 test "there's no date after the year 9999" {
+  last = Date { year: 9999, month: 12, day: 31 }
+  expect Calendar.new([]).extend(Date { ..last, day: 30 }, january(4), 1) == last
   expect Calendar.new([]).extend(Date { year: 9999, month: 12, day: 30 }, january(4), 2) is none
 }

@@ -50,7 +50,7 @@ fn random_assignment(edit rng: Rng, at: Int, old_version: [Passage]) -> Assignme
   assignment
 }
 
-fn random_job(seed: u64) -> Job {
+pub fn random_job(seed: u64) -> Job {
   var rng = random.new(seed)
   old_texts = List.filled_by(rng.below(12), _ => random_text(edit rng))
   new_texts = revise(edit rng, old_texts)
@@ -58,7 +58,16 @@ fn random_job(seed: u64) -> Job {
   new_version = List.filled_by(new_texts.size, j => Passage { number: "{j}", text: new_texts[j] })
   var assignments = List.filled_by(4, at => random_assignment(edit rng, at, old_version))
   rng.shuffle(edit assignments)
-  Job { old_version, new_version, revised_on: january(7), assignments, holidays: [january(12)] }
+
+  // The revision may come before or after any deadline, and a holiday may be repeated.
+  Job {
+    old_version,
+    new_version,
+    revised_on: january(rng.between(1, 14)),
+    assignments,
+    holidays: List.filled_by(rng.below(6), _ => january(rng.between(1, 31))),
+    min_similarity: if rng.below(2) == 0 { 50 } else { rng.between(1, 50) },
+  }
 }
 
 fn size_of(passage: Passage) -> Int { passage.text.words().count() }
@@ -97,7 +106,8 @@ fn tally(job: Job, assignment: Assignment, order: Order) -> Tally {
     sums.owed += done
     sums.full += size
     if was is some(passage) and change.similarity is some(score) {
-      expect change.kind is :edited and 50 <= score < 100
+      expect change.kind is :edited and job.min_similarity <= score < 100
+      if score < 50 { continue }
       reused = size * done / size_of(passage)
       sums.discounted[if score >= 85 { 0 } else if score >= 70 { 2 } else { 1 }] += reused
       sums.full -= reused
@@ -165,4 +175,74 @@ fn deadline_after(job: Job, deadline: Date, days: Int) -> Date {
   }
 
   date
+}
+
+// Compares the written words, with a whole table and none of the library's code.
+fn plain_similarity(old_passage: Passage, new_passage: Passage) -> Int {
+  a = old_passage.text.words().list()
+  b = new_passage.text.words().list()
+  var edits = List.filled_by(a.size + 1, i => List.filled_by(b.size + 1, j => i + j))
+  for i, word in a {
+    for j, other in b {
+      replaced = edits[i][j] + Int(word != other)
+      edits[i + 1][j + 1] = min(replaced, min(edits[i][j + 1], edits[i + 1][j]) + 1)
+    }
+  }
+
+  longer = max(a.size, b.size)
+  if longer == 0 { 100 } else { 100 - (edits[a.size][b.size] * 100).ceil_div(longer) }
+}
+
+test "no two passages are more like each other than like their partners" (seed: u64) {
+  job = random_job(seed)
+  changes = amendment.amend(job).orders[0].passages
+  for a in changes {
+    was = a.was else continue
+    for b in changes {
+      number = b.number else continue
+      score =
+        plain_similarity(numbered(job.old_version, was.number), numbered(job.new_version, number))
+      if a == b { expect a.similarity == score }
+      best = max(a.similarity else 0, b.similarity else 0)
+      expect score <= best or score < job.min_similarity
+    }
+  }
+}
+
+test "the passages that aren't labeled as moved are a longest run in order" (seed: u64) {
+  job = random_job(seed)
+  var old_places = List<Int>(), staying = List<Int>()
+  for change in amendment.amend(job).orders[0].passages {
+    if change.number is none { continue }
+    place = change.was?.number.to_int() else continue
+    old_places.push(place)
+    if not change.is_moved { staying.push(place) }
+  }
+
+  var runs = List<Int>()
+  for j, place in old_places {
+    var longest = 0
+    for k in 0..j {
+      if old_places[k] < place { longest = max(longest, runs[k]) }
+    }
+
+    runs.push(longest + 1)
+  }
+
+  expect staying.is_sorted() and staying.size == (runs.max() else 0)
+}
+
+test "a shuffled, renumbered and respaced version is accepted, and changes nothing" (seed: u64) {
+  var job = random_job(seed), rng = random.new(seed)
+  job.new_version = copy job.old_version
+  rng.shuffle(edit job.new_version)
+  for j, edit passage in job.new_version {
+    passage.number = "{j}"
+    passage.text = " {passage.text.replace(" ", "\u{a0}\n")}\t"
+  }
+
+  for at, order in amendment.amend(job).orders {
+    expect order.fee.amended == order.fee.agreed and order.fee.credit == 0
+    expect order.extension.amended_deadline == job.assignments[at].deadline
+  }
 }

@@ -22,3 +22,30 @@ test "words share a number only if their case and punctuation match too" {
   expect vocabulary.encode("may May may, may") == [0, 1, 2, 0]
   expect vocabulary.encode("shall May") == [3, 1]
 }
+
+// Pieces of text that are words, and pieces that are only punctuation.
+const words: List<Text> = ["a", "7", "état", "e\u{301}tat", "Ω", "ж", "(b)", "l’eau", "1,5", "x—"]
+const marks: List<Text> = ["«", ";", "%", "—", "...", "€", "§"]
+const spaces: List<Text> = [" ", "  ", "\t", "\r\n", "\u{a0}", "\u{202f}", "\u{2009}", "\u{3000}"]
+
+type Piece = word(u8) | mark(u8)
+
+test "each word counts once, whatever stands around it" (pieces: List<(Piece, u8)>) {
+  var text = ""
+  for (piece, space) in pieces {
+    text.add(match piece {
+      :word(n) => words[Int(n) % words.size]
+      :mark(n) => marks[Int(n) % marks.size]
+    })
+
+    text.add(spaces[Int(space) % spaces.size])
+  }
+
+  // A passage of nothing but punctuation is one word.
+  count = pieces.count(((piece, _)) => piece is :word(_))
+  expect split(text).size == if count == 0 and not pieces.is_empty() { 1 } else { count }
+}
+
+test "only accents are normalized, so a superscript isn't its digit" {
+  expect split("5 m²") != split("5 m2")
+}
