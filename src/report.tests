@@ -1,3 +1,5 @@
+import json
+import ./model { random_job }
 import ./samples { assignment, job_of }
 
 test "an order with no changes is short" {
@@ -26,6 +28,41 @@ test "a name can't forge a line" {
   var job = job_of("a", "b", [assignment("de")])
   job.assignments[0].translator = "Ana\nForged\u{1b}[2J"
   job.new_version[0].number = "1\nForged"
+  job.old_version[0].number = "1\nForged"
+  job.currency = "EUR\nForged\u{1b}[2J"
   printed = text(amendment.amend(job))
   expect not printed.contains("\nForged") and not printed.contains("\u{1b}")
+}
+
+// Reads the amount at the end of each line that starts with the label, in cents.
+fn printed_cents(printed: Str, label: Str) -> List<Int> {
+  printed.lines().filter(line => line.starts_with(label)).map(line => {
+    line.words().last()?.replace(".", "").to_int() else panic("no amount in {line}")
+  })
+}
+
+test "the printed lines add up to the order's fee, and give its deadline" (seed: u64) {
+  amended = amendment.amend(random_job(seed))
+  for order in amended.orders {
+    printed = order_text(order, amended)
+    lines_total =
+      ["Agreed fee", "Credit for", "New version"].sum(label => printed_cents(printed, label).sum())
+    expect lines_total == order.fee.amended.units
+    expect printed_cents(printed, "Amended fee") == [order.fee.amended.units]
+    expect printed.contains("Deadline: {order.extension.amended_deadline},")
+  }
+}
+
+test "nothing is lost when orders are written as JSON" (seed: u64) {
+  amended = amendment.amend(random_job(seed))
+  expect json.decode_strict<Amendment>(json.encode(amended)) == amended
+}
+
+test "a wait of one day is explained" {
+  expect deadline_line(Extension {
+    agreed_deadline: samples.january(11),
+    working_days: 1,
+    waiting_days: 1,
+    amended_deadline: samples.january(12),
+  }) == "Deadline: 2027-01-12, was 2027-01-11 (1 working day more, 1 of them for the relay)"
 }

@@ -32,5 +32,14 @@ expect_text err old_version
 expect_exit 2 "$PROGRAM" missing
 expect_text err 'no such file or folder'
 
+expect_exit 2 "$PROGRAM" --jsno
+expect_text err 'unknown option --jsno'
+
+# An order that was cut short mustn't pass for a whole one.
+if [ -c /dev/full ]; then
+  expect_exit 3 sh -c '"$1" "$2" > /dev/full' sh "$PROGRAM" "$examples/report.json"
+  expect_text err 'the output is incomplete'
+fi
+
 expect_exit 0 "$PROGRAM" --help
 expect_text out usage
