@@ -71,6 +71,21 @@ test "a bad job is refused with its reason, and prints no order" with scenarios 
   })
 }
 
+fn relay_length(field: Str) -> Int? {
+  input = example().replace(`, "length_percent": 95`, field)
+  supplied = json.decode_strict<Job>(input) catch _ { return none }
+  supplied.assignments[1].relay?.length_percent
+}
+
+test "a relay's length is from 1% to 1000%, and 100% if it's left out" {
+  expect relay_length("") == 100
+  for percent in [1, 1000] {
+    expect relay_length(`, "length_percent": ` + "{percent}") == percent
+  }
+
+  expect relay_length(`, "length_percent": ` + each("0", "1001")) is none
+}
+
 test "a file that can't be read exits with 2" with scenarios {
   with_tool(() => {
     expect run_command("x")

@@ -1,4 +1,5 @@
 import json
+import ./job { Job }
 import ./model { random_job }
 import ./samples { assignment, job_of }
 
@@ -65,4 +66,9 @@ test "a wait of one day is explained" {
     waiting_days: 1,
     amended_deadline: samples.january(12),
   }) == "Deadline: 2027-01-12, was 2027-01-11 (1 working day more, 1 of them for the relay)"
+}
+
+test "amounts are labeled with the job's currency" {
+  printed = text(amendment.amend(Job { ..job_of("a", "b", [assignment("de")]), currency: "CHF" }))
+  expect printed.count("CHF") == 2 and not printed.contains("EUR")
 }
