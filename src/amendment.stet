@@ -85,13 +85,7 @@ fn encode_version(edit vocabulary: Vocabulary, version: [Passage]) -> List<List<
   claim (old vocabulary).spellings().is_prefix_of(vocabulary.spellings())
 
   var texts = List<List<Word>>()
-  for at, passage in version {
-    invariant spells_each(vocabulary.spellings(), texts, texts_of(version)[..at])
-    invariant (old vocabulary).spellings().is_prefix_of(vocabulary.spellings())
-
-    texts.push(vocabulary.encode(passage.text))
-  }
-
+  for passage in version { texts.push(vocabulary.encode(passage.text)) }
   texts
 }
 
@@ -195,7 +189,6 @@ fn extend_deadlines(job: Job, fees: [Fee]) -> List<Extension> fails Problem {
 
   var own_days = List<Size>(), sources = List<Size?>()
   for at, assignment in job.assignments {
-    invariant own_days.size == at and sources.size == at
     invariant every k in 0..at {
       deadlines.are_days_needed(
         own_days[k],

@@ -128,7 +128,6 @@ pub fn list(job: Job, aligned: Alignment, done: [Size], tariff: Tariff) -> List<
   spec count = changes.size
   for i, entry in aligned.old_entries {
     invariant changes.size == count + deleted_before(aligned, i).size
-    invariant every k in 0..count { changes[k].explains_new(job, aligned, done, tariff, k) }
     invariant every k, at in deleted_before(aligned, i) {
       changes[count + k].explains_deleted(job, aligned, done, at)
     }

@@ -32,6 +32,7 @@ pub fn edit_distance(a: [Word], b: [Word]) -> Size {
 
   var row = List.filled_by(b.size + 1, j => j)
   for i, word in a {
+    // The row has the distance from the first i words of a to each start of b.
     invariant every k in 0..=b.size { row[k] == levenshtein(a, b, i, k) }
 
     var diagonal = i, left = i + 1

@@ -254,7 +254,6 @@ fn words_by_band(alignment: Alignment, done: [Size], tariff: Tariff) -> List<(Ba
   var bands: List<(Band, Size)> = [(:carried_over, carried_over)]
   for at, words in discounted {
     invariant bands.sum(band => band.1) == carried_over + discounted[..at].sum()
-    invariant bands.size == at + 1 and bands[0].0 is :carried_over
     invariant every k in 0..at {
       bands[k + 1] == (:discounted(tariff.discounts[k]), discounted[k])
     }

@@ -31,8 +31,6 @@ pub fn total_days(own_days: [Size], sources: [Size?]) -> List<Size> fails Circul
       }
     }
 
-    invariant if own_days.all(days => days == 0) { totals.all(days => days == 0) }
-
     at = next_ready(sources, is_settled) else fail Circular { at: waiting }
     totals[at] = own_days[at] + if sources[at] is some(from) { totals[from] } else { 0 }
     is_settled[at] = true

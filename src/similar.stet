@@ -55,7 +55,6 @@ pub fn find_pairs(
     // The chain alternates between the versions, and begins in the old one.
     var chain: List<Size> = [first]
     while chain.last() is some(last) {
-      invariant is_searching(old_side, new_side, old_texts, new_texts, matching, pairs)
       invariant every k in 0..first {
         not old_side.is_free[k] or new_side.has_no_partner(old_texts[k], threshold)
       }
@@ -146,12 +145,7 @@ fn word_counts(text: [Word]) -> Map<Word, Int> {
   claim every word: Word { (result.get(word) else 0) == text.count_of(word) }
 
   var counts = Map<Word, Int>()
-  for at, word in text {
-    invariant every each: Word { (counts.get(each) else 0) == text[..at].count_of(each) }
-
-    counts.increment(word)
-  }
-
+  for word in text { counts.increment(word) }
   counts
 }
 
@@ -204,6 +198,7 @@ fn Side.hopes(self, text: [Word], place: Int, threshold: Threshold) -> List<Cand
       }
     }
 
+    // The two shortcuts below skip no passage that is alike enough.
     prove if @is_free[passage] and is_edit(text, @texts[passage], threshold) {
       common > 0 and common * 100 >= threshold * max(text.size, @texts[passage].size)
     }

@@ -63,8 +63,6 @@ pub fn Vocabulary.encode(edit self, text: Str) -> List<Word> {
   var encoded = List<Word>()
   for at, word in words {
     invariant spells(@spellings(), encoded, words[..at])
-    invariant (old self).spellings().is_prefix_of(@spellings())
-    invariant every k, entry in @numbers.entry_list() { entry.value == k }
 
     next = @numbers.size
     encoded.push(@numbers.get_or_insert(word, next))

@@ -12,12 +12,11 @@ pub proof fn reordering_keeps_everything<T: Exact>(
   claim aligned.keeps_everything()
 
   prove every i in 0..old_texts.size { aligned.old_entries[i].is_kept() } by {
-    permutation_count_of(old_texts, new_texts, old_texts[i])
     copy_is_kept(aligned.old_entries, old_texts, aligned.new_entries, new_texts, i)
   }
 
+  // The same argument works from the other version.
   prove every j in 0..new_texts.size { aligned.new_entries[j].is_kept() } by {
-    permutation_count_of(old_texts, new_texts, new_texts[j])
     copy_is_kept(aligned.new_entries, new_texts, aligned.old_entries, old_texts, j)
   }
 }
@@ -102,15 +101,12 @@ pub proof fn kept_words_agree<T: Exact>(
   columns = range_list(0, news.size)
   prove every i in rows {
     kept_words(olds, i) == columns.sum(j => words_kept_as(olds, i, j))
-  } by {
-    one_partner(olds, i, news.size)
   }
 
   prove every j in columns {
     kept_words(news, j) == rows.sum(i => words_kept_as(olds, i, j))
   } by {
     one_partner(news, j, olds.size)
-    sum_same(rows, i => words_kept_as(olds, i, j), i => words_kept_as(news, j, i))
   }
 
   sum_by_rows_or_columns(

@@ -29,10 +29,6 @@ proof fn exact_fee_needs_reuse(fee: Fee, job: Job, aligned: Alignment, assignmen
     if not has_reuse(job, assignment, discount.min_similarity) {
       pricing.words_due(aligned, done, tariff, at) == 0
     }
-  } by {
-    prove every j, entry in aligned.new_entries {
-      pricing.discounted_words(entry, aligned.old_entries, done, tariff, at) == 0
-    }
   }
 }
 

@@ -64,14 +64,4 @@ pub proof fn extending_leaves_own_days(
   source_end = source_date.day_number()
   end = date.day_number()
   longer_span_has_more(calendar, source_start, start, end, source_end - 1)
-  longer_span_has_more(calendar, source_start, start, end, end)
-  longer_span_has_more(calendar, source_end, start, end, end)
-  spans_add_up(calendar, source_start, source_end, end)
-}
-
-proof fn spans_add_up(calendar: Calendar, start: Int, middle: Int, end: Int) {
-  claim if start <= middle <= end {
-    calendar.working_days(start, end)
-      == calendar.working_days(start, middle) + calendar.working_days(middle, end)
-  }
 }

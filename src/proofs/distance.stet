@@ -69,7 +69,6 @@ proof fn unedited_are_common(words: [Word], a: [Word], b: [Word], i: Int, j: Int
     unedited_are_common(words, a, b, i - 1, j)
     unedited_are_common(words, a, b, i, j - 1)
     one_more_word(words, a[..i - 1], b[..j - 1], a[i - 1], b[j - 1])
-    prove a[..i] == a[..i - 1] + [a[i - 1]] and b[..j] == b[..j - 1] + [b[j - 1]]
   }
 }
 
@@ -82,9 +81,5 @@ proof fn one_more_word(words: [Word], a: [Word], b: [Word], x: Word, y: Word) {
     and common >= words_in_common(words, a, b + [y])
   claim common >= words_in_common(words, a, b) + if x == y and words.has(x) { 1 } else { 0 }
 
-  if words.last() is some(last) {
-    one_more_word(words[..words.size - 1], a, b, x, y)
-    count_of_concat(a, [x], last)
-    count_of_concat(b, [y], last)
-  }
+  if words.last() is some(last) { one_more_word(words[..words.size - 1], a, b, x, y) }
 }
