@@ -12,6 +12,10 @@ The spec is a short brief. These are the answers taken for now.
 3. **What about a passage that is half done?** The words done are paid and the rest are credited. If
    it was edited, only the share that was done earns a discount.
 4. **Can several translators share a language?** No: each language has one translator and one order.
+5. **What is a source's delay, if it was due before the revision came?** Just its extra working days,
+   and not the days between its old deadline and the revision. Say that English was due on January 4,
+   and a revision on the 14th gives it one day, until the 15th. A language that works from it gets
+   one day plus its own, although the English date moved by nine working days.
 
 ## Rules that must always hold
 1. I am paid for every word that I have translated, even if its passage is deleted.
@@ -25,6 +29,7 @@ The spec is a short brief. These are the answers taken for now.
 ## Other rules
 - Words are separated by any Unicode space. Case and punctuation count in a comparison, and spacing
   and the encoding of accents don't. Punctuation that stands alone is part of the word beside it.
+  A passage of nothing but punctuation counts as one word.
 - A language that is written without spaces isn't supported as the source.
 - Passages are paired by their text, never by their numbers. Identical ones are paired first, and
   then the most similar. A tie goes to the nearest, and then to the earliest.

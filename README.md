@@ -65,31 +65,56 @@ language also gets all the days of the language that it works from. [NOTES.md](N
 finer rules and the open questions.
 
 ## What is proved, and what is tested
-Proved, for every call that returns an answer:
-- An amended fee is never less than the price of the words that the translator reported as done.
-- The credit is for exactly the words not done in deleted and edited passages, and the amended fee
-  is the agreed one, less the credit, plus each band's words at its price.
-- The bands' words add up to the new version's, and so do each passage's. The "carried over" band
-  costs nothing, and has just the words of the unchanged and moved passages.
-- No passage has two partners. A passage is unchanged or moved only if its partner has the same
+The claims are on `amend`, in the terms of src/rules.stet. They cover every call that returns
+orders, and go from the words of the job's texts to the orders that the library returns.
+
+**The rules in NOTES.md** are each proved against the job alone:
+1. An amended fee is never less than the price of the words that the translator reported as done.
+2. What wasn't done of a text that is no longer in the new version is credited. No more words are
+   paid for than those done plus those of the new version.
+3. If the new version has the same passages, in any order, with any numbers and with repeats, then
+   every fee and deadline stays as agreed.
+4. The bands' words add up to the new version's, and at least that many are charged for or left
+   under the agreed fee.
+5. A discount's line has words only if some new passage is that similar to one that the translator
+   had begun.
+6. A deadline never comes forward. A relay language is never due before its source, and still has
+   its own extra days after the source's new deadline.
+
+**Each order** is also proved to be exactly what follows from the alignment:
+- No passage has two partners. A passage is unchanged or moved just when its partner has the same
   words, and no text is deleted or edited in the old version while it is new or edited in the new.
-  If every passage is unchanged or moved, the fee stays as agreed.
-- A passage gets a discount only if it reaches that band's similarity, and for no more than the
-  share of its old text that was done.
-- The edit distance is Levenshtein's, over words.
-- A deadline never comes forward. Extending one adds exactly the working days asked for, and keeps
-  it no earlier than one that was due no later and gets no more days.
-- Along a chain of relays, each language's days are its own plus all of its source's.
+- An edit's similarity is the one described above, by Levenshtein's distance over words, and it
+  reaches `min_similarity`. No deleted passage is that similar to a new one.
+- The order has its own assignment's names, rate, bands and progress. The credit is for exactly the
+  words not done in deleted and edited passages. Each discount's line has exactly the done share of
+  the edits for which it is the highest band reached. The "carried over" line is free, and has just
+  the unchanged and moved passages. The amended fee is the agreed one, less the credit, plus each
+  line's words at its price.
+- Its own extra days are the fewest that hold the extra work. It waits for all the days of the
+  language that it names as its relay, and for none otherwise. The deadline moves by just those
+  working days, which are Monday to Friday without the job's holidays.
+- It lists each new passage and then each deleted one, with the numbers, words done, credit and
+  bands that the fee was worked out from.
 
-Only tested, by examples and against slow models on random jobs:
-- splitting and counting words, the similarity percentage, which edited passages are paired, and
-  which are labeled as moved
-- that an order is priced on its own assignment's terms, which discount line its words are added to,
-  and its list of passages
-- how much time each band takes, which days are working days, and that each order is given the days
-  of the right relay language
-- that good jobs are accepted and bad ones refused, and the JSON and printed forms
+**A job is always refused** if it repeats a number, a language or a band, has a discount below
+`min_similarity`, or has progress that is unknown, contradictory or too large. So is one whose relay
+language is missing or due later.
 
-Indexes and sums are checked at run time. test/large.py prices 5,000 passages (300,000 words) in 23
-languages, in a second or two for each run. Pairing is quadratic in the number of changed passages:
-30,000 edited ones took 26 s, and 3,000 that were all reorderings of the same words took 43 s.
+**The proofs stop short of these,** which are only tested, by examples and mostly by plain models too:
+- Splitting a text into words. The claims take `split` in src/words.stet as the definition.
+- Which partner a passage gets when several would do: the most similar edit, and the right copy of
+  a repeated text. That can change a fee.
+- Which passages are labeled as moved. That changes no fee.
+- That a good job is accepted, and that the search for edits ends. `Job.check` is proved to pass
+  every consistent job, but pricing can refuse one too.
+- That a circle of relays is refused, and the reason that any refusal gives.
+- Reading a job from JSON, the printed and JSON orders, and the exit codes.
+
+**Checked at run time:** indexes and sums, that `diff` only matches equal passages, that no passage
+is paired twice, and that the search for edits never stops partway along a chain. The proofs of the
+alignment rely on those checks. If one failed, the call would panic and return no orders.
+
+test/large.py prices 5,000 passages (300,000 words) in 23 languages, in a second or two for each
+run. Pairing is quadratic in the number of changed passages: 30,000 edited ones took 26 s, and 3,000
+that were all reorderings of the same words took 43 s.
