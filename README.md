@@ -94,8 +94,8 @@ orders, and go from the words of the job's texts to the orders that the library 
 - Its own extra days are the fewest that hold the extra work. It waits for all the days of the
   language that it names as its relay, and for none otherwise. The deadline moves by just those
   working days, which are Monday to Friday without the job's holidays.
-- It lists each new passage and then each deleted one, with the numbers, words done, credit and
-  bands that the fee was worked out from.
+- It lists each passage of the new version and then each deleted one, with the numbers, words done,
+  credit and bands that the fee was worked out from.
 
 **A job is always refused** if it repeats a number, a language or a band, has a discount below
 `min_similarity`, or has progress that is unknown, contradictory or too large. So is one whose relay
