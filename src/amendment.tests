@@ -125,3 +125,28 @@ test "a source that was due before the revision passes on its extra days, not th
   expect amend(job).orders.map(order => order.extension.amended_deadline)
     == [january(15), january(19)]
 }
+
+// The fee of a translator who has finished the first two passages.
+fn fee_after_two(old_version: Str, new_version: Str) -> tariff.Money {
+  amend(job_of(old_version, new_version, [finished("de", ["1", "2"])])).orders[0].fee.amended
+}
+
+test "a finished passage that is deleted is paid for, though a section with a copy of it moves" {
+  draft = "a|w x y z|b|c|d|e|S|w x y z|T"
+  expect fee_after_two(draft, "a|b|c|d|e|S|w x y z|T") == 15
+  expect fee_after_two(draft, "a|S|w x y z|T|b|c|d|e") == 15
+}
+
+test "edited neighbors say which copy of a passage was deleted or edited" {
+  draft = "a a 1|w x y z|b b 1|w x y z|c c 1"
+  expect fee_after_two(draft, "a a 2|b b 2|w x y z|c c 2") == 20
+  expect fee_after_two(draft, "a a 2|w x y q|b b 2|w x y z|c c 2") == 22
+}
+
+test "what is moved or inserted beside an edit doesn't change its price" {
+  draft = "a|w x y z|b|w x y z|c|d|e|M|N"
+  expect fee_after_two(draft, "a|w x y q|b|c|d|e|M|N") == 13
+  expect fee_after_two(draft, "a|M|w x y q|b|c|d|e|N") == 13
+  expect fee_after_two(draft, "a|M|w x y q|N|b|c|d|e") == 13
+  expect fee_after_two(draft, "a|two|more|w x y q|b|c|d|e|M|N") == 15
+}
