@@ -7,6 +7,7 @@ part proofs/similar
 
 import ./distance { Percent, percent_alike, similarity, words_in_common }
 import ./matching { Matching }
+import ./places { Drift, Place, drift }
 import ./words { Word }
 
 // How similar two passages must be for one to count as an edit of the other.
@@ -41,8 +42,8 @@ pub fn find_pairs(
     }
   }
 
-  var old_side = Side.new(old_texts, matching.new_of, List.filled_by(old_texts.size, i => i))
-  var new_side = Side.new(new_texts, matching.old_of, expected_places(matching))
+  var old_side = Side.new(old_texts, matching.new_of, places.of_old(matching))
+  var new_side = Side.new(new_texts, matching.old_of, places.of_new(matching))
   var pairs = List<(Size, Size)>()
   for first in 0..old_texts.size {
     invariant is_searching(old_side, new_side, old_texts, new_texts, matching, pairs)
@@ -92,29 +93,17 @@ pub fn find_pairs(
   pairs
 }
 
-// Guesses where each new passage stood in the old version, by counting on from the last one that
-// has a partner. A plain position would be thrown off by every insertion above it.
-fn expected_places(matching: Matching) -> List<Int> {
-  var places = List<Int>(), place = -1
-  for partner in matching.old_of {
-    place = partner else (place + 1)
-    places.push(place)
-  }
-
-  places
-}
-
 // One version's passages, with an index of the words in those that were free at the start.
 type Side {
   texts: [List<Word>],
-  places: List<Int>,
+  places: List<Place>,
   is_free: List<Bool>,
   uses: Map<Word, List<Use>>,
 }
 
 data Use { passage: Size, count: Int }
 
-fn Side.new(texts: [List<Word>], partners: [Size?], take places: List<Int>) -> Side {
+fn Side.new(texts: [List<Word>], partners: [Size?], take places: List<Place>) -> Side {
   require partners.size == texts.size
   claim result.is_indexed() and result.texts == texts
   claim result.is_free == partners.map(partner => partner is none)
@@ -151,14 +140,14 @@ fn word_counts(text: [Word]) -> Map<Word, Int> {
 
 // The better partner is the more similar, then the nearer, and then the earlier. The chain only
 // ends because there are no ties, and because a pair ranks the same from either version.
-data Candidate { passage: Size, similarity: Percent, drift: Int }
+data Candidate { passage: Size, similarity: Percent, drift: Drift }
 
 fn Candidate.beats(self, other: Candidate) -> Bool {
   (-@similarity, @drift, @passage) < (-other.similarity, other.drift, other.passage)
 }
 
 // Returns the free passage that is the best partner for a text that stands at `place`.
-fn Side.best_partner(self, text: [Word], place: Int, threshold: Threshold) -> Size? {
+fn Side.best_partner(self, text: [Word], place: Place, threshold: Threshold) -> Size? {
   proved require @is_indexed()
   claim if result is some(passage) {
     passage < @texts.size and percent_alike(text, @texts[passage]) >= threshold
@@ -181,7 +170,7 @@ fn Side.best_partner(self, text: [Word], place: Int, threshold: Threshold) -> Si
 // Lists the free passages that may reach the threshold, each with the most that its similarity
 // could be: a word can only go unedited if both texts have it. The best hope comes first, so that
 // most of the others never need an edit distance.
-fn Side.hopes(self, text: [Word], place: Int, threshold: Threshold) -> List<Candidate> {
+fn Side.hopes(self, text: [Word], place: Place, threshold: Threshold) -> List<Candidate> {
   proved require @is_indexed()
   claim every passage, other in @texts {
     if @is_free[passage] and is_edit(text, other, threshold) {
@@ -209,7 +198,7 @@ fn Side.hopes(self, text: [Word], place: Int, threshold: Threshold) -> List<Cand
     hope = Candidate {
       passage,
       similarity: common * 100 / longer,
-      drift: (@places[passage] - place).abs(),
+      drift: drift(@places[passage], place),
     }
 
     hopes.push(hope)

@@ -7,13 +7,16 @@ fn plain_pairs(
   matching: Matching,
   threshold: Threshold,
 ) -> List<(Size, Size)> {
-  var ranked = List<(Int, Int, Size, Size)>(), place = -1
+  old_places = places.of_old(matching)
+  new_places = places.of_new(matching)
+  var ranked = List<(Int, Drift, Size, Size)>()
   for j, new_text in new_texts {
-    place = matching.old_of[j] else (place + 1)
     for i, old_text in old_texts {
       is_free = matching.new_of[i] is none and matching.old_of[j] is none
       score = similarity(old_text, new_text)
-      if is_free and score >= threshold { ranked.push((-score, (i - place).abs(), i, j)) }
+      if is_free and score >= threshold {
+        ranked.push((-score, drift(old_places[i], new_places[j]), i, j))
+      }
     }
   }
 
