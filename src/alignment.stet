@@ -1,9 +1,8 @@
 // Works out what became of each passage between two versions of a document.
 part proofs/alignment
 
-import diff
+import ./copies
 import ./distance { Percent, percent_alike, similarity }
-import ./matching { Matching }
 import ./similar { Threshold }
 import ./words { Word, spells_each }
 
@@ -111,7 +110,8 @@ pub fn align(old_texts: [List<Word>], new_texts: [List<Word>], threshold: Thresh
   claim result.is_true_to(old_texts, new_texts, threshold)
 
   // Identical passages go first, so that an edited one can't take the partner of one that moved.
-  var matching = pair_identical(old_texts, new_texts)
+  var matching = copies.pair_unique(old_texts, new_texts)
+  copies.pair_repeated(edit matching, old_texts, new_texts)
   pairs = similar.find_pairs(old_texts, new_texts, matching, threshold)
   spec identical_pairs = matching
   for count, (i, j) in pairs {
@@ -144,72 +144,4 @@ pub fn align(old_texts: [List<Word>], new_texts: [List<Word>], threshold: Thresh
   })
 
   Alignment { old_entries, new_entries }
-}
-
-// Pairs passages that are the same word for word. Where a text is repeated, its neighbors say which
-// copy is which, and that matters because a translator may have done only one of them.
-fn pair_identical(old_texts: [List<Word>], new_texts: [List<Word>]) -> Matching {
-  claim pairs_only_copies(result, old_texts, new_texts)
-  claim every j, text in new_texts {
-    if result.old_of[j] is none { has_no_free_copy(result, old_texts, text) }
-  }
-
-  var matching = Matching.new(old_texts.size, new_texts.size)
-  for change in diff.items(old_texts, new_texts) {
-    if change is :same(i, j) {
-      if old_texts[i] != new_texts[j] { panic("diff only calls equal items the same") }
-      matching.pair(i, j)
-    }
-  }
-
-  // What's left has moved, often in a block, so each search starts after the last partner.
-  var start: Size = 0
-  for j, text in new_texts {
-    invariant every k in 0..j {
-      if matching.old_of[k] is none { has_no_free_copy(matching, old_texts, new_texts[k]) }
-    }
-
-    if matching.old_of[j] is none and find_free_copy(matching, old_texts, text, start) is some(i) {
-      matching.pair(i, j)
-    }
-
-    if matching.old_of[j] is some(i) { start = i + 1 }
-  }
-
-  matching
-}
-
-// Finds an old passage with this text and no partner, looking first from `start` on.
-fn find_free_copy(matching: Matching, old_texts: [List<Word>], text: [Word], start: Size) -> Size? {
-  require matching.new_of.size == old_texts.size, start <= old_texts.size
-  claim if result is some(i) { i < old_texts.size and old_texts[i] == text }
-  claim if result is none { has_no_free_copy(matching, old_texts, text) }
-
-  for i in start..old_texts.size {
-    if matching.new_of[i] is none and old_texts[i] == text { return i }
-  }
-
-  for i in 0..start {
-    if matching.new_of[i] is none and old_texts[i] == text { return i }
-  }
-
-  none
-}
-
-spec fn pairs_only_copies(
-  matching: Matching,
-  old_texts: [List<Word>],
-  new_texts: [List<Word>],
-) -> Bool {
-  matching.new_of.size == old_texts.size
-    and matching.old_of.size == new_texts.size
-    and every j, partner in matching.old_of {
-      if partner is some(i) { old_texts[i] == new_texts[j] }
-    }
-}
-
-spec fn has_no_free_copy(matching: Matching, old_texts: [List<Word>], text: [Word]) -> Bool {
-  every i, other in old_texts {
-    if other == text { matching.new_of.get(i) is some(some(_)) }
-  }
 }

@@ -30,6 +30,12 @@ test "neighbors say which copy of a repeated passage survived" {
   expect origins("a|b|x|c|d|s|x", "s|x|a|b|c|d") == "5* 6* 0 1 3 4"
 }
 
+test "a copy is known by a landmark that isn't next to it, or by those that stayed put" {
+  expect origins("a|x|b|c|d|s|x|e", "s|n|x|n|a|b|c|d|e") == "5* new 6* new 0 2 3 4 7"
+  expect origins("a|x|b|c|d|x|s|e", "n|x|n|s|a|b|c|d|e") == "new 5* new 6* 0 2 3 4 7"
+  expect origins("a|x|b|x|c|d|e|s|t", "a|b|s|x|t|c|d|e") == "0 2 7* 3 8* 4 5 6"
+}
+
 test "an edited passage is followed, even if it also moved" {
   expect origins("a b c d|x|y", "a b c e|x|y") == "0~75 1 2"
   expect origins("a b c d|x|y", "x|y|a b c e") == "1 2 0~75*"
