@@ -109,20 +109,14 @@ spec fn Alignment.misses_no_edit<T: Exact>(
 pub fn align(old_texts: [List<Word>], new_texts: [List<Word>], threshold: Threshold) -> Alignment {
   claim result.is_true_to(old_texts, new_texts, threshold)
 
-  // Identical passages go first, so that an edited one can't take the partner of one that moved.
+  // The pairs that the texts alone decide go first, and then serve as landmarks for the others. An
+  // edited passage never takes the partner of an identical one.
   var matching = copies.pair_unique(old_texts, new_texts)
+  clear_edits = similar.find_clear_pairs(old_texts, new_texts, matching, threshold)
+  matching.pair_all(clear_edits)
   copies.pair_repeated(edit matching, old_texts, new_texts)
-  pairs = similar.find_pairs(old_texts, new_texts, matching, threshold)
-  spec identical_pairs = matching
-  for count, (i, j) in pairs {
-    invariant every pair in pairs[..count] { matching.new_of.get(pair.0) == some(some(pair.1)) }
-    invariant matching.extends(identical_pairs)
-    invariant every k, partner in matching.old_of {
-      if partner is some(at) { percent_alike(old_texts[at], new_texts[k]) >= threshold }
-    }
-
-    matching.pair(i, j)
-  }
+  other_edits = similar.find_pairs(old_texts, new_texts, matching, threshold)
+  matching.pair_all(other_edits)
 
   moves = matching.moves()
   new_entries = List.filled_by(new_texts.size, j => Entry {

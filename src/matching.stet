@@ -21,6 +21,16 @@ pub fn Matching.pair(edit self, i: Size, j: Size) {
   @old_of[j] = i
 }
 
+pub fn Matching.pair_all(edit self, pairs: [(Size, Size)]) {
+  claim @extends(old self)
+  claim every pair in pairs { @new_of.get(pair.0) == some(some(pair.1)) }
+  claim every j, partner in @old_of {
+    partner == (old self).old_of[j] or pairs.any(pair => partner == pair.0 and pair.1 == j)
+  }
+
+  for (i, j) in pairs { @pair(i, j) }
+}
+
 // Returns true if every pair of `earlier` is still a pair.
 pub spec fn Matching.extends(self, earlier: Matching) -> Bool {
   @new_of.size == earlier.new_of.size

@@ -4,11 +4,11 @@ import ./matching { Matching }
 
 // The nearest landmark in one direction, and how many passages lie between. In both versions, a
 // landmark is named by its position in the new one. The edge of the document is none.
-pub data Bearing { landmark: Size? = none, steps: Int = 0 }
+pub data Bearing { landmark: Size? = none, steps: Size = 0 }
 
 // `region` counts the landmarks above that didn't move, so it still places a passage whose
 // neighbors have both come from elsewhere.
-pub data Place { above: Bearing, below: Bearing, region: Int }
+pub data Place { above: Bearing, below: Bearing, region: Size }
 
 pub fn of_old(matching: Matching) -> List<Place> { among(matching.new_of, matching.moves()) }
 
@@ -20,7 +20,7 @@ pub fn of_new(matching: Matching) -> List<Place> {
 fn among(landmarks: [Size?], moves: [Bool]) -> List<Place> {
   above = bearings(landmarks)
   below = bearings(landmarks.reversed()).reversed()
-  var places = List<Place>(), region = 0
+  var places = List<Place>(), region: Size = 0
   for at, landmark in landmarks {
     places.push(Place { above: above[at], below: below[at], region })
     if landmark is some(j) and not moves[j] { region += 1 }

@@ -13,7 +13,7 @@ import ./words { Word }
 // How similar two passages must be for one to count as an edit of the other.
 pub type Threshold = Int where 1 <= it <= 100
 
-// Equal texts are left out, since they were paired before this module was called.
+// Equal texts are left out, since src/copies.stet pairs those.
 pub spec fn is_edit(text: [Word], other: [Word], threshold: Int) -> Bool {
   text != other and percent_alike(text, other) >= threshold
 }
@@ -93,6 +93,40 @@ pub fn find_pairs(
   pairs
 }
 
+// Returns pairs that need no tie broken: neither text is in the other version, and each is more
+// like its partner than like any other passage that is still free.
+pub fn find_clear_pairs(
+  old_texts: [List<Word>],
+  new_texts: [List<Word>],
+  matching: Matching,
+  threshold: Threshold,
+) -> List<(Size, Size)> {
+  claim every pair in result {
+    pair.0 < old_texts.size
+      and pair.1 < new_texts.size
+      and percent_alike(old_texts[pair.0], new_texts[pair.1]) >= threshold
+      and not new_texts.has(old_texts[pair.0])
+      and not old_texts.has(new_texts[pair.1])
+  }
+
+  var old_side = Side.new(old_texts, matching.new_of, places.of_old(matching))
+  var new_side = Side.new(new_texts, matching.old_of, places.of_new(matching))
+  in_old = Set.of(old_texts)
+  in_new = Set.of(new_texts)
+  var pairs = List<(Size, Size)>()
+  for i, text in old_texts {
+    if in_new.has(text) { continue }
+    j = new_side.sole_best(text, old_side.places[i], threshold) else continue
+    if in_old.has(new_texts[j]) { continue }
+    if old_side.sole_best(new_texts[j], new_side.places[j], threshold) != i { continue }
+    pairs.push((i, j))
+    old_side.is_free[i] = false
+    new_side.is_free[j] = false
+  }
+
+  pairs
+}
+
 // One version's passages, with an index of the words in those that were free at the start.
 type Side {
   texts: [List<Word>],
@@ -165,6 +199,30 @@ fn Side.best_partner(self, text: [Word], place: Place, threshold: Threshold) -> 
   }
 
   best?.passage
+}
+
+// Returns the free passage that is most like the text, unless another is just as like it.
+fn Side.sole_best(self, text: [Word], place: Place, threshold: Threshold) -> Size? {
+  proved require @is_indexed()
+  claim if result is some(passage) {
+    passage < @texts.size and percent_alike(text, @texts[passage]) >= threshold
+  }
+
+  var best: Size? = none, highest = threshold - 1
+  for hope in @hopes(text, place, threshold) {
+    invariant highest >= threshold - 1
+    invariant if best is some(passage) {
+      passage < @texts.size and percent_alike(text, @texts[passage]) >= threshold
+    }
+
+    if hope.similarity < highest or (hope.similarity == highest and best is none) { continue }
+    actual = similarity(text, @texts[hope.passage])
+    if actual < highest { continue }
+    best = if actual > highest { hope.passage } else { none }
+    highest = actual
+  }
+
+  best
 }
 
 // Lists the free passages that may reach the threshold, each with the most that its similarity
