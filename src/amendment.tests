@@ -150,3 +150,8 @@ test "what is moved or inserted beside an edit doesn't change its price" {
   expect fee_after_two(draft, "a|M|w x y q|N|b|c|d|e") == 13
   expect fee_after_two(draft, "a|two|more|w x y q|b|c|d|e|M|N") == 15
 }
+
+test "putting spaces around punctuation costs nothing" {
+  expect fee_after_two("up by 4% today|il dit «oui»; bon", "up by 4 % today|il dit « oui » ; bon")
+    == 8
+}
