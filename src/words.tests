@@ -49,3 +49,22 @@ test "each word counts once, whatever stands around it" (pieces: List<(Piece, u8
 test "only accents are normalized, so a superscript isn't its digit" {
   expect split("5 m²") != split("5 m2")
 }
+
+const openers: List<Text> = ["«", "‹", "(", "[", "„", "¿", "¡", "§"]
+const closers: List<Text> = ["»", "›", ")", "]", ";", ":", "?", "!", "%", "€", "…"]
+
+test "spaces between a word and its punctuation don't count" (
+  parts: List<(List<u8>, u8, List<u8>)>,
+) {
+  var tight = List<Text>(), spaced = ""
+  for at, (before, word, after) in parts {
+    var pieces = before.map(n => openers[Int(n) % openers.size])
+    pieces.push(words[Int(word) % words.size])
+    pieces.append(after.map(n => closers[Int(n) % closers.size]))
+    tight.push(unicode.nfc(pieces.join("")))
+    for piece in pieces { spaced.add(piece + spaces[at % spaces.size]) }
+  }
+
+  expect split(spaced) == tight
+  expect split(tight.join(" ")) == tight
+}
