@@ -3,23 +3,32 @@ import unicode
 
 // Splits a passage into its words, in a form that ignores spacing and how accents are encoded.
 //
-// Punctuation that stands alone, as in the French "« oui » ;", joins the word before it, or the
-// first word if there's none before. It isn't paid for as a word, but changing it is still an edit.
+// Punctuation that stands alone, as in the French "« oui » ;", joins the next word if it opens
+// something, and otherwise the one before. It isn't paid for as a word, but changing it is an edit.
 pub fn split(text: Str) -> List<Text> {
   normal = unicode.nfc(text)
-  var words = List<Text>(), has_seen_word = false
+  var words = List<Text>(), prefix = ""
   for piece in unicode.words(normal) {
-    is_word = piece.chars.any(c => unicode.is_letter(c) or unicode.is_digit(c))
-    if words.is_empty() or (is_word and has_seen_word) {
-      words.push(piece)
+    if piece.chars.any(c => unicode.is_letter(c) or unicode.is_digit(c)) {
+      words.push(prefix + piece)
+      prefix.clear()
+    } else if words.is_empty() or not prefix.is_empty() or is_opening(piece) {
+      prefix.add(piece)
     } else {
-      words[words.size - 1].add(" {piece}")
+      words[words.size - 1].add(piece)
     }
+  }
 
-    if is_word { has_seen_word = true }
+  if not prefix.is_empty() {
+    if words.is_empty() { words.push(prefix) } else { words[words.size - 1].add(prefix) }
   }
 
   words
+}
+
+fn is_opening(marks: Str) -> Bool {
+  last = marks.char_list().last() else return false
+  unicode.category(last) is :open_punctuation or last is '«' | '‹' | '¿' | '¡' | '§'
 }
 
 // The words of a passage, for claims. It covers the calls of `split` that return.

@@ -5,8 +5,9 @@ test "words are split at any kind of space" {
 }
 
 test "punctuation that stands alone isn't a word of its own" {
-  expect split("« oui » ; 5 % — non") == ["« oui » ;", "5 % —", "non"]
-  expect split("* * *") == ["* * *"]
+  expect split("« oui » ; 5 % — non") == ["«oui»;", "5%—", "non"]
+  expect split("* * *") == ["***"]
+  expect split("a […] b « … c ( ?") == ["a[…]", "b", "«…c(?"]
 }
 
 test "an accent is the same however it's encoded" {
@@ -14,7 +15,7 @@ test "an accent is the same however it's encoded" {
 }
 
 test "splitting loses nothing but spacing" (text: Text) {
-  expect split(text).join(" ") == unicode.words(unicode.nfc(text)).join(" ")
+  expect split(text).join("") == unicode.words(unicode.nfc(text)).join("")
 }
 
 test "words share a number only if their case and punctuation match too" {
