@@ -69,3 +69,8 @@ test "spaces between a word and its punctuation don't count" (
   expect split(spaced) == tight
   expect split(tight.join(" ")) == tight
 }
+
+test "a numeral is a word, even if it isn't written in digits" {
+  numeral = each("½", "Ⅳ", "①")
+  expect split("see {numeral} here") == ["see", numeral, "here"]
+}
