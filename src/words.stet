@@ -9,7 +9,7 @@ pub fn split(text: Str) -> List<Text> {
   normal = unicode.nfc(text)
   var words = List<Text>(), prefix = ""
   for piece in unicode.words(normal) {
-    if piece.chars.any(c => unicode.is_letter(c) or unicode.is_digit(c)) {
+    if piece.chars.any(c => unicode.is_letter(c) or is_numeral(c)) {
       words.push(prefix + piece)
       prefix.clear()
     } else if words.is_empty() or not prefix.is_empty() or is_opening(piece) {
@@ -24,6 +24,10 @@ pub fn split(text: Str) -> List<Text> {
   }
 
   words
+}
+
+fn is_numeral(c: Char) -> Bool {
+  unicode.category(c) is :decimal_number | :letter_number | :other_number
 }
 
 fn is_opening(marks: Str) -> Bool {
