@@ -1,0 +1,42 @@
+#!/bin/sh
+# Adds the library to a new project, and calls it from there.
+set -eu
+
+library="$(cd "$(dirname "$0")/.." && pwd)"
+caller="$(mktemp -d)"
+trap 'rm -rf "$caller"' EXIT
+
+cd "$caller"
+stet new . tool empty
+stet add "$library" service/amend
+cat > src/main.stet <<'END'
+import time { Date }
+import service/amend { Assignment, Discount, Job, Passage }
+
+fn main() {
+  german = Assignment {
+    language: "de",
+    translator: "Jonas Weber",
+    purchase_order: "PO-1041",
+    rate: 0.25,
+    words_per_day: 2000,
+    deadline: Date { year: 2027, month: 1, day: 8 },
+    discounts: [Discount { min_similarity: 75, pay_percent: 50 }],
+    finished: Set.of(["1"]),
+  }
+
+  amended = amend.orders(Job {
+    old_version: [Passage { number: "1", text: "Landings fell in 2025." }],
+    new_version: [Passage { number: "1", text: "Landings rose in 2025." }],
+    revised_on: Date { year: 2027, month: 1, day: 7 },
+    assignments: [german],
+  })
+
+  Console.print("fee {amended.orders[0].fee.amended}")
+  Console.print(amend.printed(amended))
+}
+END
+
+stet run src/main.stet > orders.txt
+grep -x 'fee 1.50' orders.txt
+grep '^Deadline: 2027-01-11, was 2027-01-08' orders.txt
