@@ -11,18 +11,18 @@ language on that translator's progress, rate and discount bands.
 With no file, it reads standard input. It exits with 1 if the job is refused, 2 for a wrong option
 or a file that can't be read, and 3 if output was lost.
 
-To use the library, build or decode a `Job` (src/job.stet) and pass it to `amend`
-(src/amendment.stet), which does no input or output. From a file in this project:
+To use the library, run `stet add DIR service/amend` in your project, where DIR is this folder. Then
+build or decode a `Job`, and pass it to `orders`, which does no input or output.
+[amend.stet](amend.stet) lists all that a caller can use.
 
 ```stet
 import io
 import json
-import /src/amendment
-import /src/job { Job }
+import service/amend { Job }
 
 fn main() {
   revision = json.decode_strict<Job>(io.read_stdin())
-  for order in amendment.amend(revision).orders {
+  for order in amend.orders(revision).orders {
     Console.print("{order.language}: {order.fee.amended} by {order.extension.amended_deadline}")
   }
 }

@@ -93,7 +93,7 @@ fn LanguageProblem.message(self) -> Text {
 }
 
 // Each number and language names one thing, and each assignment's terms and progress make sense.
-pub spec fn Job.is_consistent(self) -> Bool {
+internal spec fn Job.is_consistent(self) -> Bool {
   @old_version.all_distinct(passage => passage.number)
     and @new_version.all_distinct(passage => passage.number)
     and @assignments.all_distinct(assignment => assignment.language)
@@ -136,7 +136,7 @@ pub fn Job.check(self) fails Problem {
 }
 
 // `source` is the assignment that this one names as its relay, and isn't due after it.
-pub spec fn Job.is_source(self, assignment: Assignment, source: Size?) -> Bool {
+internal spec fn Job.is_source(self, assignment: Assignment, source: Size?) -> Bool {
   relay = assignment.relay else return source is none
   source is some(at)
     and at < @assignments.size
@@ -145,7 +145,7 @@ pub spec fn Job.is_source(self, assignment: Assignment, source: Size?) -> Bool {
 }
 
 // Returns the position of the assignment that this one works from, or none if that's the original.
-pub fn Job.source_of(self, assignment: Assignment) -> Size? fails Problem {
+internal fn Job.source_of(self, assignment: Assignment) -> Size? fails Problem {
   claim if succeeds { @is_source(assignment, result) }
 
   relay = try assignment.relay
@@ -158,7 +158,7 @@ pub fn Job.source_of(self, assignment: Assignment) -> Size? fails Problem {
   at
 }
 
-pub fn Assignment.refusal(self, take problem: LanguageProblem) -> Problem {
+internal fn Assignment.refusal(self, take problem: LanguageProblem) -> Problem {
   :in_language(@language, problem)
 }
 
@@ -208,7 +208,7 @@ fn first_repeat<T: Key + Copy + Owned>(items: [T]) -> T? {
   none
 }
 
-pub fn Assignment.tariff(self) -> Tariff {
+internal fn Assignment.tariff(self) -> Tariff {
   claim result.rate == @rate and result.discounts == @discounts
   claim result.length_percent == if @relay is some(relay) { relay.length_percent } else { 100 }
 
@@ -216,7 +216,7 @@ pub fn Assignment.tariff(self) -> Tariff {
 }
 
 // Returns how much is translated of the old passage that has this number and this many words.
-pub fn Assignment.words_done(self, number: Str, words: Size) -> Size fails Problem {
+internal fn Assignment.words_done(self, number: Str, words: Size) -> Size fails Problem {
   claim if succeeds { result <= words }
   claim if @finished.has(number) { succeeds and result == words }
   claim fails == (not @finished.has(number) and (@started.get(number) else 0) > words)

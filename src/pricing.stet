@@ -106,7 +106,12 @@ pub spec fn words_owed(old_entries: [Entry], done: [Int], count: Int) -> Int {
 }
 
 // The agreed fee is for the whole old version, and the credit is for exactly what isn't owed.
-pub spec fn Fee.credits_fairly(self, old_entries: [Entry], done: [Int], tariff: Tariff) -> Bool {
+internal spec fn Fee.credits_fairly(
+  self,
+  old_entries: [Entry],
+  done: [Int],
+  tariff: Tariff,
+) -> Bool {
   require done.size == old_entries.size
 
   old_words = old_entries.sum(entry => entry.words)
@@ -118,7 +123,7 @@ pub spec fn Fee.credits_fairly(self, old_entries: [Entry], done: [Int], tariff: 
 }
 
 // The bands hold every word of the new version once, and carry over just the kept passages.
-pub spec fn Fee.covers(self, new_entries: [Entry]) -> Bool {
+internal spec fn Fee.covers(self, new_entries: [Entry]) -> Bool {
   @charges.sum(charge => charge.words) == new_entries.sum(entry => entry.words)
     and @charges.sum(charge => if charge.band is :carried_over { charge.words } else { 0 })
       == new_entries.sum(entry => if entry.is_kept() { entry.words } else { 0 })
@@ -126,7 +131,12 @@ pub spec fn Fee.covers(self, new_entries: [Entry]) -> Bool {
 
 // The lines are the carried-over words, each of the tariff's discounts and the full rate, and each
 // discount's line has just the words that are due it.
-pub spec fn Fee.discounts_fairly(self, alignment: Alignment, done: [Int], tariff: Tariff) -> Bool {
+internal spec fn Fee.discounts_fairly(
+  self,
+  alignment: Alignment,
+  done: [Int],
+  tariff: Tariff,
+) -> Bool {
   @charges.size == tariff.discounts.size + 2
     and @charges[0].band is :carried_over
     and @charges[@charges.size - 1].band is :full_rate
@@ -143,7 +153,7 @@ pub spec fn words_due(alignment: Alignment, done: [Int], tariff: Tariff, at: Int
   })
 }
 
-pub spec fn Fee.adds_up(self, tariff: Tariff) -> Bool {
+internal spec fn Fee.adds_up(self, tariff: Tariff) -> Bool {
   @amended.units == @agreed.units - @credit.units + @charges.sum(charge => charge.amount.units)
     and every charge in @charges { charge.is_priced(tariff) }
 }
@@ -157,7 +167,7 @@ spec fn Charge.is_priced(self, tariff: Tariff) -> Bool {
 }
 
 // Together, these fix every field of the fee.
-pub spec fn Fee.is_exact(self, alignment: Alignment, done: [Int], tariff: Tariff) -> Bool {
+internal spec fn Fee.is_exact(self, alignment: Alignment, done: [Int], tariff: Tariff) -> Bool {
   done.size == alignment.old_entries.size
     and (every i, entry in alignment.old_entries { 0 <= done[i] <= entry.words })
     and @credits_fairly(alignment.old_entries, done, tariff)
