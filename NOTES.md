@@ -8,14 +8,27 @@ The spec is a short brief. These are the answers taken for now.
    scaled by an agreed length ratio, and it waits for the language that it works from.
 2. **What is the agreed fee?** The spec supplies rates and no fees, so it is the old version's words
    at the translator's rate. A second revision is priced as a job of its own, from the version before
-   it, and knows nothing of the discounts that the first one gave.
+   it, and knows nothing of the first one's discounts or of the deleted work that it paid for. So
+   its amended fee isn't the total owed: add its change in fee to the earlier order.
 3. **What about a passage that is half done?** The words done are paid and the rest are credited. If
-   it was edited, only the share that was done earns a discount.
+   it was edited, only the share that was done earns a discount. The job doesn't say which words
+   those are, so the discount applies even if they are the ones that the edit removed.
 4. **Can several translators share a language?** No: each language has one translator and one order.
 5. **What is a source's delay, if it was due before the revision came?** Just its extra working days,
    and not the days between its old deadline and the revision. Say that English was due on January 4,
    and a revision on the 14th gives it one day, until the 15th. A language that works from it gets
    one day plus its own, although the English date moved by nine working days.
+6. **Should splitting or merging passages cost anything?** It does, since a passage has one partner
+   at most. If a finished passage is cut in half, it can be paid for twice, though no word changed.
+7. **Should an added copy of finished text earn a discount?** It doesn't: it is new, at the full rate.
+   A band that starts at 100% is accepted, but never used.
+8. **Is a change of typography an edit?** Yes. A curly apostrophe for a straight one counts, and so
+   does an invisible character such as a soft hyphen. Exporting the versions with different tools
+   could therefore raise the fees.
+9. **Should a source that is written without spaces be refused?** It isn't supported, but nothing
+   detects it, so a whole passage of Chinese is priced as one word.
+10. **Should new text that comes after the deadline always bring time?** It doesn't if it replaces as
+    much text that wasn't started. The order then keeps a deadline that has passed.
 
 ## Rules that must always hold
 1. I am paid for every word that I have translated, even if its passage is deleted.
@@ -28,17 +41,18 @@ The spec is a short brief. These are the answers taken for now.
 
 ## Other rules
 - Words are separated by any Unicode space. Case and punctuation count in a comparison, and spacing
-  and the encoding of accents don't. Punctuation that stands alone is part of the word beside it.
-  A passage of nothing but punctuation counts as one word.
-- A language that is written without spaces isn't supported as the source.
-- Passages are paired by their text, never by their numbers. Identical ones are paired first, and
-  then the most similar. A tie goes to the nearest, and then to the earliest.
-- Where a text is repeated, the unchanged passages around it decide which copy survived.
-- A passage has one partner at most. So an added copy of a passage is new, and of one that is split
-  or merged, only the most similar part can be edited. The others are new or deleted.
+  and the encoding of accents don't. A passage of nothing but punctuation counts as one word.
+- A mark or symbol that stands alone is part of the word before it, so "4 %" is the same as "4%",
+  but "€ 5" differs from "€5". An opening bracket, «, ‹, „, ¿, ¡ or § is part of the word after it.
+- Passages are paired by their text, never by their numbers. An identical partner comes first, and
+  then the most similar.
+- Where a text is repeated or edits tie, the nearest passages above and below that have a clear
+  partner decide, whether those are unchanged, edited or moved. If they don't settle it, order does.
+- Of a passage that is split or merged, only the most similar part can be edited. The others are new
+  or deleted.
 - A passage that is less alike than `min_similarity` is one deleted passage and one new one.
 - As few passages as possible are labeled as moved. One that was also edited is priced as edited.
-- An edited passage is at most 99% alike, so a band that starts at 100% is never used.
+- An edited passage is at most 99% alike.
 - The discounted share of a half-done passage is rounded down to whole words.
 - Each line of an order is rounded once, with half a cent going up. The credit is the agreed fee less
   the price of the words still owed, so it can differ by a cent from its own words at the rate.

@@ -65,8 +65,9 @@ language also gets all the days of the language that it works from. [NOTES.md](N
 finer rules and the open questions.
 
 ## What is proved, and what is tested
-The claims are on `amend`, in the terms of src/rules.stet. They cover every call that returns
-orders, and go from the words of the job's texts to the orders that the library returns.
+The claims are on `amend` in src/amendment.stet, which both `orders` and the command call, and their
+terms are in src/rules.stet. They cover every call that returns orders, and go from the words of the
+job's texts to the orders that the library returns.
 
 **The rules in NOTES.md** are each proved against the job alone:
 1. An amended fee is never less than the price of the words that the translator reported as done.
@@ -104,17 +105,22 @@ language is missing or due later.
 **The proofs stop short of these,** which are only tested, by examples and mostly by plain models too:
 - Splitting a text into words. The claims take `split` in src/words.stet as the definition.
 - Which partner a passage gets when several would do: the most similar edit, and the right copy of
-  a repeated text. That can change a fee.
-- Which passages are labeled as moved. That changes no fee.
+  a repeated text. Where the surroundings don't say which copy is which, as in a run of identical
+  table cells, it is a guess. That can change a fee: rule 1 would still hold if a finished copy were
+  deleted and an unstarted one credited in its place.
+- That a move costs nothing in a revision that changes other things too. The moved passage is
+  proved to be free, but where it stands can decide a tie between others.
+- Which passages are labeled as moved.
 - That a good job is accepted, and that the search for edits ends. `Job.check` is proved to pass
   every consistent job, but pricing can refuse one too.
 - That a circle of relays is refused, and the reason that any refusal gives.
 - Reading a job from JSON, the printed and JSON orders, and the exit codes.
 
-**Checked at run time:** indexes and sums, that `diff` only matches equal passages, that no passage
-is paired twice, and that the search for edits never stops partway along a chain. The proofs of the
-alignment rely on those checks. If one failed, the call would panic and return no orders.
+**Checked at run time:** indexes and sums, that no passage is paired twice, and that the search for
+edits never stops partway along a chain. The proofs of the alignment rely on those checks. If one
+failed, the call would panic and return no orders.
 
 test/large.py prices 5,000 passages (300,000 words) in 23 languages, in a second or two for each
-run. Pairing is quadratic in the number of changed passages: 30,000 edited ones took 26 s, and 3,000
-that were all reorderings of the same words took 43 s.
+run. Pairing is quadratic in the number of changed passages: 30,000 edited ones took 29 s. It is
+slowest when they all share their words: 10,000 table rows, each reworded the same way, took 33 s,
+and 3,000 reorderings of the same 40 words took 37 s.
