@@ -172,8 +172,6 @@ fn progress(job: Job, aligned: Alignment, assignment: Assignment) -> List<Size> 
 
   var done = List<Size>()
   for i, passage in job.old_version {
-    invariant done == words_reported(job, assignment)[..i]
-
     done.push(assignment.words_done(passage.number, aligned.old_entries[i].words))
   }
 

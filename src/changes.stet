@@ -128,6 +128,8 @@ pub fn list(job: Job, aligned: Alignment, done: [Size], tariff: Tariff) -> List<
   spec count = changes.size
   for i, entry in aligned.old_entries {
     invariant changes.size == count + deleted_before(aligned, i).size
+
+    // The deleted passages so far follow the new ones, in order.
     invariant every k, at in deleted_before(aligned, i) {
       changes[count + k].explains_deleted(job, aligned, done, at)
     }

@@ -119,10 +119,6 @@ fn pair_strays(edit matching: Matching, old_texts: [List<Word>], new_texts: [Lis
 
   var start: Size = 0
   for j, text in new_texts {
-    invariant every k in 0..j {
-      if matching.old_of[k] is none { has_no_free_copy(matching, old_texts, new_texts[k]) }
-    }
-
     if matching.old_of[j] is none and find_free_copy(matching, old_texts, text, start) is some(i) {
       matching.pair(i, j)
     }

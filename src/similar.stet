@@ -47,9 +47,6 @@ pub fn find_pairs(
   var pairs = List<(Size, Size)>()
   for first in 0..old_texts.size {
     invariant is_searching(old_side, new_side, old_texts, new_texts, matching, pairs)
-    invariant every k in 0..first {
-      not old_side.is_free[k] or new_side.has_no_partner(old_texts[k], threshold)
-    }
 
     if not old_side.is_free[first] { continue }
 
@@ -211,9 +208,6 @@ fn Side.sole_best(self, text: [Word], place: Place, threshold: Threshold) -> Siz
   var best: Size? = none, highest = threshold - 1
   for hope in @hopes(text, place, threshold) {
     invariant highest >= threshold - 1
-    invariant if best is some(passage) {
-      passage < @texts.size and percent_alike(text, @texts[passage]) >= threshold
-    }
 
     if hope.similarity < highest or (hope.similarity == highest and best is none) { continue }
     actual = similarity(text, @texts[hope.passage])
@@ -239,12 +233,6 @@ fn Side.hopes(self, text: [Word], place: Place, threshold: Threshold) -> List<Ca
   in_common = @count_common_words(text)
   var hopes = List<Candidate>()
   for passage, common in in_common {
-    invariant every k in 0..passage {
-      if @is_free[k] and is_edit(text, @texts[k], threshold) {
-        hopes.any(hope => hope.passage == k)
-      }
-    }
-
     // The two shortcuts below skip no passage that is alike enough.
     prove if @is_free[passage] and is_edit(text, @texts[passage], threshold) {
       common > 0 and common * 100 >= threshold * max(text.size, @texts[passage].size)

@@ -15,8 +15,8 @@ pub proof fn reordering_keeps_everything<T: Exact>(
     copy_is_kept(aligned.old_entries, old_texts, aligned.new_entries, new_texts, i)
   }
 
-  // The same argument works from the other version.
   prove every j in 0..new_texts.size { aligned.new_entries[j].is_kept() } by {
+    // The same argument works from the other version.
     copy_is_kept(aligned.new_entries, new_texts, aligned.old_entries, old_texts, j)
   }
 }
