@@ -152,6 +152,6 @@ test "what is moved or inserted beside an edit doesn't change its price" {
 }
 
 test "putting spaces around punctuation costs nothing" {
-  expect fee_after_two("up by 4% today|il dit «oui»; bon", "up by 4 % today|il dit « oui » ; bon")
-    == 8
+  draft = "up by 4% today|il dit «oui»; bon"
+  expect fee_after_two(draft, "up by 4 % today|il dit « oui » ; bon") == 8
 }
