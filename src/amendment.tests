@@ -155,3 +155,72 @@ test "putting spaces around punctuation costs nothing" {
   draft = "up by 4% today|il dit «oui»; bon"
   expect fee_after_two(draft, "up by 4 % today|il dit « oui » ; bon") == 8
 }
+
+// A translator who charges 0.20 a word, does 2,000 words a day and hasn't started.
+fn full_timer(language: Str, deadline: Date) -> Assignment {
+  Assignment {
+    ..assignment(language),
+    rate: 0.2,
+    words_per_day: 2000,
+    deadline,
+    discounts: [
+      tariff.Discount { min_similarity: 95, pay_percent: 20 },
+      tariff.Discount { min_similarity: 75, pay_percent: 50 },
+    ],
+  }
+}
+
+// On Thursday, January 7, the only passage's 4,000 words are replaced by quite different ones.
+fn replacement(new_words: Size, deadline: Date) -> Job {
+  job_of("old ".repeat(4000), "new ".repeat(new_words), [full_timer("de", deadline)])
+}
+
+fn days_and_deadline(job: Job) -> (Size, Date) {
+  extension = amend(job).orders[0].extension
+  (extension.working_days, extension.amended_deadline)
+}
+
+test "text that replaces unstarted text after the deadline gets all the days that it takes" {
+  job = replacement(4000, january(4))
+  fee = amend(job).orders[0].fee
+  expect fee.agreed == 800 and fee.amended == 800
+  expect days_and_deadline(job) == (2, january(11))
+}
+
+test "text that comes near the deadline gets the days that aren't left" {
+  expect days_and_deadline(replacement(4000, january(8))) == (1, january(11))
+
+  var job = replacement(4000, january(11))
+  expect days_and_deadline(job) == (0, january(11))
+  job.holidays = [january(8)]
+  expect days_and_deadline(job) == (1, january(12))
+}
+
+test "longer text gets the days that it adds or the days that aren't left, whichever are more" {
+  fee = amend(replacement(6000, january(8))).orders[0].fee
+  expect fee.agreed == 800 and fee.amended == 1200
+  expect days_and_deadline(replacement(6000, january(8))) == (2, january(12))
+  expect days_and_deadline(replacement(6000, january(15))) == (1, january(18))
+}
+
+test "a relay language counts the days left to its own deadline, and waits as well" {
+  var job = replacement(4000, january(4))
+  job.assignments.push(full_timer("lv", january(8)))
+  job.assignments[1].relay = Relay { language: "de", length_percent: 120 }
+  order = amend(job).orders[1]
+  expect order.fee.agreed == 960 and order.fee.amended == 960
+  expect order.extension == Extension {
+    agreed_deadline: january(8),
+    working_days: 4,
+    waiting_days: 2,
+    amended_deadline: january(14),
+  }
+}
+
+test "a deadline that has passed stays if no words are charged" {
+  [a, b, c] = ["a ", "b ", "c "].map(word => word.repeat(60)) else panic("three passages")
+  job = job_of("{a}|{b}|{c}", "{b}|{a}", [full_timer("de", january(4))])
+  fee = amend(job).orders[0].fee
+  expect fee.agreed == 36 and fee.amended == 24
+  expect days_and_deadline(job) == (0, january(4))
+}
