@@ -38,6 +38,8 @@ The spec is a short brief. These are the answers taken for now.
 5. I get a discounted rate only for text that is like something that I have already translated.
 6. My deadline never comes forward, and if I work from another translation, I get all of its delay
    as well as my own extra time.
+7. After a revision arrives, I have at least the working days that its charged words take before my
+   amended deadline is up.
 
 ## Other rules
 - Words are separated by any Unicode space. Case and punctuation count in a comparison, and spacing

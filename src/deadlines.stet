@@ -20,12 +20,15 @@ fn effort_percent(band: Band) -> Percent {
 
 // These are the fewest whole days that hold the charged words, less the credited ones.
 pub spec fn are_days_needed(days: Int, fee: Fee, length_percent: Int, words_per_day: Int) -> Bool {
-  work = (fee.charges.sum(charge => work_of(charge)) - fee.credited_words * 100) * length_percent
+  work = (charged_work(fee) - fee.credited_words * 100) * length_percent
   a_day = words_per_day * 10_000
   days >= 0 and days * a_day >= work and (days == 0 or (days - 1) * a_day < work)
 }
 
-// In hundredths of a new word. This doesn't call `effort_percent`, since it's what checks that.
+// In hundredths of a new word.
+pub spec fn charged_work(fee: Fee) -> Int { fee.charges.sum(charge => work_of(charge)) }
+
+// This doesn't call `effort_percent`, since it's what checks that.
 spec fn work_of(charge: Charge) -> Int {
   if charge.band is :discounted(discount) {
     charge.words * max(discount.pay_percent, 100 - discount.min_similarity)

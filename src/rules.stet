@@ -77,6 +77,7 @@ spec fn are_timed(extensions: [Extension], fees: [Fee], job: Job, calendar: Cale
       is_timed(extensions[at], fees[at], job, calendar, assignment)
         and waits_for_source(extensions, job, calendar, at)
         and gives_time(assignment, extensions[at])
+        and fits_charged_words(extensions[at], fees[at], job, calendar, assignment)
     }
 }
 
@@ -164,6 +165,19 @@ spec fn leaves_own_days(source: Extension, extension: Extension, calendar: Calen
   due = extension.amended_deadline.day_number()
   arrival <= due
     and calendar.working_days(arrival, due) >= extension.working_days - extension.waiting_days
+}
+
+// Rule 7: the charged words fit in the working days from the revision to the amended deadline.
+spec fn fits_charged_words(
+  extension: Extension,
+  fee: Fee,
+  job: Job,
+  calendar: Calendar,
+  assignment: Assignment,
+) -> Bool {
+  days = calendar.working_days(job.revised_on.day_number(), extension.amended_deadline.day_number())
+  days * assignment.words_per_day * 10_000
+    >= deadlines.charged_work(fee) * assignment.tariff().length_percent
 }
 
 spec fn word_count(version: [Passage]) -> Int { texts_of(version).sum(text => text.size) }
