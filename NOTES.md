@@ -27,8 +27,6 @@ The spec is a short brief. These are the answers taken for now.
    could therefore raise the fees.
 9. **Should a source that is written without spaces be refused?** It isn't supported, but nothing
    detects it, so a whole passage of Chinese is priced as one word.
-10. **Should new text that comes after the deadline always bring time?** It doesn't if it replaces as
-    much text that wasn't started. The order then keeps a deadline that has passed.
 
 ## Rules that must always hold
 1. I am paid for every word that I have translated, even if its passage is deleted.
@@ -61,8 +59,8 @@ The spec is a short brief. These are the answers taken for now.
 - A discounted word takes its band's `pay_percent` of a new word's time, but at least the share that
   the band allows to differ: 5% in a band from 95%.
 - Working days are Monday to Friday, except the job's holidays. Part of a day counts as a whole one.
-- If the revision comes after the deadline, extra days count from the revision. With no extra days,
-  the deadline stays, even if it has passed.
+- If the revision comes after the deadline, extra days count from the revision. With no charged
+  words and no wait, the deadline stays, even if it has passed.
 - A relay's `length_percent` scales its prices and its own days. Its order still shows the
   original's words. Its progress needn't agree with its source's, since it may work from drafts.
 - A whole job is refused, with the first reason found, if:

@@ -59,10 +59,15 @@ The agreed fee is the old version's words at the rate. Then, for each passage:
 | New | | The full rate |
 | Deleted | The words not done | |
 
-Similarity is 100% less the edit distance as a share of the longer passage, rounded down. The
-deadline moves by the working days that the charged words take, less the credited ones. A relay
-language also gets all the days of the language that it works from. [NOTES.md](NOTES.md) has the
-finer rules and the open questions.
+Similarity is 100% less the edit distance as a share of the longer passage, rounded down.
+
+A language's own extra working days are the larger of:
+- the days that the charged words take, less the credited words
+- the days that the charged words alone take, less the days left. Those are the working days after
+  the revision, up to and including the agreed deadline.
+
+A relay language also gets all the extra working days of the language that it works from.
+[NOTES.md](NOTES.md) has the finer rules and the open questions.
 
 ## What is proved, and what is tested
 The claims are on `amend` in src/amendment.stet, which both `orders` and the command call, and their
@@ -81,6 +86,8 @@ job's texts to the orders that the library returns.
    had begun.
 6. A deadline never comes forward. A relay language is never due before its source, and still has
    its own extra days after the source's new deadline.
+7. The working days after the revision, up to the amended deadline, are enough for all the words
+   that the order charges for, with nothing credited.
 
 **Each order** is also proved to be exactly what follows from the alignment:
 - No passage has two partners. A passage is unchanged or moved just when its partner has the same
@@ -92,7 +99,7 @@ job's texts to the orders that the library returns.
   the edits for which it is the highest band reached. The "carried over" line is free, and has just
   the unchanged and moved passages. The amended fee is the agreed one, less the credit, plus each
   line's words at its price.
-- Its own extra days are the fewest that hold the extra work. It waits for all the days of the
+- Its own extra days are the larger of the two figures above. It waits for all the extra days of the
   language that it names as its relay, and for none otherwise. The deadline moves by just those
   working days, which are Monday to Friday without the job's holidays.
 - It lists each passage of the new version and then each deleted one, with the numbers, words done,

@@ -185,6 +185,7 @@ fn extend_deadlines(job: Job, fees: [Fee]) -> List<Extension> fails Problem {
     result.all(extension => extension.working_days == 0)
   }
 
+  calendar = Calendar.new(job.holidays)
   var own_days = List<Size>(), sources = List<Size?>()
   for at, assignment in job.assignments {
     invariant every k in 0..at {
@@ -193,14 +194,22 @@ fn extend_deadlines(job: Job, fees: [Fee]) -> List<Extension> fails Problem {
         fees[k],
         job.assignments[k].tariff().length_percent,
         job.assignments[k].words_per_day,
+        calendar.days_left(job.assignments[k].deadline, job.revised_on),
       )
     }
 
     invariant every k in 0..at { job.is_source(job.assignments[k], sources[k]) }
     invariant if fees.all(fee => costs_nothing(fee)) { own_days.all(days => days == 0) }
 
-    length_percent = assignment.tariff().length_percent
-    own_days.push(deadlines.extra_days(fees[at], length_percent, assignment.words_per_day))
+    own_days.push(
+      calendar.extra_days(
+        assignment.deadline,
+        job.revised_on,
+        fees[at],
+        assignment.tariff().length_percent,
+        assignment.words_per_day,
+      )
+    )
     sources.push(job.source_of(assignment))
   }
 
@@ -208,7 +217,6 @@ fn extend_deadlines(job: Job, fees: [Fee]) -> List<Extension> fails Problem {
     fail job.assignments[circle.at].refusal(:circular_relay)
   }
 
-  calendar = Calendar.new(job.holidays)
   var extensions = List<Extension>()
   for at, assignment in job.assignments {
     invariant extensions.size == at

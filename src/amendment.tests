@@ -68,9 +68,11 @@ test "a relay language is priced on its own progress, and waits for the one that
   orders = amend(job_of(first_draft, second_draft, assignments)).orders
   expect orders.map(order => order.fee.agreed) == [11, 27.5, 11]
   expect orders.map(order => order.fee.amended) == [13, 32.5, 18]
-  expect orders.map(order => order.extension.waiting_days) == [4, 2, 0]
+
+  // Maltese has four days of its own, since its charged words take six and two are left.
+  expect orders.map(order => order.extension.waiting_days) == [6, 2, 0]
   expect orders.map(order => order.extension.amended_deadline)
-    == [january(18), january(15), january(13)]
+    == [january(20), january(19), january(13)]
 }
 
 test "a relay language waits even if it has less to do than before" {

@@ -18,10 +18,19 @@ fn effort_percent(band: Band) -> Percent {
   }
 }
 
-// These are the fewest whole days that hold the charged words, less the credited ones.
-pub spec fn are_days_needed(days: Int, fee: Fee, length_percent: Int, words_per_day: Int) -> Bool {
-  work = (charged_work(fee) - fee.credited_words * 100) * length_percent
+// These are the fewest whole days that hold the charged words less the credited ones, and that
+// together with the days left hold all of the charged words.
+pub spec fn are_days_needed(
+  days: Int,
+  fee: Fee,
+  length_percent: Int,
+  words_per_day: Int,
+  days_left: Int,
+) -> Bool {
   a_day = words_per_day * 10_000
+  added = (charged_work(fee) - fee.credited_words * 100) * length_percent
+  overdue = charged_work(fee) * length_percent - days_left * a_day
+  work = max(added, overdue)
   days >= 0 and days * a_day >= work and (days == 0 or (days - 1) * a_day < work)
 }
 
@@ -39,20 +48,16 @@ spec fn work_of(charge: Charge) -> Int {
   }
 }
 
-// Returns the whole days that the charged words take, beyond the time that the credited ones free.
-pub fn extra_days(fee: Fee, length_percent: LengthPercent, words_per_day: WordsPerDay) -> Size {
-  claim are_days_needed(result, fee, length_percent, words_per_day)
+// In hundredths of a new word.
+fn charged_effort(fee: Fee) -> Int {
+  claim result == charged_work(fee)
 
-  effort = net_effort(fee) * length_percent
-  if effort <= 0 { return 0 }
-  effort.ceil_div(10_000).ceil_div(words_per_day)
+  fee.charges.sum(charge => charge.words * effort_percent(charge.band))
 }
 
-// In hundredths of a new word.
-fn net_effort(fee: Fee) -> Int {
-  claim result == fee.charges.sum(charge => work_of(charge)) - fee.credited_words * 100
-
-  fee.charges.sum(charge => charge.words * effort_percent(charge.band)) - fee.credited_words * 100
+fn whole_days(effort: Int, length_percent: LengthPercent, words_per_day: WordsPerDay) -> Size {
+  if effort <= 0 { return 0 }
+  (effort * length_percent).ceil_div(10_000).ceil_div(words_per_day)
 }
 
 // People work from Monday to Friday, except on these holidays.
@@ -69,6 +74,47 @@ pub fn Calendar.new(holidays: [Date]) -> Calendar {
 fn Calendar.is_working_day(self, day: Int) -> Bool {
   is_weekday = (day + 3).floor_mod(7) < 5  // Day 0 was a Thursday.
   is_weekday and not (DayNumber.of(day) is some(number) and @holidays.has(number))
+}
+
+// Returns a language's own extra days. Credited words free time, but the charged ones can't be
+// begun before the revision, so all of them have to fit after it.
+pub fn Calendar.extra_days(
+  self,
+  deadline: Date,
+  revised_on: Date,
+  fee: Fee,
+  length_percent: LengthPercent,
+  words_per_day: WordsPerDay,
+) -> Size {
+  spec days_left = @days_left(deadline, revised_on)
+
+  claim are_days_needed(result, fee, length_percent, words_per_day, days_left)
+
+  effort = charged_effort(fee)
+  charged_days = whole_days(effort, length_percent, words_per_day)
+  net_days = whole_days(effort - fee.credited_words * 100, length_percent, words_per_day)
+  max(net_days, @days_short(deadline, revised_on, charged_days))
+}
+
+// The working days after the revision, up to and including the deadline.
+pub spec fn Calendar.days_left(self, deadline: Date, revised_on: Date) -> Int {
+  @working_days(revised_on.day_number(), deadline.day_number())
+}
+
+// Returns how many of these days don't fit in the days left. It stops counting once they all do, so
+// a distant deadline takes no longer.
+fn Calendar.days_short(self, deadline: Date, revised_on: Date, days: Size) -> Size {
+  claim result == max(days - @days_left(deadline, revised_on), 0)
+
+  var day = revised_on.day_number(), counted = 0
+  while counted < days and day < deadline.day_number() {
+    invariant counted <= days and counted == @working_days(revised_on.day_number(), day)
+
+    day += 1
+    if @is_working_day(day) { counted += 1 }
+  }
+
+  days - counted
 }
 
 // The date is `days` working days after the deadline, or after the revision if that came later.

@@ -1,10 +1,11 @@
 import ./samples { january }
 import ./tariff { Discount }
 
-fn days_for(band: Band, words: Size, credited_words: Size = 0) -> Size {
+// The revision is on Thursday, January 7.
+fn days_for(band: Band, words: Size, credited_words: Size = 0, due: time.Day = 29) -> Size {
   charges: List<Charge> = [Charge { band, words, amount: 0 }]
   fee = Fee { agreed_words: 9000, agreed: 0, credited_words, credit: 0, charges, amended: 0 }
-  extra_days(fee, 100, 1000)
+  Calendar.new([]).extra_days(january(due), january(7), fee, 100, 1000)
 }
 
 test "part of a day's work earns a whole day" {
@@ -22,6 +23,13 @@ test "credited words free time, but never below zero" {
 test "discounted words take their share of the time, and some even if they're free" {
   expect days_for(:discounted(Discount { min_similarity: 85, pay_percent: 50 }), 4000) == 2
   expect days_for(:discounted(Discount { min_similarity: 95, pay_percent: 0 }), 4000) == 1
+}
+
+test "the days left are the working days after the revision, up to and including the deadline" {
+  expect days_for(:full_rate, 2500, credited_words: 9000, due: each(4, 7)) == 3
+  expect days_for(:full_rate, 2500, credited_words: 9000, due: each(8, 9, 10)) == 2
+  expect days_for(:full_rate, 2500, credited_words: 9000, due: 11) == 1
+  expect days_for(:full_rate, 2500, credited_words: 9000, due: each(12, 13)) == 0
 }
 
 // January 8, 2027 is a Friday.

@@ -144,7 +144,7 @@ test "fees and deadlines match the model" (seed: u64) {
     order = orders[at]
     sums = tally(job, assignment, order)
     var fee = cents(assignment, sums.owed, 100) + cents(assignment, sums.full, 100)
-    var effort = (sums.full + sums.owed - old_words) * 100
+    var effort = sums.full * 100
     for k, discount in assignment.discounts {
       fee += cents(assignment, sums.discounted[k], discount.pay_percent)
       effort += sums.discounted[k] * max(discount.pay_percent, 100 - discount.min_similarity)
@@ -153,9 +153,10 @@ test "fees and deadlines match the model" (seed: u64) {
     expect order.fee.agreed.units == cents(assignment, old_words, 100)
     expect order.fee.amended.units == fee
 
-    var days = 0
-    effort *= assignment.relay?.length_percent else 100
-    while days * assignment.words_per_day * 10_000 < effort { days += 1 }
+    var days = max(
+      days_taken(assignment, effort - (old_words - sums.owed) * 100),
+      days_taken(assignment, effort) - days_left(job, assignment.deadline),
+    )
     if orders.first_where(other => other.language == assignment.relay?.language) is some(source) {
       expect order.extension.waiting_days == source.extension.working_days
       expect order.extension.amended_deadline >= source.extension.amended_deadline
@@ -165,6 +166,24 @@ test "fees and deadlines match the model" (seed: u64) {
     expect order.extension.working_days == days
     expect order.extension.amended_deadline == deadline_after(job, assignment.deadline, days)
   }
+}
+
+// The effort is in hundredths of a new word.
+fn days_taken(assignment: Assignment, effort: Int) -> Int {
+  scaled = effort * (assignment.relay?.length_percent else 100)
+  var days = 0
+  while days * assignment.words_per_day * 10_000 < scaled { days += 1 }
+  days
+}
+
+fn days_left(job: Job, deadline: Date) -> Int {
+  var date = job.revised_on, days = 0
+  while date < deadline {
+    date = date.plus_days(1) else panic("these dates are in 2027")
+    if date.weekday() <= 5 and not job.holidays.has(date) { days += 1 }
+  }
+
+  days
 }
 
 fn deadline_after(job: Job, deadline: Date, days: Int) -> Date {

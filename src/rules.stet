@@ -52,6 +52,7 @@ spec fn is_timed(
       fee,
       assignment.tariff().length_percent,
       assignment.words_per_day,
+      calendar.days_left(assignment.deadline, job.revised_on),
     )
     and calendar.is_extension(
       extension.amended_deadline, assignment.deadline, job.revised_on, extension.working_days,
