@@ -226,3 +226,37 @@ test "a deadline that has passed stays if no words are charged" {
   expect fee.agreed == 36 and fee.amended == 24
   expect days_and_deadline(job) == (0, january(4))
 }
+
+// The order of a translator who has finished the first passage, and is due on January 15.
+fn order_after_one(old_version: Str, new_version: Str) -> Order {
+  german = Assignment { ..full_timer("de", january(15)), finished: Set.of(["1"]) }
+  amend(job_of(old_version, new_version, [german])).orders[0]
+}
+
+test "curling or straightening apostrophes changes neither fee nor deadline" {
+  straight = "L'Union soutient l'action de l'Agence"
+  curly = straight.replace("'", "\u{2019}")
+  for order in [order_after_one(straight, curly), order_after_one(curly, straight)] {
+    expect order.passages.map(change => change.kind) == [:unchanged]
+    expect order.fee.agreed == 1 and order.fee.amended == 1
+    expect order.extension.amended_deadline == january(15)
+  }
+}
+
+test "invisible characters, curly quotation marks and special hyphens cost nothing" {
+  order = order_after_one(
+    `The Commission funds "cross-border" work`,
+    "\u{feff}The Com\u{ad}mission funds \u{201c}cross\u{2011}border\u{201d} work|\u{200b}",
+  )
+  expect order.passages.map(change => change.kind) == [:unchanged, :new]
+  expect order.passages[1].bands.is_empty()
+  expect order.fee.agreed == 1 and order.fee.amended == 1
+  expect order.extension.amended_deadline == january(15)
+}
+
+test "a dash for a hyphen is an edit" {
+  order = order_after_one("The plan covers 2021-2027 only", "The plan covers 2021\u{2013}2027 only")
+  expect order.passages[0].kind is :edited and order.passages[0].similarity == 80
+  expect order.fee.agreed == 1 and order.fee.amended == 1.5
+  expect order.extension.amended_deadline == january(18)
+}
