@@ -4,7 +4,7 @@ import random { Rng }
 import time { Date }
 import ./amendment { Order }
 import ./job { Assignment, Job, Passage, Relay }
-import ./samples { january }
+import ./samples { january, restyled }
 import ./tariff { Discount, Rate }
 
 fn random_text(edit rng: Rng) -> Text {
@@ -260,6 +260,25 @@ test "a shuffled, renumbered and respaced version is accepted, and changes nothi
     passage.text = " {passage.text.replace(" ", "\u{a0}\n")}\t"
   }
 
+  for at, order in amendment.amend(job).orders {
+    expect order.fee.amended == order.fee.agreed and order.fee.credit == 0
+    expect order.extension.amended_deadline == job.assignments[at].deadline
+  }
+}
+
+test "two exports that differ only in typography are accepted, and change nothing" (seed: u64) {
+  var job = random_job(seed), rng = random.new(seed)
+  job.new_version.clear()
+  for edit passage in job.old_version {
+    text = passage.text.replace("w0", "l'e\u{301}tat").replace("w1", `"co-op" -`)
+    passage.text = restyled(edit rng, text)
+    job.new_version.push(Passage { number: passage.number, text: restyled(edit rng, text) })
+    if rng.below(4) == 0 {
+      job.new_version.push(Passage { number: "{passage.number}a", text: restyled(edit rng, "") })
+    }
+  }
+
+  job.old_version.push(Passage { number: "blank", text: restyled(edit rng, "") })
   for at, order in amendment.amend(job).orders {
     expect order.fee.amended == order.fee.agreed and order.fee.credit == 0
     expect order.extension.amended_deadline == job.assignments[at].deadline

@@ -1,4 +1,5 @@
 // Small jobs for the other tests.
+import random { Rng }
 import time { Date }
 import ./job { Assignment, Job, Passage }
 import ./tariff { Discount }
@@ -32,4 +33,38 @@ pub fn job_of(old_version: Str, new_version: Str, take assignments: List<Assignm
     revised_on: january(7),
     assignments,
   }
+}
+
+// The typography that README.md lists, and what each character stands for.
+pub const typography: List<(Text, Text)> = [
+  ("\u{ad}", ""),
+  ("\u{200b}", ""),
+  ("\u{2060}", ""),
+  ("\u{feff}", ""),
+  ("\u{2018}", "'"),
+  ("\u{2019}", "'"),
+  ("\u{201c}", "\""),
+  ("\u{201d}", "\""),
+  ("\u{2010}", "-"),
+  ("\u{2011}", "-"),
+]
+
+// The text as another tool might export it, with invisible characters anywhere.
+pub fn restyled(edit rng: Rng, text: Str) -> Text {
+  var styled = any_spelling(edit rng, "")
+  for c in text.chars {
+    styled.add(any_spelling(edit rng, "{c}"))
+    while rng.below(3) == 0 { styled.add(any_spelling(edit rng, "")) }
+  }
+
+  styled
+}
+
+fn any_spelling(edit rng: Rng, text: Str) -> Text {
+  var spellings: List<Text> = [text]
+  for (fancy, plain) in typography {
+    if plain == text { spellings.push(fancy) }
+  }
+
+  spellings[rng.below(spellings.size)]
 }

@@ -1,3 +1,6 @@
+import random
+import ./samples { restyled, typography }
+
 test "words are split at any kind of space" {
   expect split(" The\tCouncil,\r\nacting\u{a0}alone ") == ["The", "Council,", "acting", "alone"]
   expect split("Το Συμβούλιο 2027/12") == ["Το", "Συμβούλιο", "2027/12"]
@@ -73,4 +76,20 @@ test "spaces between a word and its punctuation don't count" (
 test "a numeral is a word, even if it isn't written in digits" {
   numeral = each("½", "Ⅳ", "①")
   expect split("see {numeral} here") == ["see", numeral, "here"]
+}
+
+const fragments: List<Text> = ["e", "E", "\u{301}", "7", " ", "«", "„", "–", "'", "\"", "-"]
+
+test "a text has the same words in any typography" (picks: List<u8>, seed: u64) {
+  var rng = random.new(seed)
+  text = picks.map(n => fragments[Int(n) % fragments.size]).join("")
+  expect split(restyled(edit rng, text)) == split(text)
+}
+
+test "no other character is ignored or taken for another" {
+  for code in 0..0x10000 {
+    c = Char.of(u32(code)) else continue
+    if c.is_space() or typography.any(((fancy, _)) => fancy == "{c}") { continue }
+    expect split("a{c}b") == [unicode.nfc("a{c}b")]
+  }
 }
