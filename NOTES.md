@@ -22,9 +22,6 @@ The spec is a short brief. These are the answers taken for now.
    at most. If a finished passage is cut in half, it can be paid for twice, though no word changed.
 7. **Should an added copy of finished text earn a discount?** It doesn't: it is new, at the full rate.
    A band that starts at 100% is accepted, but never used.
-8. **Is a change of typography an edit?** Yes. A curly apostrophe for a straight one counts, and so
-   does an invisible character such as a soft hyphen. Exporting the versions with different tools
-   could therefore raise the fees.
 9. **Should a source that is written without spaces be refused?** It isn't supported, but nothing
    detects it, so a whole passage of Chinese is priced as one word.
 
@@ -38,10 +35,13 @@ The spec is a short brief. These are the answers taken for now.
    as well as my own extra time.
 7. After a revision arrives, I have at least the working days that its charged words take before my
    amended deadline is up.
+8. A revision that changes nothing but the typography listed in README.md changes no fee and no
+   deadline.
 
 ## Other rules
-- Words are separated by any Unicode space. Case and punctuation count in a comparison, and spacing
-  and the encoding of accents don't. A passage of nothing but punctuation counts as one word.
+- Words are separated by any Unicode space. Case and punctuation count in a comparison. Spacing, the
+  encoding of accents and the listed typography don't. A passage of nothing but punctuation counts
+  as one word.
 - A mark or symbol that stands alone is part of the word before it, so "4 %" is the same as "4%",
   but "€ 5" differs from "€5". An opening bracket, «, ‹, „, ¿, ¡ or § is part of the word after it.
 - Passages are paired by their text, never by their numbers. An identical partner comes first, and

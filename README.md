@@ -69,12 +69,24 @@ A language's own extra working days are the larger of:
 A relay language also gets all the extra working days of the language that it works from.
 [NOTES.md](NOTES.md) has the finer rules and the open questions.
 
+## Typography
+Words are counted and compared as if both versions had first been changed like this:
+
+| Characters | Become |
+|-|-|
+| The invisible U+00AD, U+200B, U+2060 and U+FEFF | Nothing, so a passage of these alone has no words |
+| The curly single marks U+2018 and U+2019 | `'` |
+| The curly double marks U+201C and U+201D | `"` |
+| The hyphens U+2010 and U+2011 | `-` |
+
+That is the whole list. A change of guillemets, low quotation marks, dashes or case is an edit.
+
 ## What is proved, and what is tested
 The claims are on `amend` in src/amendment.stet, which both `orders` and the command call, and their
 terms are in src/rules.stet. They cover every call that returns orders, and go from the words of the
 job's texts to the orders that the library returns.
 
-**The rules in NOTES.md** are each proved against the job alone:
+**Rules 1 to 7 in NOTES.md** are each proved against the job alone:
 1. An amended fee is never less than the price of the words that the translator reported as done.
 2. What wasn't done of a text that is no longer in the new version is credited. No more words are
    paid for than those done plus those of the new version.
@@ -111,6 +123,8 @@ language is missing or due later.
 
 **The proofs stop short of these,** which are only tested, by examples and mostly by plain models too:
 - Splitting a text into words. The claims take `split` in src/words.stet as the definition.
+  Rule 8 rests on that: the same words are proved to cost nothing, but that the listed typography
+  gives the same words is only tested. So is adding or deleting a passage that has no words.
 - Which partner a passage gets when several would do: the most similar edit, and the right copy of
   a repeated text. Where the surroundings don't say which copy is which, as in a run of identical
   table cells, it is a guess. That can change a fee: rule 1 would still hold if a finished copy were

@@ -1,12 +1,14 @@
 // Says what a word is, for both counting and comparing.
 import unicode
 
-// Splits a passage into its words, in a form that ignores spacing and how accents are encoded.
+// Splits a passage into its words, in a form that ignores spacing, some typography and how accents
+// are encoded.
 //
 // Punctuation that stands alone, as in the French "« oui » ;", joins the next word if it opens
 // something, and otherwise the one before. It isn't paid for as a word, but changing it is an edit.
 pub fn split(text: Str) -> List<Text> {
-  normal = unicode.nfc(text)
+  // Typography goes first, since an invisible character can keep an accent from its letter.
+  normal = unicode.nfc(plain_typography(text))
   var words = List<Text>(), prefix = ""
   for piece in unicode.words(normal) {
     if piece.chars.any(c => unicode.is_letter(c) or is_numeral(c)) {
@@ -24,6 +26,22 @@ pub fn split(text: Str) -> List<Text> {
   }
 
   words
+}
+
+// Undoes what differs between one tool's export of a text and another's.
+fn plain_typography(text: Str) -> Text {
+  var plain = ""
+  for c in text.chars {
+    match c {
+      '\u{ad}' | '\u{200b}' | '\u{2060}' | '\u{feff}' => {}  // These are invisible.
+      '\u{2018}' | '\u{2019}' => plain.push('\'')
+      '\u{201c}' | '\u{201d}' => plain.push('"')
+      '\u{2010}' | '\u{2011}' => plain.push('-')
+      else => plain.push_char(c)
+    }
+  }
+
+  plain
 }
 
 fn is_numeral(c: Char) -> Bool {

@@ -17,8 +17,20 @@ test "an accent is the same however it's encoded" {
   expect split("e\u{301}tat") == split("\u{e9}tat")
 }
 
-test "splitting loses nothing but spacing" (text: Text) {
-  expect split(text).join("") == unicode.words(unicode.nfc(text)).join("")
+test "an invisible character doesn't part a word, or an accent from its letter" {
+  invisible = each("\u{ad}", "\u{200b}", "\u{2060}", "\u{feff}")
+  expect split("e" + invisible + "\u{301}ta{invisible}t") == ["\u{e9}tat"]
+  expect split("{invisible} {invisible}").is_empty()
+}
+
+fn normalized(text: Str) -> Text {
+  var replaced: Text = text
+  for (fancy, plain) in typography { replaced = replaced.replace(fancy, plain) }
+  unicode.nfc(replaced)
+}
+
+test "splitting loses nothing but spacing and the listed typography" (text: Text) {
+  expect split(text).join("") == unicode.words(normalized(text)).join("")
 }
 
 test "words share a number only if their case and punctuation match too" {
@@ -65,7 +77,7 @@ test "spaces between a word and its punctuation don't count" (
     var pieces = before.map(n => openers[Int(n) % openers.size])
     pieces.push(words[Int(word) % words.size])
     pieces.append(after.map(n => closers[Int(n) % closers.size]))
-    tight.push(unicode.nfc(pieces.join("")))
+    tight.push(normalized(pieces.join("")))
     for piece in pieces { spaced.add(piece + spaces[at % spaces.size]) }
   }
 
