@@ -67,7 +67,7 @@ A language's own extra working days are the larger of:
   the revision, up to and including the agreed deadline.
 
 A relay language also gets all the extra working days of the language that it works from.
-[NOTES.md](NOTES.md) has the finer rules and the open questions.
+[NOTES.md](NOTES.md) has the finer rules.
 
 ## Typography
 Words are counted and compared as if both versions had first been changed like this:
@@ -80,6 +80,17 @@ Words are counted and compared as if both versions had first been changed like t
 | The hyphens U+2010 and U+2011 | `-` |
 
 That is the whole list. A change of guillemets, low quotation marks, dashes or case is an edit.
+
+## Limits
+- **Text written without spaces,** such as Chinese, is accepted, but each unspaced run of it counts
+  as one word. A whole passage can be priced as one word, and the order gives no warning.
+- **A second revision** is priced as a job of its own, from the version before it. It knows nothing
+  of the first one's discounts, or of the deleted work that it paid for. So its amended fee isn't
+  the total owed: add its change in fee to the earlier order.
+- **Splitting or merging passages** is charged for, since a passage has one partner at most. If a
+  finished passage is cut in half, it can be paid for twice, though no word changed.
+- **An added copy of finished text** is new, at the full rate. A band that starts at 100% is
+  accepted, but never used.
 
 ## What is proved, and what is tested
 The claims are on `amend` in src/amendment.stet, which both `orders` and the command call, and their
