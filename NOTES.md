@@ -1,7 +1,13 @@
 # Notes
 
 ## Open questions
-None.
+- If both versions have the same passages in the same order, apart from those with no words, there
+  is no group. The ticket then asks both for today's orders and for passages to be matched where
+  they stand. Those can differ in which copy of a text is labeled as moved, though never in a fee or
+  a deadline. Such a job keeps today's orders. Is that the one to keep?
+- Identical passages are paired before any group is found, so a group doesn't help to say which copy
+  of a repeated passage is which. A wrong copy can change a fee, or keep a group from forming.
+  Should groups count as their surroundings too?
 
 ## Rules that must always hold
 1. I am paid for every word that I have translated, even if its passage is deleted.
@@ -15,6 +21,11 @@ None.
    amended deadline is up.
 8. A revision that changes nothing but the typography listed in README.md changes no fee and no
    deadline.
+9. If the new version has the same words in the same order, however it is divided into passages, no
+   fee and no deadline changes.
+10. Each passage of either version is accounted for exactly once in my order.
+
+All of these hold for passages that were split, merged or regrouped too.
 
 ## Other rules
 - Each language has one translator and one order.
@@ -24,12 +35,12 @@ None.
 - Text that is written without spaces isn't refused, since a report may quote some.
 - A mark or symbol that stands alone is part of the word before it, so "4 %" is the same as "4%",
   but "€ 5" differs from "€5". An opening bracket, «, ‹, „, ¿, ¡ or § is part of the word after it.
-- Passages are paired by their text, never by their numbers. An identical partner comes first, and
-  then the most similar.
+- Passages are paired by their text, never by their numbers. An identical partner comes first,
+  then an exact group, and then the most similar pair or group.
 - Where a text is repeated or edits tie, the nearest passages above and below that have a clear
   partner decide, whether those are unchanged, edited or moved. If they don't settle it, order does.
-- Of a passage that is split or merged, only the most similar part can be edited. The others are new
-  or deleted.
+- A group is priced, timed and labeled as moved as if each of its runs were one passage, which stands
+  where the run's first passage does.
 - A passage that is less alike than `min_similarity` is one deleted passage and one new one.
 - As few passages as possible are labeled as moved. One that was also edited is priced as edited.
 - An edited passage is at most 99% alike.
