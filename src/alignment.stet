@@ -3,6 +3,9 @@ part proofs/alignment
 
 import ./copies
 import ./distance { Percent, percent_alike, similarity }
+import ./exact_groups
+import ./matching { Matching }
+import ./runs { Runs }
 import ./similar { Threshold }
 import ./words { Word, spells_each }
 
@@ -15,8 +18,15 @@ pub data Entry { words: Size, link: Link? }
 // Returns true if both versions have this passage word for word, wherever it stands.
 pub fn Entry.is_kept(self) -> Bool { @link is some(link) and link.similarity == 100 }
 
-// Has an entry for each passage of each version, in order.
-pub data Alignment { old_entries: List<Entry>, new_entries: List<Entry> }
+// Has an entry for each passage of each version, in order. A group is linked as if each of its runs
+// were one passage: the head's entry has all the run's words, and the others have no words or link.
+pub data Alignment {
+  old_entries: List<Entry>,
+  new_entries: List<Entry>,
+  old_runs: Runs,
+  new_runs: Runs,
+  old_lengths: List<Size>,  // each old passage's own words, which limit its progress
+}
 
 pub spec fn Alignment.keeps_everything(self) -> Bool {
   @old_entries.all(entry => entry.is_kept()) and @new_entries.all(entry => entry.is_kept())
@@ -30,9 +40,12 @@ pub spec fn Alignment.is_true_to<T: Exact>(
   new_texts: [List<T>],
   threshold: Int,
 ) -> Bool {
-  describes(@old_entries, old_texts, @new_entries, new_texts)
-    and describes(@new_entries, new_texts, @old_entries, old_texts)
-    and @measures_edits(old_texts, new_texts, threshold)
+  old_joined = @old_runs.joined(old_texts)
+  new_joined = @new_runs.joined(new_texts)
+  @old_lengths == old_texts.map(text => text.size)
+    and describes(@old_entries, old_joined, @new_entries, new_joined)
+    and describes(@new_entries, new_joined, @old_entries, old_joined)
+    and @measures_edits(old_joined, new_joined, threshold)
     and @misses_no_copy(old_texts, new_texts)
     and @misses_no_edit(old_texts, new_texts, threshold)
 }
@@ -109,6 +122,13 @@ spec fn Alignment.misses_no_edit<T: Exact>(
 pub fn align(old_texts: [List<Word>], new_texts: [List<Word>], threshold: Threshold) -> Alignment {
   claim result.is_true_to(old_texts, new_texts, threshold)
 
+  if exact_groups.is_redivided(old_texts, new_texts) {
+    // This leaves only the passages with no words to be paired.
+    var in_place = exact_groups.match_in_place(old_texts, new_texts)
+    copies.pair_repeated(edit in_place, old_texts, new_texts)
+    return measure(in_place, old_texts, new_texts)
+  }
+
   // The pairs that the texts alone decide go first, and then serve as landmarks for the others. An
   // edited passage never takes the partner of an identical one.
   var matching = copies.pair_unique(old_texts, new_texts)
@@ -117,25 +137,36 @@ pub fn align(old_texts: [List<Word>], new_texts: [List<Word>], threshold: Thresh
   copies.pair_repeated(edit matching, old_texts, new_texts)
   other_edits = similar.find_pairs(old_texts, new_texts, matching, threshold)
   matching.pair_all(other_edits)
+  measure(matching, old_texts, new_texts)
+}
 
+fn measure(matching: Matching, old_texts: [List<Word>], new_texts: [List<Word>]) -> Alignment {
+  old_joined = matching.old_runs.members.map(run => runs.join(run, old_texts))
+  new_joined = matching.new_runs.members.map(run => runs.join(run, new_texts))
   moves = matching.moves()
   new_entries = List.filled_by(new_texts.size, j => Entry {
-    words: new_texts[j].size,
-    link: matching.old_of[j].map(i => Link {
-      partner: i,
-      similarity: similarity(old_texts[i], new_texts[j]),
-      is_moved: moves[j],
-    }),
+    words: new_joined[j].size,
+    link: if matching.new_runs.is_head(j) and matching.old_of[j] is some(i) {
+      Link { partner: i, similarity: similarity(old_joined[i], new_joined[j]), is_moved: moves[j] }
+    } else {
+      none
+    },
   })
 
   old_entries = List.filled_by(old_texts.size, i => Entry {
-    words: old_texts[i].size,
-    link: matching.new_of[i].map(j => Link {
-      partner: j,
-      similarity: similarity(old_texts[i], new_texts[j]),
-      is_moved: moves[j],
-    }),
+    words: old_joined[i].size,
+    link: if matching.old_runs.is_head(i) and matching.new_of[i] is some(j) {
+      new_entries[j].link.map(link => Link { ..link, partner: j })
+    } else {
+      none
+    },
   })
 
-  Alignment { old_entries, new_entries }
+  Alignment {
+    old_entries,
+    new_entries,
+    old_runs: matching.old_runs,
+    new_runs: matching.new_runs,
+    old_lengths: old_texts.map(text => text.size),
+  }
 }

@@ -2,18 +2,20 @@ import random
 import ./words { Vocabulary }
 
 // Aligns two versions whose passages are separated by "|". For each new passage, it gives the old
-// one's position, with the similarity if it was edited and a * if it moved, or "new".
+// ones' positions, with the similarity if it was edited and a * if it moved, or "new".
 fn origins(old_version: Str, new_version: Str) -> Text {
   var vocabulary = Vocabulary.new()
   old_texts = old_version.split('|').map(text => vocabulary.encode(text))
   new_texts = new_version.split('|').map(text => vocabulary.encode(text))
-  align(old_texts, new_texts, 50).new_entries.map(entry => describe(entry)).join(" ")
+  aligned = align(old_texts, new_texts, 50)
+  aligned.new_runs.heads.map(j => describe(aligned.new_entries[j], aligned.old_runs)).join(" ")
 }
 
-fn describe(entry: Entry) -> Text {
+fn describe(entry: Entry, old_runs: Runs) -> Text {
   link = entry.link else return "new"
+  positions = old_runs.members[link.partner].map(i => "{i}").join("+")
   edit_mark = if entry.is_kept() { "" } else { "~{link.similarity}" }
-  "{link.partner}{edit_mark}{if link.is_moved { "*" } else { "" }}"
+  "{positions}{edit_mark}{if link.is_moved { "*" } else { "" }}"
 }
 
 test "passages are followed through insertions, deletions and moves" {
@@ -57,8 +59,20 @@ test "the most similar passage wins, and then the nearest" {
   expect origins("h|a b 1|a b 2", "n|n|h|a b 3|a b 4") == "new new 0 1~66 2~66"
 }
 
-test "of a passage that was split, one half is edited and the other is new" {
-  expect origins("a b c d e", "a b c|d e") == "0~60 new"
+test "the same words in the same order are matched where they stand" {
+  expect origins("a b c d e", "a b c|d e") == "0 0"
+  expect origins("a b|c|d|e|f", "a|b c|d|e f") == "0+1 0+1 2 3+4"
+  expect origins("a b|a|c", "a|b|a c") == "0 0 1+2"
+  expect origins("a a|a", "a|a a") == "0+1 0+1"
+}
+
+test "passages with no words are stepped over, and paired by the groups around them" {
+  expect origins("a||b", "a b") == "0+2"
+  expect origins("a b||c d||e f", "a||b||c||d||e||f") == "0 1 0 new 2 3 2 new 4 new 4"
+}
+
+test "with no group, a passage with no words still says which copy is which" {
+  expect origins("x||x", "|x|x") == "1 2 0*"
 }
 
 // With so few words, passages are often alike or the same.
@@ -73,6 +87,6 @@ test "reordering keeps every passage" (version: List<List<FewWords>>, seed: u64)
   var new_texts = copy old_texts, rng = random.new(seed)
   rng.shuffle(edit new_texts)
   aligned = align(old_texts, new_texts, 50)
-  expect aligned.old_entries.all(entry => entry.is_kept())
-  expect aligned.new_entries.all(entry => entry.is_kept())
+  expect aligned.old_runs.heads.all(i => aligned.old_entries[i].is_kept())
+  expect aligned.new_runs.heads.all(j => aligned.new_entries[j].is_kept())
 }

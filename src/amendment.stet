@@ -165,17 +165,17 @@ fn fee_for(job: Job, aligned: Alignment, assignment: Assignment) -> Fee fails Pr
   fee
 }
 
-// Returns the words done of each old passage.
+// Returns the words done of each old passage, with all of a run's at its head.
 fn progress(job: Job, aligned: Alignment, assignment: Assignment) -> List<Size> fails Problem {
   proved require is_true_to_job(aligned, job)
-  claim if succeeds { result == words_reported(job, assignment) }
+  claim if succeeds { result == words_done(job, aligned, assignment) }
 
   var done = List<Size>()
   for i, passage in job.old_version {
-    done.push(assignment.words_done(passage.number, aligned.old_entries[i].words))
+    done.push(assignment.words_done(passage.number, aligned.old_lengths[i]))
   }
 
-  done
+  aligned.old_runs.members.map(run => run.sum(i => done[i]))
 }
 
 fn extend_deadlines(job: Job, fees: [Fee]) -> List<Extension> fails Problem {

@@ -1,4 +1,4 @@
-import ./samples { assignment, january, job_of }
+import ./samples { assignment, full_timer, january, job_of }
 
 // Passage 1 is edited, 2 is deleted, 3 stays, 4 stays and 5 moves. There are five new words too.
 const first_draft = "a b c d|e f g|h|i|j k"
@@ -156,20 +156,6 @@ test "what is moved or inserted beside an edit doesn't change its price" {
 test "putting spaces around punctuation costs nothing" {
   draft = "up by 4% today|il dit «oui»; bon"
   expect fee_after_two(draft, "up by 4 % today|il dit « oui » ; bon") == 8
-}
-
-// A translator who charges 0.20 a word, does 2,000 words a day and hasn't started.
-fn full_timer(language: Str, deadline: Date) -> Assignment {
-  Assignment {
-    ..assignment(language),
-    rate: 0.2,
-    words_per_day: 2000,
-    deadline,
-    discounts: [
-      tariff.Discount { min_similarity: 95, pay_percent: 20 },
-      tariff.Discount { min_similarity: 75, pay_percent: 50 },
-    ],
-  }
 }
 
 // On Thursday, January 7, the only passage's 4,000 words are replaced by quite different ones.

@@ -1,28 +1,51 @@
 // Explains an order passage by passage, so that a translator can check it.
 import ./alignment { Alignment, Entry }
 import ./distance { Percent }
-import ./job { Job }
+import ./job { Job, Passage }
 import ./pricing { Band, discounted_words }
 import ./tariff { Tariff }
 
-// A passage that was both edited and moved is `edited`, and its `is_moved` is true.
-pub type Kind = unchanged | moved | edited | new | deleted
+// A passage that was both edited and moved is `edited`, and its `is_moved` is true. The last three
+// are groups, which keep their kind whether or not they were edited or moved.
+pub type Kind = unchanged | moved | edited | new | deleted | split | merged | regrouped
 
-// What a passage's change means in one language. A new passage has no `was`, and a deleted one has
-// no `number`.
+pub fn Kind.is_group(self) -> Bool { self is :split | :merged | :regrouped }
+
+// What the change to a passage or a group means in one language. A new passage has no `was`, and a
+// deleted one has no `number`. A group and its `was` both have `numbers` in place of `number`.
 pub data Change {
   kind: Kind,
   number: Text? = none,
+  numbers: List<Text>? = none,
   was: OldPassage? = none,
   similarity: Percent? = none,
   is_moved: Bool = false,
   bands: List<BandWords> = [],
 }
 
-pub data OldPassage { number: Text, words: Size, done_words: Size, credited_words: Size }
+// For a group, these are the totals of its old passages.
+pub data OldPassage {
+  number: Text? = none,
+  numbers: List<Text>? = none,
+  words: Size,
+  done_words: Size,
+  credited_words: Size,
+}
+
 pub data BandWords { band: Band, words: Size }
 
-// The list has each passage of the new version in order, and then each deleted one.
+// Returns the numbers of its passages in the old version, whether it has none, one or several.
+pub fn Change.old_numbers(self) -> List<Text> {
+  was = @was else return []
+  if was.number is some(number) { [number] } else { was.numbers else [] }
+}
+
+// Returns the same for the new version.
+pub fn Change.new_numbers(self) -> List<Text> {
+  if @number is some(number) { [number] } else { @numbers else [] }
+}
+
+// The list has each passage or group of the new version in order, and then each deleted passage.
 pub spec fn explains(
   changes: [Change],
   job: Job,
@@ -30,18 +53,28 @@ pub spec fn explains(
   done: [Int],
   tariff: Tariff,
 ) -> Bool {
-  count = aligned.new_entries.size
+  heads = heads_before(aligned, aligned.new_entries.size)
   deleted = deleted_before(aligned, aligned.old_entries.size)
-  changes.size == count + deleted.size
-    and (every j in 0..count { changes[j].explains_new(job, aligned, done, tariff, j) })
-    and (every k, i in deleted { changes[count + k].explains_deleted(job, aligned, done, i) })
+  changes.size == heads.size + deleted.size
+    and (every k, j in heads { changes[k].explains_new(job, aligned, done, tariff, j) })
+    and (every k, i in deleted {
+      changes[heads.size + k].explains_deleted(job, aligned, done, i)
+    })
+}
+
+// The positions of the heads, among the first `count` new passages.
+spec fn heads_before(aligned: Alignment, count: Int) -> [Int] {
+  require count >= 0
+
+  range_list(0, count).filter(j => aligned.new_runs.heads.get(j) == j)
 }
 
 // The positions of the deleted passages, among the first `count` old ones.
 spec fn deleted_before(aligned: Alignment, count: Int) -> [Int] {
   require count >= 0
 
-  range_list(0, count).filter(i => aligned.old_entries.get(i)?.link is none)
+  range_list(0, count)
+    .filter(i => aligned.old_runs.heads.get(i) == i and aligned.old_entries.get(i)?.link is none)
 }
 
 spec fn Change.explains_new(
@@ -106,23 +139,18 @@ spec fn are_bands_of(
     }
 }
 
-// Lists the passages of the new version in order, and then the deleted ones.
+// Lists the passages and groups of the new version in order, and then the deleted passages.
 pub fn list(job: Job, aligned: Alignment, done: [Size], tariff: Tariff) -> List<Change> {
   claim explains(result, job, aligned, done, tariff)
 
   var changes = List<Change>()
-  for j, entry in aligned.new_entries {
-    invariant changes.size == j
-    invariant every k in 0..j { changes[k].explains_new(job, aligned, done, tariff, k) }
+  for j in 0..aligned.new_entries.size {
+    invariant changes.size == heads_before(aligned, j).size
+    invariant every k, at in heads_before(aligned, j) {
+      changes[k].explains_new(job, aligned, done, tariff, at)
+    }
 
-    changes.push(Change {
-      kind: kind_of(entry),
-      number: job.new_version[j].number,
-      was: entry.link.map(link => old_passage(job, aligned, done, link.partner)),
-      similarity: entry.link?.similarity,
-      is_moved: entry.link?.is_moved else false,
-      bands: bands_of(entry, aligned.old_entries, done, tariff),
-    })
+    if aligned.new_runs.is_head(j) { changes.push(change_at(job, aligned, done, tariff, j)) }
   }
 
   spec count = changes.size
@@ -134,23 +162,55 @@ pub fn list(job: Job, aligned: Alignment, done: [Size], tariff: Tariff) -> List<
       changes[count + k].explains_deleted(job, aligned, done, at)
     }
 
-    if entry.link is none {
-      changes.push(Change { kind: :deleted, was: old_passage(job, aligned, done, i) })
+    if aligned.old_runs.is_head(i) and entry.link is none {
+      changes.push(Change { kind: :deleted, was: old_passage(job, aligned, done, i, :deleted) })
     }
   }
 
   changes
 }
 
-fn kind_of(new_entry: Entry) -> Kind {
-  link = new_entry.link else return :new
-  if not new_entry.is_kept() { :edited } else if link.is_moved { :moved } else { :unchanged }
+fn change_at(job: Job, aligned: Alignment, done: [Size], tariff: Tariff, j: Size) -> Change {
+  claim result.explains_new(job, aligned, done, tariff, j)
+
+  entry = aligned.new_entries[j]
+  kind = kind_of(aligned, j)
+  (number, numbers) = label(kind, job.new_version, aligned.new_runs.members[j])
+  Change {
+    kind,
+    number,
+    numbers,
+    was: entry.link.map(link => old_passage(job, aligned, done, link.partner, kind)),
+    similarity: entry.link?.similarity,
+    is_moved: entry.link?.is_moved else false,
+    bands: bands_of(entry, aligned.old_entries, done, tariff),
+  }
 }
 
-fn old_passage(job: Job, aligned: Alignment, done: [Size], i: Size) -> OldPassage {
+fn kind_of(aligned: Alignment, j: Size) -> Kind {
+  entry = aligned.new_entries[j]
+  link = entry.link else return :new
+  match (aligned.old_runs.members[link.partner].size, aligned.new_runs.members[j].size) {
+    (1, 1) if not entry.is_kept() => :edited
+    (1, 1) => if link.is_moved { :moved } else { :unchanged }
+    (1, _) => :split
+    (_, 1) => :merged
+    else => :regrouped
+  }
+}
+
+// Returns a run's `number` and `numbers`.
+fn label(kind: Kind, version: [Passage], run: [Size]) -> (Text?, List<Text>?) {
+  if kind.is_group() { return (none, run.map(at => version[at].number)) }
+  (version[run[0]].number, none)
+}
+
+fn old_passage(job: Job, aligned: Alignment, done: [Size], i: Size, kind: Kind) -> OldPassage {
   entry = aligned.old_entries[i]
+  (number, numbers) = label(kind, job.old_version, aligned.old_runs.members[i])
   OldPassage {
-    number: job.old_version[i].number,
+    number,
+    numbers,
     words: entry.words,
     done_words: done[i],
     credited_words: pricing.credited_words(entry, done[i]),

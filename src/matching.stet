@@ -1,17 +1,37 @@
-// Records which passage of the old version became which passage of the new one.
+// Records which passages of the old version became which passages of the new one.
+import ./runs { Runs, rises }
 
-// Each list gives a passage's partner, by its position in the other version.
-pub type Matching { pub readonly new_of: List<Size?>, pub readonly old_of: List<Size?> }
-  // Partners name each other, so no passage has two.
-  claim every i, partner in @new_of {
-    if partner is some(j) { j < @old_of.size and @old_of[j] == i }
+// `new_of` and `old_of` give a passage's partner, by its position in the other version. For each
+// passage of a group, that is the head of the other run.
+pub type Matching {
+  pub readonly new_of: List<Size?>,
+  pub readonly old_of: List<Size?>,
+  pub readonly old_runs: Runs,
+  pub readonly new_runs: Runs,
+}
+  claim are_mutual(@new_of, @old_runs, @old_of)
+  claim are_mutual(@old_of, @new_runs, @new_of)
+
+// Runs name each other, so none has two partners. A passage with no partner is by itself.
+spec fn are_mutual(partners: [Size?], own_runs: Runs, others: [Size?]) -> Bool {
+  partners.size == own_runs.heads.size and every at, partner in partners {
+    if partner is some(other) {
+      other < others.size
+        and others[other] == own_runs.heads[at]
+        and partners[own_runs.heads[at]] == other
+    } else {
+      own_runs.members[at] == [at]
+    }
   }
-  claim every j, partner in @old_of {
-    if partner is some(i) { i < @new_of.size and @new_of[i] == j }
-  }
+}
 
 pub fn Matching.new(old_count: Size, new_count: Size) -> Matching {
-  Matching { new_of: List.filled(old_count, none), old_of: List.filled(new_count, none) }
+  Matching {
+    new_of: List.filled(old_count, none),
+    old_of: List.filled(new_count, none),
+    old_runs: Runs.new(old_count),
+    new_runs: Runs.new(new_count),
+  }
 }
 
 pub fn Matching.pair(edit self, i: Size, j: Size) {
@@ -31,6 +51,17 @@ pub fn Matching.pair_all(edit self, pairs: [(Size, Size)]) {
   for (i, j) in pairs { @pair(i, j) }
 }
 
+pub fn Matching.group(edit self, old_run: [Size], new_run: [Size]) {
+  require old_run.size > 0, old_run.all(i => i < @new_of.size and @new_of[i] is none)
+  require new_run.size > 0, new_run.all(j => j < @old_of.size and @old_of[j] is none)
+  proved require rises(old_run), rises(new_run)
+
+  for i in old_run { @new_of[i] = new_run[0] }
+  for j in new_run { @old_of[j] = old_run[0] }
+  @old_runs.unite(old_run)
+  @new_runs.unite(new_run)
+}
+
 // Returns true if every pair of `earlier` is still a pair.
 pub spec fn Matching.extends(self, earlier: Matching) -> Bool {
   @new_of.size == earlier.new_of.size
@@ -39,13 +70,15 @@ pub spec fn Matching.extends(self, earlier: Matching) -> Bool {
     and (every j, partner in earlier.old_of { partner is none or @old_of[j] == partner })
 }
 
-// Says for each new passage whether it has moved. The longest run of pairs that are in the same
-// order in both versions stays put, so inserting or deleting a passage moves no other.
+// Says for each new passage whether it has moved. The longest series of pairs that are in the same
+// order in both versions stays put, so inserting or deleting a passage moves no other. A group
+// counts as the pair of its heads.
 pub fn Matching.moves(self) -> List<Bool> {
-  // Of the runs of n + 1 pairs so far, ends[n] is the last pair of the one that ends earliest.
+  // Of the series of n + 1 pairs so far, ends[n] is the last pair of the one that ends earliest.
   var ends = List<(Size, Size)>(), previous = List<Size?>.filled(@old_of.size, none)
   for j, partner in @old_of {
     i = partner else continue
+    if not @new_runs.is_head(j) { continue }
     length = ends.partition_point(end => end.0 < i)
     if length > 0 { previous[j] = ends[length - 1].1 }
     if length == ends.size { ends.push((i, j)) } else { ends[length] = (i, j) }
@@ -58,5 +91,5 @@ pub fn Matching.moves(self) -> List<Bool> {
     staying = previous[j]
   }
 
-  is_moved
+  @new_runs.heads.map(head => is_moved[head])
 }

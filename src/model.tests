@@ -3,6 +3,7 @@
 import random { Rng }
 import time { Date }
 import ./amendment { Order }
+import ./changes { Change }
 import ./job { Assignment, Job, Passage, Relay }
 import ./samples { january, restyled }
 import ./tariff { Discount, Rate }
@@ -26,6 +27,34 @@ fn revise(edit rng: Rng, old_texts: [Text]) -> List<Text> {
   }
 
   texts
+}
+
+// The same words, with the breaks between passages drawn again. Some passages may be empty.
+fn redivide(edit rng: Rng, texts: [Text]) -> List<Text> {
+  var text = ""
+  for word in texts.join(" ").words() {
+    text.add(" {word}")
+    while rng.below(4) == 0 { text.add("|") }
+  }
+
+  samples.version(text).map(passage => passage.text)
+}
+
+fn redivide_some(edit rng: Rng, texts: [Text]) -> List<Text> {
+  var redivided = List<Text>()
+  for part in texts.chunks(rng.between(1, 4)) {
+    if rng.below(2) == 0 {
+      redivided.append(redivide(edit rng, part))
+    } else {
+      redivided.extend(part)
+    }
+  }
+
+  redivided
+}
+
+fn version_of(texts: [Text]) -> List<Passage> {
+  List.filled_by(texts.size, at => Passage { number: "{at}", text: texts[at] })
 }
 
 fn random_assignment(edit rng: Rng, at: Int, old_version: [Passage]) -> Assignment {
@@ -53,9 +82,10 @@ fn random_assignment(edit rng: Rng, at: Int, old_version: [Passage]) -> Assignme
 pub fn random_job(seed: u64) -> Job {
   var rng = random.new(seed)
   old_texts = List.filled_by(rng.below(12), _ => random_text(edit rng))
-  new_texts = revise(edit rng, old_texts)
-  old_version = List.filled_by(old_texts.size, i => Passage { number: "{i}", text: old_texts[i] })
-  new_version = List.filled_by(new_texts.size, j => Passage { number: "{j}", text: new_texts[j] })
+  var new_texts = revise(edit rng, old_texts)
+  if rng.below(2) == 0 { new_texts = redivide_some(edit rng, new_texts) }
+  old_version = version_of(old_texts)
+  new_version = version_of(new_texts)
   var assignments = List.filled_by(4, at => random_assignment(edit rng, at, old_version))
   rng.shuffle(edit assignments)
 
@@ -76,6 +106,15 @@ fn numbered(version: [Passage], number: Str) -> Passage {
   version.first_where(passage => passage.number == number) else panic("no such passage")
 }
 
+// A run, as if it were one passage.
+fn joined(version: [Passage], numbers: [Text]) -> Passage {
+  text = numbers.map(number => numbered(version, number).text).join(" ")
+  Passage { number: numbers.join("+"), text: text.words().list().join(" ") }
+}
+
+// A passage's number is its position.
+fn position(number: Str) -> Int { number.to_int() else panic("not a position") }
+
 fn done_of(assignment: Assignment, passage: Passage) -> Int {
   if assignment.finished.has(passage.number) { return size_of(passage) }
   assignment.started.get(passage.number) else 0
@@ -90,25 +129,37 @@ fn cents(assignment: Assignment, words: Int, pay_percent: Int) -> Int {
 // The words still owed under the agreed fee, and those charged at each discount and in full.
 data Tally { owed: Int = 0, discounted: [Int; 3] = [0; 3], full: Int = 0 }
 
+fn fits_kind(change: Change, is_same: Bool) -> Bool {
+  match (change.old_numbers().size, change.new_numbers().size) {
+    (0, count) => change.kind is :new and count == 1
+    (count, 0) => change.kind is :deleted and count == 1
+    (1, 1) => if is_same { change.kind is :unchanged | :moved } else { change.kind is :edited }
+    (1, _) => change.kind is :split
+    (_, 1) => change.kind is :merged
+    else => change.kind is :regrouped and is_same
+  }
+}
+
 fn tally(job: Job, assignment: Assignment, order: Order) -> Tally {
   var sums = Tally {}
   for change in order.passages {
-    was = change.was.map(passage => numbered(job.old_version, passage.number))
-    now = change.number.map(number => numbered(job.new_version, number))
-    done = was.map(passage => done_of(assignment, passage)) else 0
-    size = now.map(passage => size_of(passage)) else 0
-    if was is some(a) and now is some(b) and a.text.trim() == b.text.trim() {
-      expect change.kind is :unchanged | :moved
+    was = joined(job.old_version, change.old_numbers())
+    now = joined(job.new_version, change.new_numbers())
+    done =
+      change.old_numbers().sum(number => done_of(assignment, numbered(job.old_version, number)))
+    size = size_of(now)
+    expect fits_kind(change, was.text == now.text)
+    if change.kind is not :new | :deleted and was.text == now.text {
       sums.owed += size
       continue
     }
 
     sums.owed += done
     sums.full += size
-    if was is some(passage) and change.similarity is some(score) {
-      expect change.kind is :edited and job.min_similarity <= score < 100
+    if change.similarity is some(score) {
+      expect job.min_similarity <= score < 100
       if score < 50 { continue }
-      reused = size * done / size_of(passage)
+      reused = size * done / size_of(was)
       sums.discounted[if score >= 85 { 0 } else if score >= 70 { 2 } else { 1 }] += reused
       sums.full -= reused
     }
@@ -120,9 +171,11 @@ fn tally(job: Job, assignment: Assignment, order: Order) -> Tally {
 test "every passage is listed once, and its words add up to the order's" (seed: u64) {
   job = random_job(seed)
   for order in amendment.amend(job).orders {
-    expect order.passages.filter_map(change => change.number)
-      == job.new_version.map(passage => passage.number)
-    expect order.passages.filter_map(change => change.was?.number).sorted()
+    firsts = order.passages.filter_map(change => change.new_numbers().first().map(n => position(n)))
+    expect firsts.is_sorted()
+    expect order.passages.flat_map(change => change.new_numbers()).sorted()
+      == job.new_version.map(passage => passage.number).sorted()
+    expect order.passages.flat_map(change => change.old_numbers()).sorted()
       == job.old_version.map(passage => passage.number).sorted()
     expect order.passages.sum(change => change.was?.credited_words else 0)
       == order.fee.credited_words
@@ -216,24 +269,37 @@ test "no two passages are more like each other than like their partners" (seed: 
   job = random_job(seed)
   changes = amendment.amend(job).orders[0].passages
   for a in changes {
-    was = a.was else continue
-    for b in changes {
-      number = b.number else continue
-      score =
-        plain_similarity(numbered(job.old_version, was.number), numbered(job.new_version, number))
-      if a == b { expect a.similarity == score }
-      best = max(a.similarity else 0, b.similarity else 0)
+    if a.kind is not :new | :deleted {
+      was = joined(job.old_version, a.old_numbers())
+      expect a.similarity == plain_similarity(was, joined(job.new_version, a.new_numbers()))
+    }
+  }
+
+  for was in job.old_version {
+    for now in job.new_version {
+      score = plain_similarity(was, now)
+      best = best_similarity(changes, [was.number], [now.number])
       expect score <= best or score < job.min_similarity
     }
   }
+}
+
+// Of the matches that these passages are in, the highest similarity.
+fn best_similarity(changes: [Change], old_numbers: [Text], new_numbers: [Text]) -> Int {
+  matches = changes.filter(change => {
+    change.old_numbers().any(number => old_numbers.has(number))
+      or change.new_numbers().any(number => new_numbers.has(number))
+  })
+
+  matches.filter_map(change => change.similarity).max() else 0
 }
 
 test "the passages that aren't labeled as moved are a longest run in order" (seed: u64) {
   job = random_job(seed)
   var old_places = List<Int>(), staying = List<Int>()
   for change in amendment.amend(job).orders[0].passages {
-    if change.number is none { continue }
-    place = change.was?.number.to_int() else continue
+    if change.kind is :new | :deleted { continue }
+    place = position(change.old_numbers()[0])
     old_places.push(place)
     if not change.is_moved { staying.push(place) }
   }
@@ -260,6 +326,15 @@ test "a shuffled, renumbered and respaced version is accepted, and changes nothi
     passage.text = " {passage.text.replace(" ", "\u{a0}\n")}\t"
   }
 
+  for at, order in amendment.amend(job).orders {
+    expect order.fee.amended == order.fee.agreed and order.fee.credit == 0
+    expect order.extension.amended_deadline == job.assignments[at].deadline
+  }
+}
+
+test "the same words are accepted however they are divided, and change nothing" (seed: u64) {
+  var job = random_job(seed), rng = random.new(seed)
+  job.new_version = version_of(redivide(edit rng, job.old_version.map(passage => passage.text)))
   for at, order in amendment.amend(job).orders {
     expect order.fee.amended == order.fee.agreed and order.fee.credit == 0
     expect order.extension.amended_deadline == job.assignments[at].deadline

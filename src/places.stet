@@ -1,29 +1,34 @@
 // Says where a passage stands among those that are paired already, which serve as landmarks. That
 // decides between partners whose texts are equally good.
 import ./matching { Matching }
+import ./runs { Runs }
 
 // The nearest landmark in one direction, and how many passages lie between. In both versions, a
-// landmark is named by its position in the new one. The edge of the document is none.
+// landmark is named by its position in the new one. The edge of the document is none, and a group
+// is one landmark.
 pub data Bearing { landmark: Size? = none, steps: Size = 0 }
 
 // `region` counts the landmarks above that didn't move, so it still places a passage whose
 // neighbors have both come from elsewhere.
 pub data Place { above: Bearing, below: Bearing, region: Size }
 
-pub fn of_old(matching: Matching) -> List<Place> { among(matching.new_of, matching.moves()) }
-
-pub fn of_new(matching: Matching) -> List<Place> {
-  landmarks = List.filled_by(matching.old_of.size, j => matching.old_of[j].map(_ => Size(j)))
-  among(landmarks, matching.moves())
+pub fn of_old(matching: Matching) -> List<Place> {
+  among(matching.new_of, matching.old_runs, matching.moves())
 }
 
-fn among(landmarks: [Size?], moves: [Bool]) -> List<Place> {
+pub fn of_new(matching: Matching) -> List<Place> {
+  heads = matching.new_runs.heads
+  landmarks = List.filled_by(heads.size, j => matching.old_of[j].map(_ => heads[j]))
+  among(landmarks, matching.new_runs, matching.moves())
+}
+
+fn among(landmarks: [Size?], own_runs: Runs, moves: [Bool]) -> List<Place> {
   above = bearings(landmarks)
   below = bearings(landmarks.reversed()).reversed()
   var places = List<Place>(), region: Size = 0
   for at, landmark in landmarks {
     places.push(Place { above: above[at], below: below[at], region })
-    if landmark is some(j) and not moves[j] { region += 1 }
+    if landmark is some(j) and own_runs.is_head(at) and not moves[j] { region += 1 }
   }
 
   places

@@ -1,17 +1,28 @@
 import ./alignment { Link }
+import ./runs { Runs }
 
 const usual = Tariff { rate: 1, discounts: [Discount { min_similarity: 75, pay_percent: 40 }] }
 
 fn amended(aligned: Alignment, done: Size) -> Money { amend_fee(aligned, [done], usual).amended }
 
+fn without_groups(old_entries: [Entry], new_entries: [Entry]) -> Alignment {
+  Alignment {
+    old_entries,
+    new_entries,
+    old_runs: Runs.new(old_entries.size),
+    new_runs: Runs.new(new_entries.size),
+    old_lengths: old_entries.map(entry => entry.words),
+  }
+}
+
 // One passage of 100 words, which now has `words`.
 fn revised(words: Size, similarity: Percent, is_moved: Bool = false) -> Alignment {
   link = Link { partner: 0, similarity, is_moved }
-  Alignment { old_entries: [Entry { words: 100, link }], new_entries: [Entry { words, link }] }
+  without_groups([Entry { words: 100, link }], [Entry { words, link }])
 }
 
 test "a deleted passage is paid as far as it was done, and the rest is credited" {
-  deleted = Alignment { old_entries: [Entry { words: 100, link: none }], new_entries: [] }
+  deleted = without_groups([Entry { words: 100, link: none }], [])
   expect amended(deleted, 100) == 100
   expect amended(deleted, 30) == 30
   expect amended(deleted, 0) == 0
@@ -46,7 +57,7 @@ test "an edit to half-done work is discounted for that half" {
 }
 
 test "rounding the credit doesn't take a cent from finished work" {
-  deleted = Alignment { old_entries: [Entry { words: 2, link: none }], new_entries: [] }
+  deleted = without_groups([Entry { words: 2, link: none }], [])
   fee = amend_fee(deleted, [1], Tariff { rate: 0.185, discounts: [] })
   expect fee.agreed == 0.37 and fee.credit == 0.18 and fee.amended == 0.19
 }
@@ -72,7 +83,7 @@ test "each edit goes on the line of the highest band that it reaches" {
     link: Link { partner, similarity: edits[partner].1, is_moved: false },
   })
 
-  aligned = Alignment { old_entries: entries, new_entries: entries }
+  aligned = without_groups(entries, entries)
   fee = amend_fee(aligned, entries.map(entry => entry.words), tariff)
   expect fee.charges.map(charge => charge.words) == [0, 8 + 16, 32, 2 + 4, 1]
 }

@@ -31,7 +31,12 @@ fn lines(texts: [Text]) -> Text {
 }
 
 fn summary(passages: [Change]) -> Text {
-  counts = Kind.all.map(kind => "{passages.count(change => change.kind == kind)} {kind.name}")
+  var counts = List<Text>()
+  for kind in Kind.all {
+    count = passages.count(change => change.kind == kind)
+    if count > 0 or not kind.is_group() { counts.push("{count} {kind.name}") }
+  }
+
   "Passages: {counts.join(", ")}"
 }
 
@@ -41,8 +46,8 @@ fn passages_table(passages: [Change]) -> Text {
   for change in passages {
     if change.kind is :unchanged { continue }
     rows.push([
-      change.was?.number else "-",
-      change.number else "-",
+      numbers_cell(change.old_numbers()),
+      numbers_cell(change.new_numbers()),
       change_name(change),
       change.was.map(was => "{was.done_words}/{was.words}") else "-",
       change.was.map(was => "{was.credited_words}") else "-",
@@ -58,12 +63,15 @@ fn passages_table(passages: [Change]) -> Text {
   unicode.format_table(rows, [:left, :left, :left, :right, :right])
 }
 
-fn change_name(change: Change) -> Text {
-  if change.kind is :edited and change.similarity is some(percent) {
-    return "{if change.is_moved { "moved and edited" } else { "edited" }}, {percent}% alike"
-  }
+fn numbers_cell(numbers: [Text]) -> Text {
+  if numbers.is_empty() { "-" } else { numbers.join("+") }
+}
 
-  change.kind.name
+fn change_name(change: Change) -> Text {
+  var name: Text = if change.is_moved and change.kind is not :moved { "moved and " } else { "" }
+  name.add(change.kind.name)
+  if change.similarity is some(percent) and percent < 100 { name.add(", {percent}% alike") }
+  name
 }
 
 fn band_name(band: Band) -> Text {

@@ -12,6 +12,11 @@ spec fn words_reported(job: Job, assignment: Assignment) -> [Int] {
   })
 }
 
+// A run's words done are the sum of its passages'.
+spec fn words_done(job: Job, aligned: Alignment, assignment: Assignment) -> [Int] {
+  aligned.old_runs.totals(words_reported(job, assignment))
+}
+
 spec fn is_true_to_job(aligned: Alignment, job: Job) -> Bool {
   aligned.is_true_to(texts_of(job.old_version), texts_of(job.new_version), job.min_similarity)
 }
@@ -26,7 +31,7 @@ spec fn Order.is_for(self, assignment: Assignment) -> Bool {
 
 // Every line of the fee is right for this alignment, and this translator's progress and terms.
 spec fn is_priced(fee: Fee, job: Job, aligned: Alignment, assignment: Assignment) -> Bool {
-  fee.is_exact(aligned, words_reported(job, assignment), assignment.tariff())
+  fee.is_exact(aligned, words_done(job, aligned, assignment), assignment.tariff())
 }
 
 spec fn is_explained(
@@ -35,7 +40,8 @@ spec fn is_explained(
   aligned: Alignment,
   assignment: Assignment,
 ) -> Bool {
-  changes.explains(passages, job, aligned, words_reported(job, assignment), assignment.tariff())
+  done = words_done(job, aligned, assignment)
+  changes.explains(passages, job, aligned, done, assignment.tariff())
 }
 
 // The days are the language's own plus those that it waits, and the deadline moves by just those.

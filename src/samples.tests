@@ -26,6 +26,20 @@ pub fn assignment(language: Str) -> Assignment {
   }
 }
 
+// A translator who charges 0.20 a word, does 2,000 words a day and hasn't started.
+pub fn full_timer(language: Str, deadline: Date) -> Assignment {
+  Assignment {
+    ..assignment(language),
+    rate: 0.2,
+    words_per_day: 2000,
+    deadline,
+    discounts: [
+      Discount { min_similarity: 95, pay_percent: 20 },
+      Discount { min_similarity: 75, pay_percent: 50 },
+    ],
+  }
+}
+
 pub fn job_of(old_version: Str, new_version: Str, take assignments: List<Assignment>) -> Job {
   Job {
     old_version: version(old_version),

@@ -1,0 +1,16 @@
+// A group matches a run of the old version with a run of the new one.
+import ./matching { Matching }
+import ./runs { Span }
+import ./words { Word }
+
+// With one passage in each version, this is just a pair.
+pub data Group { old_span: Span, new_span: Span }
+
+pub fn add(
+  edit matching: Matching,
+  old_texts: [List<Word>],
+  new_texts: [List<Word>],
+  group: Group,
+) {
+  matching.group(group.old_span.run(old_texts), group.new_span.run(new_texts))
+}

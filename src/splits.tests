@@ -1,0 +1,82 @@
+// Whole orders for passages that were split, merged or regrouped.
+import json
+import ./amendment
+import ./job { Job }
+import ./report
+import ./samples { full_timer, job_of }
+
+// As in "a0 a1 a2".
+fn series(stem: Str, count: Size) -> Text { List.filled_by(count, n => "{stem}{n}").join(" ") }
+
+// A, B, C and D stand for texts of 60 words each, which have no word in common.
+fn spelled_out(version: Str) -> Text {
+  var text: Text = version
+  for name in ["A", "B", "C", "D"] { text = text.replace(name, series(name.lower_ascii(), 60)) }
+  text
+}
+
+fn revision(old_version: Str, new_version: Str, finished: [Text]) -> Job {
+  var german = full_timer("de", samples.january(15))
+  german.finished = Set.of(finished)
+  job_of(spelled_out(old_version), spelled_out(new_version), [german])
+}
+
+fn terms(job: Job, language: Size = 0) -> Text {
+  order = amendment.amend(job).orders[language]
+  "{order.fee.agreed} to {order.fee.amended}, due {order.extension.amended_deadline}"
+}
+
+fn summary(job: Job) -> Text { report.text(amendment.amend(job)).lines()[2] }
+
+// The printed table of passages, with a "|" between its cells.
+fn rows(job: Job, language: Size = 0) -> List<Text> {
+  printed = report.text(amendment.amend(job))
+  tables = printed.split_text("\n\n").filter(section => section.starts_with("Old"))
+  tables[language].lines()[1..].map(line => {
+    line.split_text("  ").filter(cell => not cell.is_blank()).map(cell => cell.trim()).join("|")
+  })
+}
+
+test "cutting a finished passage in three costs nothing" {
+  job = revision("A B C", "A|B|C", ["1"])
+  expect terms(job) == "36.00 to 36.00, due 2027-01-15"
+  expect rows(job) == ["1|1+2+3|split|180/180|0|180 carried over"]
+  expect summary(job) == "Passages: 0 unchanged, 0 moved, 0 edited, 0 new, 0 deleted, 1 split"
+}
+
+test "an empty passage among the parts is new, and isn't one of them" {
+  job = revision("A B C", "A||B|C", ["1"])
+  expect terms(job) == "36.00 to 36.00, due 2027-01-15"
+  expect rows(job) == ["1|1+3+4|split|180/180|0|180 carried over", "-|2|new|-|-|-"]
+}
+
+test "if only the breaks changed, an identical passage elsewhere doesn't spoil a group" {
+  job = revision("A B|A|C", "A|B|A C", ["1", "2", "3"])
+  expect terms(job) == "48.00 to 48.00, due 2027-01-15"
+  expect rows(job)
+    == ["1|1+2|split|120/120|0|120 carried over", "2+3|3|merged|120/120|0|120 carried over"]
+}
+
+test "groups are counted last, by kind" {
+  expect summary(revision("a b|c|d e|f g|h", "a|b c|d|e|f|g|h", []))
+    == "Passages: 1 unchanged, 0 moved, 0 edited, 0 new, 0 deleted, 2 split, 1 regrouped"
+  expect summary(revision("a|b|c d", "a b|c|d", [])).ends_with("0 deleted, 1 split, 1 merged")
+}
+
+test "in JSON, a group has lists of numbers and any other passage has one" {
+  written = json.encode(amendment.amend(revision("A|B|C", "A B|C", ["1"])))
+  expect written.contains(
+    `{"kind":"merged","numbers":["1"],"was":{"numbers":["1","2"],"words":120,"done_words":60,`
+      + `"credited_words":0},"similarity":100,"is_moved":false,`
+  )
+  expect written.contains(`{"kind":"unchanged","number":"2","was":{"number":"3","words":60,`)
+}
+
+test "progress is limited by a passage's own words, and not by its group's" {
+  var job = revision("A|B", "A B", [])
+  number = each("1", "2")
+  job.assignments[0].started[number] = 60
+  expect rows(job) == ["1+2|1|merged|60/120|0|120 carried over"]
+  job.assignments[0].started[number] = 61
+  expect amendment.amend(job) fails :in_language("de", :too_many_words_done(_, 60))
+}
