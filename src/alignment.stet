@@ -4,8 +4,9 @@ part proofs/alignment
 import ./copies
 import ./distance { Percent, percent_alike, similarity }
 import ./exact_groups
+import ./groups { Group }
 import ./matching { Matching }
-import ./runs { Runs }
+import ./runs { Runs, Span }
 import ./similar { Threshold }
 import ./words { Word, spells_each }
 
@@ -131,13 +132,35 @@ pub fn align(old_texts: [List<Word>], new_texts: [List<Word>], threshold: Thresh
 
   // The pairs that the texts alone decide go first, and then serve as landmarks for the others. An
   // edited passage never takes the partner of an identical one.
-  var matching = copies.pair_unique(old_texts, new_texts)
-  clear_edits = similar.find_clear_pairs(old_texts, new_texts, matching, threshold)
-  matching.pair_all(clear_edits)
-  copies.pair_repeated(edit matching, old_texts, new_texts)
-  other_edits = similar.find_pairs(old_texts, new_texts, matching, threshold)
+  unique = copies.pair_unique(old_texts, new_texts)
+  clear_edits = similar.find_clear_pairs(old_texts, new_texts, unique, threshold)
+  var matching = copies.pair_around(unique, clear_edits, old_texts, new_texts)
+  clear = clear_edits.map(((i, j)) => Group { old_span: Span.of(i), new_span: Span.of(j) })
+  var landmarks = with_clear(matching, clear, old_texts, new_texts)
+  exact_groups.match_free(edit matching, old_texts, new_texts, landmarks)
+
+  landmarks = with_clear(matching, clear, old_texts, new_texts)
+  matching.pair_all(similar.still_clear(clear_edits, matching))
+  other_edits = similar.find_pairs(old_texts, new_texts, matching, landmarks, threshold)
   matching.pair_all(other_edits)
   measure(matching, old_texts, new_texts)
+}
+
+// The landmarks for a step are the matches so far, and those clear ones that they leave possible.
+fn with_clear(
+  matching: Matching,
+  clear: [Group],
+  old_texts: [List<Word>],
+  new_texts: [List<Word>],
+) -> Matching {
+  var landmarks = copy matching
+  for group in clear {
+    if group.is_free(landmarks, old_texts, new_texts) {
+      groups.add(edit landmarks, old_texts, new_texts, group)
+    }
+  }
+
+  landmarks
 }
 
 fn measure(matching: Matching, old_texts: [List<Word>], new_texts: [List<Word>]) -> Alignment {

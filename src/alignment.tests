@@ -75,6 +75,25 @@ test "with no group, a passage with no words still says which copy is which" {
   expect origins("x||x", "|x|x") == "1 2 0*"
 }
 
+test "identical passages go before exact groups, and those before edits" {
+  expect origins("a b|a|c", "a|b|a c|x") == "1* 0~50 2~50 new"
+  expect origins("a b c d", "a b c x|a b|c d") == "new 0 0"
+}
+
+test "the exact group with most words goes first, and then the nearest" {
+  expect origins("a|b|c d", "a b|b c d") == "0~50 1+2"
+  expect origins("h|a b|i|a b", "h|i|a|b") == "0 2 3 3"
+}
+
+test "an exact group is as small as it can be, but has no limit" {
+  expect origins("a b|c d", "a|b|c|d|x") == "0 0 1 1 new"
+  expect origins("a|b|c|d|e|f||g|h|i|j|k|x", "a b c d e f g h i j k") == "0+1+2+3+4+5+7+8+9+10+11"
+}
+
+test "a passage whose partner went to a group can take another's" {
+  expect origins("a b c d e|a b c y z", "a b c d z|a b c p q|a b|c d|e") == "1~80* new 0 0 0"
+}
+
 // With so few words, passages are often alike or the same.
 type FewWords = Int where 0 <= it < 4
 

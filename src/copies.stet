@@ -29,6 +29,24 @@ fn positions_by_text(texts: [List<Word>]) -> Map<List<Word>, List<Size>> {
   positions
 }
 
+// Adds the other copies to the unique ones. The edits serve as landmarks, but are left unpaired,
+// since a group may have a better claim to their passages.
+pub fn pair_around(
+  unique: Matching,
+  clear_edits: [(Size, Size)],
+  old_texts: [List<Word>],
+  new_texts: [List<Word>],
+) -> Matching {
+  var landmarks = copy unique, matching = copy unique
+  landmarks.pair_all(clear_edits)
+  pair_repeated(edit landmarks, old_texts, new_texts)
+  for j, partner in landmarks.old_of {
+    if partner is some(i) { pair_if_same(edit matching, old_texts, new_texts, i, j) }
+  }
+
+  matching
+}
+
 // Pairs all the other copies that can be paired, going from the best evidence to none.
 pub fn pair_repeated(edit matching: Matching, old_texts: [List<Word>], new_texts: [List<Word>]) {
   proved require fits(matching, old_texts, new_texts)

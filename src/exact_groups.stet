@@ -1,6 +1,8 @@
 // Matches runs that have the same words, but are divided into passages differently.
+import ./bids { Auction, Bid }
 import ./groups { Group }
 import ./matching { Matching }
+import ./places { Place, drift }
 import ./runs { Span }
 import ./words { Word }
 
@@ -42,4 +44,94 @@ pub fn match_in_place(old_texts: [List<Word>], new_texts: [List<Word>]) -> Match
   }
 
   matching
+}
+
+// Adds the exact groups among the passages that are still free, those with most words first.
+pub fn match_free(
+  edit matching: Matching,
+  old_texts: [List<Word>],
+  new_texts: [List<Word>],
+  landmarks: Matching,
+) {
+  var starts = Map<Word, List<Size>>()
+  for j, text in new_texts {
+    if matching.old_of[j] is none and text.first() is some(word) {
+      starts.get_or_insert(word, []).push(j)
+    }
+  }
+
+  search = Search {
+    old_texts,
+    new_texts,
+    old_places: places.of_old(landmarks),
+    new_places: places.of_new(landmarks),
+    starts,
+  }
+
+  var auction = Auction.new()
+  for i in 0..old_texts.size { auction.offer(search.best_bid(matching, i)) }
+  while auction.next() is some(bid) {
+    if not auction.award(bid, edit matching, old_texts, new_texts) {
+      auction.offer(search.best_bid(matching, bid.group.old_span.start))
+    }
+  }
+}
+
+// `starts` has the new passages that were free at first, by the word that they begin with.
+type Search {
+  old_texts: [List<Word>],
+  new_texts: [List<Word>],
+  old_places: List<Place>,
+  new_places: List<Place>,
+  starts: Map<Word, List<Size>>,
+}
+
+// Returns the best group whose old run begins at this passage.
+fn Search.best_bid(self, matching: Matching, i: Size) -> Bid? {
+  if matching.new_of[i] is not none { return none }
+  var best: Bid? = none
+  for j in try @starts.get(try @old_texts[i].first()) {
+    (group, words) = @smallest_match(matching, i, j) else continue
+    old_place = places.of_span(@old_places, group.old_span)
+    new_place = places.of_span(@new_places, group.new_span)
+    best = bids.better(best, Bid { group, rank: (-words, 0), drift: drift(old_place, new_place) })
+  }
+
+  best
+}
+
+// Reads on from these two passages until both versions come to a break together. If they were free
+// and the same that far, it returns the group and how many words that has.
+fn Search.smallest_match(self, matching: Matching, i: Size, j: Size) -> (Group, Int)? {
+  var old_end = i, new_end = j, words = 0
+
+  // The words that are left of the last passage that each run has taken in.
+  var old_left: [Word] = [], new_left: [Word] = []
+  loop {
+    while old_left.is_empty() {
+      old_left = try free_text(@old_texts, matching.new_of, old_end)
+      old_end += 1
+    }
+
+    while new_left.is_empty() {
+      new_left = try free_text(@new_texts, matching.old_of, new_end)
+      new_end += 1
+    }
+
+    step = min(old_left.size, new_left.size)
+    if old_left[..step] != new_left[..step] { return none }
+    words += step
+    if old_left.size == new_left.size { break }
+    old_left = old_left[step..]
+    new_left = new_left[step..]
+  }
+
+  old_span = Span { start: i, end: old_end }
+  (Group { old_span, new_span: Span { start: j, end: new_end } }, words)
+}
+
+// Returns none where a run can't go on: after the last passage, or at one whose words are matched.
+fn free_text(texts: [List<Word>], partners: [Size?], at: Size) -> [Word]? {
+  if at == texts.size or (partners[at] is not none and not texts[at].is_empty()) { return none }
+  texts[at]
 }

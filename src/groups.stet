@@ -6,6 +6,16 @@ import ./words { Word }
 // With one passage in each version, this is just a pair.
 pub data Group { old_span: Span, new_span: Span }
 
+pub fn Group.is_free(
+  self,
+  matching: Matching,
+  old_texts: [List<Word>],
+  new_texts: [List<Word>],
+) -> Bool {
+  @old_span.run(old_texts).all(i => matching.new_of[i] is none)
+    and @new_span.run(new_texts).all(j => matching.old_of[j] is none)
+}
+
 pub fn add(
   edit matching: Matching,
   old_texts: [List<Word>],

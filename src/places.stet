@@ -1,7 +1,7 @@
 // Says where a passage stands among those that are paired already, which serve as landmarks. That
 // decides between partners whose texts are equally good.
 import ./matching { Matching }
-import ./runs { Runs }
+import ./runs { Runs, Span }
 
 // The nearest landmark in one direction, and how many passages lie between. In both versions, a
 // landmark is named by its position in the new one. The edge of the document is none, and a group
@@ -20,6 +20,11 @@ pub fn of_new(matching: Matching) -> List<Place> {
   heads = matching.new_runs.heads
   landmarks = List.filled_by(heads.size, j => matching.old_of[j].map(_ => heads[j]))
   among(landmarks, matching.new_runs, matching.moves())
+}
+
+// A run has the surroundings that it would have as one passage.
+pub fn of_span(all_places: [Place], span: Span) -> Place {
+  Place { ..all_places[span.start], below: all_places[span.end - 1].below }
 }
 
 fn among(landmarks: [Size?], own_runs: Runs, moves: [Bool]) -> List<Place> {

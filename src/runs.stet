@@ -4,6 +4,8 @@ import ./words { Word }
 // The passages from `start` up to, but not including, `end`.
 pub data Span { start: Size, end: Size }
 
+pub fn Span.of(at: Size) -> Span { Span { start: at, end: at + 1 } }
+
 // The positions rise, each passage has words, and no passage with words is skipped.
 pub spec fn is_run<T: Exact>(run: [Size], texts: [List<T>]) -> Bool {
   run.size > 0

@@ -18,11 +18,13 @@ pub spec fn is_edit(text: [Word], other: [Word], threshold: Int) -> Bool {
   text != other and percent_alike(text, other) >= threshold
 }
 
-// Returns the pairs, as old and new positions, among the passages that `matching` leaves free.
+// Returns the pairs, as old and new positions, among the passages that `matching` leaves free. Ties
+// go by where they stand among the `landmarks`.
 pub fn find_pairs(
   old_texts: [List<Word>],
   new_texts: [List<Word>],
   matching: Matching,
+  landmarks: Matching,
   threshold: Threshold,
 ) -> List<(Size, Size)> {
   claim every pair in result {
@@ -42,8 +44,8 @@ pub fn find_pairs(
     }
   }
 
-  var old_side = Side.new(old_texts, matching.new_of, places.of_old(matching))
-  var new_side = Side.new(new_texts, matching.old_of, places.of_new(matching))
+  var old_side = Side.new(old_texts, matching.new_of, places.of_old(landmarks))
+  var new_side = Side.new(new_texts, matching.old_of, places.of_new(landmarks))
   var pairs = List<(Size, Size)>()
   for first in 0..old_texts.size {
     invariant is_searching(old_side, new_side, old_texts, new_texts, matching, pairs)
@@ -119,6 +121,20 @@ pub fn find_clear_pairs(
     pairs.push((i, j))
     old_side.is_free[i] = false
     new_side.is_free[j] = false
+  }
+
+  pairs
+}
+
+// Returns those of the clear pairs that needn't be looked for again, now that groups have taken
+// some passages. Each was clear without the pairs before it, so once one of those has left a
+// passage behind, the rest may have a rival.
+pub fn still_clear(clear_pairs: [(Size, Size)], matching: Matching) -> List<(Size, Size)> {
+  var pairs = List<(Size, Size)>()
+  for (i, j) in clear_pairs {
+    is_free = matching.new_of[i] is none
+    if is_free != (matching.old_of[j] is none) { break }
+    if is_free { pairs.push((i, j)) }
   }
 
   pairs

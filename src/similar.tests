@@ -44,7 +44,7 @@ test "the chain finds the same pairs as ranking them all" (seed: u64, threshold:
   new_texts = random_version(edit rng)
   var matching = Matching.new(old_texts.size, new_texts.size)
   matching.pair(rng.below(old_texts.size), rng.below(new_texts.size))
-  expect find_pairs(old_texts, new_texts, matching, threshold).sorted()
+  expect find_pairs(old_texts, new_texts, matching, matching, threshold).sorted()
     == plain_pairs(old_texts, new_texts, matching, threshold)
 }
 

@@ -50,6 +50,37 @@ test "an empty passage among the parts is new, and isn't one of them" {
   expect rows(job) == ["1|1+3+4|split|180/180|0|180 carried over", "-|2|new|-|-|-"]
 }
 
+test "passages that were merged and moved are carried over" {
+  job = revision("A|B|C|D", "C|D|A B", ["1"])
+  expect terms(job) == "48.00 to 48.00, due 2027-01-15"
+  expect rows(job) == ["1+2|3|moved and merged|60/120|0|120 carried over"]
+
+  written = json.parse(json.encode(amendment.amend(job)))
+  entry = written.at("orders").item(0).at("passages").item(2)
+  expect entry.at("kind").text() == "merged" and entry.at("is_moved").bool()
+  expect entry.at("numbers").decode<List<Text>>() == ["3"]
+  expect entry.at("was").at("numbers").decode<List<Text>>() == ["1", "2"]
+}
+
+test "beside regrouped passages, only what is new is charged for" {
+  job = revision("A B|C", "A|B C|D", ["1", "2"])
+  expect terms(job) == "36.00 to 48.00, due 2027-01-18"
+  expect rows(job)
+    == ["1+2|1+2|regrouped|180/180|0|180 carried over", "-|3|new|-|-|60 at the full rate"]
+}
+
+test "the surroundings say which copy of a passage was split" {
+  job = revision("A B|C|D|A B", "C|D|A|B", ["1"])
+  expect terms(job) == "72.00 to 72.00, due 2027-01-15"
+  expect rows(job) == ["4|3+4|split|0/120|0|120 carried over", "1|-|deleted|120/120|0|-"]
+}
+
+test "halves that aren't side by side aren't a group" {
+  job = revision("A B|C", "A|C|B", ["1", "2"])
+  expect terms(job) == "36.00 to 60.00, due 2027-01-18"
+  expect summary(job) == "Passages: 1 unchanged, 0 moved, 1 edited, 1 new, 0 deleted"
+}
+
 test "if only the breaks changed, an identical passage elsewhere doesn't spoil a group" {
   job = revision("A B|A|C", "A|B|A C", ["1", "2", "3"])
   expect terms(job) == "48.00 to 48.00, due 2027-01-15"

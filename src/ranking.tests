@@ -1,0 +1,74 @@
+// What the plain models of the searches for groups share. They list every match, and rank them all.
+import random { Rng }
+import ./bids { Bid, Rank }
+import ./groups { Group }
+import ./matching { Matching }
+import ./places { Place }
+import ./runs { Span }
+import ./words { Word }
+
+// With so few different words, there are many ties and overlaps. Some passages are empty.
+pub fn random_texts(edit rng: Rng, max_words: Size, different_words: Size) -> List<List<Word>> {
+  var texts = List<List<Word>>()
+  for _ in 0..rng.between(1, 12) {
+    texts.push(List.filled_by(rng.between(0, max_words), _ => Word(rng.below(different_words))))
+  }
+
+  texts
+}
+
+pub fn random_pairs(edit rng: Rng, old_count: Size, new_count: Size) -> Matching {
+  var matching = Matching.new(old_count, new_count)
+  for _ in 0..rng.below(4) {
+    (i, j) = (rng.below(old_count), rng.below(new_count))
+    if matching.new_of[i] is none and matching.old_of[j] is none { matching.pair(i, j) }
+  }
+
+  matching
+}
+
+// Every run of passages that have no partner.
+pub fn free_spans(texts: [List<Word>], partners: [Size?]) -> List<Span> {
+  var spans = List<Span>()
+  for start in 0..texts.size {
+    for last in start..texts.size {
+      span = Span { start, end: last + 1 }
+      if texts[start].is_empty() or texts[last].is_empty() { continue }
+      if span.run(texts).all(at => partners[at] is none) { spans.push(span) }
+    }
+  }
+
+  spans
+}
+
+fn place(all_places: [Place], span: Span) -> Place {
+  first = all_places[span.start]
+  Place { above: first.above, below: all_places[span.end - 1].below, region: first.region }
+}
+
+pub fn bid(group: Group, rank: Rank, landmarks: Matching) -> Bid {
+  old_place = place(places.of_old(landmarks), group.old_span)
+  new_place = place(places.of_new(landmarks), group.new_span)
+  Bid { group, rank, drift: places.drift(old_place, new_place) }
+}
+
+pub fn taken_in_order(
+  all_bids: [Bid],
+  earlier: Matching,
+  old_texts: [List<Word>],
+  new_texts: [List<Word>],
+) -> Matching {
+  ranked = all_bids.sorted_by(one => {
+    (was, now) = (one.group.old_span, one.group.new_span)
+    (one.rank, one.drift, was.start + now.start, was.start, was.end)
+  })
+
+  var matching = copy earlier
+  for one in ranked {
+    if one.group.is_free(matching, old_texts, new_texts) {
+      groups.add(edit matching, old_texts, new_texts, one.group)
+    }
+  }
+
+  matching
+}
