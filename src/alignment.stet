@@ -3,10 +3,11 @@ part proofs/alignment
 
 import ./copies
 import ./distance { Percent, percent_alike, similarity }
+import ./edited_groups
 import ./exact_groups
 import ./groups { Group }
 import ./matching { Matching }
-import ./runs { Runs, Span }
+import ./runs { Runs }
 import ./similar { Threshold }
 import ./words { Word, spells_each }
 
@@ -135,14 +136,12 @@ pub fn align(old_texts: [List<Word>], new_texts: [List<Word>], threshold: Thresh
   unique = copies.pair_unique(old_texts, new_texts)
   clear_edits = similar.find_clear_pairs(old_texts, new_texts, unique, threshold)
   var matching = copies.pair_around(unique, clear_edits, old_texts, new_texts)
-  clear = clear_edits.map(((i, j)) => Group { old_span: Span.of(i), new_span: Span.of(j) })
+  clear = clear_edits.map(((i, j)) => Group.pair(i, j))
   var landmarks = with_clear(matching, clear, old_texts, new_texts)
   exact_groups.match_free(edit matching, old_texts, new_texts, landmarks)
 
   landmarks = with_clear(matching, clear, old_texts, new_texts)
-  matching.pair_all(similar.still_clear(clear_edits, matching))
-  other_edits = similar.find_pairs(old_texts, new_texts, matching, landmarks, threshold)
-  matching.pair_all(other_edits)
+  edited_groups.match_free(edit matching, old_texts, new_texts, landmarks, clear_edits, threshold)
   measure(matching, old_texts, new_texts)
 }
 

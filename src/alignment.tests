@@ -94,6 +94,21 @@ test "a passage whose partner went to a group can take another's" {
   expect origins("a b c d e|a b c y z", "a b c d z|a b c p q|a b|c d|e") == "1~80* new 0 0 0"
 }
 
+test "an edited group has up to ten parts, not counting passages with no words" {
+  expect origins("a|b|c|d|e||f|g|h|i|j", "a b c d e f g h i j x") == "0+1+2+3+4+6+7+8+9+10~90"
+  expect origins("a|b|c|d|e|f|g|h|i|j|k", "a b c d e f g h i j k x") == "0+1+2+3+4+5+6+7+8+9~83"
+}
+
+test "the most similar match goes first, and then the one with fewest passages" {
+  expect origins("a b c d e f", "a b c d x y|a b c|d e x") == "new 0~83 0~83"
+  expect origins("a b c d e f", "a b c|d e x|a b c d e y") == "new new 0~83"
+  expect origins("a b c d e f", "a b|c|d e x|a b c|d e y") == "new new new 0~83 0~83"
+}
+
+test "edited text isn't regrouped from several passages to several" {
+  expect origins("a b|c d e f g h i j", "a b c d x f g h|i j") == "0+1~70 new"
+}
+
 // With so few words, passages are often alike or the same.
 type FewWords = Int where 0 <= it < 4
 

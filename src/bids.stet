@@ -12,12 +12,15 @@ pub data Bid { group: Group, rank: Rank, drift: Drift }
 
 // Ties go by the surroundings, and then by order. Both versions count alike in that, or all the
 // bids for a repeated run would have to be made again each time that one of them won.
-pub fn Bid.beats(self, other: Bid) -> Bool { @key() < other.key() }
+fn Bid.beats(self, other: Bid) -> Bool { @key() < other.key() }
 
 fn Bid.key(self) -> (Rank, Drift, Int, Int, Int) {
   old_span = @group.old_span
   (@rank, @drift, old_span.start + @group.new_span.start, old_span.start, old_span.end)
 }
+
+// Returns false if the best bid so far would stay as it is.
+pub fn Bid.matters(self, best: Bid?) -> Bool { better(best, self) != best }
 
 pub fn better(best: Bid?, bid: Bid) -> Bid {
   if best is some(leader) and leader.beats(bid) { leader } else { bid }

@@ -6,6 +6,10 @@ import ./words { Word }
 // With one passage in each version, this is just a pair.
 pub data Group { old_span: Span, new_span: Span }
 
+pub fn Group.pair(i: Size, j: Size) -> Group {
+  Group { old_span: Span.of(i), new_span: Span.of(j) }
+}
+
 pub fn Group.is_free(
   self,
   matching: Matching,

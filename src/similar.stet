@@ -141,16 +141,16 @@ pub fn still_clear(clear_pairs: [(Size, Size)], matching: Matching) -> List<(Siz
 }
 
 // One version's passages, with an index of the words in those that were free at the start.
-type Side {
-  texts: [List<Word>],
-  places: List<Place>,
-  is_free: List<Bool>,
+pub type Side {
+  pub readonly texts: [List<Word>],
+  pub readonly places: List<Place>,
+  pub readonly is_free: List<Bool>,
   uses: Map<Word, List<Use>>,
 }
 
 data Use { passage: Size, count: Int }
 
-fn Side.new(texts: [List<Word>], partners: [Size?], take places: List<Place>) -> Side {
+pub fn Side.new(texts: [List<Word>], partners: [Size?], take places: List<Place>) -> Side {
   require partners.size == texts.size
   claim result.is_indexed() and result.texts == texts
   claim result.is_free == partners.map(partner => partner is none)
@@ -270,8 +270,15 @@ fn Side.hopes(self, text: [Word], place: Place, threshold: Threshold) -> List<Ca
   hopes
 }
 
+// Returns this many of the text's words, those that the fewest passages have.
+pub fn Side.rarest_words(self, text: [Word], count: Size) -> List<Word> {
+  var ranked = text.map(word => (@uses.get(word)?.size else 0, word))
+  ranked.sort_by_int(((passages, _)) => passages)
+  ranked.first_items(count).map(((_, word)) => word)
+}
+
 // Returns how many words each free passage shares with the text.
-fn Side.count_common_words(self, text: [Word]) -> List<Int> {
+pub fn Side.count_common_words(self, text: [Word]) -> List<Int> {
   proved require @is_indexed()
   claim result.size == @texts.size
   claim every passage, other in @texts {

@@ -1,7 +1,7 @@
 // Whole orders for passages that were split, merged or regrouped.
 import json
 import ./amendment
-import ./job { Job }
+import ./job { Job, Relay }
 import ./report
 import ./samples { full_timer, job_of }
 
@@ -67,6 +67,46 @@ test "beside regrouped passages, only what is new is charged for" {
   expect terms(job) == "36.00 to 48.00, due 2027-01-18"
   expect rows(job)
     == ["1+2|1+2|regrouped|180/180|0|180 carried over", "-|3|new|-|-|60 at the full rate"]
+}
+
+test "a split with an edit is priced as one edited passage, in each language" {
+  var job = revision("A B C", "A|B|C", ["1"])
+  job.new_version[1].text = job.new_version[1].text.replace("b30", "other")
+  var latvian = full_timer("lv", samples.january(15))
+  latvian.relay = Relay { language: "de", length_percent: 120 }
+  latvian.started["1"] = 90
+  job.assignments.push(latvian)
+
+  expect terms(job) == "36.00 to 43.20, due 2027-01-18"
+  expect rows(job) == ["1|1+2+3|split, 99% alike|180/180|0|180 at 20% (95%+ alike)"]
+  expect terms(job, 1) == "43.20 to 47.52, due 2027-01-19"
+  expect rows(job, 1)
+    == ["1|1+2+3|split, 99% alike|90/180|90|90 at 20% (95%+ alike), 90 at the full rate"]
+}
+
+test "the words done of merged passages are added up" {
+  var job = revision("A|B", "A B {series("x", 30)}", ["1"])
+  job.assignments[0].started["2"] = 15
+  expect terms(job) == "24.00 to 35.70, due 2027-01-18"
+  expect rows(job)
+    == ["1+2|1|merged, 80% alike|75/120|45|93 at 50% (75%+ alike), 57 at the full rate"]
+}
+
+test "a part belongs only if it saves more edits than a third of its words" {
+  whole = "A {series("e", 12)}"
+  seven = revision(whole, "A|{series("e", 5)} {series("x", 7)}", ["1"])
+  expect terms(seven) == "14.40 to 21.60, due 2027-01-18"
+  expect rows(seven) == ["1|1+2|split, 90% alike|72/72|0|72 at 50% (75%+ alike)"]
+
+  eight = revision(whole, "A|{series("e", 4)} {series("x", 8)}", ["1"])
+  expect terms(eight) == "14.40 to 22.80, due 2027-01-18"
+  expect rows(eight)
+    == ["1|1|edited, 83% alike|72/72|0|60 at 50% (75%+ alike)", "-|2|new|-|-|12 at the full rate"]
+}
+
+test "a group that was moved and edited says both" {
+  expect rows(revision("A B|C|D", "C|D|A|B x y", []))
+    == ["1|3+4|moved and split, 98% alike|0/120|120|122 at the full rate"]
 }
 
 test "the surroundings say which copy of a passage was split" {

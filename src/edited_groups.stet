@@ -1,0 +1,235 @@
+// Matches what is left after the exact groups: edited pairs, and the groups that match one passage
+// with a run. The most similar goes first, and then the one with fewest passages.
+//
+// The pairs are found first, as a draft. A group then has to be more similar than the pair of each
+// of its passages, which rules out most runs without comparing their words.
+import ./bids { Auction, Bid }
+import ./distance { Percent, edit_distance, similarity }
+import ./groups { Group }
+import ./matching { Matching }
+import ./places { drift }
+import ./runs { Span }
+import ./similar { Side, Threshold }
+import ./words { Word }
+
+const max_parts = 10
+
+pub fn match_free(
+  edit matching: Matching,
+  old_texts: [List<Word>],
+  new_texts: [List<Word>],
+  landmarks: Matching,
+  clear_pairs: [(Size, Size)],
+  threshold: Threshold,
+) {
+  loop {
+    var draft = copy matching
+    draft.pair_all(similar.still_clear(clear_pairs, matching))
+    draft.pair_all(similar.find_pairs(old_texts, new_texts, draft, landmarks, threshold))
+
+    (found, standing) = challenge(draft, matching, old_texts, new_texts, landmarks, threshold)
+    if found.is_empty() {
+      matching = draft
+      return
+    }
+
+    for group in found + standing { groups.add(edit matching, old_texts, new_texts, group) }
+  }
+}
+
+// Returns the groups that beat the draft's pairs, and the pairs that still stand. A group may leave
+// a passage without its partner. What is no more similar than those two were waits for a new draft.
+fn challenge(
+  draft: Matching,
+  earlier: Matching,
+  old_texts: [List<Word>],
+  new_texts: [List<Word>],
+  landmarks: Matching,
+  threshold: Threshold,
+) -> (List<Group>, List<Group>) {
+  var old_scores = List<Percent>.filled(old_texts.size, 0)
+  var new_scores = List<Percent>.filled(new_texts.size, 0)
+  for i, partner in draft.new_of {
+    if partner is some(j) and earlier.new_of[i] is none {
+      old_scores[i] = similarity(old_texts[i], new_texts[j])
+      new_scores[j] = old_scores[i]
+    }
+  }
+
+  search = Search {
+    old_version: Version.new(
+      Side.new(old_texts, earlier.new_of, places.of_old(landmarks)),
+      old_scores,
+    ),
+    new_version: Version.new(
+      Side.new(new_texts, earlier.old_of, places.of_new(landmarks)),
+      new_scores,
+    ),
+    threshold,
+  }
+
+  var auction = Auction.new(), matching = copy earlier
+  for i in 0..old_texts.size { auction.offer(search.best_bid(matching, :split, i)) }
+  for j in 0..new_texts.size { auction.offer(search.best_bid(matching, :merged, j)) }
+
+  var found = List<Group>(), unsettled = 0
+  while auction.next() is some(bid) and -bid.rank.0 > unsettled {
+    Group { old_span, new_span } = bid.group
+    if auction.award(bid, edit matching, old_texts, new_texts) {
+      found.push(bid.group)
+      unsettled = max(unsettled, best_broken(old_span, new_span, draft.new_of, old_scores))
+      unsettled = max(unsettled, best_broken(new_span, old_span, draft.old_of, new_scores))
+    } else if old_span == Span.of(old_span.start) {
+      auction.offer(search.best_bid(matching, :split, old_span.start))
+    } else {
+      auction.offer(search.best_bid(matching, :merged, new_span.start))
+    }
+  }
+
+  var standing = List<Group>()
+  for i, score in old_scores {
+    if score > unsettled and matching.new_of[i] is none and draft.new_of[i] is some(j) {
+      standing.push(Group.pair(i, j))
+    }
+  }
+
+  (found, standing)
+}
+
+// Of the span's pairs whose partner is outside the other span, returns the highest score.
+fn best_broken(span: Span, other: Span, partners: [Size?], scores: [Percent]) -> Percent {
+  var best: Percent = 0
+  for at in span.start..span.end {
+    if partners[at] is some(partner) and not (other.start <= partner < other.end) {
+      best = max(best, scores[at])
+    }
+  }
+
+  best
+}
+
+type Search { old_version: Version, new_version: Version, threshold: Threshold }
+
+// A passage's score is the similarity of its pair in the draft, or 0. The free runs are in order of
+// their words.
+type Version { side: Side, scores: [Percent], free_runs: List<FreeRun> }
+
+// `score` is the highest of its passages'.
+data FreeRun { span: Span, parts: Int, words: Int, score: Percent }
+
+fn Version.new(take side: Side, scores: [Percent]) -> Version {
+  worded = Span { start: 0, end: side.texts.size }.run(side.texts)
+  var free_runs = List<FreeRun>()
+  for k, start in worded {
+    var run = FreeRun { span: Span.of(start), parts: 0, words: 0, score: 0 }
+    for at in worded[k..].first_items(max_parts) {
+      if not side.is_free[at] { break }
+      run.span.end = at + 1
+      run.parts += 1
+      run.words += side.texts[at].size
+      run.score = max(run.score, scores[at])
+      if run.parts > 1 { free_runs.push(run) }
+    }
+  }
+
+  free_runs.sort_by_int(run => run.words)
+  Version { side, scores, free_runs }
+}
+
+type Shape = split | merged
+
+// Returns the best group that this old passage was split into, or that this new one was merged
+// from.
+fn Search.best_bid(self, matching: Matching, shape: Shape, at: Size) -> Bid? {
+  is_split = shape is :split
+  own = if is_split { @old_version } else { @new_version }
+  other = if is_split { @new_version } else { @old_version }
+  if (if is_split { matching.new_of[at] } else { matching.old_of[at] }) is not none { return none }
+
+  text = own.side.texts[at]
+  least = max(@threshold, own.scores[at] + 1)
+  var best: Bid? = none
+  for (run, hope) in other.hopes(text, least) {
+    (old_span, new_span) = if is_split { (Span.of(at), run.span) } else { (run.span, Span.of(at)) }
+    var bid = Bid {
+      group: Group { old_span, new_span },
+      rank: (-hope, run.parts),
+      drift: drift(own.side.places[at], places.of_span(other.side.places, run.span)),
+    }
+
+    if not bid.matters(best) { continue }
+    if not bid.group.is_free(matching, @old_version.side.texts, @new_version.side.texts) {
+      continue
+    }
+
+    parts = run.span.run(other.side.texts)
+    score = similarity(text, runs.join(parts, other.side.texts))
+    bid.rank.0 = -score
+    if score < least or score <= run.score or not bid.matters(best) { continue }
+    if all_belong(text, parts, other.side.texts) { best = bids.better(best, bid) }
+  }
+
+  best
+}
+
+// A part belongs if leaving it out would raise the edit distance by more than a third of its words.
+fn all_belong(text: [Word], parts: [Size], texts: [List<Word>]) -> Bool {
+  edits = edit_distance(text, runs.join(parts, texts))
+  parts.all(part => {
+    others = runs.join(parts.filter(at => at != part), texts)
+    (edit_distance(text, others) - edits) * 3 > texts[part].size
+  })
+}
+
+// Lists the runs that may be `least` alike to the text, and more than their own score, each with
+// the most that its similarity could be. The best hope comes first.
+fn Version.hopes(self, text: [Word], least: Int) -> List<(FreeRun, Int)> {
+  // Leaving a part out costs at most its unedited words, less its inserted ones. So if all the
+  // parts belong, the run is less than half as long again as the text.
+  start = @free_runs.partition_point(run => run.words * 100 < text.size * least)
+  var hopes = List<(FreeRun, Int)>()
+  for run in @free_runs[start..] {
+    if run.words * 2 >= text.size * 3 or run.words * least > text.size * 100 { break }
+    hope = run.most_alike(text, text.size)
+    if hope > run.score { hopes.push((run, hope)) }
+  }
+
+  if hopes.is_empty() { return hopes }
+
+  // A close match can only lack a few words, and the rarest are the quickest to look for.
+  may_lack = text.size * (100 - least) / 100
+  if may_lack * 4 < text.size {
+    @narrow(edit hopes, text, @side.rarest_words(text, may_lack * 2 + 1), least)
+  }
+
+  if not hopes.is_empty() { @narrow(edit hopes, text, text, least) }
+  hopes.sort_by_int(((_, hope)) => -hope)
+  hopes
+}
+
+// Lowers the hopes by those words of the sample that each run lacks. The sample is from the text.
+fn Version.narrow(
+  self,
+  edit hopes: List<(FreeRun, Int)>,
+  text: [Word],
+  sample: [Word],
+  least: Int,
+) {
+  in_common = @side.count_common_words(sample)
+  unsampled = text.size - sample.size
+  hopes = hopes.filter_map(((run, _)) => {
+    var common = unsampled
+    for at in run.span.start..run.span.end {
+      if (in_common[at] + unsampled) * 3 < @side.texts[at].size { return none }
+      common += in_common[at]
+    }
+
+    hope = run.most_alike(text, common)
+    if hope >= least and hope > run.score { (run, hope) } else { none }
+  })
+}
+
+// A word can only go unedited if both the run and the text have it.
+fn FreeRun.most_alike(self, text: [Word], common_words: Int) -> Int {
+  min(common_words, min(@words, text.size)) * 100 / max(@words, text.size)
+}
