@@ -135,31 +135,52 @@ pub fn align(old_texts: [List<Word>], new_texts: [List<Word>], threshold: Thresh
   // edited passage never takes the partner of an identical one.
   unique = copies.pair_unique(old_texts, new_texts)
   clear_edits = similar.find_clear_pairs(old_texts, new_texts, unique, threshold)
-  var matching = copies.pair_around(unique, clear_edits, old_texts, new_texts)
-  clear = clear_edits.map(((i, j)) => Group.pair(i, j))
-  var landmarks = with_clear(matching, clear, old_texts, new_texts)
-  exact_groups.match_free(edit matching, old_texts, new_texts, landmarks)
+  copied = copies.pair_around(unique, clear_edits, old_texts, new_texts)
 
-  landmarks = with_clear(matching, clear, old_texts, new_texts)
-  edited_groups.match_free(edit matching, old_texts, new_texts, landmarks, clear_edits, threshold)
-  measure(matching, old_texts, new_texts)
+  // The groups that the texts alone decide are landmarks too, but it takes a trial to find them.
+  (trial, clear_groups) = match_rest(copied, [], clear_edits, old_texts, new_texts, threshold)
+  if clear_groups.is_empty()
+      or trial == landmarks(copied, clear_groups, clear_edits, old_texts, new_texts) {
+    return measure(trial, old_texts, new_texts)
+  }
+
+  // If the ties that they settle undid every group, then those weren't landmarks after all.
+  (matching, _) = match_rest(copied, clear_groups, clear_edits, old_texts, new_texts, threshold)
+  measure(if matching.has_groups() { matching } else { trial }, old_texts, new_texts)
+}
+
+// Adds the exact groups, and then the edits. It also returns the groups that needed no tie broken.
+fn match_rest(
+  copied: Matching,
+  clear_groups: [Group],
+  clear_edits: [(Size, Size)],
+  old_texts: [List<Word>],
+  new_texts: [List<Word>],
+  threshold: Threshold,
+) -> (Matching, List<Group>) {
+  var matching = copy copied
+  var known = landmarks(matching, clear_groups, clear_edits, old_texts, new_texts)
+  exact = exact_groups.match_free(edit matching, old_texts, new_texts, known)
+  known = landmarks(matching, clear_groups, clear_edits, old_texts, new_texts)
+  edited =
+    edited_groups.match_free(edit matching, old_texts, new_texts, known, clear_edits, threshold)
+  (matching, exact + edited)
 }
 
 // The landmarks for a step are the matches so far, and those clear ones that they leave possible.
-fn with_clear(
+fn landmarks(
   matching: Matching,
-  clear: [Group],
+  clear_groups: [Group],
+  clear_edits: [(Size, Size)],
   old_texts: [List<Word>],
   new_texts: [List<Word>],
 ) -> Matching {
-  var landmarks = copy matching
-  for group in clear {
-    if group.is_free(landmarks, old_texts, new_texts) {
-      groups.add(edit landmarks, old_texts, new_texts, group)
-    }
+  var known = copy matching
+  for group in clear_groups + clear_edits.map(((i, j)) => Group.pair(i, j)) {
+    _ = groups.add_if_free(edit known, old_texts, new_texts, group)
   }
 
-  landmarks
+  known
 }
 
 fn measure(matching: Matching, old_texts: [List<Word>], new_texts: [List<Word>]) -> Alignment {

@@ -109,6 +109,16 @@ test "edited text isn't regrouped from several passages to several" {
   expect origins("a b|c d e f g h i j", "a b c d x f g h|i j") == "0+1~70 new"
 }
 
+test "a clear group is a landmark for other groups, and for edited pairs" {
+  draft = "a b c|x y|d e f g|x y|h i j"
+  expect origins(draft, "d|e|f|g|x|y") == "2 2 2 2 3 3"
+  expect origins(draft, "d|e|f|x|y") == "2~75 2~75 2~75 3 3"
+  expect origins(draft, "x|y|h|i|j|n") == "3 3 4 4 4 new"
+  expect origins(draft, "x z|h|i|j|n") == "3~50 4 4 4 new"
+  expect origins(draft, "x|y|h|i|n|n") == "3 3 4~66 4~66 new new"
+  expect origins(draft, "x z|h|i|n|n") == "3~50 4~66 4~66 new new"
+}
+
 // With so few words, passages are often alike or the same.
 type FewWords = Int where 0 <= it < 4
 

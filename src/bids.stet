@@ -1,14 +1,14 @@
 // Decides between groups that want the same passages. Listing every possible group would take
 // quadratic memory, so each passage bids for its best one, and bids again if that is spoiled.
 import ./groups { Group }
-import ./matching { Matching }
 import ./places { Drift }
-import ./words { Word }
+import ./runs { Span }
 
 // What a group's texts say for it. The lowest goes first.
 pub type Rank = (Int, Int)
 
-pub data Bid { group: Group, rank: Rank, drift: Drift }
+// A bid is tied if it was chosen over another of the same rank.
+pub data Bid { group: Group, rank: Rank, drift: Drift, is_tied: Bool = false }
 
 // Ties go by the surroundings, and then by order. Both versions count alike in that, or all the
 // bids for a repeated run would have to be made again each time that one of them won.
@@ -23,7 +23,9 @@ fn Bid.key(self) -> (Rank, Drift, Int, Int, Int) {
 pub fn Bid.matters(self, best: Bid?) -> Bool { better(best, self) != best }
 
 pub fn better(best: Bid?, bid: Bid) -> Bid {
-  if best is some(leader) and leader.beats(bid) { leader } else { bid }
+  leader = best else return bid
+  winner = if leader.beats(bid) { leader } else { bid }
+  Bid { ..winner, is_tied: winner.is_tied or leader.rank == bid.rank }
 }
 
 pub type Auction { open: Heap<Bid> = Heap() }
@@ -37,15 +39,32 @@ pub fn Auction.offer(edit self, bid: Bid?) {
 // Removes and returns the best bid.
 pub fn Auction.next(edit self) -> Bid? { @open.pop((a, b) => a.beats(b)) }
 
-// Adds the bid's group to the matching, or returns false if a better one has taken part of it.
-pub fn Auction.award(
-  self,
-  bid: Bid,
-  edit matching: Matching,
-  old_texts: [List<Word>],
-  new_texts: [List<Word>],
-) -> Bool {
-  if not bid.group.is_free(matching, old_texts, new_texts) { return false }
-  groups.add(edit matching, old_texts, new_texts, bid.group)
-  true
+// Returns the groups that need no tie broken, since each outranks every other bid for its passages.
+pub fn Auction.clear_groups(self) -> List<Group> {
+  var old_leaders = Map<Size, Bid>(), new_leaders = Map<Size, Bid>()
+  for bid in @open.unordered() {
+    contend(edit old_leaders, bid.group.old_span, bid)
+    contend(edit new_leaders, bid.group.new_span, bid)
+  }
+
+  var clear = List<Group>()
+  for bid in @open.unordered() {
+    if leads(old_leaders, bid.group.old_span, bid) and leads(new_leaders, bid.group.new_span, bid) {
+      clear.push(bid.group)
+    }
+  }
+
+  clear
+}
+
+fn contend(edit leaders: Map<Size, Bid>, span: Span, bid: Bid) {
+  for at in span.start..span.end { leaders[at] = better(leaders.get(at), bid) }
+}
+
+fn leads(leaders: Map<Size, Bid>, span: Span, bid: Bid) -> Bool {
+  for at in span.start..span.end {
+    if leaders.get(at) != bid { return false }
+  }
+
+  not bid.is_tied
 }

@@ -14,6 +14,7 @@ import ./words { Word }
 
 const max_parts = 10
 
+// Returns the groups that needed no tie broken.
 pub fn match_free(
   edit matching: Matching,
   old_texts: [List<Word>],
@@ -21,24 +22,30 @@ pub fn match_free(
   landmarks: Matching,
   clear_pairs: [(Size, Size)],
   threshold: Threshold,
-) {
+) -> List<Group> {
+  var clear = List<Group>()
   loop {
     var draft = copy matching
     draft.pair_all(similar.still_clear(clear_pairs, matching))
     draft.pair_all(similar.find_pairs(old_texts, new_texts, draft, landmarks, threshold))
 
-    (found, standing) = challenge(draft, matching, old_texts, new_texts, landmarks, threshold)
-    if found.is_empty() {
+    outcome = challenge(draft, matching, old_texts, new_texts, landmarks, threshold)
+    if outcome.settled.is_empty() {
       matching = draft
-      return
+      return clear
     }
 
-    for group in found + standing { groups.add(edit matching, old_texts, new_texts, group) }
+    clear.extend(outcome.clear)
+    for group in outcome.settled { groups.add(edit matching, old_texts, new_texts, group) }
   }
 }
 
-// Returns the groups that beat the draft's pairs, and the pairs that still stand. A group may leave
-// a passage without its partner. What is no more similar than those two were waits for a new draft.
+// `settled` has the groups that beat a draft's pairs, and the pairs that still stand. It is empty
+// if no group did.
+data Outcome { settled: List<Group> = [], clear: List<Group> = [] }
+
+// A group may leave a passage without its partner. What is no more similar than those two were has
+// to wait for a new draft.
 fn challenge(
   draft: Matching,
   earlier: Matching,
@@ -46,7 +53,7 @@ fn challenge(
   new_texts: [List<Word>],
   landmarks: Matching,
   threshold: Threshold,
-) -> (List<Group>, List<Group>) {
+) -> Outcome {
   var old_scores = List<Percent>.filled(old_texts.size, 0)
   var new_scores = List<Percent>.filled(new_texts.size, 0)
   for i, partner in draft.new_of {
@@ -72,11 +79,11 @@ fn challenge(
   for i in 0..old_texts.size { auction.offer(search.best_bid(matching, :split, i)) }
   for j in 0..new_texts.size { auction.offer(search.best_bid(matching, :merged, j)) }
 
-  var found = List<Group>(), unsettled = 0
+  var outcome = Outcome { clear: auction.clear_groups() }, unsettled = 0
   while auction.next() is some(bid) and -bid.rank.0 > unsettled {
     Group { old_span, new_span } = bid.group
-    if auction.award(bid, edit matching, old_texts, new_texts) {
-      found.push(bid.group)
+    if groups.add_if_free(edit matching, old_texts, new_texts, bid.group) {
+      outcome.settled.push(bid.group)
       unsettled = max(unsettled, best_broken(old_span, new_span, draft.new_of, old_scores))
       unsettled = max(unsettled, best_broken(new_span, old_span, draft.old_of, new_scores))
     } else if old_span == Span.of(old_span.start) {
@@ -86,14 +93,14 @@ fn challenge(
     }
   }
 
-  var standing = List<Group>()
+  if outcome.settled.is_empty() { return outcome }
   for i, score in old_scores {
     if score > unsettled and matching.new_of[i] is none and draft.new_of[i] is some(j) {
-      standing.push(Group.pair(i, j))
+      outcome.settled.push(Group.pair(i, j))
     }
   }
 
-  (found, standing)
+  outcome
 }
 
 // Of the span's pairs whose partner is outside the other span, returns the highest score.

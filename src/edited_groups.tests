@@ -36,7 +36,7 @@ test "challenging the drafts finds the same matches as ranking them all" (seed: 
     }
 
     var found = copy landmarks
-    match_free(edit found, old_texts, new_texts, landmarks, [], threshold)
+    _ = match_free(edit found, old_texts, new_texts, landmarks, [], threshold)
     expect found == ranking.taken_in_order(ranked, landmarks, old_texts, new_texts)
   }
 }
@@ -49,8 +49,8 @@ test "knowing the clear pairs changes no match" (seed: u64) {
     empty = Matching.new(old_texts.size, new_texts.size)
     clear_pairs = similar.find_clear_pairs(old_texts, new_texts, empty, 30)
     var quick = copy empty, plain = copy empty
-    match_free(edit quick, old_texts, new_texts, empty, clear_pairs, 30)
-    match_free(edit plain, old_texts, new_texts, empty, [], 30)
+    _ = match_free(edit quick, old_texts, new_texts, empty, clear_pairs, 30)
+    _ = match_free(edit plain, old_texts, new_texts, empty, [], 30)
     expect quick == plain
   }
 }

@@ -47,12 +47,13 @@ pub fn match_in_place(old_texts: [List<Word>], new_texts: [List<Word>]) -> Match
 }
 
 // Adds the exact groups among the passages that are still free, those with most words first.
+// Returns the ones that needed no tie broken.
 pub fn match_free(
   edit matching: Matching,
   old_texts: [List<Word>],
   new_texts: [List<Word>],
   landmarks: Matching,
-) {
+) -> List<Group> {
   var starts = Map<Word, List<Size>>()
   for j, text in new_texts {
     if matching.old_of[j] is none and text.first() is some(word) {
@@ -70,11 +71,14 @@ pub fn match_free(
 
   var auction = Auction.new()
   for i in 0..old_texts.size { auction.offer(search.best_bid(matching, i)) }
+  clear = auction.clear_groups()
   while auction.next() is some(bid) {
-    if not auction.award(bid, edit matching, old_texts, new_texts) {
+    if not groups.add_if_free(edit matching, old_texts, new_texts, bid.group) {
       auction.offer(search.best_bid(matching, bid.group.old_span.start))
     }
   }
+
+  clear
 }
 
 // `starts` has the new passages that were free at first, by the word that they begin with.

@@ -28,6 +28,6 @@ test "bidding finds the same groups as ranking them all" (seed: u64) {
   }
 
   var found = copy landmarks
-  match_free(edit found, old_texts, new_texts, landmarks)
+  _ = match_free(edit found, old_texts, new_texts, landmarks)
   expect found == ranking.taken_in_order(ranked, landmarks, old_texts, new_texts)
 }

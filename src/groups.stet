@@ -28,3 +28,15 @@ pub fn add(
 ) {
   matching.group(group.old_span.run(old_texts), group.new_span.run(new_texts))
 }
+
+// Returns false, and adds nothing, if one of the group's passages has a partner already.
+pub fn add_if_free(
+  edit matching: Matching,
+  old_texts: [List<Word>],
+  new_texts: [List<Word>],
+  group: Group,
+) -> Bool {
+  if not group.is_free(matching, old_texts, new_texts) { return false }
+  add(edit matching, old_texts, new_texts, group)
+  true
+}

@@ -62,6 +62,10 @@ pub fn Matching.group(edit self, old_run: [Size], new_run: [Size]) {
   @new_runs.unite(new_run)
 }
 
+pub fn Matching.has_groups(self) -> Bool {
+  @old_runs.members.any(run => run.size > 1) or @new_runs.members.any(run => run.size > 1)
+}
+
 // Returns true if every pair of `earlier` is still a pair.
 pub spec fn Matching.extends(self, earlier: Matching) -> Bool {
   @new_of.size == earlier.new_of.size

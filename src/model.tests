@@ -359,3 +359,32 @@ test "two exports that differ only in typography are accepted, and change nothin
     expect order.extension.amended_deadline == job.assignments[at].deadline
   }
 }
+
+// The numbers of each run's passages.
+fn all_runs(version: [Passage]) -> List<List<Text>> {
+  numbers = version.filter(passage => size_of(passage) > 0).map(passage => passage.number)
+  var found = List<List<Text>>()
+  for end in 0..=numbers.size {
+    for start in 0..end { found.push(numbers[start..end]) }
+  }
+
+  found
+}
+
+test "a group is made of runs, and no run is charged for while its copy is dropped" (seed: u64) {
+  job = random_job(seed)
+  changes = amendment.amend(job).orders[0].passages
+  old_runs = all_runs(job.old_version)
+  new_runs = all_runs(job.new_version)
+  for change in changes.filter(one => one.kind.is_group()) {
+    expect old_runs.has(change.old_numbers()) and new_runs.has(change.new_numbers())
+  }
+
+  dropped = old_runs.filter(run => best_similarity(changes, run, []) < 100)
+  dropped_texts = dropped.map(run => joined(job.old_version, run).text)
+  for run in new_runs {
+    if best_similarity(changes, [], run) < 100 {
+      expect not dropped_texts.has(joined(job.new_version, run).text)
+    }
+  }
+}
