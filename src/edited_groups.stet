@@ -184,7 +184,10 @@ fn all_belong(text: [Word], parts: [Size], texts: [List<Word>]) -> Bool {
   edits = edit_distance(text, runs.join(parts, texts))
   parts.all(part => {
     others = runs.join(parts.filter(at => at != part), texts)
-    (edit_distance(text, others) - edits) * 3 > texts[part].size
+    limit = edits + texts[part].size / 3
+
+    // The difference in length is usually enough, and is much quicker to find.
+    text.size - others.size > limit or edit_distance(text, others) > limit
   })
 }
 

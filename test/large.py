@@ -36,7 +36,7 @@ def version(texts):
     return [{"number": str(n), "text": " ".join(words)} for n, words in enumerate(texts)]
 
 
-def assignment(n):
+def assignment(n, passages):
     return {
         "language": f"l{n}",
         "translator": "T",
@@ -45,25 +45,27 @@ def assignment(n):
         "discounts": [{"min_similarity": 90, "pay_percent": 25}],
         "words_per_day": 2000,
         "deadline": "2027-06-01",
-        "finished": [str(number) for number in range(n * 200)],
+        "finished": [str(number) for number in range(min(n * 200, passages))],
         "relay": {"language": f"l{n - 1}"} if n % 4 else None,
     }
 
 
-job = json.dumps({
-    "revised_on": "2027-01-07",
-    "old_version": version(old),
-    "new_version": version(words for words, _, _ in new),
-    "assignments": [assignment(n) for n in range(23)],
-})
+def job_of(old_texts, new_texts):
+    return json.dumps({
+        "revised_on": "2027-01-07",
+        "old_version": version(old_texts),
+        "new_version": version(new_texts),
+        "assignments": [assignment(n, len(old_texts)) for n in range(23)],
+    })
 
 
-def run(*options):
+def run(job, *options):
     command = [os.environ["PROGRAM"], *options]
     return subprocess.run(command, input=job, text=True, stdout=subprocess.PIPE, check=True).stdout
 
 
-orders = json.loads(run("--json"))["orders"]
+job = job_of(old, (words for words, _, _ in new))
+orders = json.loads(run(job, "--json"))["orders"]
 assert len(orders) == 23
 for n, order in enumerate(orders):
     cents = 20 * sum(len(words) for words in old[:n * 200])
@@ -76,4 +78,34 @@ for n, order in enumerate(orders):
             cents += 5 * len(words)
     assert round(order["fee"]["amended"] * 100) == cents, order["fee"]
 
-assert run().count("Amended fee") == 23
+assert run(job).count("Amended fee") == 23
+
+
+def numbers(passage):
+    return [int(number) for number in passage.get("numbers") or [passage["number"]]]
+
+
+# Each of 3,000 passages of 70 words is lightly edited, and many are split or merged too.
+old = [rng.choices(vocabulary, cum_weights=frequencies, k=70) for _ in range(3_000)]
+new, expected, start = [], [], 0
+while start < len(old):
+    kind = rng.choice(["edited", "split", "merged"]) if start + 10 <= len(old) else "edited"
+    sources = range(start, start + (rng.randint(2, 10) if kind == "merged" else 1))
+    words = [word for number in sources for word in old[number]]
+    for offset in range(0, len(words), 70):
+        words[offset + rng.randrange(70)] = "changed"
+    parts = rng.randint(2, 10) if kind == "split" else 1
+    expected.append((kind, list(sources), list(range(len(new), len(new) + parts))))
+    new += [words[len(words) * n // parts:len(words) * (n + 1) // parts] for n in range(parts)]
+    start = sources.stop
+
+orders = json.loads(run(job_of(old, new), "--json"))["orders"]
+assert len(orders) == 23
+for order in orders:
+    assert [(p["kind"], numbers(p["was"]), numbers(p)) for p in order["passages"]] == expected
+
+# Every break is shifted and a passage is added, so one exact group has all the old passages.
+words = [word for text in old for word in text]
+new = [words[:35]] + [words[at:at + 70] for at in range(35, len(words), 70)] + [["added"]]
+printed = run(job_of(old, new))
+assert printed.count("0 unchanged, 0 moved, 0 edited, 1 new, 0 deleted, 1 regrouped\n") == 23

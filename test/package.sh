@@ -34,9 +34,25 @@ fn main() {
 
   Console.print("fee {amended.orders[0].fee.amended}")
   Console.print(amend.printed(amended))
+
+  divided = amend.orders(Job {
+    old_version: [Passage { number: "1", text: "Landings fell. Prices rose." }],
+    new_version: [
+      Passage { number: "1", text: "Landings fell." },
+      Passage { number: "1a", text: "Prices rose." },
+    ],
+    revised_on: Date { year: 2027, month: 1, day: 7 },
+    assignments: [german],
+  })
+
+  group = divided.orders[0].passages[0]
+  if group.was?.numbers is some(before) and group.numbers is some(after) {
+    Console.print("{before.join("+")} {group.kind.name} {after.join("+")}")
+  }
 }
 END
 
 stet run src/main.stet > orders.txt
 grep -x 'fee 1.50' orders.txt
+grep -x '1 split 1+1a' orders.txt
 grep '^Deadline: 2027-01-11, was 2027-01-08' orders.txt
