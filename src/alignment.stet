@@ -6,8 +6,8 @@ import ./distance { Percent, percent_alike, similarity }
 import ./edited_groups
 import ./exact_groups
 import ./groups { Group }
-import ./matching { Matching }
-import ./runs { Runs }
+import ./matching { Matching, pairs_keep_it_sound }
+import ./runs { Runs, all_words }
 import ./similar { Threshold }
 import ./words { Word, spells_each }
 
@@ -30,8 +30,19 @@ pub data Alignment {
   old_lengths: List<Size>,  // each old passage's own words, which limit its progress
 }
 
+// Whatever isn't kept has no words.
 pub spec fn Alignment.keeps_everything(self) -> Bool {
-  @old_entries.all(entry => entry.is_kept()) and @new_entries.all(entry => entry.is_kept())
+  @old_entries.all(entry => entry.is_kept() or entry.words == 0)
+    and @new_entries.all(entry => entry.is_kept() or entry.words == 0)
+}
+
+// The link of a passage's pair or group.
+pub spec fn link_of(entries: [Entry], own_runs: Runs, at: Int) -> Link? {
+  entries.get(try own_runs.heads.get(at))?.link
+}
+
+pub spec fn is_kept_at(entries: [Entry], own_runs: Runs, at: Int) -> Bool {
+  link_of(entries, own_runs, at) is some(link) and link.similarity == 100
 }
 
 // This is a true account of how one version became the other. A passage is a list of words, which
@@ -45,11 +56,22 @@ pub spec fn Alignment.is_true_to<T: Exact>(
   old_joined = @old_runs.joined(old_texts)
   new_joined = @new_runs.joined(new_texts)
   @old_lengths == old_texts.map(text => text.size)
+    and @old_runs.divides(old_texts)
+    and @new_runs.divides(new_texts)
+    and has_linked_heads(@old_entries, @old_runs)
+    and has_linked_heads(@new_entries, @new_runs)
     and describes(@old_entries, old_joined, @new_entries, new_joined)
     and describes(@new_entries, new_joined, @old_entries, old_joined)
     and @measures_edits(old_joined, new_joined, threshold)
     and @misses_no_copy(old_texts, new_texts)
     and @misses_no_edit(old_texts, new_texts, threshold)
+}
+
+// Only a head has a link, and a run of several passages always does.
+pub spec fn has_linked_heads(entries: [Entry], own_runs: Runs) -> Bool {
+  entries.size == own_runs.heads.size and every at, entry in entries {
+    if entry.link is none { own_runs.members[at].size <= 1 } else { own_runs.heads[at] == at }
+  }
 }
 
 // The entries count the texts' words, each link is returned by its partner, and a passage is kept
@@ -98,7 +120,9 @@ spec fn Alignment.misses_no_copy<T: Exact>(
     and @new_entries.size == new_texts.size
     and every i in 0..old_texts.size {
       every j in 0..new_texts.size {
-        if old_texts[i] == new_texts[j] { @old_entries[i].is_kept() or @new_entries[j].is_kept() }
+        if old_texts[i] == new_texts[j] {
+          is_kept_at(@old_entries, @old_runs, i) or is_kept_at(@new_entries, @new_runs, j)
+        }
       }
     }
 }
@@ -114,7 +138,8 @@ spec fn Alignment.misses_no_edit<T: Exact>(
     and @new_entries.size == new_texts.size
     and every i in 0..old_texts.size {
       every j in 0..new_texts.size {
-        if @old_entries[i].link is none and @new_entries[j].link is none {
+        if link_of(@old_entries, @old_runs, i) is none
+            and link_of(@new_entries, @new_runs, j) is none {
           percent_alike(old_texts[i], new_texts[j]) < threshold
         }
       }
@@ -123,12 +148,18 @@ spec fn Alignment.misses_no_edit<T: Exact>(
 
 pub fn align(old_texts: [List<Word>], new_texts: [List<Word>], threshold: Threshold) -> Alignment {
   claim result.is_true_to(old_texts, new_texts, threshold)
+  claim if is_permutation(old_texts, new_texts) { result.keeps_everything() }
+  claim if all_words(old_texts) == all_words(new_texts) { result.keeps_everything() }
 
   if exact_groups.is_redivided(old_texts, new_texts) {
     // This leaves only the passages with no words to be paired.
     var in_place = exact_groups.match_in_place(old_texts, new_texts)
+    spec before = in_place
     copies.pair_repeated(edit in_place, old_texts, new_texts)
-    return measure(in_place, old_texts, new_texts)
+    proof pairs_keep_it_sound(in_place, before, old_texts, new_texts, 100)
+    aligned = measure(in_place, old_texts, new_texts)
+    proof record_is_true(aligned, in_place, in_place, old_texts, new_texts, threshold)
+    return aligned
   }
 
   // The pairs that the texts alone decide go first, and then serve as landmarks for the others. An
@@ -138,33 +169,44 @@ pub fn align(old_texts: [List<Word>], new_texts: [List<Word>], threshold: Thresh
   copied = copies.pair_around(unique, clear_edits, old_texts, new_texts)
 
   // The groups that the texts alone decide are landmarks too, but it takes a trial to find them.
-  (trial, clear_groups) = match_rest(copied, [], clear_edits, old_texts, new_texts, threshold)
-  if clear_groups.is_empty()
-      or trial == landmarks(copied, clear_groups, clear_edits, old_texts, new_texts) {
-    return measure(trial, old_texts, new_texts)
+  // There's no need to go again if there are none, or if the trial had no tie to settle.
+  var matching = copy copied
+  clear_groups = match_rest(edit matching, [], clear_edits, old_texts, new_texts, threshold)
+  if not clear_groups.is_empty()
+      and matching != landmarks(copied, clear_groups, clear_edits, old_texts, new_texts) {
+    var guided = copy copied
+    _ = match_rest(edit guided, clear_groups, clear_edits, old_texts, new_texts, threshold)
+
+    // Groups mustn't sway an order that ends up with none.
+    if guided.has_groups() { matching = guided }
   }
 
-  // If the ties that they settle undid every group, then those weren't landmarks after all.
-  (matching, _) = match_rest(copied, clear_groups, clear_edits, old_texts, new_texts, threshold)
-  measure(if matching.has_groups() { matching } else { trial }, old_texts, new_texts)
+  aligned = measure(matching, old_texts, new_texts)
+  proof record_is_true(aligned, matching, copied, old_texts, new_texts, threshold)
+  proof same_passages_are_paired(copied, old_texts, new_texts)
+  aligned
 }
 
-// Adds the exact groups, and then the edits. It also returns the groups that needed no tie broken.
+// Adds the exact groups, and then the edits. Returns the groups that needed no tie broken.
 fn match_rest(
-  copied: Matching,
+  edit matching: Matching,
   clear_groups: [Group],
   clear_edits: [(Size, Size)],
   old_texts: [List<Word>],
   new_texts: [List<Word>],
   threshold: Threshold,
-) -> (Matching, List<Group>) {
-  var matching = copy copied
+) -> List<Group> {
+  proved require matching.is_sound(old_texts, new_texts, 100)
+  proved require edited_groups.are_alike(clear_edits, old_texts, new_texts, threshold)
+  claim matching.extends(old matching) and matching.is_sound(old_texts, new_texts, threshold)
+  claim edited_groups.leaves_no_edits(matching, old_texts, new_texts, threshold)
+
   var known = landmarks(matching, clear_groups, clear_edits, old_texts, new_texts)
   exact = exact_groups.match_free(edit matching, old_texts, new_texts, known)
   known = landmarks(matching, clear_groups, clear_edits, old_texts, new_texts)
   edited =
     edited_groups.match_free(edit matching, old_texts, new_texts, known, clear_edits, threshold)
-  (matching, exact + edited)
+  exact + edited
 }
 
 // The landmarks for a step are the matches so far, and those clear ones that they leave possible.
@@ -184,6 +226,9 @@ fn landmarks(
 }
 
 fn measure(matching: Matching, old_texts: [List<Word>], new_texts: [List<Word>]) -> Alignment {
+  proved require copies.fits(matching, old_texts, new_texts)
+  claim result.records(matching, old_texts, new_texts)
+
   old_joined = matching.old_runs.members.map(run => runs.join(run, old_texts))
   new_joined = matching.new_runs.members.map(run => runs.join(run, new_texts))
   moves = matching.moves()

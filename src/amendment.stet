@@ -10,6 +10,7 @@ import ./distance { percent_alike }
 import ./job { Assignment, Job, Passage, Problem, Relay, texts_of }
 import ./pricing { Fee }
 import ./relay
+import ./runs { all_words, is_run, text_of, total_of }
 import ./tariff { Rate }
 import ./words { Vocabulary, Word, spells_each, words_of }
 
@@ -56,6 +57,11 @@ pub fn amend(job: Job) -> Amendment fails Problem {
     every at, assignment in job.assignments { is_as_agreed(result.orders[at], assignment) }
   }
 
+  // Nor does dividing the same words into other passages.
+  claim if succeeds and has_same_words(job) {
+    every at, assignment in job.assignments { is_as_agreed(result.orders[at], assignment) }
+  }
+
   job.check()
   orders = amend_orders(job, align_versions(job))
   Amendment { revised_on: job.revised_on, currency: job.currency, orders }
@@ -63,6 +69,7 @@ pub fn amend(job: Job) -> Amendment fails Problem {
 
 fn align_versions(job: Job) -> Alignment {
   claim is_true_to_job(result, job)
+  claim if only_moves(job) or has_same_words(job) { result.keeps_everything() }
 
   var vocabulary = Vocabulary.new()
   old_texts = encode_version(edit vocabulary, job.old_version)
@@ -76,6 +83,13 @@ fn align_versions(job: Job) -> Alignment {
     texts_of(job.old_version),
     texts_of(job.new_version),
     job.min_similarity,
+  )
+  proof alignment.numbering_keeps_sameness(
+    vocabulary.spellings(),
+    old_texts,
+    new_texts,
+    texts_of(job.old_version),
+    texts_of(job.new_version),
   )
   aligned
 }
@@ -92,7 +106,7 @@ fn encode_version(edit vocabulary: Vocabulary, version: [Passage]) -> List<List<
 fn amend_orders(job: Job, aligned: Alignment) -> List<Order> fails Problem {
   proved require is_true_to_job(aligned, job)
   claim if succeeds { are_right(result, job, aligned, Calendar.new(job.holidays)) }
-  claim if succeeds and only_moves(job) {
+  claim if succeeds and aligned.keeps_everything() {
     every at, assignment in job.assignments { is_as_agreed(result[at], assignment) }
   }
 
@@ -104,7 +118,7 @@ fn amend_orders(job: Job, aligned: Alignment) -> List<Order> fails Problem {
         and is_fair(fees[k], job, job.assignments[k])
     }
 
-    invariant if only_moves(job) { fees.all(fee => costs_nothing(fee)) }
+    invariant if aligned.keeps_everything() { fees.all(fee => costs_nothing(fee)) }
 
     fees.push(fee_for(job, aligned, assignment))
   }
@@ -144,16 +158,7 @@ fn fee_for(job: Job, aligned: Alignment, assignment: Assignment) -> Fee fails Pr
     is_priced(result, job, aligned, assignment) and is_fair(result, job, assignment)
   }
 
-  claim if succeeds and only_moves(job) { costs_nothing(result) }
-
-  prove if only_moves(job) { aligned.keeps_everything() } by {
-    alignment.reordering_keeps_everything(
-      aligned,
-      texts_of(job.old_version),
-      texts_of(job.new_version),
-      job.min_similarity,
-    )
-  }
+  claim if succeeds and aligned.keeps_everything() { costs_nothing(result) }
 
   done = progress(job, aligned, assignment)
   fee = pricing.amend_fee(aligned, done, assignment.tariff()) catch _ {
@@ -169,12 +174,14 @@ fn fee_for(job: Job, aligned: Alignment, assignment: Assignment) -> Fee fails Pr
 fn progress(job: Job, aligned: Alignment, assignment: Assignment) -> List<Size> fails Problem {
   proved require is_true_to_job(aligned, job)
   claim if succeeds { result == words_done(job, aligned, assignment) }
+  claim if succeeds { is_within_passages(job, assignment) }
 
   var done = List<Size>()
   for i, passage in job.old_version {
     done.push(assignment.words_done(passage.number, aligned.old_lengths[i]))
   }
 
+  prove done == words_reported(job, assignment)
   aligned.old_runs.members.map(run => run.sum(i => done[i]))
 }
 

@@ -86,29 +86,62 @@ spec fn Change.explains_new(
   j: Int,
 ) -> Bool {
   entry = aligned.new_entries.get(j) else return false
-  @number == job.new_version.get(j)?.number
+  run = aligned.new_runs.members.get(j) else return false
+  is_label(@number, @numbers, @kind, job.new_version, run)
     and are_bands_of(@bands, entry, aligned.old_entries, done, tariff)
     and if entry.link is some(link) {
-      (@was is some(was) and was.describes(job, aligned, done, link.partner))
+      old_run = aligned.old_runs.members.get(link.partner) else []
+      is_pair = old_run.size == 1 and run.size == 1
+      (@was is some(was) and was.describes(job, aligned, done, link.partner, @kind))
         and @similarity == link.similarity
         and @is_moved == link.is_moved
-        and (@kind is :edited) == (link.similarity < 100)
-        and (@kind is :moved) == (link.similarity == 100 and link.is_moved)
+        and (@kind is :edited) == (is_pair and link.similarity < 100)
+        and (@kind is :moved) == (is_pair and link.similarity == 100 and link.is_moved)
+        and (@kind is :split) == (old_run.size == 1 and run.size != 1)
+        and (@kind is :merged) == (old_run.size != 1 and run.size == 1)
+        and (@kind is :regrouped) == (old_run.size != 1 and run.size != 1)
         and @kind is not :new | :deleted
     } else {
       @kind is :new and @was is none and @similarity is none and not @is_moved
     }
 }
 
+// A group has a list of its run's numbers, and anything else has its one passage's number.
+spec fn is_label(
+  number: Text?,
+  numbers: List<Text>?,
+  kind: Kind,
+  version: [Passage],
+  run: [Size],
+) -> Bool {
+  if kind is :split | :merged | :regrouped {
+    number is none and numbers is some(listed) and are_numbers_of(listed, version, run)
+  } else {
+    numbers is none and number is some(only) and are_numbers_of([only], version, run)
+  }
+}
+
+spec fn are_numbers_of(numbers: [Text], version: [Passage], run: [Size]) -> Bool {
+  numbers.size == run.size and every k, at in run { version.get(at)?.number == numbers[k] }
+}
+
 spec fn Change.explains_deleted(self, job: Job, aligned: Alignment, done: [Int], i: Int) -> Bool {
   @was is some(was)
-    and was.describes(job, aligned, done, i)
+    and was.describes(job, aligned, done, i, :deleted)
     and self == Change { kind: :deleted, was }
 }
 
-spec fn OldPassage.describes(self, job: Job, aligned: Alignment, done: [Int], i: Int) -> Bool {
+spec fn OldPassage.describes(
+  self,
+  job: Job,
+  aligned: Alignment,
+  done: [Int],
+  i: Int,
+  kind: Kind,
+) -> Bool {
   entry = aligned.old_entries.get(i) else return false
-  job.old_version.get(i)?.number == @number
+  run = aligned.old_runs.members.get(i) else return false
+  is_label(@number, @numbers, kind, job.old_version, run)
     and @words == entry.words
     and done.get(i) == @done_words
     and @credited_words == if entry.is_kept() { 0 } else { @words - @done_words }
@@ -201,6 +234,9 @@ fn kind_of(aligned: Alignment, j: Size) -> Kind {
 
 // Returns a run's `number` and `numbers`.
 fn label(kind: Kind, version: [Passage], run: [Size]) -> (Text?, List<Text>?) {
+  require kind.is_group() or run.size == 1
+  claim is_label(result.0, result.1, kind, version, run)
+
   if kind.is_group() { return (none, run.map(at => version[at].number)) }
   (version[run[0]].number, none)
 }

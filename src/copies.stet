@@ -7,14 +7,13 @@ import ./words { Word }
 
 // Pairs the texts that each version has just once.
 pub fn pair_unique(old_texts: [List<Word>], new_texts: [List<Word>]) -> Matching {
-  claim fits(result, old_texts, new_texts)
-  claim every j, partner in result.old_of {
-    if partner is some(i) { old_texts[i] == new_texts[j] }
-  }
+  claim has_only_copies(result, old_texts, new_texts)
 
   old_positions = positions_by_text(old_texts)
   var matching = Matching.new(old_texts.size, new_texts.size)
   for text, positions in positions_by_text(new_texts) {
+    invariant has_only_copies(matching, old_texts, new_texts)
+
     if positions is [j] and old_positions.get(text) is some([i]) {
       pair_if_same(edit matching, old_texts, new_texts, i, j)
     }
@@ -37,10 +36,27 @@ pub fn pair_around(
   old_texts: [List<Word>],
   new_texts: [List<Word>],
 ) -> Matching {
+  proved require has_only_copies(unique, old_texts, new_texts)
+  proved require every pair in clear_edits {
+    pair.0 < old_texts.size
+      and pair.1 < new_texts.size
+      and not new_texts.has(old_texts[pair.0])
+      and not old_texts.has(new_texts[pair.1])
+  }
+
+  claim has_only_copies(result, old_texts, new_texts)
+    and leaves_no_copies(result, old_texts, new_texts)
+
   var landmarks = copy unique, matching = copy unique
   landmarks.pair_all(clear_edits)
   pair_repeated(edit landmarks, old_texts, new_texts)
   for j, partner in landmarks.old_of {
+    invariant adds_only_copies(matching, unique, old_texts, new_texts)
+    invariant landmarks.adds_only_pairs(matching)
+    invariant every k in 0..j {
+      if landmarks.old_of[k] is some(i) and old_texts[i] == new_texts[k] { matching.old_of[k] == i }
+    }
+
     if partner is some(i) { pair_if_same(edit matching, old_texts, new_texts, i, j) }
   }
 
@@ -180,6 +196,24 @@ pub spec fn fits(matching: Matching, old_texts: [List<Word>], new_texts: [List<W
   matching.new_of.size == old_texts.size and matching.old_of.size == new_texts.size
 }
 
+// There are no groups, and the passages of each pair are the same.
+pub spec fn has_only_copies(
+  matching: Matching,
+  old_texts: [List<Word>],
+  new_texts: [List<Word>],
+) -> Bool {
+  fits(matching, old_texts, new_texts)
+    and (every i, run in matching.old_runs.members {
+      run == [i] and matching.old_runs.heads[i] == i
+    })
+    and (every j, run in matching.new_runs.members {
+      run == [j] and matching.new_runs.heads[j] == j
+    })
+    and every j, partner in matching.old_of {
+      if partner is some(i) { old_texts[i] == new_texts[j] }
+    }
+}
+
 pub spec fn adds_only_copies(
   matching: Matching,
   earlier: Matching,
@@ -187,10 +221,20 @@ pub spec fn adds_only_copies(
   new_texts: [List<Word>],
 ) -> Bool {
   fits(matching, old_texts, new_texts)
-    and matching.extends(earlier)
+    and matching.adds_only_pairs(earlier)
     and every j, partner in matching.old_of {
       if partner is some(i) and earlier.old_of[j] is none { old_texts[i] == new_texts[j] }
     }
+}
+
+pub spec fn leaves_no_copies(
+  matching: Matching,
+  old_texts: [List<Word>],
+  new_texts: [List<Word>],
+) -> Bool {
+  fits(matching, old_texts, new_texts) and every j, text in new_texts {
+    if matching.old_of[j] is none { has_no_free_copy(matching, old_texts, text) }
+  }
 }
 
 pub spec fn has_no_free_copy(matching: Matching, old_texts: [List<Word>], text: [Word]) -> Bool {

@@ -4,9 +4,9 @@
 // The pairs are found first, as a draft. A group then has to be more similar than the pair of each
 // of its passages, which rules out most runs without comparing their words.
 import ./bids { Auction, Bid }
-import ./distance { Percent, edit_distance, similarity }
+import ./distance { Percent, edit_distance, percent_alike, similarity }
 import ./groups { Group }
-import ./matching { Matching }
+import ./matching { Matching, pairs_keep_it_sound }
 import ./places { drift }
 import ./runs { Span }
 import ./similar { Side, Threshold }
@@ -23,20 +23,59 @@ pub fn match_free(
   clear_pairs: [(Size, Size)],
   threshold: Threshold,
 ) -> List<Group> {
+  proved require matching.is_sound(old_texts, new_texts, threshold)
+  proved require are_alike(clear_pairs, old_texts, new_texts, threshold)
+  claim matching.extends(old matching) and matching.is_sound(old_texts, new_texts, threshold)
+  claim leaves_no_edits(matching, old_texts, new_texts, threshold)
+
   var clear = List<Group>()
   loop {
+    invariant matching.extends(old matching) and matching.is_sound(old_texts, new_texts, threshold)
+
     var draft = copy matching
     draft.pair_all(similar.still_clear(clear_pairs, matching))
     draft.pair_all(similar.find_pairs(old_texts, new_texts, draft, landmarks, threshold))
 
     outcome = challenge(draft, matching, old_texts, new_texts, landmarks, threshold)
     if outcome.settled.is_empty() {
+      proof pairs_keep_it_sound(draft, matching, old_texts, new_texts, threshold)
       matching = draft
       return clear
     }
 
     clear.extend(outcome.clear)
-    for group in outcome.settled { groups.add(edit matching, old_texts, new_texts, group) }
+    for group in outcome.settled {
+      groups.add_checked(edit matching, old_texts, new_texts, group, threshold)
+    }
+  }
+}
+
+pub spec fn are_alike(
+  pairs: [(Size, Size)],
+  old_texts: [List<Word>],
+  new_texts: [List<Word>],
+  threshold: Int,
+) -> Bool {
+  every pair in pairs {
+    pair.0 < old_texts.size
+      and pair.1 < new_texts.size
+      and percent_alike(old_texts[pair.0], new_texts[pair.1]) >= threshold
+  }
+}
+
+// No two passages that are left over are alike enough to be a pair.
+pub spec fn leaves_no_edits(
+  matching: Matching,
+  old_texts: [List<Word>],
+  new_texts: [List<Word>],
+  threshold: Int,
+) -> Bool {
+  every i, old_text in old_texts {
+    every j, new_text in new_texts {
+      if similar.is_edit(old_text, new_text, threshold) {
+        matching.new_of.get(i) is some(some(_)) or matching.old_of.get(j) is some(some(_))
+      }
+    }
   }
 }
 
@@ -107,9 +146,7 @@ fn challenge(
 fn best_broken(span: Span, other: Span, partners: [Size?], scores: [Percent]) -> Percent {
   var best: Percent = 0
   for at in span.start..span.end {
-    if partners[at] is some(partner) and not (other.start <= partner < other.end) {
-      best = max(best, scores[at])
-    }
+    if partners[at] is some(partner) and not other.has(partner) { best = max(best, scores[at]) }
   }
 
   best

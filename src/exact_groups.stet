@@ -1,38 +1,68 @@
 // Matches runs that have the same words, but are divided into passages differently.
+part proofs/exact_groups
+
 import ./bids { Auction, Bid }
 import ./groups { Group }
 import ./matching { Matching }
 import ./places { Place, drift }
-import ./runs { Span }
+import ./runs { Span, all_words }
 import ./words { Word }
 
 // Returns true if the versions have the same words in the same order, with some break between
 // passages that only one of them has.
 pub fn is_redivided(old_texts: [List<Word>], new_texts: [List<Word>]) -> Bool {
-  lengths(old_texts) != lengths(new_texts)
-    and old_texts.flat_map(text => text) == new_texts.flat_map(text => text)
+  claim result
+    == (all_words(old_texts) == all_words(new_texts) and worded(old_texts) != worded(new_texts))
+
+  old_texts.flat_map(text => text) == new_texts.flat_map(text => text)
+    and old_texts.filter(text => text.size > 0) != new_texts.filter(text => text.size > 0)
 }
 
-fn lengths(texts: [List<Word>]) -> List<Int> {
-  texts.map(text => text.size).filter(size => size > 0)
+pub spec fn worded(texts: [List<Word>]) -> [List<Word>] { texts.filter(text => text.size > 0) }
+
+// Of the first `count` passages, each has a partner unless it has no words.
+pub spec fn are_matched(partners: [Size?], texts: [List<Word>], count: Int) -> Bool {
+  every at, text in texts {
+    if at < count and text.size > 0 { partners.get(at) is some(some(_)) }
+  }
 }
 
 // Matches two versions that have the same words, by cutting them wherever both have a break.
 pub fn match_in_place(old_texts: [List<Word>], new_texts: [List<Word>]) -> Matching {
+  proved require all_words(old_texts) == all_words(new_texts)
+  claim result.is_sound(old_texts, new_texts, 100)
+  claim are_matched(result.new_of, old_texts, old_texts.size)
+  claim are_matched(result.old_of, new_texts, new_texts.size)
+
   var matching = Matching.new(old_texts.size, new_texts.size)
   var old_start: Size = 0, new_start: Size = 0, new_end: Size = 0
 
   // How many more words the old span has than the new one.
   var lead = 0
   for i, text in old_texts {
+    invariant old_start <= i and new_start <= new_end <= new_texts.size
+    invariant matching.is_sound(old_texts, new_texts, 100)
+    invariant are_matched(matching.new_of, old_texts, old_start)
+    invariant are_matched(matching.old_of, new_texts, new_start)
+    invariant offset(old_texts, old_start) == offset(new_texts, new_start)
+    invariant lead == offset(old_texts, i) - offset(new_texts, new_end) and lead <= 0
+    invariant lead < 0 or offset(old_texts, old_start) == offset(old_texts, i)
+
+    proof one_more_passage(old_texts, i)
     if text.is_empty() { continue }
     lead += text.size
     while lead > 0 {
+      invariant new_start <= new_end <= new_texts.size
+      invariant lead == offset(old_texts, i + 1) - offset(new_texts, new_end)
+
       lead -= new_texts[new_end].size
+      proof one_more_passage(new_texts, new_end)
       new_end += 1
     }
 
     if lead == 0 {
+      proof span_is_a_slice(old_texts, old_start, i + 1)
+      proof span_is_a_slice(new_texts, new_start, new_end)
       groups.add(edit matching, old_texts, new_texts, Group {
         old_span: Span { start: old_start, end: i + 1 },
         new_span: Span { start: new_start, end: new_end },
@@ -43,6 +73,9 @@ pub fn match_in_place(old_texts: [List<Word>], new_texts: [List<Word>]) -> Match
     }
   }
 
+  proof ends_with_last_word(old_texts, old_start)
+  proof ends_with_last_word(new_texts, new_start)
+  proof ends_with_last_word(new_texts, new_end)
   matching
 }
 
@@ -54,6 +87,9 @@ pub fn match_free(
   new_texts: [List<Word>],
   landmarks: Matching,
 ) -> List<Group> {
+  proved require matching.is_sound(old_texts, new_texts, 100)
+  claim matching.extends(old matching) and matching.is_sound(old_texts, new_texts, 100)
+
   var starts = Map<Word, List<Size>>()
   for j, text in new_texts {
     if matching.old_of[j] is none and text.first() is some(word) {
@@ -73,7 +109,9 @@ pub fn match_free(
   for i in 0..old_texts.size { auction.offer(search.best_bid(matching, i)) }
   clear = auction.clear_groups()
   while auction.next() is some(bid) {
-    if not groups.add_if_free(edit matching, old_texts, new_texts, bid.group) {
+    if bid.group.is_free(matching, old_texts, new_texts) {
+      groups.add_checked(edit matching, old_texts, new_texts, bid.group, 100)
+    } else {
       auction.offer(search.best_bid(matching, bid.group.old_span.start))
     }
   }

@@ -1,6 +1,7 @@
 // A group matches a run of the old version with a run of the new one.
+import ./distance { percent_alike, similarity }
 import ./matching { Matching }
-import ./runs { Span }
+import ./runs { Span, all_words }
 import ./words { Word }
 
 // With one passage in each version, this is just a pair.
@@ -26,6 +27,16 @@ pub fn add(
   new_texts: [List<Word>],
   group: Group,
 ) {
+  claim matching.extends(old matching)
+  claim is_matched(group.old_span, matching.new_of, old_texts)
+  claim is_matched(group.new_span, matching.old_of, new_texts)
+  claim every threshold: Int {
+    if (old matching).is_sound(old_texts, new_texts, threshold)
+        and group.reaches(old_texts, new_texts, threshold) {
+      matching.is_sound(old_texts, new_texts, threshold)
+    }
+  }
+
   matching.group(group.old_span.run(old_texts), group.new_span.run(new_texts))
 }
 
@@ -39,4 +50,42 @@ pub fn add_if_free(
   if not group.is_free(matching, old_texts, new_texts) { return false }
   add(edit matching, old_texts, new_texts, group)
   true
+}
+
+// Adds a group that a search proposes. The searches aren't proved, so this measures it again.
+pub fn add_checked(
+  edit matching: Matching,
+  old_texts: [List<Word>],
+  new_texts: [List<Word>],
+  group: Group,
+  threshold: Int,
+) {
+  proved require matching.is_sound(old_texts, new_texts, threshold)
+  claim matching.extends(old matching) and matching.is_sound(old_texts, new_texts, threshold)
+
+  old_text = runs.join(group.old_span.run(old_texts), old_texts)
+  new_text = runs.join(group.new_span.run(new_texts), new_texts)
+  if similarity(old_text, new_text) < threshold { panic("a search only proposes similar runs") }
+  add(edit matching, old_texts, new_texts, group)
+}
+
+pub spec fn Group.reaches(
+  self,
+  old_texts: [List<Word>],
+  new_texts: [List<Word>],
+  threshold: Int,
+) -> Bool {
+  @old_span.start <= @old_span.end <= old_texts.size
+    and @new_span.start <= @new_span.end <= new_texts.size
+    and percent_alike(
+      all_words(old_texts[@old_span.start..@old_span.end]),
+      all_words(new_texts[@new_span.start..@new_span.end]),
+    ) >= threshold
+}
+
+// Each of the span's passages has a partner, unless it has no words.
+pub spec fn is_matched(span: Span, partners: [Size?], texts: [List<Word>]) -> Bool {
+  every at, text in texts {
+    if span.has(at) and text.size > 0 { partners.get(at) is some(some(_)) }
+  }
 }

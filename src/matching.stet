@@ -1,5 +1,7 @@
 // Records which passages of the old version became which passages of the new one.
-import ./runs { Runs, rises }
+import ./distance { percent_alike }
+import ./runs { Runs, rises, text_of }
+import ./words { Word }
 
 // `new_of` and `old_of` give a passage's partner, by its position in the other version. For each
 // passage of a group, that is the head of the other run.
@@ -42,7 +44,7 @@ pub fn Matching.pair(edit self, i: Size, j: Size) {
 }
 
 pub fn Matching.pair_all(edit self, pairs: [(Size, Size)]) {
-  claim @extends(old self)
+  claim @adds_only_pairs(old self)
   claim every pair in pairs { @new_of.get(pair.0) == some(some(pair.1)) }
   claim every j, partner in @old_of {
     partner == (old self).old_of[j] or pairs.any(pair => partner == pair.0 and pair.1 == j)
@@ -55,6 +57,15 @@ pub fn Matching.group(edit self, old_run: [Size], new_run: [Size]) {
   require old_run.size > 0, old_run.all(i => i < @new_of.size and @new_of[i] is none)
   require new_run.size > 0, new_run.all(j => j < @old_of.size and @old_of[j] is none)
   proved require rises(old_run), rises(new_run)
+  claim @extends(old self)
+  claim @old_runs.members[old_run[0]] == old_run and @new_runs.members[new_run[0]] == new_run
+  claim every i, partner in (old self).new_of {
+    @new_of[i] == if old_run.has(i) { some(new_run[0]) } else { partner }
+  }
+
+  claim every j, partner in (old self).old_of {
+    @old_of[j] == if new_run.has(j) { some(old_run[0]) } else { partner }
+  }
 
   for i in old_run { @new_of[i] = new_run[0] }
   for j in new_run { @old_of[j] = old_run[0] }
@@ -66,12 +77,54 @@ pub fn Matching.has_groups(self) -> Bool {
   @old_runs.members.any(run => run.size > 1) or @new_runs.members.any(run => run.size > 1)
 }
 
-// Returns true if every pair of `earlier` is still a pair.
+// Returns true if every pair and group of `earlier` is still there.
 pub spec fn Matching.extends(self, earlier: Matching) -> Bool {
   @new_of.size == earlier.new_of.size
     and @old_of.size == earlier.old_of.size
-    and (every i, partner in earlier.new_of { partner is none or @new_of[i] == partner })
-    and (every j, partner in earlier.old_of { partner is none or @old_of[j] == partner })
+    and (every i, partner in earlier.new_of {
+      partner is none
+        or (@new_of[i] == partner and @old_runs.members[i] == earlier.old_runs.members[i])
+    })
+    and (every j, partner in earlier.old_of {
+      partner is none
+        or (@old_of[j] == partner and @new_runs.members[j] == earlier.new_runs.members[j])
+    })
+}
+
+pub spec fn Matching.adds_only_pairs(self, earlier: Matching) -> Bool {
+  @extends(earlier) and @old_runs == earlier.old_runs and @new_runs == earlier.new_runs
+}
+
+// Each group is made of runs, and each pair or group is at least this similar.
+pub spec fn Matching.is_sound(
+  self,
+  old_texts: [List<Word>],
+  new_texts: [List<Word>],
+  threshold: Int,
+) -> Bool {
+  @old_runs.divides(old_texts) and @new_runs.divides(new_texts) and every j, partner in @old_of {
+    if partner is some(i) and @new_runs.heads[j] == j {
+      old_text = text_of(@old_runs.members[i], old_texts)
+      percent_alike(old_text, text_of(@new_runs.members[j], new_texts)) >= threshold
+    }
+  }
+}
+
+pub proof fn pairs_keep_it_sound(
+  later: Matching,
+  earlier: Matching,
+  old_texts: [List<Word>],
+  new_texts: [List<Word>],
+  threshold: Int,
+) {
+  require earlier.is_sound(old_texts, new_texts, threshold), later.adds_only_pairs(earlier)
+  require every j, partner in later.old_of {
+    if partner is some(i) and earlier.old_of[j] is none {
+      percent_alike(old_texts[i], new_texts[j]) >= threshold
+    }
+  }
+
+  claim later.is_sound(old_texts, new_texts, threshold)
 }
 
 // Says for each new passage whether it has moved. The longest series of pairs that are in the same

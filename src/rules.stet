@@ -109,12 +109,36 @@ spec fn pays_for_work_done(fee: Fee, job: Job, assignment: Assignment) -> Bool {
 // Rule 2: what wasn't done of a text that has gone is credited. And at whatever price, no more
 // words are paid for than those done and those of the new version.
 spec fn credits_unneeded_work(fee: Fee, job: Job, assignment: Assignment) -> Bool {
+  fee.credited_words >= words_unneeded(job, assignment).sum()
+    and words_paid(fee) <= words_reported(job, assignment).sum() + word_count(job.new_version)
+}
+
+spec fn words_unneeded(job: Job, assignment: Assignment) -> [Int] {
+  old_texts = texts_of(job.old_version)
+  done = words_reported(job, assignment)
+  range_list(0, done.size).map(i => if survives(job, i) { 0 } else { old_texts[i].size - done[i] })
+}
+
+// The old passage, or a run that it's in, has the same words as a new passage or run.
+spec fn survives(job: Job, i: Int) -> Bool {
+  any old_run: List<Size> {
+    any new_run: List<Size> {
+      old_run.any(at => at == i) and are_alike(job, old_run, new_run, 100)
+    }
+  }
+}
+
+// Each is one passage or a run, and their words are at least this similar.
+spec fn are_alike(job: Job, old_run: [Size], new_run: [Size], min_similarity: Int) -> Bool {
   old_texts = texts_of(job.old_version)
   new_texts = texts_of(job.new_version)
-  done = words_reported(job, assignment)
-  unneeded = range_list(0, done.size)
-    .sum(i => if new_texts.has(old_texts[i]) { 0 } else { old_texts[i].size - done[i] })
-  fee.credited_words >= unneeded and words_paid(fee) <= done.sum() + word_count(job.new_version)
+  is_passage_or_run(old_run, old_texts)
+    and is_passage_or_run(new_run, new_texts)
+    and percent_alike(text_of(old_run, old_texts), text_of(new_run, new_texts)) >= min_similarity
+}
+
+spec fn is_passage_or_run(run: [Size], texts: [List<Text>]) -> Bool {
+  (run.size == 1 and run[0] < texts.size) or is_run(run, texts)
 }
 
 // Rule 3: the new version has the same passages, in any order and with any numbers.
@@ -142,8 +166,8 @@ spec fn bands_every_word(fee: Fee, job: Job) -> Bool {
     and words_paid(fee) >= word_count(job.new_version)
 }
 
-// Rule 5: a discount's line is empty unless some new passage is as like translated text as that
-// discount asks.
+// Rule 5: a discount's line is empty unless some new passage or run is as like translated text as
+// that discount asks.
 spec fn discounts_only_reuse(fee: Fee, job: Job, assignment: Assignment) -> Bool {
   every charge in fee.charges {
     if charge.band is :discounted(discount) and charge.words > 0 {
@@ -153,9 +177,10 @@ spec fn discounts_only_reuse(fee: Fee, job: Job, assignment: Assignment) -> Bool
 }
 
 spec fn has_reuse(job: Job, assignment: Assignment, min_similarity: Int) -> Bool {
-  any i, old_text in texts_of(job.old_version) {
-    words_reported(job, assignment)[i] > 0 and any new_text in texts_of(job.new_version) {
-      percent_alike(old_text, new_text) >= min_similarity
+  any old_run: List<Size> {
+    any new_run: List<Size> {
+      total_of(old_run, words_reported(job, assignment)) > 0
+        and are_alike(job, old_run, new_run, min_similarity)
     }
   }
 }
@@ -185,6 +210,11 @@ spec fn fits_charged_words(
   days = calendar.working_days(job.revised_on.day_number(), extension.amended_deadline.day_number())
   days * assignment.words_per_day * 10_000
     >= deadlines.charged_work(fee) * assignment.tariff().length_percent
+}
+
+// Rule 9: the new version has the same words in the same order, however they are divided.
+spec fn has_same_words(job: Job) -> Bool {
+  all_words(texts_of(job.old_version)) == all_words(texts_of(job.new_version))
 }
 
 spec fn word_count(version: [Passage]) -> Int { texts_of(version).sum(text => text.size) }

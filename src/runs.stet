@@ -1,10 +1,14 @@
 // A run is one or more consecutive passages of a version. It steps over passages with no words.
+part proofs/runs
+
 import ./words { Word }
 
 // The passages from `start` up to, but not including, `end`.
 pub data Span { start: Size, end: Size }
 
 pub fn Span.of(at: Size) -> Span { Span { start: at, end: at + 1 } }
+
+pub fn Span.has(self, at: Int) -> Bool { @start <= at < @end }
 
 // The positions rise, each passage has words, and no passage with words is skipped.
 pub spec fn is_run<T: Exact>(run: [Size], texts: [List<T>]) -> Bool {
@@ -24,8 +28,21 @@ pub spec fn rises(run: [Size]) -> Bool {
 
 // Returns the positions of the passages that have words.
 pub fn Span.run(self, texts: [List<Word>]) -> List<Size> {
+  require @start <= @end <= texts.size
+  claim result.is_empty() or is_run(result, texts)
+  claim every at in result { @has(at) }
+  claim every at, text in texts {
+    if @has(at) and text.size > 0 { result.has(at) }
+  }
+
+  claim text_of(result, texts) == all_words(texts[@start..@end])
+
   var run = List<Size>()
   for at in @start..@end {
+    invariant rises(run) and every k in run { @start <= k < at and texts[k].size > 0 }
+    invariant every k in @start..at { texts[k].size == 0 or run.has(k) }
+    invariant text_of(run, texts) == all_words(texts[@start..at])
+
     if not texts[at].is_empty() { run.push(at) }
   }
 
@@ -36,6 +53,8 @@ pub fn Span.run(self, texts: [List<Word>]) -> List<Size> {
 pub spec fn text_of<T: Exact>(run: [Size], texts: [List<T>]) -> List<T> {
   run.flat_map(at => if at < texts.size { texts[at] } else { [] })
 }
+
+pub spec fn all_words<T: Exact>(texts: [List<T>]) -> List<T> { texts.flat_map(text => text) }
 
 pub fn join(run: [Size], texts: [List<Word>]) -> List<Word> {
   claim result == text_of(run, texts)
@@ -65,13 +84,34 @@ pub fn Runs.is_head(self, at: Size) -> Bool { @heads[at] == at }
 pub fn Runs.unite(edit self, run: [Size]) {
   proved require run.size > 0, rises(run)
   proved require every at in run { at < @members.size and @members[at] == [at] }
+  claim @heads.size == (old self).heads.size
+  claim every at, head in (old self).heads {
+    @heads[at] == if run.has(at) { run[0] } else { head }
+  }
 
-  for at in run {
+  claim every at, others in (old self).members { run.has(at) or @members[at] == others }
+  claim @members[run[0]] == run
+
+  for k, at in run {
+    invariant @heads.size == (old self).heads.size and @members.size == @heads.size
+    invariant every i, head in (old self).heads {
+      @heads[i] == if run[..k].has(i) { run[0] } else { head }
+    }
+
+    invariant every i, others in (old self).members {
+      @members[i] == if run[..k].has(i) { [] } else { others }
+    }
+
     @heads[at] = run[0]
     @members[at].clear()
   }
 
   @members[run[0]] = run
+}
+
+// Passages are only put together if they are a run.
+pub spec fn Runs.divides<T: Exact>(self, texts: [List<T>]) -> Bool {
+  @members.size == texts.size and every run in @members { run.size <= 1 or is_run(run, texts) }
 }
 
 // The version as it is priced, with all of a run's words at its head.
@@ -81,5 +121,9 @@ pub spec fn Runs.joined<T: Exact>(self, texts: [List<T>]) -> [List<T>] {
 
 // Adds up an amount for each passage into one for each run.
 pub spec fn Runs.totals(self, amounts: [Int]) -> [Int] {
-  @members.map(run => run.sum(at => amounts.get(at) else 0))
+  @members.map(run => total_of(run, amounts))
 }
+
+pub spec fn total_of(run: [Size], amounts: [Int]) -> Int { run.sum(at => amount_at(amounts, at)) }
+
+spec fn amount_at(amounts: [Int], at: Int) -> Int { amounts.get(at) else 0 }

@@ -130,6 +130,8 @@ pub fn find_clear_pairs(
 // some passages. Each was clear without the pairs before it, so once one of those has left a
 // passage behind, the rest may have a rival.
 pub fn still_clear(clear_pairs: [(Size, Size)], matching: Matching) -> List<(Size, Size)> {
+  claim every pair in result { clear_pairs.has(pair) }
+
   var pairs = List<(Size, Size)>()
   for (i, j) in clear_pairs {
     is_free = matching.new_of[i] is none
@@ -147,6 +149,7 @@ pub type Side {
   pub readonly is_free: List<Bool>,
   uses: Map<Word, List<Use>>,
 }
+  claim @is_indexed()
 
 data Use { passage: Size, count: Int }
 
@@ -195,7 +198,6 @@ fn Candidate.beats(self, other: Candidate) -> Bool {
 
 // Returns the free passage that is the best partner for a text that stands at `place`.
 fn Side.best_partner(self, text: [Word], place: Place, threshold: Threshold) -> Size? {
-  proved require @is_indexed()
   claim if result is some(passage) {
     passage < @texts.size and percent_alike(text, @texts[passage]) >= threshold
   }
@@ -216,7 +218,6 @@ fn Side.best_partner(self, text: [Word], place: Place, threshold: Threshold) -> 
 
 // Returns the free passage that is most like the text, unless another is just as like it.
 fn Side.sole_best(self, text: [Word], place: Place, threshold: Threshold) -> Size? {
-  proved require @is_indexed()
   claim if result is some(passage) {
     passage < @texts.size and percent_alike(text, @texts[passage]) >= threshold
   }
@@ -239,7 +240,6 @@ fn Side.sole_best(self, text: [Word], place: Place, threshold: Threshold) -> Siz
 // could be: a word can only go unedited if both texts have it. The best hope comes first, so that
 // most of the others never need an edit distance.
 fn Side.hopes(self, text: [Word], place: Place, threshold: Threshold) -> List<Candidate> {
-  proved require @is_indexed()
   claim every passage, other in @texts {
     if @is_free[passage] and is_edit(text, other, threshold) {
       result.any(hope => hope.passage == passage)
@@ -279,7 +279,6 @@ pub fn Side.rarest_words(self, text: [Word], count: Size) -> List<Word> {
 
 // Returns how many words each free passage shares with the text.
 pub fn Side.count_common_words(self, text: [Word]) -> List<Int> {
-  proved require @is_indexed()
   claim result.size == @texts.size
   claim every passage, other in @texts {
     if @is_free[passage] and text != other {

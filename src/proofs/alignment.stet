@@ -1,45 +1,131 @@
 // Lemmas about what follows from a true alignment.
 part of alignment
 
-// The same passages in any order are all kept, however often a text is repeated.
-pub proof fn reordering_keeps_everything<T: Exact>(
-  aligned: Alignment,
-  old_texts: [List<T>],
-  new_texts: [List<T>],
-  threshold: Int,
-) {
-  require aligned.is_true_to(old_texts, new_texts, threshold), is_permutation(old_texts, new_texts)
-  claim aligned.keeps_everything()
+// The alignment has the matching's pairs and groups, with their real sizes and similarities.
+spec fn Alignment.records(
+  self,
+  matching: Matching,
+  old_texts: [List<Word>],
+  new_texts: [List<Word>],
+) -> Bool {
+  old_joined = matching.old_runs.joined(old_texts)
+  new_joined = matching.new_runs.joined(new_texts)
+  @old_runs == matching.old_runs
+    and @new_runs == matching.new_runs
+    and @old_lengths == old_texts.map(text => text.size)
+    and links_heads(@old_entries, matching.new_of, @old_runs)
+    and links_heads(@new_entries, matching.old_of, @new_runs)
+    and describes(@old_entries, old_joined, @new_entries, new_joined)
+    and describes(@new_entries, new_joined, @old_entries, old_joined)
+    and @measures_edits(old_joined, new_joined, 0)
+}
 
-  prove every i in 0..old_texts.size { aligned.old_entries[i].is_kept() } by {
-    copy_is_kept(aligned.old_entries, old_texts, aligned.new_entries, new_texts, i)
-  }
-
-  prove every j in 0..new_texts.size { aligned.new_entries[j].is_kept() } by {
-    // The same argument works from the other version.
-    copy_is_kept(aligned.new_entries, new_texts, aligned.old_entries, old_texts, j)
+spec fn links_heads(entries: [Entry], partners: [Size?], own_runs: Runs) -> Bool {
+  entries.size == partners.size and every at, entry in entries {
+    entry.link?.partner == if own_runs.heads.get(at) == at { partners[at] } else { none }
   }
 }
 
-// If the other version has as many copies of a text, and they are all kept, then their partners use
-// up every copy in this version.
-proof fn copy_is_kept<T: Exact>(
-  entries: [Entry],
-  texts: [List<T>],
-  others: [Entry],
-  other_texts: [List<T>],
-  at: Int,
+// `exact` is the matching as it was when all the copies had been paired.
+proof fn record_is_true(
+  aligned: Alignment,
+  matching: Matching,
+  exact: Matching,
+  old_texts: [List<Word>],
+  new_texts: [List<Word>],
+  threshold: Threshold,
 ) {
-  require describes(others, other_texts, entries, texts), 0 <= at < texts.size
-  require texts.count_of(texts[at]) == other_texts.count_of(texts[at])
-  claim if every k, other in others { other_texts[k] != texts[at] or other.is_kept() } {
-    entries[at].is_kept()
+  require aligned.records(matching, old_texts, new_texts), matching.extends(exact)
+  require exact.is_sound(old_texts, new_texts, 100),
+    matching.is_sound(old_texts, new_texts, threshold)
+  require copies.leaves_no_copies(exact, old_texts, new_texts)
+  require edited_groups.leaves_no_edits(matching, old_texts, new_texts, threshold)
+  claim aligned.is_true_to(old_texts, new_texts, threshold)
+  claim if matches_every_word(exact, old_texts, new_texts) { aligned.keeps_everything() }
+
+  prove every j, partner in exact.old_of {
+    partner is none or is_kept_at(aligned.new_entries, aligned.new_runs, j)
   }
 
-  if every k, other in others { other_texts[k] != texts[at] or other.is_kept() } {
+  prove every i, partner in exact.new_of {
+    partner is none or is_kept_at(aligned.old_entries, aligned.old_runs, i)
+  }
+}
+
+spec fn matches_every_word(
+  matching: Matching,
+  old_texts: [List<Word>],
+  new_texts: [List<Word>],
+) -> Bool {
+  exact_groups.are_matched(matching.new_of, old_texts, old_texts.size)
+    and exact_groups.are_matched(matching.old_of, new_texts, new_texts.size)
+}
+
+// The same passages are all paired, in any order or with others that have no words, and however
+// often a text is repeated.
+proof fn same_passages_are_paired(
+  matching: Matching,
+  old_texts: [List<Word>],
+  new_texts: [List<Word>],
+) {
+  require copies.has_only_copies(matching, old_texts, new_texts)
+  require copies.leaves_no_copies(matching, old_texts, new_texts)
+
+  spec are_same = is_permutation(old_texts, new_texts)
+    or exact_groups.worded(old_texts) == exact_groups.worded(new_texts)
+
+  claim if are_same { matches_every_word(matching, old_texts, new_texts) }
+
+  if are_same {
+    prove every i, text in old_texts {
+      if text.size > 0 { matching.new_of[i] is not none }
+    } by {
+      worded_has_every_copy(old_texts, text)
+      worded_has_every_copy(new_texts, text)
+      copy_is_paired(matching.new_of, old_texts, matching.old_of, new_texts, i)
+    }
+
+    prove every j, text in new_texts {
+      if text.size > 0 { matching.old_of[j] is not none }
+    } by {
+      // The same argument works from the other version.
+      worded_has_every_copy(old_texts, text)
+      worded_has_every_copy(new_texts, text)
+      copy_is_paired(matching.old_of, new_texts, matching.new_of, old_texts, j)
+    }
+  }
+}
+
+proof fn worded_has_every_copy(texts: [List<Word>], text: List<Word>) {
+  require text.size > 0
+  claim exact_groups.worded(texts).count_of(text) == texts.count_of(text)
+}
+
+// If the other version has as many copies of a text, and they are all paired, then their partners
+// use up every copy in this version.
+proof fn copy_is_paired(
+  partners: [Size?],
+  texts: [List<Word>],
+  others: [Size?],
+  other_texts: [List<Word>],
+  at: Int,
+) {
+  require partners.size == texts.size, others.size == other_texts.size, 0 <= at < texts.size
+  require every k, other in others {
+    if other is some(own) {
+      own < texts.size and partners[own] == k and texts[own] == other_texts[k]
+    }
+  }
+
+  require texts.count_of(texts[at]) == other_texts.count_of(texts[at])
+  claim if every k, other in others { other_texts[k] != texts[at] or other is not none } {
+    partners[at] is not none
+  }
+
+  if every k, other in others { other_texts[k] != texts[at] or other is not none } {
     copies = positions_of(texts, texts[at])
     other_copies = positions_of(other_texts, texts[at])
-    pigeonhole(other_copies, k => others.get(k)?.link?.partner else -1, copies)
+    pigeonhole(other_copies, k => if others.get(k) is some(some(own)) { own } else { -1 }, copies)
   }
 }
 
@@ -67,7 +153,74 @@ pub proof fn numbering_changes_nothing(
   require spells_each(spellings, old_texts, old_words), spells_each(spellings, new_texts, new_words)
   claim aligned.is_true_to(old_words, new_words, threshold)
 
-  prove every i in 0..old_texts.size {
+  old_joined = aligned.old_runs.joined(old_texts)
+  new_joined = aligned.new_runs.joined(new_texts)
+  joined_keeps_spelling(spellings, aligned.old_runs, old_texts, old_words)
+  joined_keeps_spelling(spellings, aligned.new_runs, new_texts, new_words)
+  numbering_keeps_comparisons(spellings, old_texts, new_texts, old_words, new_words)
+  numbering_keeps_comparisons(
+    spellings,
+    old_joined,
+    new_joined,
+    aligned.old_runs.joined(old_words),
+    aligned.new_runs.joined(new_words),
+  )
+}
+
+proof fn joined_keeps_spelling(
+  spellings: [Text],
+  division: Runs,
+  encoded: [List<Word>],
+  texts: [List<Text>],
+) {
+  require spells_each(spellings, encoded, texts)
+  claim spells_each(spellings, division.joined(encoded), division.joined(texts))
+
+  prove every run in division.members {
+    words.spells(spellings, runs.text_of(run, encoded), runs.text_of(run, texts))
+  } by {
+    runs.joining_keeps_spelling(spellings, run, encoded, texts)
+  }
+}
+
+// Versions that have the same passages, or the same words, still do once those are numbered.
+pub proof fn numbering_keeps_sameness(
+  spellings: [Text],
+  old_texts: [List<Word>],
+  new_texts: [List<Word>],
+  old_words: [List<Text>],
+  new_words: [List<Text>],
+) {
+  require spellings.all_distinct(word => word)
+  require spells_each(spellings, old_texts, old_words), spells_each(spellings, new_texts, new_words)
+  claim if is_permutation(old_words, new_words) { is_permutation(old_texts, new_texts) } by {
+    prove old_texts == old_words.map(text => numbered(spellings, text))
+    prove new_texts == new_words.map(text => numbered(spellings, text))
+    permutation_map(old_words, new_words, text => numbered(spellings, text))
+  }
+
+  claim if all_words(old_words) == all_words(new_words) {
+    all_words(old_texts) == all_words(new_texts)
+  } by {
+    runs.all_words_keep_spelling(spellings, old_texts, old_words)
+    runs.all_words_keep_spelling(spellings, new_texts, new_words)
+  }
+}
+
+spec fn numbered(spellings: [Text], text: [Text]) -> List<Int> {
+  text.map(word => spellings.find(word) else -1)
+}
+
+proof fn numbering_keeps_comparisons(
+  spellings: [Text],
+  old_texts: [List<Word>],
+  new_texts: [List<Word>],
+  old_words: [List<Text>],
+  new_words: [List<Text>],
+) {
+  require spellings.all_distinct(word => word)
+  require spells_each(spellings, old_texts, old_words), spells_each(spellings, new_texts, new_words)
+  claim every i in 0..old_texts.size {
     every j in 0..new_texts.size {
       percent_alike(old_texts[i], new_texts[j]) == percent_alike(old_words[i], new_words[j])
         and (old_texts[i] == new_texts[j]) == (old_words[i] == new_words[j])

@@ -1,33 +1,111 @@
 // Lemmas that get from the exact claims on an order to the rules that its translator relies on.
 part of amendment
 
+spec fn is_within_passages(job: Job, assignment: Assignment) -> Bool {
+  every i, done in words_reported(job, assignment) {
+    0 <= done <= texts_of(job.old_version)[i].size
+  }
+}
+
 proof fn exact_fee_counts_words(fee: Fee, job: Job, aligned: Alignment, assignment: Assignment) {
   require is_true_to_job(aligned, job), is_priced(fee, job, aligned, assignment)
+  require is_within_passages(job, assignment)
   claim credits_unneeded_work(fee, job, assignment)
   claim bands_every_word(fee, job)
+  claim words_done(job, aligned, assignment).sum() == words_reported(job, assignment).sum()
 
   old_texts = texts_of(job.old_version)
   new_texts = texts_of(job.new_version)
-  done = words_reported(job, assignment)
+  done = words_done(job, aligned, assignment)
   alignment.kept_words_agree(aligned, old_texts, new_texts, job.min_similarity)
+  runs.totals_add_up(aligned.old_runs, words_reported(job, assignment))
+  runs.joining_keeps_word_count(aligned.old_runs, old_texts)
+  runs.joining_keeps_word_count(aligned.new_runs, new_texts)
   kept = aligned.old_entries.sum(entry => if entry.is_kept() { entry.words } else { 0 })
   prove fee.agreed_words == word_count(job.old_version)
   prove fee.charges.sum(charge => charge.words) == word_count(job.new_version)
+  owed_is_kept_or_done(aligned.old_entries, done)
   prove kept <= fee.agreed_words - fee.credited_words <= kept + done.sum()
   prove words_paid(fee)
     == fee.agreed_words - fee.credited_words + word_count(job.new_version) - kept
-  prove every i, entry in aligned.old_entries { not entry.is_kept() or new_texts.has(old_texts[i]) }
+
+  unneeded = aligned.old_runs.totals(words_unneeded(job, assignment))
+  runs.totals_add_up(aligned.old_runs, words_unneeded(job, assignment))
+  prove every i, entry in aligned.old_entries {
+    unneeded[i] <= if entry.is_kept() { 0 } else { entry.words - done[i] }
+  } by {
+    run_is_credited(job, aligned, assignment, i)
+  }
+
+  rest_is_credited(aligned.old_entries, done, unneeded)
+}
+
+proof fn owed_is_kept_or_done(entries: [alignment.Entry], done: [Int]) {
+  require done.size == entries.size, done.all(count => count >= 0)
+
+  spec kept = entries.sum(entry => if entry.is_kept() { entry.words } else { 0 })
+
+  claim kept <= pricing.words_owed(entries, done, done.size) <= kept + done.sum()
+}
+
+proof fn rest_is_credited(entries: [alignment.Entry], done: [Int], unneeded: [Int]) {
+  require done.size == entries.size, unneeded.size == entries.size
+  require every i, entry in entries {
+    unneeded[i] <= if entry.is_kept() { 0 } else { entry.words - done[i] }
+  }
+
+  claim unneeded.sum()
+    <= entries.sum(entry => entry.words) - pricing.words_owed(entries, done, done.size)
+}
+
+proof fn run_is_credited(job: Job, aligned: Alignment, assignment: Assignment, i: Int) {
+  require is_true_to_job(aligned, job), is_within_passages(job, assignment)
+  require 0 <= i < aligned.old_entries.size
+
+  spec entry = aligned.old_entries[i]
+  spec run = aligned.old_runs.members[i]
+  spec reported = words_reported(job, assignment)
+  spec unneeded = words_unneeded(job, assignment)
+
+  claim total_of(run, unneeded)
+    <= if entry.is_kept() { 0 } else { entry.words - total_of(run, reported) }
+
+  if entry.is_kept() and entry.link is some(link) {
+    link_is_alike(job, aligned, link.partner)
+    prove are_alike(job, run, aligned.new_runs.members[link.partner], 100)
+    prove every at in run { survives(job, at) }
+  } else {
+    runs.joining_adds_lengths(run, texts_of(job.old_version))
+  }
+}
+
+proof fn link_is_alike(job: Job, aligned: Alignment, j: Int) {
+  require is_true_to_job(aligned, job), 0 <= j < aligned.new_entries.size
+  claim if aligned.new_entries[j].link is some(link) {
+    are_alike(
+      job,
+      aligned.old_runs.members[link.partner],
+      aligned.new_runs.members[j],
+      link.similarity,
+    )
+  }
 }
 
 proof fn exact_fee_needs_reuse(fee: Fee, job: Job, aligned: Alignment, assignment: Assignment) {
   require is_true_to_job(aligned, job), is_priced(fee, job, aligned, assignment)
   claim discounts_only_reuse(fee, job, assignment)
 
-  done = words_reported(job, assignment)
+  done = words_done(job, aligned, assignment)
   tariff = assignment.tariff()
   prove every at, discount in tariff.discounts {
     if not has_reuse(job, assignment, discount.min_similarity) {
       pricing.words_due(aligned, done, tariff, at) == 0
+    }
+  } by {
+    prove every j, entry in aligned.new_entries {
+      pricing.discounted_words(entry, aligned.old_entries, done, tariff, at) == 0
+    } by {
+      link_is_alike(job, aligned, j)
     }
   }
 }
