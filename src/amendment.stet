@@ -62,8 +62,24 @@ pub fn amend(job: Job) -> Amendment fails Problem {
     every at, assignment in job.assignments { is_as_agreed(result.orders[at], assignment) }
   }
 
+  claim if succeeds {
+    every order in result.orders { changes.lists_each_once(order.passages, job) }
+  }
+
   job.check()
   orders = amend_orders(job, align_versions(job))
+  prove every at, assignment in job.assignments {
+    changes.lists_each_once(orders[at].passages, job)
+  } by {
+    changes.explaining_lists_each_once(
+      orders[at].passages,
+      job,
+      aligned,
+      words_done(job, aligned, assignment),
+      assignment.tariff(),
+    )
+  }
+
   Amendment { revised_on: job.revised_on, currency: job.currency, orders }
 }
 

@@ -1,8 +1,11 @@
 // Explains an order passage by passage, so that a translator can check it.
+part proofs/changes
+
 import ./alignment { Alignment, Entry }
 import ./distance { Percent }
-import ./job { Job, Passage }
+import ./job { Job, Passage, texts_of }
 import ./pricing { Band, discounted_words }
+import ./runs { Runs }
 import ./tariff { Tariff }
 
 // A passage that was both edited and moved is `edited`, and its `is_moved` is true. The last three
@@ -45,6 +48,37 @@ pub fn Change.new_numbers(self) -> List<Text> {
   if @number is some(number) { [number] } else { @numbers else [] }
 }
 
+// Rule 10 of NOTES.md: each passage of either version is accounted for exactly once.
+pub spec fn lists_each_once(changes: [Change], job: Job) -> Bool {
+  are_listed_once(job.old_version, changes.map(change => old_row(change)))
+    and are_listed_once(job.new_version, changes.map(change => new_row(change)))
+}
+
+spec fn are_listed_once(version: [Passage], rows: [List<Text>]) -> Bool {
+  (every passage in version {
+    any row in rows { row.has(passage.number) }
+  })
+    and (every row in rows { row.all_distinct(number => number) })
+    and every passage in version {
+      every a, row in rows {
+        every b, other in rows {
+          if row.has(passage.number) and other.has(passage.number) { a == b }
+        }
+      }
+    }
+}
+
+spec fn old_row(change: Change) -> List<Text> {
+  if change.was is some(was) { row_of(was.number, was.numbers) } else { [] }
+}
+
+spec fn new_row(change: Change) -> List<Text> { row_of(change.number, change.numbers) }
+
+spec fn row_of(number: Text?, numbers: List<Text>?) -> List<Text> {
+  listed = numbers else []
+  if number is some(only) { listed + [only] } else { listed }
+}
+
 // The list has each passage or group of the new version in order, and then each deleted passage.
 pub spec fn explains(
   changes: [Change],
@@ -73,8 +107,11 @@ spec fn heads_before(aligned: Alignment, count: Int) -> [Int] {
 spec fn deleted_before(aligned: Alignment, count: Int) -> [Int] {
   require count >= 0
 
-  range_list(0, count)
-    .filter(i => aligned.old_runs.heads.get(i) == i and aligned.old_entries.get(i)?.link is none)
+  range_list(0, count).filter(i => is_deleted(aligned, i))
+}
+
+spec fn is_deleted(aligned: Alignment, i: Int) -> Bool {
+  aligned.old_runs.heads.get(i) == i and aligned.old_entries.get(i)?.link is none
 }
 
 spec fn Change.explains_new(
