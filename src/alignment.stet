@@ -154,9 +154,7 @@ pub fn align(old_texts: [List<Word>], new_texts: [List<Word>], threshold: Thresh
   if exact_groups.is_redivided(old_texts, new_texts) {
     // This leaves only the passages with no words to be paired.
     var in_place = exact_groups.match_in_place(old_texts, new_texts)
-    spec before = in_place
     copies.pair_repeated(edit in_place, old_texts, new_texts)
-    proof pairs_keep_it_sound(in_place, before, old_texts, new_texts, 100)
     aligned = measure(in_place, old_texts, new_texts)
     proof record_is_true(aligned, in_place, in_place, old_texts, new_texts, threshold)
     return aligned

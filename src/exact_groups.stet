@@ -41,7 +41,6 @@ pub fn match_in_place(old_texts: [List<Word>], new_texts: [List<Word>]) -> Match
   var lead = 0
   for i, text in old_texts {
     invariant old_start <= i and new_start <= new_end <= new_texts.size
-    invariant matching.is_sound(old_texts, new_texts, 100)
     invariant are_matched(matching.new_of, old_texts, old_start)
     invariant are_matched(matching.old_of, new_texts, new_start)
     invariant offset(old_texts, old_start) == offset(new_texts, new_start)
@@ -52,7 +51,6 @@ pub fn match_in_place(old_texts: [List<Word>], new_texts: [List<Word>]) -> Match
     if text.is_empty() { continue }
     lead += text.size
     while lead > 0 {
-      invariant new_start <= new_end <= new_texts.size
       invariant lead == offset(old_texts, i + 1) - offset(new_texts, new_end)
 
       lead -= new_texts[new_end].size

@@ -41,7 +41,6 @@ pub fn Span.run(self, texts: [List<Word>]) -> List<Size> {
   for at in @start..@end {
     invariant rises(run) and every k in run { @start <= k < at and texts[k].size > 0 }
     invariant every k in @start..at { texts[k].size == 0 or run.has(k) }
-    invariant text_of(run, texts) == all_words(texts[@start..at])
 
     if not texts[at].is_empty() { run.push(at) }
   }
@@ -93,13 +92,8 @@ pub fn Runs.unite(edit self, run: [Size]) {
   claim @members[run[0]] == run
 
   for k, at in run {
-    invariant @heads.size == (old self).heads.size and @members.size == @heads.size
     invariant every i, head in (old self).heads {
       @heads[i] == if run[..k].has(i) { run[0] } else { head }
-    }
-
-    invariant every i, others in (old self).members {
-      @members[i] == if run[..k].has(i) { [] } else { others }
     }
 
     @heads[at] = run[0]

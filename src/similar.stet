@@ -55,6 +55,7 @@ pub fn find_pairs(
     // The chain alternates between the versions, and begins in the old one.
     var chain: List<Size> = [first]
     while chain.last() is some(last) {
+      // Each earlier passage is paired, or has no partner left.
       invariant every k in 0..first {
         not old_side.is_free[k] or new_side.has_no_partner(old_texts[k], threshold)
       }

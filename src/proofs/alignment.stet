@@ -77,6 +77,7 @@ proof fn same_passages_are_paired(
   claim if are_same { matches_every_word(matching, old_texts, new_texts) }
 
   if are_same {
+    // Both versions have as many copies of any text that has words.
     prove every i, text in old_texts {
       if text.size > 0 { matching.new_of[i] is not none }
     } by {
@@ -155,6 +156,8 @@ pub proof fn numbering_changes_nothing(
 
   old_joined = aligned.old_runs.joined(old_texts)
   new_joined = aligned.new_runs.joined(new_texts)
+
+  // In both versions, a run's numbers spell its words just as a passage's do.
   joined_keeps_spelling(spellings, aligned.old_runs, old_texts, old_words)
   joined_keeps_spelling(spellings, aligned.new_runs, new_texts, new_words)
   numbering_keeps_comparisons(spellings, old_texts, new_texts, old_words, new_words)
@@ -194,6 +197,7 @@ pub proof fn numbering_keeps_sameness(
   require spellings.all_distinct(word => word)
   require spells_each(spellings, old_texts, old_words), spells_each(spellings, new_texts, new_words)
   claim if is_permutation(old_words, new_words) { is_permutation(old_texts, new_texts) } by {
+    // Both versions are numbered by the same function.
     prove old_texts == old_words.map(text => numbered(spellings, text))
     prove new_texts == new_words.map(text => numbered(spellings, text))
     permutation_map(old_words, new_words, text => numbered(spellings, text))

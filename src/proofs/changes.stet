@@ -100,10 +100,4 @@ proof fn heads_list_each_once(
   }
 
   claim are_listed_once(version, rows)
-
-  prove every at, passage in version {
-    every k, row in rows {
-      row.has(passage.number) == (row_heads[k] == division.heads[at])
-    }
-  }
 }

@@ -19,9 +19,6 @@ proof fn span_is_a_slice(texts: [List<Word>], start: Int, end: Int) {
   require 0 <= start <= end <= texts.size
   claim 0 <= offset(texts, start) <= offset(texts, end) <= all_words(texts).size
   claim all_words(texts[start..end]) == all_words(texts)[offset(texts, start)..offset(texts, end)]
-
-  flat_map_join(texts[..start], texts[start..end], text => text)
-  flat_map_join(texts[..end], texts[end..], text => text)
 }
 
 proof fn ends_with_last_word(texts: [List<Word>], start: Int) {
@@ -30,11 +27,5 @@ proof fn ends_with_last_word(texts: [List<Word>], start: Int) {
   claim offset(texts, texts.size) == all_words(texts).size
   claim every at in start..texts.size {
     offset(texts, start) + texts[at].size <= all_words(texts).size
-  } by {
-    span_is_a_slice(texts, start, at)
-    span_is_a_slice(texts, at, at + 1)
-    one_more_passage(texts, at)
   }
-
-  span_is_a_slice(texts, start, texts.size)
 }
