@@ -37,8 +37,13 @@ All of these hold for passages that were split, merged or regrouped too.
   but "€ 5" differs from "€5". An opening bracket, «, ‹, „, ¿, ¡ or § is part of the word after it.
 - Passages are paired by their text, never by their numbers. An identical partner comes first,
   then an exact group, and then the most similar pair or group.
-- Where a text is repeated or edits tie, the nearest passages above and below that have a clear
-  partner decide, whether those are unchanged, edited or moved. If they don't settle it, order does.
+- Where a text is repeated, or edits or groups tie, the nearest passages above and below that have a
+  clear partner decide, whether those are unchanged, edited or moved. Except in pairing identical
+  passages, a clear group counts as one of them. If they don't settle it, order does.
+- Of two groups that tie, the earlier is the one with fewer passages above it in both versions
+  together, and then in the old one.
+- A run steps over a passage with no words even if that has a partner. Such a passage is listed by
+  itself, and counts like any other in labeling as few as possible as moved.
 - A group is priced, timed and labeled as moved as if each of its runs were one passage, which stands
   where the run's first passage does.
 - A passage that is less alike than `min_similarity` is one deleted passage and one new one.

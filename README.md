@@ -69,6 +69,33 @@ A language's own extra working days are the larger of:
 A relay language also gets all the extra working days of the language that it works from.
 [NOTES.md](NOTES.md) has the finer rules.
 
+## Split and merged passages
+A **run** is one or more consecutive passages of a version. It steps over passages with no words,
+which are never part of it. A **group** matches an old run with a new one. It is `split` (one passage
+to several), `merged` (several to one) or `regrouped` (several to several).
+
+Passages are matched in three steps, each among those that are left:
+1. Identical passages are paired.
+2. Runs with the same words form an exact group of any size, unless it can be cut into smaller exact
+   matches. The group with most words goes first.
+3. Edited pairs compete with edited groups, which match one passage with a run of two to ten, and
+   must also reach `min_similarity`. Each passage of the run must belong: leaving it out would raise
+   the edit distance by more than a third of its words. The most similar match goes first, and then
+   the one with fewest passages.
+
+But if both versions have the same words in the same order, divided differently, then the passages
+with words are matched where they stand, in the smallest exact pairs and groups.
+
+A group is measured, priced and timed as if each run were one passage, whose words done are the sum
+of its passages'. So an exact group is carried over, and an edited one is priced as an edit. It has
+one row, where its first new passage would be, and is counted once, under its own kind:
+
+    Old  New  Change                       Done  Credited  Words by band
+    1    3+4  moved and split, 98% alike  0/120       120  122 at the full rate
+
+In JSON and in the library's `Change`, a group and its `was` each have a list, `numbers`, in place of
+`number`. An exact group's similarity is 100.
+
 ## Typography
 Words are counted and compared as if both versions had first been changed like this:
 
@@ -87,8 +114,12 @@ That is the whole list. A change of guillemets, low quotation marks, dashes or c
 - **A second revision** is priced as a job of its own, from the version before it. It knows nothing
   of the first one's discounts, or of the deleted work that it paid for. So its amended fee isn't
   the total owed: add its change in fee to the earlier order.
-- **Splitting or merging passages** is charged for, since a passage has one partner at most. If a
-  finished passage is cut in half, it can be paid for twice, though no word changed.
+- **Parts that aren't side by side** don't form one group. If a finished passage is cut in half and
+  other text is put between the halves, it can be paid for twice, though none of its words changed.
+- **Edited text that is regrouped** from several passages to several doesn't form one group. Nor does
+  an edited passage with more than ten parts. They are priced as the pairs and smaller groups in them.
+- **A break beside punctuation that stands alone** can change the words, since each passage is read
+  by itself. Cutting "yes — no" before the dash moves it from one word to the other, which is an edit.
 - **An added copy of finished text** is new, at the full rate. A band that starts at 100% is
   accepted, but never used.
 
@@ -97,36 +128,42 @@ The claims are on `amend` in src/amendment.stet, which both `orders` and the com
 terms are in src/rules.stet. They cover every call that returns orders, and go from the words of the
 job's texts to the orders that the library returns.
 
-**Rules 1 to 7 in NOTES.md** are each proved against the job alone:
+**Rules 1 to 7, 9 and 10 in NOTES.md** are each proved against the job alone:
 1. An amended fee is never less than the price of the words that the translator reported as done.
-2. What wasn't done of a text that is no longer in the new version is credited. No more words are
-   paid for than those done plus those of the new version.
+2. What wasn't done of an old passage is credited, unless it or a run that it's in has the same words
+   as a new passage or run. No more words are paid for than those done plus those of the new version.
 3. If the new version has the same passages, in any order, with any numbers and with repeats, then
    every fee and deadline stays as agreed.
 4. The bands' words add up to the new version's, and at least that many are charged for or left
    under the agreed fee.
-5. A discount's line has words only if some new passage is that similar to one that the translator
-   had begun.
+5. A discount's line has words only if some new passage or run is that similar to one that the
+   translator had begun.
 6. A deadline never comes forward. A relay language is never due before its source, and still has
    its own extra days after the source's new deadline.
 7. The working days after the revision, up to the amended deadline, are enough for all the words
    that the order charges for, with nothing credited.
 
+By rule 9, if the new version has the same words in the same order, however they are divided and
+whatever passages have none, then every fee and deadline stays as agreed. By rule 10, an order's
+entries name each passage of either version exactly once.
+
 **Each order** is also proved to be exactly what follows from the alignment:
-- No passage has two partners. A passage is unchanged or moved just when its partner has the same
-  words, and no text is deleted or edited in the old version while it is new or edited in the new.
-- An edit's similarity is the one described above, by Levenshtein's distance over words, and it
-  reaches `min_similarity`. No deleted passage is that similar to a new one.
+- Each side of a group is a run, and no passage is in two pairs or groups. A pair or a group is
+  carried over just when its sides have the same words. No passage's text is deleted or edited in
+  the old version while it is new or edited in the new.
+- The similarity of a pair or a group is the one described above, by Levenshtein's distance over
+  words. No deleted passage is as similar as `min_similarity` to a new one. Each match reaches
+  `min_similarity`, though where there are groups that rests on the check named below.
 - The order has its own assignment's names, rate, bands and progress. The credit is for exactly the
-  words not done in deleted and edited passages. Each discount's line has exactly the done share of
+  words not done in what was deleted or edited. Each discount's line has exactly the done share of
   the edits for which it is the highest band reached. The "carried over" line is free, and has just
-  the unchanged and moved passages. The amended fee is the agreed one, less the credit, plus each
-  line's words at its price.
+  the unchanged and moved passages and the exact groups. The amended fee is the agreed one, less the
+  credit, plus each line's words at its price.
 - Its own extra days are the larger of the two figures above. It waits for all the extra days of the
   language that it names as its relay, and for none otherwise. The deadline moves by just those
   working days, which are Monday to Friday without the job's holidays.
-- It lists each passage of the new version and then each deleted one, with the numbers, words done,
-  credit and bands that the fee was worked out from.
+- It lists each passage or group of the new version and then each deleted passage, with its kind and
+  the numbers, words done, credit and bands that the fee was worked out from.
 
 **A job is always refused** if it repeats a number, a language or a band, has a discount below
 `min_similarity`, or has progress that is unknown, contradictory or too large. So is one whose relay
@@ -135,7 +172,10 @@ language is missing or due later.
 **The proofs stop short of these,** which are only tested, by examples and mostly by plain models too:
 - Splitting a text into words. The claims take `split` in src/words.stet as the definition.
   Rule 8 rests on that: the same words are proved to cost nothing, but that the listed typography
-  gives the same words is only tested. So is adding or deleting a passage that has no words.
+  gives the same words is only tested.
+- Finding groups in a revision that changes words or their order too: that none is missed, which
+  goes first, the limit of ten parts and that each part belongs. So is that any exact group is as
+  small as it can be.
 - Which partner a passage gets when several would do: the most similar edit, and the right copy of
   a repeated text. Where the surroundings don't say which copy is which, as in a run of identical
   table cells, it is a guess. That can change a fee: rule 1 would still hold if a finished copy were
@@ -143,16 +183,20 @@ language is missing or due later.
 - That a move costs nothing in a revision that changes other things too. The moved passage is
   proved to be free, but where it stands can decide a tie between others.
 - Which passages are labeled as moved.
-- That a good job is accepted, and that the search for edits ends. `Job.check` is proved to pass
+- That a good job is accepted, and that the searches for edits and groups end. `Job.check` is proved to pass
   every consistent job, but pricing can refuse one too.
 - That a circle of relays is refused, and the reason that any refusal gives.
 - Reading a job from JSON, the printed and JSON orders, and the exit codes.
 
-**Checked at run time:** indexes and sums, that no passage is paired twice, and that the search for
-edits never stops partway along a chain. The proofs of the alignment rely on those checks. If one
-failed, the call would panic and return no orders.
+**Checked at run time:** indexes and sums, that no passage is matched twice, that the search for
+edits never stops partway along a chain, and that each match from the searches for groups is exact
+or reaches `min_similarity`. The proofs of the alignment rely on those checks. If one failed, the
+call would panic and return no orders.
 
 test/large.py prices 5,000 passages (300,000 words) in 23 languages, in a second or two for each
-run. Pairing is quadratic in the number of changed passages: 30,000 edited ones took 29 s. It is
-slowest when they all share their words: 10,000 table rows, each reworded the same way, took 33 s,
-and 3,000 reorderings of the same 40 words took 37 s.
+run. 3,000 lightly edited passages of 70 words took 0.5 s, or 1 s if each was split as well.
+
+Matching is quadratic in the number of changed passages: 30,000 edited ones took 21 s, or 23 s with
+a tenth of them split. It is slowest when they all share their words: 10,000 table rows, each
+reworded the same way, took 33 s, and 3,000 reorderings of the same 40 words took 37 s. 6,000 cells,
+merged in pairs into the same edited text, took 7 s.
