@@ -1,13 +1,12 @@
 # Notes
 
 ## Open questions
-- If both versions have the same passages in the same order, apart from those with no words, there
-  is no group. The ticket then asks both for today's orders and for passages to be matched where
-  they stand. Those can differ in which copy of a text is labeled as moved, though never in a fee or
-  a deadline. Such a job keeps today's orders. Is that the one to keep?
-- Identical passages are paired before any group is found, so a group doesn't help to say which copy
-  of a repeated passage is which. A wrong copy can change a fee, or keep a group from forming.
-  Should groups count as their surroundings too?
+- Read literally, the minimum charge is due for any revision whose charges are 0.00, but rules 3, 8
+  and 9 say that some of those change no fee. The rules are kept: there is no top-up if every word of
+  both versions is carried over. Should such a revision earn the minimum, and those rules give way?
+- A revision that only deletes text that I hadn't started earns my minimum, even if I have started
+  nothing. Rule 2 is taken to be met by the full credit. But the fee can rise: with 12.00 credited and
+  a minimum of 15.00, it goes from 24.00 to 27.00. Should that earn no top-up?
 
 ## Rules that must always hold
 1. I am paid for every word that I have translated, even if its passage is deleted.
@@ -24,6 +23,8 @@
 9. If the new version has the same words in the same order, however it is divided into passages, no
    fee and no deadline changes.
 10. Each passage of either version is accounted for exactly once in my order.
+11. A top-up never lowers my fee, and never takes my charges past my minimum.
+12. My minimum changes no credit, no band, no deadline and no other language's order.
 
 All of these hold for passages that were split, merged or regrouped too.
 
@@ -40,6 +41,8 @@ All of these hold for passages that were split, merged or regrouped too.
 - Where a text is repeated, or edits or groups tie, the nearest passages above and below that have a
   clear partner decide, whether those are unchanged, edited or moved. Except in pairing identical
   passages, a clear group counts as one of them. If they don't settle it, order does.
+- If only passages with no words changed, there is no group. Passages are paired in the usual steps,
+  and not where they stand, which can change only which copy of a text is labeled as moved.
 - Of two groups that tie, the earlier is the one with fewer passages above it in both versions
   together, and then in the old one.
 - A run steps over a passage with no words even if that has a partner. Such a passage is listed by
@@ -54,6 +57,9 @@ All of these hold for passages that were split, merged or regrouped too.
   the ones that the edit removed.
 - Each line of an order is rounded once, with half a cent going up. The credit is the agreed fee less
   the price of the words still owed, so it can differ by a cent from its own words at the rate.
+- Charges below my `minimum_charge` are topped up to it if any passage with words is edited, new or
+  deleted, even if they are 0.00. Moves, exact groups, the listed typography and passages with no
+  words earn no top-up, alone or together.
 - A discounted word takes its band's `pay_percent` of a new word's time, but at least the share that
   the band allows to differ: 5% in a band from 95%.
 - Working days are Monday to Friday, except the job's holidays. Part of a day counts as a whole one.
@@ -71,4 +77,5 @@ All of these hold for passages that were split, merged or regrouped too.
   - progress names an unknown passage, has more words than the passage, or is both finished and started
   - a band that pays under 100% starts below `min_similarity`, where it could silently be missed
   - a relay language is missing, is due after the one that works from it, or leads round in a circle
+  - a `minimum_charge` is negative, or has more than two decimal places
   - an amount or a date is too large to hold

@@ -120,6 +120,9 @@ That is the whole list. A change of guillemets, low quotation marks, dashes or c
   an edited passage with more than ten parts. They are priced as the pairs and smaller groups in them.
 - **A break beside punctuation that stands alone** can change the words, since each passage is read
   by itself. Cutting "yes — no" before the dash moves it from one word to the other, which is an edit.
+- **Groups don't help to tell identical passages apart,** since those are paired before any group is
+  found. If only a group beside it shows which copy is which, the wrong one can be paired. That can
+  change a fee, or keep a group from forming.
 - **An added copy of finished text** is new, at the full rate. A band that starts at 100% is
   accepted, but never used.
 
