@@ -25,6 +25,7 @@ pub type Assignment = job.Assignment
 pub type Relay = job.Relay
 pub type Discount = tariff.Discount
 pub type Rate = tariff.Rate
+pub type MinimumCharge = tariff.MinimumCharge
 pub type LengthPercent = tariff.LengthPercent
 pub type Percent = distance.Percent
 pub type Threshold = similar.Threshold

@@ -4,7 +4,7 @@ import time { Date }
 import ./deadlines { WordsPerDay }
 import ./distance { Percent }
 import ./similar { Threshold }
-import ./tariff { Discount, LengthPercent, Rate, Tariff }
+import ./tariff { Discount, LengthPercent, MinimumCharge, Rate, Tariff }
 import ./words { words_of }
 
 // A number is a label such as "12" or "4a". It names a passage within one version only.
@@ -40,6 +40,7 @@ pub data Assignment {
   finished: Set<Text> = Set(),
   started: Map<Text, Size> = Map(),
   relay: Relay? = none,
+  minimum_charge: MinimumCharge = 0,
 }
 
 // The translator works from this language's translation, and not from the original.
@@ -211,8 +212,14 @@ fn first_repeat<T: Key + Copy + Owned>(items: [T]) -> T? {
 internal fn Assignment.tariff(self) -> Tariff {
   claim result.rate == @rate and result.discounts == @discounts
   claim result.length_percent == if @relay is some(relay) { relay.length_percent } else { 100 }
+  claim result.minimum_charge == @minimum_charge
 
-  Tariff { rate: @rate, discounts: @discounts, length_percent: @relay?.length_percent else 100 }
+  Tariff {
+    rate: @rate,
+    discounts: @discounts,
+    length_percent: @relay?.length_percent else 100,
+    minimum_charge: @minimum_charge,
+  }
 }
 
 // Returns how much is translated of the old passage that has this number and this many words.

@@ -86,14 +86,15 @@ pub fn split_words(entry: Entry, old_entries: [Entry], done: [Size], tariff: Tar
 
 pub data Charge { band: Band, words: Size, amount: Money }
 
-// The amended fee is the agreed one, less the credit, plus the charges. There's a charge for every
-// band, even if it's empty.
+// The amended fee is the agreed one, less the credit, plus the charges and any top-up to the
+// minimum charge. There's a charge for every band, even if it's empty, but no top-up of zero.
 pub data Fee {
   agreed_words: Size,
   agreed: Money,
   credited_words: Size,
   credit: Money,
   charges: List<Charge>,
+  top_up: Money? = none,
   amended: Money,
 }
 
@@ -217,12 +218,17 @@ pub fn amend_fee(alignment: Alignment, done: [Size], tariff: Tariff) -> Fee fail
     amended = amended.checked_add(amount) else fail TooLarge {}
   }
 
+  // A revision that changes no words is free, whatever the minimum (rules 3, 8 and 9 of NOTES.md).
+  top_up = if alignment.changes_words() { tariff.top_up(amended - still_owed) } else { none }
+  if top_up is some(amount) { amended = amended.checked_add(amount) else fail TooLarge {} }
+
   Fee {
     agreed_words,
     agreed,
     credited_words: credited,
     credit: agreed - still_owed,
     charges,
+    top_up,
     amended,
   }
 }

@@ -93,6 +93,7 @@ fn fee_table(fee: Fee, currency: Str) -> Text {
     rows.push(["New version, {band_name(charge.band)}", "{charge.words}", "{charge.amount}"])
   }
 
+  if fee.top_up is some(amount) { rows.push(["Top-up to the minimum charge", "", "{amount}"]) }
   rows.push(["Amended fee", "", "{fee.amended}"])
   unicode.format_table(rows, [:left, :right, :right])
 }

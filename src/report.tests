@@ -20,6 +20,21 @@ test "an order with no changes is short" {
     """
 }
 
+test "a top-up has a line above the amended fee, with no words" {
+  var job = job_of("a b", "a b|c", [assignment("de")])
+  job.assignments[0].minimum_charge = 15
+  expect fee_table(amendment.amend(job).orders[0].fee, "EUR") == """
+                                   Words    EUR
+    Agreed fee                         2   2.00
+    Credit for work not done           0   0.00
+    New version, carried over          2   0.00
+    New version, at the full rate      1   1.00
+    Top-up to the minimum charge          14.00
+    Amended fee                           17.00
+
+    """
+}
+
 test "a passage that was moved and edited says both" {
   printed = text(amendment.amend(job_of("a b c d|x|y", "x|y|a b c e", [assignment("de")])))
   expect printed.contains("moved and edited, 75% alike")

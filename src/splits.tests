@@ -15,13 +15,13 @@ fn spelled_out(version: Str) -> Text {
   text
 }
 
-fn revision(old_version: Str, new_version: Str, finished: [Text]) -> Job {
+pub fn revision(old_version: Str, new_version: Str, finished: [Text]) -> Job {
   var german = full_timer("de", samples.january(15))
   german.finished = Set.of(finished)
   job_of(spelled_out(old_version), spelled_out(new_version), [german])
 }
 
-fn terms(job: Job, language: Size = 0) -> Text {
+pub fn terms(job: Job, language: Size = 0) -> Text {
   order = amendment.amend(job).orders[language]
   "{order.fee.agreed} to {order.fee.amended}, due {order.extension.amended_deadline}"
 }

@@ -1,8 +1,9 @@
-// A translator's rate and discount bands, and what words cost under them.
+// A translator's rate, discount bands and minimum charge, and what words cost under them.
 import ./distance { Percent }
 
 pub type Money = Decimal(2)
 pub type Rate = Decimal(4) where it >= 0, "can't be negative"
+pub type MinimumCharge = Money where it >= 0, "can't be negative"
 
 // Text that is at least this similar to finished work earns this share of the rate.
 pub data Discount { min_similarity: Percent, pay_percent: Percent }
@@ -12,7 +13,12 @@ pub type LengthPercent = Int where 1 <= it <= 1000
 
 // The rate is for one word that the translator reads, and prices are asked for in words of the
 // original. The discounts may be in any order.
-pub data Tariff { rate: Rate, discounts: List<Discount>, length_percent: LengthPercent = 100 }
+pub data Tariff {
+  rate: Rate,
+  discounts: List<Discount>,
+  length_percent: LengthPercent = 100,
+  minimum_charge: MinimumCharge = 0,
+}
 
 // An amount doesn't fit in Money.
 pub data TooLarge {}
@@ -59,4 +65,9 @@ pub fn Tariff.price(self, words: Size, pay_percent: Percent = 100) -> Money fail
   cents = @rate.units.mul_div(words * @length_percent * pay_percent, 1_000_000, :half_up)
     else fail TooLarge {}
   Money.units(cents)
+}
+
+// Returns how far these charges fall short of the minimum, or none if they reach it.
+pub fn Tariff.top_up(self, charged: Money) -> Money? {
+  if charged < @minimum_charge { @minimum_charge - charged } else { none }
 }

@@ -1,0 +1,112 @@
+// Whole orders for translators who have a minimum charge. A, B, C and D are texts of 60 words.
+import ./amendment
+import ./job { Job, Relay }
+import ./pricing { Fee }
+import ./splits { revision, terms }
+import ./tariff { MinimumCharge, Money }
+
+fn with_minimum(minimum: MinimumCharge, take job: Job) -> Job {
+  job.assignments[0].minimum_charge = minimum
+  job
+}
+
+fn fee_of(job: Job, language: Size = 0) -> Fee { amendment.amend(job).orders[language].fee }
+
+fn charges_and_top_up(job: Job, language: Size = 0) -> (Money, Money?) {
+  fee = fee_of(job, language)
+  (fee.charges.sum(charge => charge.amount), fee.top_up)
+}
+
+// The new version is "A|B", with one word of B replaced.
+fn one_word_replaced(old_version: Str, finished: [Text]) -> Job {
+  var job = revision(old_version, "A|B", finished)
+  job.new_version[1].text = job.new_version[1].text.replace("b30", "other")
+  job
+}
+
+test "one replaced word earns the minimum, and no more time" {
+  job = one_word_replaced("A|B", ["1", "2"])
+  expect charges_and_top_up(job) == (2.40, none)
+  expect terms(job) == "24.00 to 26.40, due 2027-01-18"
+  expect charges_and_top_up(with_minimum(15, job)) == (2.40, 12.60)
+  expect terms(with_minimum(15, job)) == "24.00 to 39.00, due 2027-01-18"
+}
+
+test "charges that just reach the minimum get no top-up" {
+  job = revision("A", "A|B", ["1"])
+  expect charges_and_top_up(with_minimum(12, job)) == (12, none)
+  expect terms(with_minimum(12, job)) == "12.00 to 24.00, due 2027-01-18"
+  expect charges_and_top_up(with_minimum(12.01, job)) == (12, 0.01)
+  expect terms(with_minimum(12.01, job)) == "12.00 to 24.01, due 2027-01-18"
+}
+
+test "the credit is given in full, and doesn't count against the charges" {
+  job = with_minimum(15, revision("A|B", "A|C", ["1"]))
+  expect fee_of(job).credit == 12
+  expect charges_and_top_up(job) == (12, 3)
+  expect terms(job) == "24.00 to 27.00, due 2027-01-15"
+  expect charges_and_top_up(with_minimum(10, job)) == (12, none)
+  expect terms(with_minimum(10, job)) == "24.00 to 24.00, due 2027-01-15"
+}
+
+test "taking out a finished passage earns the whole minimum" {
+  job = with_minimum(15, revision("A|B", "A", ["1", "2"]))
+  expect charges_and_top_up(job) == (0, 15)
+  expect terms(job) == "24.00 to 39.00, due 2027-01-15"
+}
+
+test "taking out a passage that wasn't started earns the minimum, and is credited" {
+  job = with_minimum(15, revision("A|B", "A", ["1"]))
+  expect fee_of(job).credit == 12
+  expect terms(job) == "24.00 to 27.00, due 2027-01-15"
+}
+
+test "an edit in a band that is free earns the whole minimum" {
+  var job = with_minimum(15, one_word_replaced("A|B", ["1", "2"]))
+  job.assignments[0].discounts[0].pay_percent = 0
+  expect charges_and_top_up(job) == (0, 15)
+}
+
+test "a relay's minimum is its own, and isn't scaled by its length" {
+  var job = one_word_replaced("A B", ["1"]), latvian = job.assignments[0]
+  latvian.language = "lv"
+  latvian.relay = Relay { language: "de", length_percent: 120 }
+  latvian.minimum_charge = 15
+  job.assignments.push(latvian)
+
+  expect charges_and_top_up(job) == (4.80, none)
+  expect terms(job) == "24.00 to 28.80, due 2027-01-18"
+  expect charges_and_top_up(job, 1) == (5.76, 9.24)
+  expect terms(job, 1) == "28.80 to 43.80, due 2027-01-19"
+}
+
+test "the top-up makes up the lines as they were rounded" {
+  var job = with_minimum(15, revision("A", "A more|other", ["1"]))
+  job.assignments[0].rate = 0.125
+  expect fee_of(job).charges.map(charge => (charge.words, charge.amount))
+    == [(0, 0), (61, 1.53), (0, 0), (1, 0.13)]
+  expect fee_of(job).top_up == 13.34
+  expect terms(job) == "7.50 to 22.50, due 2027-01-18"
+}
+
+test "a revision that carries every word over earns no top-up" {
+  new_version = each(
+    "A B|C|D l'an|",                 // unchanged
+    "C|D l'an|A B|",                 // moved
+    "A B|C|D l\u{2019}an|\u{200b}",  // in other typography
+    "A|B C|D l'an|",                 // regrouped
+    "C D l'an|A|B|",                 // merged, split and moved
+    "C|A B|D l'an",                  // moved, without the empty passage
+    "|A B||C|D l'an|",               // with more empty passages
+  )
+  job = with_minimum(15, revision("A B|C|D l'an|", new_version, ["1", "2"]))
+  expect charges_and_top_up(job) == (0, none)
+  expect terms(job) == "48.20 to 48.20, due 2027-01-15"
+}
+
+test "a minimum is refused just when the fee would be too large to hold" {
+  job = one_word_replaced("A|B", ["1", "2"])
+  largest = Money.units(Int.max_value())
+  expect fee_of(with_minimum(largest - 24, job)).amended == largest
+  expect fee_of(with_minimum(largest - 23.99, job)) fails :in_language("de", :amount_too_large)
+}
