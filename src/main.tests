@@ -86,6 +86,46 @@ test "a relay's length is from 1% to 1000%, and 100% if it's left out" {
   expect relay_length(`, "length_percent": ` + each("0", "1001")) is none
 }
 
+// The example, in which de has an agreed fee of 13.23 and charges of 5.08.
+fn example_with_minimum(minimum: Str) -> Text {
+  example().replace("0.21", `0.21, "minimum_charge": ` + minimum)
+}
+
+test "a top-up is in its own order's fee, and isn't one of the charges" with scenarios {
+  with_tool(() => {
+    without = run_command("--json job.json").stdout
+    expect not without.contains("top_up")
+    expect run_command("--json", input: example_with_minimum("15.00")).stdout
+      == without.replace(`"amended": 18.31`, `"top_up": 9.92,` + "\n        " + `"amended": 28.23`)
+  })
+}
+
+test "a minimum that the charges reach leaves no trace in the orders" with scenarios {
+  with_tool(() => {
+    options = each("", "--json")
+    expect run_command(options, input: example_with_minimum(each("0", "5.07", "5.08")))
+      == run_command(options, input: example())
+  })
+}
+
+fn expect_minimum_refused(minimum: Str, message: Str) {
+  expect run_command("", input: example_with_minimum(minimum))
+    == CommandResult { exit_code: 1, stderr: "amend: {message}\n" }
+}
+
+test "a minimum that is negative, too fine or too large is refused" with scenarios {
+  with_tool(() => {
+    field = `"assignments[0].minimum_charge"`
+    expect_minimum_refused("-1", "{field}: can't be negative")
+    expect_minimum_refused("15.005", "{field}: must have at most 2 digits after the point")
+    expect_minimum_refused("92233720368547758.08", "{field}: is out of range")
+    expect_minimum_refused(
+      "92233720368547758.07",
+      "language de: an amount is too large to work out",
+    )
+  })
+}
+
 test "a file that can't be read exits with 2" with scenarios {
   with_tool(() => {
     expect run_command("x")

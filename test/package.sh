@@ -49,10 +49,20 @@ fn main() {
   if group.was?.numbers is some(before) and group.numbers is some(after) {
     Console.print("{before.join("+")} {group.kind.name} {after.join("+")}")
   }
+
+  small = amend.orders(Job {
+    old_version: [Passage { number: "1", text: "Landings fell in 2025." }],
+    new_version: [Passage { number: "1", text: "Landings fell in 2026." }],
+    revised_on: Date { year: 2027, month: 1, day: 7 },
+    assignments: [Assignment { ..german, minimum_charge: 15 }],
+  })
+
+  if small.orders[0].fee.top_up is some(amount) { Console.print("top-up {amount}") }
 }
 END
 
 stet run src/main.stet > orders.txt
 grep -x 'fee 1.50' orders.txt
 grep -x '1 split 1+1a' orders.txt
+grep -x 'top-up 14.50' orders.txt
 grep '^Deadline: 2027-01-11, was 2027-01-08' orders.txt
