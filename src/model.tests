@@ -6,7 +6,7 @@ import ./amendment { Order }
 import ./changes { Change }
 import ./job { Assignment, Job, Passage, Relay }
 import ./samples { january, restyled }
-import ./tariff { Discount, Rate }
+import ./tariff { Discount, Money, Rate }
 
 fn random_text(edit rng: Rng) -> Text {
   List.filled_by(rng.below(9), _ => "w{rng.below(5)}").join(" ")
@@ -62,6 +62,7 @@ fn random_assignment(edit rng: Rng, at: Int, old_version: [Passage]) -> Assignme
   assignment.rate = Rate.units(rng.below(5000))
   assignment.words_per_day = rng.between(1, 9)
   assignment.deadline = january(4 + 2 * at)
+  if rng.below(2) == 0 { assignment.minimum_charge = Money.units(rng.below(1000)) }
   assignment.discounts =
     [85, 50, 70].map(from => Discount { min_similarity: from, pay_percent: rng.below(101) })
   if at > 0 and rng.below(3) > 0 {
@@ -127,7 +128,8 @@ fn cents(assignment: Assignment, words: Int, pay_percent: Int) -> Int {
 }
 
 // The words still owed under the agreed fee, and those charged at each discount and in full.
-data Tally { owed: Int = 0, discounted: [Int; 3] = [0; 3], full: Int = 0 }
+// `changed` counts the words of either version that aren't carried over.
+data Tally { owed: Int = 0, discounted: [Int; 3] = [0; 3], full: Int = 0, changed: Int = 0 }
 
 fn fits_kind(change: Change, is_same: Bool) -> Bool {
   match (change.old_numbers().size, change.new_numbers().size) {
@@ -154,6 +156,7 @@ fn tally(job: Job, assignment: Assignment, order: Order) -> Tally {
       continue
     }
 
+    sums.changed += size_of(was) + size
     sums.owed += done
     sums.full += size
     if change.similarity is some(score) {
@@ -196,15 +199,17 @@ test "fees and deadlines match the model" (seed: u64) {
   for at, assignment in job.assignments {
     order = orders[at]
     sums = tally(job, assignment, order)
-    var fee = cents(assignment, sums.owed, 100) + cents(assignment, sums.full, 100)
+    var charges = cents(assignment, sums.full, 100)
     var effort = sums.full * 100
     for k, discount in assignment.discounts {
-      fee += cents(assignment, sums.discounted[k], discount.pay_percent)
+      charges += cents(assignment, sums.discounted[k], discount.pay_percent)
       effort += sums.discounted[k] * max(discount.pay_percent, 100 - discount.min_similarity)
     }
 
+    paid = if sums.changed > 0 { max(charges, assignment.minimum_charge.units) } else { charges }
+    expect order.fee.top_up?.units == if paid > charges { some(paid - charges) } else { none }
     expect order.fee.agreed.units == cents(assignment, old_words, 100)
-    expect order.fee.amended.units == fee
+    expect order.fee.amended.units == cents(assignment, sums.owed, 100) + paid
 
     var days = max(
       days_taken(assignment, effort - (old_words - sums.owed) * 100),
@@ -219,6 +224,24 @@ test "fees and deadlines match the model" (seed: u64) {
     expect order.extension.working_days == days
     expect order.extension.amended_deadline == deadline_after(job, assignment.deadline, days)
   }
+}
+
+test "a minimum changes nothing but its own order's top-up and amended fee" (
+  seed: u64,
+  minimum_cents: u16,
+) {
+  var job = random_job(seed)
+  at = Int(seed % u64(job.assignments.size))
+  job.assignments[at].minimum_charge = 0
+  without = amendment.amend(job)
+  job.assignments[at].minimum_charge = Money.units(minimum_cents)
+  var amended = amendment.amend(job)
+  if amended.orders[at].fee.top_up.take() is some(top_up) {
+    expect top_up > 0
+    amended.orders[at].fee.amended -= top_up
+  }
+
+  expect amended == without
 }
 
 // The effort is in hundredths of a new word.

@@ -61,8 +61,8 @@ test "the printed lines add up to the order's fee, and give its deadline" (seed:
   amended = amendment.amend(random_job(seed))
   for order in amended.orders {
     printed = order_text(order, amended)
-    lines_total =
-      ["Agreed fee", "Credit for", "New version"].sum(label => printed_cents(printed, label).sum())
+    labels = ["Agreed fee", "Credit for", "New version", "Top-up"]
+    lines_total = labels.sum(label => printed_cents(printed, label).sum())
     expect lines_total == order.fee.amended.units
     expect printed_cents(printed, "Amended fee") == [order.fee.amended.units]
     expect printed.contains("Deadline: {order.extension.amended_deadline},")

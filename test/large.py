@@ -4,6 +4,7 @@ import itertools
 import json
 import os
 import random
+import re
 import subprocess
 
 rng = random.Random(1)
@@ -47,6 +48,7 @@ def assignment(n, passages):
         "deadline": "2027-06-01",
         "finished": [str(number) for number in range(min(n * 200, passages))],
         "relay": {"language": f"l{n - 1}"} if n % 4 else None,
+        "minimum_charge": 15,
     }
 
 
@@ -109,3 +111,4 @@ words = [word for text in old for word in text]
 new = [words[:35]] + [words[at:at + 70] for at in range(35, len(words), 70)] + [["added"]]
 printed = run(job_of(old, new))
 assert printed.count("0 unchanged, 0 moved, 0 edited, 1 new, 0 deleted, 1 regrouped\n") == 23
+assert re.findall(r"^Top-up to the minimum charge +(.*)$", printed, re.MULTILINE) == ["14.80"] * 23
