@@ -154,8 +154,18 @@ pub spec fn words_due(alignment: Alignment, done: [Int], tariff: Tariff, at: Int
   })
 }
 
+// The sum of the "New version" lines, in cents.
+internal spec fn Fee.charged_cents(self) -> Int { @charges.sum(charge => charge.amount.units) }
+
+// The top-up is what the charges lack of the minimum, unless every word is carried over.
+internal spec fn Fee.tops_up_fairly(self, alignment: Alignment, tariff: Tariff) -> Bool {
+  lacking = tariff.minimum_charge.units - @charged_cents()
+  if lacking <= 0 or alignment.keeps_everything() { return @top_up is none }
+  @top_up is some(amount) and amount.units == lacking
+}
+
 internal spec fn Fee.adds_up(self, tariff: Tariff) -> Bool {
-  @amended.units == @agreed.units - @credit.units + @charges.sum(charge => charge.amount.units)
+  @amended.units == @agreed.units - @credit.units + @charged_cents() + (@top_up?.units else 0)
     and every charge in @charges { charge.is_priced(tariff) }
 }
 
@@ -174,6 +184,7 @@ internal spec fn Fee.is_exact(self, alignment: Alignment, done: [Int], tariff: T
     and @credits_fairly(alignment.old_entries, done, tariff)
     and @covers(alignment.new_entries)
     and @discounts_fairly(alignment, done, tariff)
+    and @tops_up_fairly(alignment, tariff)
     and @adds_up(tariff)
 }
 
@@ -195,6 +206,7 @@ pub fn amend_fee(alignment: Alignment, done: [Size], tariff: Tariff) -> Fee fail
   for i, entry in alignment.old_entries {
     invariant agreed_words == alignment.old_entries[..i].sum(each => each.words)
     invariant agreed_words - credited == words_owed(alignment.old_entries, done, i)
+    invariant every k in 0..i { done[k] <= alignment.old_entries[k].words }
     invariant done[..i].sum() <= agreed_words - credited
     invariant if alignment.keeps_everything() { credited == 0 }
 

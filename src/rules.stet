@@ -155,6 +155,7 @@ spec fn is_as_agreed(order: Order, assignment: Assignment) -> Bool {
 spec fn costs_nothing(fee: Fee) -> Bool {
   fee.amended == fee.agreed
     and fee.credited_words == 0
+    and fee.top_up is none
     and fee.charges.all(charge => charge.band is :carried_over or charge.words == 0)
 }
 
@@ -217,6 +218,14 @@ spec fn has_same_words(job: Job) -> Bool {
   all_words(texts_of(job.old_version)) == all_words(texts_of(job.new_version))
 }
 
+// Rule 11: a top-up never lowers the fee, and never takes the charges past the minimum.
+spec fn tops_up_within_minimum(fee: Fee, assignment: Assignment) -> Bool {
+  paid_for_revision = fee.amended.units - (fee.agreed.units - fee.credit.units)
+  fee.charged_cents()
+    <= paid_for_revision
+    <= max(fee.charged_cents(), assignment.minimum_charge.units)
+}
+
 spec fn word_count(version: [Passage]) -> Int { texts_of(version).sum(text => text.size) }
 
 // The words that are still under the agreed fee, and those that are charged for on top.
@@ -231,4 +240,5 @@ spec fn is_fair(fee: Fee, job: Job, assignment: Assignment) -> Bool {
     and credits_unneeded_work(fee, job, assignment)
     and bands_every_word(fee, job)
     and discounts_only_reuse(fee, job, assignment)
+    and tops_up_within_minimum(fee, assignment)
 }
