@@ -11,7 +11,7 @@ import ./job { Assignment, Job, Passage, Problem, Relay, texts_of }
 import ./pricing { Fee }
 import ./relay
 import ./runs { all_words, is_run, text_of, total_of }
-import ./tariff { Rate }
+import ./tariff { Rate, Tariff }
 import ./words { Vocabulary, Word, spells_each, words_of }
 
 // The orders are in the same sequence as the job's assignments.

@@ -242,3 +242,58 @@ spec fn is_fair(fee: Fee, job: Job, assignment: Assignment) -> Bool {
     and discounts_only_reuse(fee, job, assignment)
     and tops_up_within_minimum(fee, assignment)
 }
+
+// Rule 12: whatever the minimums are, each order has the same credit, lines and own extra days, and
+// its fee depends on no minimum but its own.
+pub proof fn minimum_changes_only_top_up(job: Job, other: Job, at: Size) {
+  require differ_only_in_minimums(job, other), at < job.assignments.size
+  require Calendar.new(job.holidays) returns _  // `amend` can't return unless this call does.
+  claim if amend(job) returns first and amend(other) returns second {
+    differ_only_in_top_up(first.orders[at].fee, second.orders[at].fee)
+      and own_days_of(first.orders[at]) == own_days_of(second.orders[at])
+      and if job.assignments[at].minimum_charge == other.assignments[at].minimum_charge {
+        first.orders[at].fee == second.orders[at].fee
+      }
+  }
+
+  if amend(job) returns first and amend(other) returns second {
+    aligned = align_versions(job)
+    assignment = job.assignments[at]
+    prove identical(aligned, align_versions(other))
+    exact_fees_agree(
+      first.orders[at].fee,
+      second.orders[at].fee,
+      aligned,
+      words_done(job, aligned, assignment),
+      assignment.tariff(),
+      other.assignments[at].tariff(),
+    )
+    deadlines.days_needed_are_unique(
+      own_days_of(first.orders[at]),
+      own_days_of(second.orders[at]),
+      first.orders[at].fee,
+      assignment.tariff().length_percent,
+      assignment.words_per_day,
+      Calendar.new(job.holidays).days_left(assignment.deadline, job.revised_on),
+    )
+  }
+}
+
+spec fn own_days_of(order: Order) -> Int {
+  order.extension.working_days - order.extension.waiting_days
+}
+
+spec fn differ_only_in_minimums(job: Job, other: Job) -> Bool {
+  identical(other, Job { ..job, assignments: other.assignments })
+    and other.assignments.size == job.assignments.size
+    and every at, changed in other.assignments {
+      identical(changed, Assignment {
+        ..job.assignments[at],
+        minimum_charge: changed.minimum_charge,
+      })
+    }
+}
+
+spec fn differ_only_in_top_up(fee: Fee, other: Fee) -> Bool {
+  other == Fee { ..fee, top_up: other.top_up, amended: other.amended }
+}

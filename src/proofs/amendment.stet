@@ -136,3 +136,25 @@ proof fn relay_is_timed(
     extensions[at].working_days,
   )
 }
+
+proof fn exact_fees_agree(
+  fee: Fee,
+  other: Fee,
+  aligned: Alignment,
+  done: [Int],
+  terms: Tariff,
+  other_terms: Tariff,
+) {
+  require other_terms == Tariff { ..terms, minimum_charge: other_terms.minimum_charge }
+  require fee.is_exact(aligned, done, terms), other.is_exact(aligned, done, other_terms)
+  claim differ_only_in_top_up(fee, other)
+  claim if terms.minimum_charge == other_terms.minimum_charge { fee == other }
+
+  prove every at in 0..terms.discounts.size {
+    pricing.words_due(aligned, done, terms, at) == pricing.words_due(aligned, done, other_terms, at)
+  }
+
+  last = fee.charges.size - 1
+  prove fee.charges[..last] == other.charges[..last]
+  prove fee.charges == other.charges
+}

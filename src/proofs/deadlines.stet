@@ -65,3 +65,16 @@ pub proof fn extending_leaves_own_days(
   end = date.day_number()
   longer_span_has_more(calendar, source_start, start, end, source_end - 1)
 }
+
+pub proof fn days_needed_are_unique(
+  days: Int,
+  other: Int,
+  fee: Fee,
+  length_percent: Int,
+  words_per_day: WordsPerDay,
+  days_left: Int,
+) {
+  require are_days_needed(days, fee, length_percent, words_per_day, days_left)
+  require are_days_needed(other, fee, length_percent, words_per_day, days_left)
+  claim days == other
+}
