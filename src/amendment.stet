@@ -259,6 +259,13 @@ fn extend_deadlines(job: Job, fees: [Fee]) -> List<Extension> fails Problem {
     })
   }
 
+  // The charged words fit in the days left plus the extra ones, and those all follow the revision.
+  prove every at, assignment in job.assignments {
+    fits_charged_words(extensions[at], fees[at], job, calendar, assignment)
+  } by {
+    timed_words_fit(extensions[at], fees[at], job, calendar, assignment)
+  }
+
   prove every at in 0..job.assignments.size { waits_for_source(extensions, job, calendar, at) } by {
     if sources[at] is some(from) { relay_is_timed(extensions, fees, job, calendar, at, from) }
   }

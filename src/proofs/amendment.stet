@@ -110,6 +110,22 @@ proof fn exact_fee_needs_reuse(fee: Fee, job: Job, aligned: Alignment, assignmen
   }
 }
 
+proof fn timed_words_fit(
+  extension: Extension,
+  fee: Fee,
+  job: Job,
+  calendar: Calendar,
+  assignment: Assignment,
+) {
+  require is_timed(extension, fee, job, calendar, assignment)
+  claim fits_charged_words(extension, fee, job, calendar, assignment)
+
+  deadlines.extending_adds_to_days_left(
+    calendar, job.revised_on, assignment.deadline, extension.amended_deadline,
+    extension.working_days,
+  )
+}
+
 proof fn relay_is_timed(
   extensions: [Extension],
   fees: [Fee],
