@@ -47,14 +47,12 @@ pub fn match_in_place(old_texts: [List<Word>], new_texts: [List<Word>]) -> Match
     invariant lead == offset(old_texts, i) - offset(new_texts, new_end) and lead <= 0
     invariant lead < 0 or offset(old_texts, old_start) == offset(old_texts, i)
 
-    proof one_more_passage(old_texts, i)
     if text.is_empty() { continue }
     lead += text.size
     while lead > 0 {
       invariant lead == offset(old_texts, i + 1) - offset(new_texts, new_end)
 
       lead -= new_texts[new_end].size
-      proof one_more_passage(new_texts, new_end)
       new_end += 1
     }
 

@@ -82,7 +82,7 @@ proof fn same_passages_are_paired(
       if text.size > 0 { matching.new_of[i] is not none }
     } by {
       worded_has_every_copy(old_texts, text)
-      worded_has_every_copy(new_texts, text)
+      worded_has_every_copy(new_texts, text)  // The count is needed of both versions.
       copy_is_paired(matching.new_of, old_texts, matching.old_of, new_texts, i)
     }
 
@@ -91,7 +91,7 @@ proof fn same_passages_are_paired(
     } by {
       // The same argument works from the other version.
       worded_has_every_copy(old_texts, text)
-      worded_has_every_copy(new_texts, text)
+      worded_has_every_copy(new_texts, text)  // The count is needed of both versions.
       copy_is_paired(matching.old_of, new_texts, matching.new_of, old_texts, j)
     }
   }
@@ -200,6 +200,8 @@ pub proof fn numbering_keeps_sameness(
     // Both versions are numbered by the same function.
     prove old_texts == old_words.map(text => numbered(spellings, text))
     prove new_texts == new_words.map(text => numbered(spellings, text))
+
+    // Applying it to both keeps one a permutation of the other.
     permutation_map(old_words, new_words, text => numbered(spellings, text))
   }
 

@@ -76,18 +76,6 @@ pub proof fn extending_adds_to_days_left(
 ) {
   require calendar.is_extension(date, deadline, revised_on, days)
   claim calendar.days_left(date, revised_on) == calendar.days_left(deadline, revised_on) + days
-
-  spans_add_up(calendar, revised_on.day_number(), deadline.day_number(), date.day_number())
-}
-
-proof fn spans_add_up(calendar: Calendar, start: Int, middle: Int, end: Int) {
-  decreases end - middle
-  claim if start <= middle <= end {
-    calendar.working_days(start, end)
-      == calendar.working_days(start, middle) + calendar.working_days(middle, end)
-  }
-
-  if end > middle { spans_add_up(calendar, start, middle, end - 1) }
 }
 
 pub proof fn days_needed_are_unique(

@@ -10,11 +10,6 @@ spec fn offset(texts: [List<Word>], at: Int) -> Int {
   all_words(texts[..at]).size
 }
 
-proof fn one_more_passage(texts: [List<Word>], at: Int) {
-  require 0 <= at < texts.size
-  claim offset(texts, at + 1) == offset(texts, at) + texts[at].size
-}
-
 proof fn span_is_a_slice(texts: [List<Word>], start: Int, end: Int) {
   require 0 <= start <= end <= texts.size
   claim 0 <= offset(texts, start) <= offset(texts, end) <= all_words(texts).size
