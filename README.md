@@ -43,6 +43,7 @@ fn main() {
 | `rate` | The price of a word, with up to four decimal places |
 | `words_per_day`, `deadline` | The agreed pace and date |
 | `discounts` | Optional. Bands, each with a `min_similarity` and the `pay_percent` of the rate that it earns |
+| `minimum_charge` | Optional. The least that a revision earns, as an amount in the job's currency. It is 0 by default, and can't be negative |
 | `finished` | Optional. The old numbers of the passages that are translated |
 | `started` | Optional. The words done of others, by old number |
 | `relay` | Optional. The `language` that this one is translated from, and that text's `length_percent` of the original's (1 to 1000, 100 by default) |
@@ -68,6 +69,27 @@ A language's own extra working days are the larger of:
 
 A relay language also gets all the extra working days of the language that it works from.
 [NOTES.md](NOTES.md) has the finer rules.
+
+## The minimum charge
+An order's **charges** are the sum of its "New version" lines, as rounded. If they come to less than
+the assignment's `minimum_charge`, the difference is a **top-up**, which is added to the amended fee.
+The credit plays no part in that comparison, and is still given in full. A relay's `length_percent`
+doesn't scale the minimum. With a minimum of 15.00:
+
+                                   Words     EUR
+    Agreed fee                       120   24.00
+    Credit for work not done          60  -12.00
+    New version, carried over         60    0.00
+    New version, at the full rate     60   12.00
+    Top-up to the minimum charge            3.00
+    Amended fee                            27.00
+
+In JSON and in the library's `Fee`, it is `top_up`, and isn't one of the `charges`. If there is none,
+the line and the JSON field are left out, and the library gives `none`.
+
+**A revision that carries every word over earns no top-up.** Moving, splitting or merging passages,
+the typography listed below and passages with no words stay free, as rules 3, 8 and 9 in NOTES.md
+require. Any other revision earns the minimum, even one that only deletes text.
 
 ## Split and merged passages
 A **run** is one or more consecutive passages of a version. It steps over passages with no words,
@@ -113,7 +135,7 @@ That is the whole list. A change of guillemets, low quotation marks, dashes or c
   as one word. A whole passage can be priced as one word, and the order gives no warning.
 - **A second revision** is priced as a job of its own, from the version before it. It knows nothing
   of the first one's discounts, or of the deleted work that it paid for. So its amended fee isn't
-  the total owed: add its change in fee to the earlier order.
+  the total owed: add its change in fee to the earlier order. It earns a minimum charge of its own.
 - **Parts that aren't side by side** don't form one group. If a finished passage is cut in half and
   other text is put between the halves, it can be paid for twice, though none of its words changed.
 - **Edited text that is regrouped** from several passages to several doesn't form one group. Nor does
@@ -131,7 +153,7 @@ The claims are on `amend` in src/amendment.stet, which both `orders` and the com
 terms are in src/rules.stet. They cover every call that returns orders, and go from the words of the
 job's texts to the orders that the library returns.
 
-**Rules 1 to 7, 9 and 10 in NOTES.md** are each proved against the job alone:
+**Rules 1 to 7 and 9 to 11 in NOTES.md** are each proved against the job alone:
 1. An amended fee is never less than the price of the words that the translator reported as done.
 2. What wasn't done of an old passage is credited, unless it or a run that it's in has the same words
    as a new passage or run. No more words are paid for than those done plus those of the new version.
@@ -148,7 +170,12 @@ job's texts to the orders that the library returns.
 
 By rule 9, if the new version has the same words in the same order, however they are divided and
 whatever passages have none, then every fee and deadline stays as agreed. By rule 10, an order's
-entries name each passage of either version exactly once.
+entries name each passage of either version exactly once. By rule 11, a top-up never lowers the fee,
+and never takes the charges past the minimum.
+
+**Rule 12** is proved in part. If two jobs differ only in their minimums, and both are accepted, each
+language has the same agreed fee, credit, "New version" lines and own extra days in both. If its own
+minimum is the same, so is its whole fee.
 
 **Each order** is also proved to be exactly what follows from the alignment:
 - Each side of a group is a run, and no passage is in two pairs or groups. A pair or a group is
@@ -161,7 +188,9 @@ entries name each passage of either version exactly once.
   words not done in what was deleted or edited. Each discount's line has exactly the done share of
   the edits for which it is the highest band reached. The "carried over" line is free, and has just
   the unchanged and moved passages and the exact groups. The amended fee is the agreed one, less the
-  credit, plus each line's words at its price.
+  credit, plus each line's words at its price, plus any top-up.
+- Its top-up is exactly what the charges lack of its own minimum. There is none if they reach it, or
+  if every word of both versions is carried over.
 - Its own extra days are the larger of the two figures above. It waits for all the extra days of the
   language that it names as its relay, and for none otherwise. The deadline moves by just those
   working days, which are Monday to Friday without the job's holidays.
@@ -186,6 +215,7 @@ language is missing or due later.
 - That a move costs nothing in a revision that changes other things too. The moved passage is
   proved to be free, but where it stands can decide a tie between others.
 - Which passages are labeled as moved.
+- The rest of rule 12: that no minimum changes a relay's wait, an amended date or a list of passages.
 - That a good job is accepted, and that the searches for edits and groups end. `Job.check` is proved to pass
   every consistent job, but pricing can refuse one too.
 - That a circle of relays is refused, and the reason that any refusal gives.
