@@ -149,35 +149,33 @@ That is the whole list. A change of guillemets, low quotation marks, dashes or c
   accepted, but never used.
 
 ## What is proved, and what is tested
-The claims are on `amend` in src/amendment.stet, which both `orders` and the command call, and their
-terms are in src/rules.stet. They cover every call that returns orders, and go from the words of the
-job's texts to the orders that the library returns.
+The proofs cover every call that returns orders, from the library or the command. They begin with
+each passage's words, and end before the orders are printed. The claims are on `amend` in
+src/amendment.stet, and their terms are in src/rules.stet.
 
-**Rules 1 to 7 and 9 to 11 in NOTES.md** are each proved against the job alone:
-1. An amended fee is never less than the price of the words that the translator reported as done.
-2. What wasn't done of an old passage is credited, unless it or a run that it's in has the same words
-   as a new passage or run. No more words are paid for than those done plus those of the new version.
-3. If the new version has the same passages, in any order, with any numbers and with repeats, then
-   every fee and deadline stays as agreed.
-4. The bands' words add up to the new version's, and at least that many are charged for or left
-   under the agreed fee.
-5. A discount's line has words only if some new passage or run is that similar to one that the
-   translator had begun.
-6. A deadline never comes forward. A relay language is never due before its source, and still has
-   its own extra days after the source's new deadline.
-7. The working days after the revision, up to the amended deadline, are enough for all the words
-   that the order charges for, with nothing credited.
+**Of the rules in NOTES.md,** this much is proved:
 
-By rule 9, if the new version has the same words in the same order, however they are divided and
-whatever passages have none, then every fee and deadline stays as agreed. By rule 10, an order's
-entries name each passage of either version exactly once. By rule 11, a top-up never lowers the fee,
-and never takes the charges past the minimum.
+| Rule | What is proved |
+|-|-|
+| 1 | An amended fee is never less than the price of the words that the translator reported as done |
+| 2 | What wasn't done of an old passage is credited, unless it, or a run that it's in, has the same words as a new passage or run. No more words are paid for than those done plus those of the new version. A top-up is extra, and can outweigh the credit |
+| 3 | If a revision does nothing but move and renumber passages, no fee or deadline changes. That isn't proved for a move among other changes |
+| 4 | The bands' words add up to the new version's, and at least that many are charged for or left under the agreed fee |
+| 5 | A discount is used only if some new passage or run is that similar to one that the translator had begun. The likeness may be to the part that wasn't done |
+| 6 | A deadline never comes forward. A relay language is never due before its source, and still has its own extra days after the source's new deadline |
+| 7 | The working days from the revision to the amended deadline are enough for the words that the order charges for. Unchanged text that is still to do isn't counted |
+| 9 | If the whole new version has the same words in the same order, however it is divided, no fee or deadline changes. But a break beside a lone dash or bullet can change the words, as Limits says |
+| 10 | An order lists each passage of either version exactly once |
+| 11 | A top-up never lowers the fee, and never takes the charges past the minimum |
+| 12 | No minimum changes an agreed fee, a credit, a "New version" line, a language's own extra days or another language's fee |
 
-**Rule 12** is proved in part. If two jobs differ only in their minimums, and both are accepted, each
-language has the same agreed fee, credit, "New version" lines and own extra days in both. If its own
-minimum is the same, so is its whole fee.
+**None of this proves that the right copy of a repeated text is paired.** If the translator has
+finished only one copy, the wrong choice can underpay or overpay, with all of the above still true.
+Among identical neighbors, such as table cells, the choice is a guess. It can also go wrong when
+passages are swapped within a section, or beside a passage with no words. [REVIEWS.md](REVIEWS.md)
+has those cases.
 
-**Each order** is also proved to be exactly what follows from the alignment:
+**Each order** is also proved to follow exactly from how the passages were matched:
 - Each side of a group is a run, and no passage is in two pairs or groups. A pair or a group is
   carried over just when its sides have the same words. No passage's text is deleted or edited in
   the old version while it is new or edited in the new.
@@ -202,22 +200,16 @@ minimum is the same, so is its whole fee.
 language is missing or due later.
 
 **The proofs stop short of these,** which are only tested, by examples and mostly by plain models too:
-- Splitting a text into words. The claims take `split` in src/words.stet as the definition.
-  Rule 8 rests on that: the same words are proved to cost nothing, but that the listed typography
-  gives the same words is only tested.
+- Splitting a text into words, which `split` in src/words.stet defines. For rule 8, the same words
+  are proved to cost nothing, but that the listed typography gives the same words is only tested.
 - Finding groups in a revision that changes words or their order too: that none is missed, which
-  goes first, the limit of ten parts and that each part belongs. So is that any exact group is as
-  small as it can be.
-- Which partner a passage gets when several would do: the most similar edit, and the right copy of
-  a repeated text. Where the surroundings don't say which copy is which, as in a run of identical
-  table cells, it is a guess. That can change a fee: rule 1 would still hold if a finished copy were
-  deleted and an unstarted one credited in its place.
-- That a move costs nothing in a revision that changes other things too. The moved passage is
-  proved to be free, but where it stands can decide a tie between others.
+  goes first, the limit of ten parts and that each part belongs.
+- That an exact group is as small as it can be.
+- Which partner a passage gets when several would do. A passage that is paired as moved is proved to
+  be free, but among other changes a move can alter what is paired, and so the fee.
 - Which passages are labeled as moved.
 - The rest of rule 12: that no minimum changes a relay's wait, an amended date or a list of passages.
-- That a good job is accepted, and that the searches for edits and groups end. `Job.check` is proved to pass
-  every consistent job, but pricing can refuse one too.
+- That a good job is accepted, and that the searches for edits and groups end.
 - That a circle of relays is refused, and the reason that any refusal gives.
 - Reading a job from JSON, the printed and JSON orders, and the exit codes.
 
