@@ -84,3 +84,99 @@ Everything is finished unless it says otherwise.
   characters in names, spaced punctuation, the first and last dates, and late and circular relays.
 - Tables of up to 30,000 repeated cells, redrawn, merged into rows or split, each in under 2 s.
 - The library from another project, by test/package.sh.
+
+## 2027-01-07, a second look, where the review above didn't go
+
+The terms and the notation are those above, and H and Z are single words. Everything is finished
+unless it says otherwise. The program hasn't changed, so bugs 1 and 2 are still open, and these are
+numbered on from them. None of them gives a warning.
+
+### Bugs
+
+**3. Merging or splitting repeated passages where they stand is charged for, if one word changes
+anywhere else.** Between H and Z, only the breaks change. The one edit is in G, and is worth 2.40.
+
+| Old version | New version | Right fee | The program's |
+|-|-|-|-|
+| [H] [A] [B] [A] [A] [A] [B] [Z] [G] | [H] [A B] [A A] [A B] [Z] [G'] | 86.80 | 110.80 |
+| [H] [A B] [A A] [A B] [Z] [G] | [H] [A] [B] [A] [A] [A] [B] [Z] [G'] | 86.80 | 110.80 |
+| [H] [A] [B] [A] [B] [A] [C] [B] [A] [Z] [G] | [H] [A B] [A B] [A C] [B A] [Z] [G'] | 110.80 | 158.80 |
+
+Every possible exact group has 120 words, and lies between the same H and Z. So by NOTES.md order
+decides, and the earlier group is "the one with fewer passages above it in both versions together".
+That matches every passage where it stands, and carries it over, as the program itself does when G
+is left alone. No passage between H and Z has an identical partner, so this isn't the gap above
+about one move elsewhere.
+
+In the first row, the program merges old 5+6 rather than 4+5. Then old 4 is deleted and paid for, and
+the last [A B] is 120 words at the full rate. So the institution pays twice for finished text.
+
+I generated 500 tables, each with 30 rows of four cells that say Yes, No or Partly, and changed one
+word outside the table. Joining each row's cells was overcharged in 470, by up to 7.20 on a table worth
+24.00, and splitting them in 409. A plain model of the rule in NOTES.md carried every one over. Other
+tables, whose rows each began with a label of their own, were priced correctly.
+
+**4. Editing repeated clauses where they stand crosses the copies over, and changes the fee.**
+[H] [A] [B] [A] [B] [Z] becomes [H] [A'] [B'] [A] [B'] [Z]. Nothing is moved, added or deleted.
+
+| Finished | Right fee | The program's |
+|-|-|-|
+| 1 to 3 | 53.20 | 50.80 |
+| 4 to 6 | 50.80 | 53.20 |
+
+The right fees are what the program gives when the second [A] [B] is [C] [D]. H and Z don't settle
+which copy is which, so by NOTES.md order does, and as few passages as possible are labeled as moved.
+Pairing each passage with the one in its place is just as similar, keeps the order and moves nothing.
+
+The program says that old 2 is the unchanged new 4, and that old 4 and 5 were "moved and edited" into
+new 2 and 3. So in the first row, the translator isn't paid for the edit to finished passage 2, and
+in the second the institution pays for an edit to a finished passage that nobody touched. No two
+neighbors are identical, so this isn't the guess that README.md allows, and unlike bug 1 it needs no
+swap. Of 3,000 generated reports with nothing but one-word edits to four repeated clauses, 222 had a
+passage paired out of its place. If "order" was meant as "the first identical copy, whatever becomes
+of the others", this is a gap for the owner instead, and NOTES.md should say so.
+
+**5. Spaces inside guillemets or brackets are charged as an edit, if they stand beside an ellipsis.**
+Each passage has 30 words and then the text below, in which `w` stands for 30 more.
+
+| Old text | New text | Right fee | The program's | With a minimum of 15.00 |
+|-|-|-|-|-|
+| `«[…] w»` | `« […] w »` | 12.00 | 14.40 | 27.00 |
+| `«… w»` | `« … w »` | 12.00 | 14.40 | |
+| `[…] w` | `[ … ] w` | 12.00 | 14.40 | 27.00 |
+
+NOTES.md says that spacing doesn't count in a comparison, and that « or an opening bracket is part of
+the word after it. `«w»` to `« w »` is indeed free. But each of these is "edited, 96% alike", and moves
+the deadline to 2027-01-18. The common French `l'«acquis»` to `l'« acquis »` is charged too, and gains
+a word, though NOTES.md is less clear there, since that « doesn't stand alone.
+
+**Bug 1 also happens when the swapped clause is edited, and the other isn't repeated.** The old version
+is [H1] [A] [Z1] [H2] [B] [A] [Z2], with 1 to 3 finished, and the new one is [H2] [A'] [B] [Z2]. The
+right fee is 36.80, as it is for [H2] [B] [A'] [Z2]. The program takes A' for an edit of the deleted
+first section's A, and gives 27.20.
+
+### For the owner to decide
+These follow the tickets, but each can cost someone money or time.
+
+- **Mending bug 3 won't make every redrawn table free.** The ticket puts the exact group with most words
+  first, even if it straddles two rows. With cells of Yes, No and Not applicable, the plain model of
+  that rule left some rows out of any exact group in 393 of the 500 tables whose cells were joined.
+- **Cutting text from a finished passage is charged for what is left.** [A B] becomes [A], and the fee
+  goes from 24.00 to 36.00, with a day more, though there is nothing to translate. From [A] [B] it
+  stays 24.00. Likewise [A] to [A B] goes from 12.00 to 36.00, but to 24.00 if B is its own passage.
+- **One large group widens every row of a printed order.** Merging 60 cells makes lines of 235
+  characters. With 2,000 cells and 1,000 other edits, they have nearly 9,000, and 23 orders fill 207 MB.
+
+### Also tried, with nothing wrong found
+- 21,000 reports of known origin whose repeated clauses were split or merged, with and without edits,
+  among deletions, insertions and moved sections. No pair or group crossed from one section to another.
+- 10,000 texts in several scripts, reordered and given other spaces, accent encodings and listed
+  typography. None changed a fee or a deadline, even with a minimum.
+- 5,000 jobs with chains of relays, holidays and past deadlines. The printed lines added up and agreed
+  with the JSON, and the waits and dates agreed with a separate count.
+- About 60 odd forms of rates, amounts, dates and progress, such as exponents, strings, nulls and keys
+  repeated through an escape. Each was read exactly or refused.
+- A job through a link, a pipe and `-`, the program's output as its input, and a full or closed output.
+- 200,000 words of real prose, cut anew into lines, sentences, paragraphs or pages, with edits
+  throughout. Each took under 8 s, except chapters cut into passages of 300 words, which took 23 s.
+- From another project: the reason for a refusal, and a job and its orders to JSON and back.
