@@ -55,10 +55,18 @@ test "taking out a finished passage earns the whole minimum" {
   expect terms(job) == "24.00 to 39.00, due 2027-01-15"
 }
 
-test "taking out a passage that wasn't started earns the minimum, and is credited" {
-  job = with_minimum(15, revision("A|B", "A", ["1"]))
+test "taking out a passage earns the minimum only in a language that had begun it" {
+  var job = with_minimum(15, revision("A|B", "A", ["1"])), french = job.assignments[0]
+  french.language = "fr"
+  french.started["2"] = 1
+  job.assignments.push(french)
+  if each(false, true) { job.assignments[0].finished = Set() }
+
   expect fee_of(job).credit == 12
-  expect terms(job) == "24.00 to 27.00, due 2027-01-15"
+  expect charges_and_top_up(job) == (0, none)
+  expect terms(job) == "24.00 to 12.00, due 2027-01-15"
+  expect charges_and_top_up(job, 1) == (0, 15)
+  expect terms(job, 1) == "24.00 to 27.20, due 2027-01-15"
 }
 
 test "an edit in a band that is free earns the whole minimum" {
