@@ -66,6 +66,10 @@ pub fn amend(job: Job) -> Amendment fails Problem {
     every order in result.orders { changes.lists_each_once(order.passages, job) }
   }
 
+  claim if succeeds {
+    every order in result.orders { charges_nothing_for_cuts(order) }
+  }
+
   job.check()
   orders = amend_orders(job, align_versions(job))
   prove every at, assignment in job.assignments {

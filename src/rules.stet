@@ -226,6 +226,17 @@ spec fn tops_up_within_minimum(fee: Fee, assignment: Assignment) -> Bool {
     <= max(fee.charged_cents(), assignment.minimum_charge.units)
 }
 
+// Rule 13: if an order carries over every word of the new version, and shows no work done on what
+// was deleted, its fee doesn't rise.
+spec fn charges_nothing_for_cuts(order: Order) -> Bool {
+  if only_cuts_unstarted_text(order) { order.fee.amended <= order.fee.agreed }
+}
+
+spec fn only_cuts_unstarted_text(order: Order) -> Bool {
+  order.fee.charges.all(charge => charge.band is :carried_over or charge.words == 0)
+    and order.passages.all(change => change.kind is not :deleted or change.was?.done_words == 0)
+}
+
 spec fn word_count(version: [Passage]) -> Int { texts_of(version).sum(text => text.size) }
 
 // The words that are still under the agreed fee, and those that are charged for on top.
