@@ -1,12 +1,7 @@
 # Notes
 
 ## Open questions
-- Read literally, the minimum charge is due for any revision whose charges are 0.00, but rules 3, 8
-  and 9 say that some of those change no fee. The rules are kept: there is no top-up if every word of
-  both versions is carried over. Should such a revision earn the minimum, and those rules give way?
-- A revision that only deletes text that I hadn't started earns my minimum, even if I have started
-  nothing. Rule 2 is taken to be met by the full credit. But the fee can rise: with 12.00 credited and
-  a minimum of 15.00, it goes from 24.00 to 27.00. Should that earn no top-up?
+None.
 
 ## Rules that must always hold
 1. I am paid for every word that I have translated, even if its passage is deleted.
@@ -25,6 +20,8 @@
 10. Each passage of either version is accounted for exactly once in my order.
 11. A top-up never lowers my fee, and never takes my charges past my minimum.
 12. My minimum changes no credit, no band, no deadline and no other language's order.
+13. If my order carries over every word of the new version, and shows no work done on what was
+    deleted, my fee doesn't rise.
 
 All of these hold for passages that were split, merged or regrouped too.
 
@@ -57,9 +54,8 @@ All of these hold for passages that were split, merged or regrouped too.
   the ones that the edit removed.
 - Each line of an order is rounded once, with half a cent going up. The credit is the agreed fee less
   the price of the words still owed, so it can differ by a cent from its own words at the rate.
-- Charges below my `minimum_charge` are topped up to it if any passage with words is edited, new or
-  deleted, even if they are 0.00. Moves, exact groups, the listed typography and passages with no
-  words earn no top-up, alone or together.
+- Charges below my `minimum_charge` are topped up to it, even if they are 0.00, if any passage with
+  words is edited or new, or if I had done a word of a deleted one. Nothing else earns a top-up.
 - A discounted word takes its band's `pay_percent` of a new word's time, but at least the share that
   the band allows to differ: 5% in a band from 95%.
 - Working days are Monday to Friday, except the job's holidays. Part of a day counts as a whole one.

@@ -87,9 +87,10 @@ doesn't scale the minimum. With a minimum of 15.00:
 In JSON and in the library's `Fee`, it is `top_up`, and isn't one of the `charges`. If there is none,
 the line and the JSON field are left out, and the library gives `none`.
 
-**A revision that carries every word over earns no top-up.** Moving, splitting or merging passages,
-the typography listed below and passages with no words stay free, as rules 3, 8 and 9 in NOTES.md
-require. Any other revision earns the minimum, even one that only deletes text.
+**There is no top-up if every word of the new version is carried over, and the translator had done no
+word of any deleted passage.** Each language goes by its own progress. So moving, splitting or merging
+passages, the typography listed below, passages with no words and deleting text that wasn't started
+never raise a fee. Any other revision earns the minimum, even one that only deletes text that was begun.
 
 ## Split and merged passages
 A **run** is one or more consecutive passages of a version. It steps over passages with no words,
@@ -168,6 +169,7 @@ src/amendment.stet, and their terms are in src/rules.stet.
 | 10 | An order lists each passage of either version exactly once |
 | 11 | A top-up never lowers the fee, and never takes the charges past the minimum |
 | 12 | No minimum changes an agreed fee, a credit, a "New version" line, a language's own extra days or another language's fee |
+| 13 | If an order carries over every word of the new version, and shows no work done on what was deleted, its fee doesn't rise |
 
 **None of this proves that the right copy of a repeated text is paired.** If the translator has
 finished only one copy, the wrong choice can underpay or overpay, with all of the above still true.
@@ -188,7 +190,7 @@ has those cases.
   the unchanged and moved passages and the exact groups. The amended fee is the agreed one, less the
   credit, plus each line's words at its price, plus any top-up.
 - Its top-up is exactly what the charges lack of its own minimum. There is none if they reach it, or
-  if every word of both versions is carried over.
+  if every word of the new version is carried over and no word was done of any deleted passage.
 - Its own extra days are the larger of the two figures above. It waits for all the extra days of the
   language that it names as its relay, and for none otherwise. The deadline moves by just those
   working days, which are Monday to Friday without the job's holidays.

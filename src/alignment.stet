@@ -36,14 +36,6 @@ pub spec fn Alignment.keeps_everything(self) -> Bool {
     and @new_entries.all(entry => entry.is_kept() or entry.words == 0)
 }
 
-// Returns true if any passage with words was edited, added or deleted.
-pub fn Alignment.changes_words(self) -> Bool {
-  claim result == not @keeps_everything()
-
-  @old_entries.any(entry => entry.words > 0 and not entry.is_kept())
-    or @new_entries.any(entry => entry.words > 0 and not entry.is_kept())
-}
-
 // The link of a passage's pair or group.
 pub spec fn link_of(entries: [Entry], own_runs: Runs, at: Int) -> Link? {
   entries.get(try own_runs.heads.get(at))?.link

@@ -84,6 +84,10 @@ pub fn amend(job: Job) -> Amendment fails Problem {
     )
   }
 
+  prove every at in 0..orders.size { charges_nothing_for_cuts(orders[at]) } by {
+    exact_order_spares_cuts(orders[at], job, aligned, job.assignments[at])
+  }
+
   Amendment { revised_on: job.revised_on, currency: job.currency, orders }
 }
 

@@ -128,7 +128,7 @@ fn cents(assignment: Assignment, words: Int, pay_percent: Int) -> Int {
 }
 
 // The words still owed under the agreed fee, and those charged at each discount and in full.
-// `changed` counts the words of either version that aren't carried over.
+// `changed` counts the new version's words that aren't carried over, and those done but deleted.
 data Tally { owed: Int = 0, discounted: [Int; 3] = [0; 3], full: Int = 0, changed: Int = 0 }
 
 fn fits_kind(change: Change, is_same: Bool) -> Bool {
@@ -156,7 +156,7 @@ fn tally(job: Job, assignment: Assignment, order: Order) -> Tally {
       continue
     }
 
-    sums.changed += size_of(was) + size
+    sums.changed += if change.kind is :deleted { done } else { size }
     sums.owed += done
     sums.full += size
     if change.similarity is some(score) {

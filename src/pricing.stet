@@ -157,10 +157,21 @@ pub spec fn words_due(alignment: Alignment, done: [Int], tariff: Tariff, at: Int
 // The sum of the "New version" lines, in cents.
 internal spec fn Fee.charged_cents(self) -> Int { @charges.sum(charge => charge.amount.units) }
 
-// The top-up is what the charges lack of the minimum, unless every word is carried over.
-internal spec fn Fee.tops_up_fairly(self, alignment: Alignment, tariff: Tariff) -> Bool {
+// Every word of the new version is carried over, and no word was done of any deleted passage.
+internal spec fn spares_all_work(alignment: Alignment, done: [Int]) -> Bool {
+  alignment.new_entries.all(entry => entry.is_kept() or entry.words == 0)
+    and every i, entry in alignment.old_entries { entry.link is not none or done.get(i) == 0 }
+}
+
+// The top-up is what the charges lack of the minimum, unless the revision spares all the work.
+internal spec fn Fee.tops_up_fairly(
+  self,
+  alignment: Alignment,
+  done: [Int],
+  tariff: Tariff,
+) -> Bool {
   lacking = tariff.minimum_charge.units - @charged_cents()
-  if lacking <= 0 or alignment.keeps_everything() { return @top_up is none }
+  if lacking <= 0 or spares_all_work(alignment, done) { return @top_up is none }
   @top_up is some(amount) and amount.units == lacking
 }
 
@@ -184,7 +195,7 @@ internal spec fn Fee.is_exact(self, alignment: Alignment, done: [Int], tariff: T
     and @credits_fairly(alignment.old_entries, done, tariff)
     and @covers(alignment.new_entries)
     and @discounts_fairly(alignment, done, tariff)
-    and @tops_up_fairly(alignment, tariff)
+    and @tops_up_fairly(alignment, done, tariff)
     and @adds_up(tariff)
 }
 
@@ -230,8 +241,7 @@ pub fn amend_fee(alignment: Alignment, done: [Size], tariff: Tariff) -> Fee fail
     amended = amended.checked_add(amount) else fail TooLarge {}
   }
 
-  // A revision that changes no words is free, whatever the minimum (rules 3, 8 and 9 of NOTES.md).
-  top_up = if alignment.changes_words() { tariff.top_up(amended - still_owed) } else { none }
+  top_up = if earns_minimum(alignment, done) { tariff.top_up(amended - still_owed) } else { none }
   if top_up is some(amount) { amended = amended.checked_add(amount) else fail TooLarge {} }
 
   Fee {
@@ -243,6 +253,19 @@ pub fn amend_fee(alignment: Alignment, done: [Size], tariff: Tariff) -> Fee fail
     top_up,
     amended,
   }
+}
+
+// A revision earns the minimum if it has words to translate, or deletes some that were translated.
+// No other may raise a fee (rules 3, 8, 9 and 13 of NOTES.md).
+fn earns_minimum(alignment: Alignment, done: [Size]) -> Bool {
+  require done.size == alignment.old_entries.size
+  claim result == not spares_all_work(alignment, done)
+
+  for i, entry in alignment.old_entries {
+    if entry.link is none and done[i] > 0 { return true }
+  }
+
+  alignment.new_entries.any(entry => entry.words > 0 and not entry.is_kept())
 }
 
 fn words_by_band(alignment: Alignment, done: [Size], tariff: Tariff) -> List<(Band, Size)> {

@@ -110,6 +110,30 @@ proof fn exact_fee_needs_reuse(fee: Fee, job: Job, aligned: Alignment, assignmen
   }
 }
 
+proof fn exact_order_spares_cuts(
+  order: Order,
+  job: Job,
+  aligned: Alignment,
+  assignment: Assignment,
+) {
+  require is_true_to_job(aligned, job), is_priced(order.fee, job, aligned, assignment)
+  require is_explained(order.passages, job, aligned, assignment)
+  claim charges_nothing_for_cuts(order)
+
+  if only_cuts_unstarted_text(order) {
+    done = words_done(job, aligned, assignment)
+    changes.deleted_work_is_shown(order.passages, job, aligned, done, assignment.tariff())
+    empty_lines_are_free(order.fee, aligned, done, assignment.tariff())
+  }
+}
+
+proof fn empty_lines_are_free(fee: Fee, aligned: Alignment, done: [Int], terms: Tariff) {
+  require fee.is_exact(aligned, done, terms)
+  require fee.charges.all(charge => charge.band is :carried_over or charge.words == 0)
+  claim aligned.new_entries.all(entry => entry.is_kept() or entry.words == 0)
+  claim fee.charged_cents() == 0 and fee.credit >= 0
+}
+
 proof fn timed_words_fit(
   extension: Extension,
   fee: Fee,

@@ -1,4 +1,4 @@
-// Lemmas that get from the exact list of changes to each passage being listed once.
+// Lemmas that get from the exact list of changes to what a translator can tell from it.
 part of changes
 
 pub proof fn explaining_lists_each_once(
@@ -37,6 +37,28 @@ pub proof fn explaining_lists_each_once(
     aligned.new_runs,
     job.new_version,
   )
+}
+
+// If the list shows no work done on what was deleted, then there was none.
+pub proof fn deleted_work_is_shown(
+  changes: [Change],
+  job: Job,
+  aligned: Alignment,
+  done: [Int],
+  tariff: Tariff,
+) {
+  require explains(changes, job, aligned, done, tariff)
+  require aligned.is_true_to(
+    texts_of(job.old_version),
+    texts_of(job.new_version),
+    job.min_similarity,
+  )
+  require changes.all(change => change.kind is not :deleted or change.was?.done_words == 0)
+  claim every i, entry in aligned.old_entries {
+    entry.link is not none or entry.words == 0 or done.get(i) == 0
+  }
+
+  positions_are_complete(aligned, aligned.old_entries.size)
 }
 
 spec fn partner_of(aligned: Alignment, j: Int) -> Int {
