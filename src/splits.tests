@@ -8,10 +8,15 @@ import ./samples { full_timer, job_of }
 // As in "a0 a1 a2".
 fn series(stem: Str, count: Size) -> Text { List.filled_by(count, n => "{stem}{n}").join(" ") }
 
-// A, B, C and D stand for texts of 60 words each, which have no word in common.
+// A, B, C, D and G stand for texts of 60 words each, which have no word in common. A' is A with one
+// word replaced, and so on.
 fn spelled_out(version: Str) -> Text {
   var text: Text = version
-  for name in ["A", "B", "C", "D"] { text = text.replace(name, series(name.lower_ascii(), 60)) }
+  for name in ["A", "B", "C", "D", "G"] {
+    words = series(name.lower_ascii(), 60)
+    text = text.replace("{name}'", words.replace("30", "30x")).replace(name, words)
+  }
+
   text
 }
 

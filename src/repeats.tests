@@ -1,0 +1,29 @@
+// Whole orders for reports that repeat a clause or a cell. H1, Z1, H2 and Z2 are single words,
+// which open and close two sections.
+import ./amendment
+import ./job { Job }
+import ./splits { revision, terms }
+
+// The numbers of these passages.
+fn numbers(first: Size, last: Size) -> List<Text> {
+  List.filled_by(last + 1 - first, n => "{first + n}")
+}
+
+// For each passage or group of the new version, the old numbers, with a * if it moved, or "new".
+fn origins(job: Job) -> Text {
+  changes = amendment.amend(job).orders[0].passages.filter(change => change.kind is not :deleted)
+  labels = changes.map(change => {
+    if change.kind is :new { return "new" }
+    change.old_numbers().join("+") + if change.is_moved { "*" } else { "" }
+  })
+
+  labels.join(" ")
+}
+
+test "a passage with no words doesn't say which copy of a clause is kept" {
+  (old_version, finished) = each(("H1|A|||Z1|H2|A|Z2", 5), ("H1|A|Z1|H2||A|Z2", 3))
+  job = revision(old_version, "H1||A|Z1", numbers(1, finished))
+  expect origins(job).split(' ').get(2) == "2"
+  expect amendment.amend(job).orders[0].fee.credited_words == 62
+  expect terms(job) == "24.80 to 12.40, due 2027-01-15"
+}
