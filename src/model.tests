@@ -383,6 +383,44 @@ test "two exports that differ only in typography are accepted, and change nothin
   }
 }
 
+fn with_blanks(edit rng: Rng, version: [Passage]) -> List<Passage> {
+  var passages = copy version
+  for n in 0..rng.below(6) {
+    blank = Passage { number: "blank{n}", text: restyled(edit rng, " ") }
+    passages.insert(rng.below(passages.size + 1), blank)
+  }
+
+  passages
+}
+
+fn worded_matches(order: Order) -> List<(List<Text>, List<Text>)> {
+  worded = order.passages.filter(change => change.bands.size + (change.was?.words else 0) > 0)
+  worded.map(change => (change.old_numbers(), change.new_numbers()))
+}
+
+// These are alike, and can be joined into one another, so a version that repeats them has many
+// ties.
+const cells: List<Text> = ["a", "b", "a b", "b a", "a b c", "a b d", "c d e", "c", "f", "g", "h"]
+
+fn random_cells(edit rng: Rng) -> List<Passage> {
+  version_of(List.filled_by(rng.below(12), _ => cells[rng.below(cells.size)]))
+}
+
+test "passages with no words change no match, fee or deadline, wherever they stand" (seed: u64) {
+  var job = random_job(seed), rng = random.new(seed)
+  job.old_version = random_cells(edit rng)
+  job.new_version = random_cells(edit rng)
+  job.assignments = List.filled_by(4, at => random_assignment(edit rng, at, job.old_version))
+  without = amendment.amend(job).orders
+
+  job.old_version = with_blanks(edit rng, job.old_version)
+  job.new_version = with_blanks(edit rng, job.new_version)
+  for at, order in amendment.amend(job).orders {
+    expect order.fee == without[at].fee and order.extension == without[at].extension
+    expect worded_matches(order) == worded_matches(without[at])
+  }
+}
+
 // The numbers of each run's passages.
 fn all_runs(version: [Passage]) -> List<List<Text>> {
   numbers = version.filter(passage => size_of(passage) > 0).map(passage => passage.number)
