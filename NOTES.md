@@ -22,6 +22,7 @@ None.
 12. My minimum changes no credit, no band, no deadline and no other language's order.
 13. If my order carries over every word of the new version, and shows no work done on what was
     deleted, my fee doesn't rise.
+14. Passages with no words, wherever they stand in either version, change no fee and no deadline.
 
 All of these hold for passages that were split, merged or regrouped too.
 
@@ -38,8 +39,7 @@ All of these hold for passages that were split, merged or regrouped too.
 - Where a text is repeated, or edits or groups tie, the nearest passages above and below that have a
   clear partner decide, whether those are unchanged, edited or moved. Except in pairing identical
   passages, a clear group counts as one of them. If they don't settle it, order does.
-- If only passages with no words changed, there is no group. Passages are paired in the usual steps,
-  and not where they stand, which can change only which copy of a text is labeled as moved.
+- Passages with no words play no part in how the others are matched, and are paired afterward.
 - Of two groups that tie, the earlier is the one with fewer passages above it in both versions
   together, and then in the old one.
 - A run steps over a passage with no words even if that has a partner. Such a passage is listed by

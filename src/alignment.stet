@@ -1,6 +1,7 @@
 // Works out what became of each passage between two versions of a document.
 part proofs/alignment
 
+import ./blanks
 import ./copies
 import ./distance { Percent, percent_alike, similarity }
 import ./edited_groups
@@ -151,13 +152,39 @@ pub fn align(old_texts: [List<Word>], new_texts: [List<Word>], threshold: Thresh
   claim if is_permutation(old_texts, new_texts) { result.keeps_everything() }
   claim if all_words(old_texts) == all_words(new_texts) { result.keeps_everything() }
 
+  (olds, news) = (blanks.set_aside(old_texts), blanks.set_aside(new_texts))
+  worded = match_worded(olds.worded, news.worded, threshold)
+  var matching = blanks.put_back(worded, olds, news)
+  spec restored = matching
+
+  // The only copies that are left to pair have no words.
+  copies.pair_repeated(edit matching, old_texts, new_texts)
+  aligned = measure(matching, old_texts, new_texts)
+  proof blanks.setting_aside_keeps_sameness(old_texts, new_texts)
+  proof blanks.putting_back_loses_nothing(matching, restored, worded, olds, news, threshold)
+  proof pairs_keep_it_sound(matching, restored, old_texts, new_texts, threshold)
+  proof record_is_true(aligned, matching, old_texts, new_texts, threshold)
+  aligned
+}
+
+// Matches two versions whose passages all have words.
+fn match_worded(
+  old_texts: [List<Word>],
+  new_texts: [List<Word>],
+  threshold: Threshold,
+) -> Matching {
+  proved require old_texts.all(text => text.size > 0), new_texts.all(text => text.size > 0)
+  claim result.is_sound(old_texts, new_texts, threshold)
+    and result.keeps_copies(old_texts, new_texts)
+  claim edited_groups.leaves_no_edits(result, old_texts, new_texts, threshold)
+  claim if is_permutation(old_texts, new_texts) or all_words(old_texts) == all_words(new_texts) {
+    result.keeps_every_word(old_texts, new_texts)
+  }
+
   if exact_groups.is_redivided(old_texts, new_texts) {
-    // This leaves only the passages with no words to be paired.
-    var in_place = exact_groups.match_in_place(old_texts, new_texts)
-    copies.pair_repeated(edit in_place, old_texts, new_texts)
-    aligned = measure(in_place, old_texts, new_texts)
-    proof record_is_true(aligned, in_place, in_place, old_texts, new_texts, threshold)
-    return aligned
+    in_place = exact_groups.match_in_place(old_texts, new_texts)
+    proof exact_matches_are_kept(in_place, in_place, old_texts, new_texts)
+    return in_place
   }
 
   // The pairs that the texts alone decide go first, and then serve as landmarks for the others. An
@@ -179,10 +206,9 @@ pub fn align(old_texts: [List<Word>], new_texts: [List<Word>], threshold: Thresh
     if guided.has_groups() { matching = guided }
   }
 
-  aligned = measure(matching, old_texts, new_texts)
-  proof record_is_true(aligned, matching, copied, old_texts, new_texts, threshold)
+  proof exact_matches_are_kept(matching, copied, old_texts, new_texts)
   proof same_passages_are_paired(copied, old_texts, new_texts)
-  aligned
+  matching
 }
 
 // Adds the exact groups, and then the edits. Returns the groups that needed no tie broken.

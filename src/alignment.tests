@@ -71,8 +71,8 @@ test "passages with no words are stepped over, and paired by the groups around t
   expect origins("a b||c d||e f", "a||b||c||d||e||f") == "0 1 0 new 2 3 2 new 4 new 4"
 }
 
-test "with no group, a passage with no words still says which copy is which" {
-  expect origins("x||x", "|x|x") == "1 2 0*"
+test "a passage with no words doesn't say which copy is which" {
+  expect origins("x||x", "|x|x") == "1* 0 2"
 }
 
 test "identical passages go before exact groups, and those before edits" {

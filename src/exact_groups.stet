@@ -11,14 +11,10 @@ import ./words { Word }
 // Returns true if the versions have the same words in the same order, with some break between
 // passages that only one of them has.
 pub fn is_redivided(old_texts: [List<Word>], new_texts: [List<Word>]) -> Bool {
-  claim result
-    == (all_words(old_texts) == all_words(new_texts) and worded(old_texts) != worded(new_texts))
+  claim result == (all_words(old_texts) == all_words(new_texts) and old_texts != new_texts)
 
-  old_texts.flat_map(text => text) == new_texts.flat_map(text => text)
-    and old_texts.filter(text => text.size > 0) != new_texts.filter(text => text.size > 0)
+  old_texts.flat_map(text => text) == new_texts.flat_map(text => text) and old_texts != new_texts
 }
-
-pub spec fn worded(texts: [List<Word>]) -> [List<Word>] { texts.filter(text => text.size > 0) }
 
 // Of the first `count` passages, each has a partner unless it has no words.
 pub spec fn are_matched(partners: [Size?], texts: [List<Word>], count: Int) -> Bool {

@@ -110,6 +110,49 @@ pub spec fn Matching.is_sound(
   }
 }
 
+// This old passage is in a pair or a group whose sides have the same words.
+pub spec fn Matching.keeps_old(
+  self,
+  old_texts: [List<Word>],
+  new_texts: [List<Word>],
+  i: Int,
+) -> Bool {
+  @new_of.get(i) is some(some(j))
+    and text_of(@old_runs.members[@old_runs.heads[i]], old_texts)
+      == text_of(@new_runs.members[j], new_texts)
+}
+
+pub spec fn Matching.keeps_new(
+  self,
+  old_texts: [List<Word>],
+  new_texts: [List<Word>],
+  j: Int,
+) -> Bool {
+  @old_of.get(j) is some(some(i))
+    and text_of(@old_runs.members[i], old_texts)
+      == text_of(@new_runs.members[@new_runs.heads[j]], new_texts)
+}
+
+// Of an old and a new passage that are the same, at least one is kept.
+pub spec fn Matching.keeps_copies(self, old_texts: [List<Word>], new_texts: [List<Word>]) -> Bool {
+  every i, old_text in old_texts {
+    every j, new_text in new_texts {
+      if old_text == new_text {
+        @keeps_old(old_texts, new_texts, i) or @keeps_new(old_texts, new_texts, j)
+      }
+    }
+  }
+}
+
+pub spec fn Matching.keeps_every_word(
+  self,
+  old_texts: [List<Word>],
+  new_texts: [List<Word>],
+) -> Bool {
+  (every i, text in old_texts { text.size == 0 or @keeps_old(old_texts, new_texts, i) })
+    and every j, text in new_texts { text.size == 0 or @keeps_new(old_texts, new_texts, j) }
+}
+
 pub proof fn pairs_keep_it_sound(
   later: Matching,
   earlier: Matching,

@@ -26,29 +26,60 @@ spec fn links_heads(entries: [Entry], partners: [Size?], own_runs: Runs) -> Bool
   }
 }
 
-// `exact` is the matching as it was when all the copies had been paired.
 proof fn record_is_true(
   aligned: Alignment,
   matching: Matching,
-  exact: Matching,
   old_texts: [List<Word>],
   new_texts: [List<Word>],
   threshold: Threshold,
 ) {
-  require aligned.records(matching, old_texts, new_texts), matching.extends(exact)
-  require exact.is_sound(old_texts, new_texts, 100),
-    matching.is_sound(old_texts, new_texts, threshold)
-  require copies.leaves_no_copies(exact, old_texts, new_texts)
+  require aligned.records(matching, old_texts, new_texts)
+  require matching.is_sound(old_texts, new_texts, threshold)
+  require matching.keeps_copies(old_texts, new_texts)
   require edited_groups.leaves_no_edits(matching, old_texts, new_texts, threshold)
   claim aligned.is_true_to(old_texts, new_texts, threshold)
-  claim if matches_every_word(exact, old_texts, new_texts) { aligned.keeps_everything() }
+  claim if matching.keeps_every_word(old_texts, new_texts) { aligned.keeps_everything() }
+
+  prove every j in 0..new_texts.size {
+    if matching.keeps_new(old_texts, new_texts, j) {
+      is_kept_at(aligned.new_entries, aligned.new_runs, j)
+    }
+  }
+
+  prove every i in 0..old_texts.size {
+    if matching.keeps_old(old_texts, new_texts, i) {
+      is_kept_at(aligned.old_entries, aligned.old_runs, i)
+    }
+  }
+}
+
+// `exact` is the matching as it was when all the copies had been paired.
+proof fn exact_matches_are_kept(
+  matching: Matching,
+  exact: Matching,
+  old_texts: [List<Word>],
+  new_texts: [List<Word>],
+) {
+  require matching.extends(exact), exact.is_sound(old_texts, new_texts, 100)
+  require copies.leaves_no_copies(exact, old_texts, new_texts)
+  claim matching.keeps_copies(old_texts, new_texts)
+  claim if matches_every_word(exact, old_texts, new_texts) {
+    matching.keeps_every_word(old_texts, new_texts)
+  }
 
   prove every j, partner in exact.old_of {
-    partner is none or is_kept_at(aligned.new_entries, aligned.new_runs, j)
+    partner is none or matching.keeps_new(old_texts, new_texts, j)
+  } by {
+    if partner is some(i) {
+      distance.only_same_is_all_alike(
+        runs.text_of(exact.old_runs.members[i], old_texts),
+        runs.text_of(exact.new_runs.members[exact.new_runs.heads[j]], new_texts),
+      )
+    }
   }
 
   prove every i, partner in exact.new_of {
-    partner is none or is_kept_at(aligned.old_entries, aligned.old_runs, i)
+    partner is none or matching.keeps_old(old_texts, new_texts, i)
   }
 }
 
@@ -61,8 +92,7 @@ spec fn matches_every_word(
     and exact_groups.are_matched(matching.old_of, new_texts, new_texts.size)
 }
 
-// The same passages are all paired, in any order or with others that have no words, and however
-// often a text is repeated.
+// The same passages are all paired, in any order, and however often a text is repeated.
 proof fn same_passages_are_paired(
   matching: Matching,
   old_texts: [List<Word>],
@@ -71,35 +101,20 @@ proof fn same_passages_are_paired(
   require copies.has_only_copies(matching, old_texts, new_texts)
   require copies.leaves_no_copies(matching, old_texts, new_texts)
 
-  spec are_same = is_permutation(old_texts, new_texts)
-    or exact_groups.worded(old_texts) == exact_groups.worded(new_texts)
+  claim if is_permutation(old_texts, new_texts) {
+    matches_every_word(matching, old_texts, new_texts)
+  }
 
-  claim if are_same { matches_every_word(matching, old_texts, new_texts) }
-
-  if are_same {
-    // Both versions have as many copies of any text that has words.
-    prove every i, text in old_texts {
-      if text.size > 0 { matching.new_of[i] is not none }
-    } by {
-      worded_has_every_copy(old_texts, text)
-      worded_has_every_copy(new_texts, text)  // The count is needed of both versions.
+  if is_permutation(old_texts, new_texts) {
+    prove every i in 0..old_texts.size { matching.new_of[i] is not none } by {
       copy_is_paired(matching.new_of, old_texts, matching.old_of, new_texts, i)
     }
 
-    prove every j, text in new_texts {
-      if text.size > 0 { matching.old_of[j] is not none }
-    } by {
+    prove every j in 0..new_texts.size { matching.old_of[j] is not none } by {
       // The same argument works from the other version.
-      worded_has_every_copy(old_texts, text)
-      worded_has_every_copy(new_texts, text)  // The count is needed of both versions.
       copy_is_paired(matching.old_of, new_texts, matching.new_of, old_texts, j)
     }
   }
-}
-
-proof fn worded_has_every_copy(texts: [List<Word>], text: List<Word>) {
-  require text.size > 0
-  claim exact_groups.worded(texts).count_of(text) == texts.count_of(text)
 }
 
 // If the other version has as many copies of a text, and they are all paired, then their partners

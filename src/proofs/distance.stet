@@ -83,3 +83,13 @@ proof fn one_more_word(words: [Word], a: [Word], b: [Word], x: Word, y: Word) {
 
   if words.last() is some(last) { one_more_word(words[..words.size - 1], a, b, x, y) }
 }
+
+pub proof fn blank_is_like_no_text(a: [Word], b: [Word]) {
+  claim if a != b and (a.size == 0 or b.size == 0) { percent_alike(a, b) == 0 }
+}
+
+pub proof fn only_same_is_all_alike(a: [Word], b: [Word]) {
+  claim if percent_alike(a, b) >= 100 { a == b }
+
+  zero_only_if_same(a, b, min(a.size, b.size))
+}
