@@ -27,3 +27,24 @@ test "a passage with no words doesn't say which copy of a clause is kept" {
   expect amendment.amend(job).orders[0].fee.credited_words == 62
   expect terms(job) == "24.80 to 12.40, due 2027-01-15"
 }
+
+test "a table of repeated cells is redrawn for nothing, beside an edit" {
+  (cells, rows) = ("H1|A|B|A|A|A|B|Z1", "H1|A B|A A|A B|Z1")
+  merged = revision("{cells}|G", "{rows}|G'", numbers(1, 9))
+  expect origins(merged) == "1 2+3 4+5 6+7 8 9"
+  expect terms(merged) == "84.40 to 86.80, due 2027-01-18"
+
+  split = revision("{rows}|G", "{cells}|G'", numbers(1, 6))
+  expect origins(split) == "1 2 3 4 5 6"
+  expect terms(split) == "84.40 to 86.80, due 2027-01-18"
+}
+
+test "a table is matched where it stands, before the group with most words" {
+  job = revision(
+    "H1|Yes|Not applicable|Not applicable|Not applicable|Z1|G",
+    "H1|Yes Not applicable|Not applicable Not applicable|Z1|G'",
+    numbers(1, 7),
+  )
+  expect origins(job) == "1 2+3 4+5 6 7"
+  expect terms(job) == "13.80 to 16.20, due 2027-01-18"
+}
