@@ -2,6 +2,7 @@
 // from. The library has to find the same origins, since a translator may have done only one copy.
 import random { Rng }
 import ./amendment
+import ./changes { Change }
 import ./samples { assignment, job_of }
 
 // `origin` is the passage's number in the old version.
@@ -34,6 +35,11 @@ fn revise(edit rng: Rng, section: Section, visitors: [Tracked]) -> List<Tracked>
   passages
 }
 
+fn changes_between(old_texts: [Text], new_texts: [Text]) -> List<Change> {
+  job = job_of(old_texts.join("|"), new_texts.join("|"), [assignment("de")])
+  amendment.amend(job).orders[0].passages
+}
+
 test "each passage is traced to the one that it came from" (seed: u64) {
   var rng = random.new(seed), old_texts = List<Text>(), revised = List<List<Tracked>>()
   var notes = List<Tracked>()
@@ -53,8 +59,50 @@ test "each passage is traced to the one that it came from" (seed: u64) {
 
   passages = notes + revised.flat_map(section => section)
   new_texts = passages.map(passage => passage.text)
-  order =
-    amendment.amend(job_of(old_texts.join("|"), new_texts.join("|"), [assignment("de")])).orders[0]
-  expect order.passages[..passages.size].map(change => change.was?.number)
+  expect changes_between(old_texts, new_texts)[..passages.size].map(change => change.was?.number)
     == passages.map(passage => passage.origin)
+}
+
+// Each row has two to four cells, and is the same as no cell. Some cells are like just one row.
+fn random_table(edit rng: Rng, name: Int) -> List<List<Text>> {
+  List.filled_by(rng.between(1, 8), row => List.filled_by(rng.between(2, 4), column => {
+    cells: List<Text> = [
+      "yes",
+      "yes",
+      "no",
+      "not applicable",
+      "see{name}.{row}.{column} ".repeat(4),
+    ]
+    cells[rng.below(cells.size)]
+  }))
+}
+
+// The numbers that these passages get, once they are added to a version.
+fn add_all(edit version: List<Text>, texts: [Text]) -> List<Text> {
+  texts.filter_map(text => add(edit version, text).origin)
+}
+
+test "a redrawn table is matched row by row, whatever changes around it" (seed: u64) {
+  var rng = random.new(seed), old_texts = List<Text>(), new_texts = List<Text>()
+  var rows = List<(List<Text>, List<Text>)>()
+  is_merged = rng.below(2) == 0
+  for n in 0..rng.between(2, 4) {
+    if n > 0 {
+      closing = add(edit old_texts, "closing{n} ".repeat(3) + "draft")
+      if rng.below(2) == 0 { old_texts.push("deleted") }
+      heading = add(edit old_texts, "heading{n} ".repeat(3) + "draft")
+      new_texts.push(maybe_edit(edit rng, closing).text)
+      if rng.below(2) == 0 { new_texts.push("inserted") }
+      new_texts.push(maybe_edit(edit rng, heading).text)
+    }
+
+    for cells in random_table(edit rng, n) {
+      row: List<Text> = [cells.join(" ")]
+      (was, now) = if is_merged { (cells, row) } else { (row, cells) }
+      rows.push((add_all(edit old_texts, was), add_all(edit new_texts, now)))
+    }
+  }
+
+  groups = changes_between(old_texts, new_texts).filter(change => change.kind.is_group())
+  expect groups.map(change => (change.old_numbers(), change.new_numbers())) == rows
 }
