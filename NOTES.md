@@ -36,10 +36,11 @@ All of these hold for passages that were split, merged or regrouped too.
   but "€ 5" differs from "€5". An opening bracket, «, ‹, „, ¿, ¡ or § is part of the word after it.
 - Passages are paired by their text, never by their numbers. An identical partner comes first,
   then an exact group, and then the most similar pair or group.
+- An edit doesn't begin or end a redrawn section if the exact group with most words would take one of
+  its passages. So when [A] [B] [C D] becomes [A B] [B C D], it is [B] and [C D] that were merged.
 - Where a text is repeated, or edits or groups tie, the nearest passages above and below that have a
   clear partner decide, whether those are unchanged, edited or moved. Except in pairing identical
   passages, a clear group counts as one of them. If they don't settle it, order does.
-- Passages with no words play no part in how the others are matched, and are paired afterward.
 - Of two groups that tie, the earlier is the one with fewer passages above it in both versions
   together, and then in the old one.
 - A run steps over a passage with no words even if that has a partner. Such a passage is listed by

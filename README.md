@@ -92,6 +92,13 @@ word of any deleted passage.** Each language goes by its own progress. So moving
 passages, the typography listed below, passages with no words and deleting text that wasn't started
 never raise a fee. Any other revision earns the minimum, even one that only deletes text that was begun.
 
+## Repeated text
+A translator may have done only one copy of a repeated text, so it matters which copy is which.
+
+A **landmark** is either end of the document, or a passage with words that has a clear partner. A
+**section** is what lies between the same two landmarks in both versions. Passages with no words are
+listed, but play no part in how the others are matched.
+
 ## Split and merged passages
 A **run** is one or more consecutive passages of a version. It steps over passages with no words,
 which are never part of it. A **group** matches an old run with a new one. It is `split` (one passage
@@ -100,7 +107,8 @@ to several), `merged` (several to one) or `regrouped` (several to several).
 Passages are matched in three steps, each among those that are left:
 1. Identical passages are paired.
 2. Runs with the same words form an exact group of any size, unless it can be cut into smaller exact
-   matches. The group with most words goes first.
+   matches. A section is matched where it stands if none of its passages is paired, and it has the
+   same words in the same order in both versions. Then the group with most words goes first.
 3. Edited pairs compete with edited groups, which match one passage with a run of two to ten, and
    must also reach `min_similarity`. Each passage of the run must belong: leaving it out would raise
    the edit distance by more than a third of its words. The most similar match goes first, and then

@@ -226,6 +226,10 @@ fn match_rest(
   claim edited_groups.leaves_no_edits(matching, old_texts, new_texts, threshold)
 
   var known = landmarks(matching, clear_groups, clear_edits, old_texts, new_texts)
+  real_edits = exact_groups.left_alone(clear_edits, matching, old_texts, new_texts, known)
+  known = landmarks(matching, clear_groups, real_edits, old_texts, new_texts)
+  exact_groups.match_sections(edit matching, old_texts, new_texts, known)
+  known = landmarks(matching, clear_groups, clear_edits, old_texts, new_texts)
   exact = exact_groups.match_free(edit matching, old_texts, new_texts, known)
   known = landmarks(matching, clear_groups, clear_edits, old_texts, new_texts)
   edited =

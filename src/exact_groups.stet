@@ -71,6 +71,40 @@ pub fn match_in_place(old_texts: [List<Word>], new_texts: [List<Word>]) -> Match
   matching
 }
 
+// Matches each section where it stands, if its passages are all free and it has the same words in
+// both versions.
+pub fn match_sections(
+  edit matching: Matching,
+  old_texts: [List<Word>],
+  new_texts: [List<Word>],
+  landmarks: Matching,
+) {
+  proved require matching.is_sound(old_texts, new_texts, 100)
+  claim matching.extends(old matching) and matching.is_sound(old_texts, new_texts, 100)
+
+  var starts: List<(Size, Size)> = [(0, 0)], ends = Set<(Size, Size)>()
+  ends.add((old_texts.size, new_texts.size))
+  for landmark in groups.of(landmarks) {
+    starts.push((landmark.old_span.end, landmark.new_span.end))
+    ends.add((landmark.old_span.start, landmark.new_span.start))
+  }
+
+  for start in starts {
+    // A landmark that is still free may lie inside a larger section, so this reads on past it.
+    var at = start, found = List<Group>()
+    while smallest_match(matching, old_texts, new_texts, at.0, at.1) is some((group, _)) {
+      found.push(group)
+      at = (group.old_span.end, group.new_span.end)
+      if not ends.has(at) { continue }
+      for exact in found {
+        groups.add_checked(edit matching, old_texts, new_texts, exact, 100)
+      }
+
+      found.clear()
+    }
+  }
+}
+
 // Adds the exact groups among the passages that are still free, those with most words first.
 // Returns the ones that needed no tie broken.
 pub fn match_free(
@@ -111,6 +145,23 @@ pub fn match_free(
   clear
 }
 
+// Returns the edits whose passages `match_free` wouldn't take. Only those can begin or end a
+// section, since a passage can pass for a clear edit of the one that it was merged into.
+pub fn left_alone(
+  edits: [(Size, Size)],
+  matching: Matching,
+  old_texts: [List<Word>],
+  new_texts: [List<Word>],
+  landmarks: Matching,
+) -> List<(Size, Size)> {
+  proved require matching.is_sound(old_texts, new_texts, 100)
+
+  if edits.is_empty() { return [] }
+  var trial = copy matching
+  _ = match_free(edit trial, old_texts, new_texts, landmarks)
+  edits.filter(((i, j)) => trial.new_of[i] is none and trial.old_of[j] is none)
+}
+
 // `starts` has the new passages that were free at first, by the word that they begin with.
 type Search {
   old_texts: [List<Word>],
@@ -125,7 +176,7 @@ fn Search.best_bid(self, matching: Matching, i: Size) -> Bid? {
   if matching.new_of[i] is not none { return none }
   var best: Bid? = none
   for j in try @starts.get(try @old_texts[i].first()) {
-    (group, words) = @smallest_match(matching, i, j) else continue
+    (group, words) = smallest_match(matching, @old_texts, @new_texts, i, j) else continue
     old_place = places.of_span(@old_places, group.old_span)
     new_place = places.of_span(@new_places, group.new_span)
     best = bids.better(best, Bid { group, rank: (-words, 0), drift: drift(old_place, new_place) })
@@ -136,19 +187,25 @@ fn Search.best_bid(self, matching: Matching, i: Size) -> Bid? {
 
 // Reads on from these two passages until both versions come to a break together. If they were free
 // and the same that far, it returns the group and how many words that has.
-fn Search.smallest_match(self, matching: Matching, i: Size, j: Size) -> (Group, Int)? {
+fn smallest_match(
+  matching: Matching,
+  old_texts: [List<Word>],
+  new_texts: [List<Word>],
+  i: Size,
+  j: Size,
+) -> (Group, Int)? {
   var old_end = i, new_end = j, words = 0
 
   // The words that are left of the last passage that each run has taken in.
   var old_left: [Word] = [], new_left: [Word] = []
   loop {
     while old_left.is_empty() {
-      old_left = try free_text(@old_texts, matching.new_of, old_end)
+      old_left = try free_text(old_texts, matching.new_of, old_end)
       old_end += 1
     }
 
     while new_left.is_empty() {
-      new_left = try free_text(@new_texts, matching.old_of, new_end)
+      new_left = try free_text(new_texts, matching.old_of, new_end)
       new_end += 1
     }
 

@@ -11,6 +11,18 @@ pub fn Group.pair(i: Size, j: Size) -> Group {
   Group { old_span: Span.of(i), new_span: Span.of(j) }
 }
 
+// Lists the pairs and groups, in the new version's order.
+pub fn of(matching: Matching) -> List<Group> {
+  var found = List<Group>()
+  for j, partner in matching.old_of {
+    if partner is some(i) and matching.new_runs.is_head(j) {
+      found.push(Group { old_span: matching.old_runs.span(i), new_span: matching.new_runs.span(j) })
+    }
+  }
+
+  found
+}
+
 pub fn Group.is_free(
   self,
   matching: Matching,

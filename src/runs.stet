@@ -80,6 +80,11 @@ pub fn Runs.new(count: Size) -> Runs {
 
 pub fn Runs.is_head(self, at: Size) -> Bool { @heads[at] == at }
 
+pub fn Runs.span(self, head: Size) -> Span {
+  last = @members[head].last() else panic("a head is in its own run")
+  Span { start: head, end: last + 1 }
+}
+
 pub fn Runs.unite(edit self, run: [Size]) {
   proved require run.size > 0, rises(run)
   proved require every at in run { at < @members.size and @members[at] == [at] }
