@@ -48,3 +48,10 @@ test "a table is matched where it stands, before the group with most words" {
   expect origins(job) == "1 2+3 4+5 6 7"
   expect terms(job) == "13.80 to 16.20, due 2027-01-18"
 }
+
+test "repeated clauses that are edited where they stand keep their places" {
+  (finished, amended) = each((numbers(1, 3), "53.20"), (numbers(4, 6), "50.80"))
+  job = revision("H1|A|B|A|B|Z1", "H1|A'|B'|A|B'|Z1", finished)
+  expect origins(job) == "1 2 3 4 5 6"
+  expect terms(job) == "48.40 to {amended}, due 2027-01-18"
+}
