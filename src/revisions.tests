@@ -40,6 +40,11 @@ fn changes_between(old_texts: [Text], new_texts: [Text]) -> List<Change> {
   amendment.amend(job).orders[0].passages
 }
 
+fn expect_origins(old_texts: [Text], passages: [Tracked]) {
+  found = changes_between(old_texts, passages.map(passage => passage.text))[..passages.size]
+  expect found.map(change => change.was?.number) == passages.map(passage => passage.origin)
+}
+
 test "each passage is traced to the one that it came from" (seed: u64) {
   var rng = random.new(seed), old_texts = List<Text>(), revised = List<List<Tracked>>()
   var notes = List<Tracked>()
@@ -57,10 +62,32 @@ test "each passage is traced to the one that it came from" (seed: u64) {
     revised.insert(at, revise(edit rng, section, visitors))
   }
 
-  passages = notes + revised.flat_map(section => section)
-  new_texts = passages.map(passage => passage.text)
-  expect changes_between(old_texts, new_texts)[..passages.size].map(change => change.was?.number)
-    == passages.map(passage => passage.origin)
+  expect_origins(old_texts, notes + revised.flat_map(section => section))
+}
+
+// A clause has eight words. It shares none with another, and stays like itself if it's edited.
+fn clause(name: Int) -> Text { "clause{name} ".repeat(6) + "draft{name} draft{name}" }
+
+fn maybe_reword(edit rng: Rng, passage: Tracked) -> Tracked {
+  if rng.below(4) > 0 { return maybe_edit(edit rng, passage) }
+  Tracked { ..passage, text: passage.text.replace("draft", "final") }
+}
+
+test "if passages are only edited or replaced, each keeps its place" (seed: u64) {
+  var rng = random.new(seed), old_texts = List<Text>(), passages = List<Tracked>()
+  for n in 0..rng.between(1, 20) {
+    is_repeated = rng.below(5) > 0
+    passage = add(edit old_texts, clause(if is_repeated { rng.below(3) } else { 3 + n }))
+    passages.push(
+      if rng.below(10) == 0 {
+        Tracked { text: "inserted" }
+      } else {
+        maybe_reword(edit rng, passage)
+      }
+    )
+  }
+
+  expect_origins(old_texts, passages)
 }
 
 // Each row has two to four cells, and is the same as no cell. Some cells are like just one row.
