@@ -99,6 +99,9 @@ A **landmark** is either end of the document, or a passage with words that has a
 **section** is what lies between the same two landmarks in both versions. Passages with no words are
 listed, but play no part in how the others are matched.
 
+Where the landmarks leave a choice of copy, each passage of the section is paired with the one in its
+place, if that gives pairs that are just as alike.
+
 ## Split and merged passages
 A **run** is one or more consecutive passages of a version. It steps over passages with no words,
 which are never part of it. A **group** matches an old run with a new one. It is `split` (one passage

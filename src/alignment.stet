@@ -9,6 +9,7 @@ import ./exact_groups
 import ./groups { Group }
 import ./matching { Matching, pairs_keep_it_sound }
 import ./runs { Runs, all_words }
+import ./sections
 import ./similar { Threshold }
 import ./words { Word, spells_each }
 
@@ -191,7 +192,10 @@ fn match_worded(
   // edited passage never takes the partner of an identical one.
   unique = copies.pair_unique(old_texts, new_texts)
   clear_edits = similar.find_clear_pairs(old_texts, new_texts, unique, threshold)
-  copied = copies.pair_around(unique, clear_edits, old_texts, new_texts)
+  var draft = copy unique
+  draft.pair_all(clear_edits)
+  draft.pair_all(sections.pairs_in_place(draft, old_texts, new_texts, threshold))
+  copied = copies.pair_around(unique, draft, old_texts, new_texts)
 
   // The groups that the texts alone decide are landmarks too, but it takes a trial to find them.
   // There's no need to go again if there are none, or if the trial had no tie to settle.

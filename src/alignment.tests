@@ -59,6 +59,11 @@ test "the most similar passage wins, and then the nearest" {
   expect origins("h|a b 1|a b 2", "n|n|h|a b 3|a b 4") == "new new 0 1~66 2~66"
 }
 
+test "a section is only paired in place if that is just as alike" {
+  expect origins("a b|a d|a b|a d", "a d|a b|a d|a b") == "1 2 3 0*"
+  expect origins("a b|c d|a b|c d|z", "a x|c x|a b|c x|z|a b") == "new 1~50 2 3~50 4 0*"
+}
+
 test "the same words in the same order are matched where they stand" {
   expect origins("a b c d e", "a b c|d e") == "0 0"
   expect origins("a b|c|d|e|f", "a|b c|d|e f") == "0+1 0+1 2 3+4"

@@ -28,38 +28,29 @@ fn positions_by_text(texts: [List<Word>]) -> Map<List<Word>, List<Size>> {
   positions
 }
 
-// Adds the other copies to the unique ones. The edits serve as landmarks, but are left unpaired,
-// since a group may have a better claim to their passages.
+// Adds the other copies to the unique ones, starting with those that the draft pairs. Its other
+// matches serve as landmarks, but are left unpaired, since a group may have a better claim to their
+// passages. A copy only takes one of those passages if no other is left for it.
 pub fn pair_around(
   unique: Matching,
-  clear_edits: [(Size, Size)],
+  take draft: Matching,
   old_texts: [List<Word>],
   new_texts: [List<Word>],
 ) -> Matching {
+  require draft.new_of.size == old_texts.size, draft.old_of.size == new_texts.size
   proved require has_only_copies(unique, old_texts, new_texts)
-  proved require every pair in clear_edits {
-    pair.0 < old_texts.size
-      and pair.1 < new_texts.size
-      and not new_texts.has(old_texts[pair.0])
-      and not old_texts.has(new_texts[pair.1])
-  }
-
   claim has_only_copies(result, old_texts, new_texts)
     and leaves_no_copies(result, old_texts, new_texts)
 
-  var landmarks = copy unique, matching = copy unique
-  landmarks.pair_all(clear_edits)
-  pair_repeated(edit landmarks, old_texts, new_texts)
-  for j, partner in landmarks.old_of {
+  pair_repeated(edit draft, old_texts, new_texts)
+  var matching = copy unique
+  for j, partner in draft.old_of {
     invariant adds_only_copies(matching, unique, old_texts, new_texts)
-    invariant landmarks.adds_only_pairs(matching)
-    invariant every k in 0..j {
-      if landmarks.old_of[k] is some(i) and old_texts[i] == new_texts[k] { matching.old_of[k] == i }
-    }
 
     if partner is some(i) { pair_if_same(edit matching, old_texts, new_texts, i, j) }
   }
 
+  pair_repeated(edit matching, old_texts, new_texts)
   matching
 }
 
@@ -151,9 +142,12 @@ fn pair_strays(edit matching: Matching, old_texts: [List<Word>], new_texts: [Lis
     if matching.old_of[j] is none { has_no_free_copy(matching, old_texts, text) }
   }
 
+  in_old = Set.of(old_texts)
   var start: Size = 0
   for j, text in new_texts {
-    if matching.old_of[j] is none and find_free_copy(matching, old_texts, text, start) is some(i) {
+    if matching.old_of[j] is none
+        and in_old.has(text)
+        and find_free_copy(matching, old_texts, text, start) is some(i) {
       matching.pair(i, j)
     }
 
