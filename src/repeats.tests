@@ -55,3 +55,20 @@ test "repeated clauses that are edited where they stand keep their places" {
   expect origins(job) == "1 2 3 4 5 6"
   expect terms(job) == "48.40 to {amended}, due 2027-01-18"
 }
+
+test "swapped clauses keep their own section's copies" {
+  (new_version, expected, amended) = each(
+    ("H2|B|A|Z2", "5 7* 6 8", "48.80, due 2027-01-15"),
+    ("H1|B|A|Z1", "1 3* 2 4", "24.40, due 2027-01-15"),
+    ("H1|A'|B|Z1|H2|B|A|Z2", "1 2 3 4 5 7* 6 8", "51.20, due 2027-01-18"),
+  )
+  job = revision("H1|A|B|Z1|H2|A|B|Z2", new_version, numbers(1, 4))
+  expect origins(job) == expected
+  expect terms(job) == "48.80 to {amended}"
+}
+
+test "a clause that is edited and swapped with a landmark keeps its own section's copy" {
+  job = revision("H1|A|Z1|H2|B|A|Z2", "H2|A'|B|Z2", numbers(1, 3))
+  expect origins(job) == "4 6* 5 7"
+  expect terms(job) == "36.80 to 36.80, due 2027-01-15"
+}
