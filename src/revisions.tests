@@ -90,6 +90,42 @@ test "if passages are only edited or replaced, each keeps its place" (seed: u64)
   expect_origins(old_texts, passages)
 }
 
+// Makes a report whose sections each have some of the same four clauses, and deletes or moves some
+// of the sections. `rearrange` is given the others' clauses, of which `own` are found nowhere else.
+fn expect_sections_traced(seed: u64, own: Size, rearrange: fn(edit Rng, edit List<Tracked>)) {
+  var rng = random.new(seed), old_texts = List<Text>(), revised = List<List<Tracked>>()
+  for n in 0..rng.between(2, 6) {
+    var names: List<Int> = [0, 1, 2, 3]
+    rng.shuffle(edit names)
+    names.truncate(rng.between(2, 4))
+    for k in 0..own { names.insert(rng.below(names.size + 1), 4 + n * own + k) }
+
+    heading = add(edit old_texts, "heading{n} ".repeat(3) + "draft")
+    var clauses = names.map(name => maybe_reword(edit rng, add(edit old_texts, clause(name))))
+    closing = add(edit old_texts, "closing{n} ".repeat(3) + "draft")
+    if n != 1 and rng.below(3) == 0 { continue }
+
+    rearrange(edit rng, edit clauses)
+    clauses.insert(0, maybe_edit(edit rng, heading))
+    clauses.push(maybe_edit(edit rng, closing))
+    at = if rng.below(4) == 0 { rng.below(revised.size + 1) } else { revised.size }
+    revised.insert(at, clauses)
+  }
+
+  expect_origins(old_texts, revised.flat_map(section => section))
+}
+
+test "clauses that are shuffled within their section keep its copies" (seed: u64) {
+  expect_sections_traced(seed, 0, (edit rng, edit clauses) => rng.shuffle(edit clauses))
+}
+
+test "a clause that is swapped with a landmark keeps its section's copy" (seed: u64) {
+  expect_sections_traced(seed, each(1, 3), (edit rng, edit clauses) => {
+    at = rng.below(clauses.size - 1)
+    clauses.swap(at, at + 1)
+  })
+}
+
 // Each row has two to four cells, and is the same as no cell. Some cells are like just one row.
 fn random_table(edit rng: Rng, name: Int) -> List<List<Text>> {
   List.filled_by(rng.between(1, 8), row => List.filled_by(rng.between(2, 4), column => {
