@@ -41,6 +41,9 @@ All of these hold for passages that were split, merged or regrouped too.
 - Where a text is repeated, or edits or groups tie, the nearest passages above and below that have a
   clear partner decide, whether those are unchanged, edited or moved. Except in pairing identical
   passages, a clear group counts as one of them. If they don't settle it, order does.
+- Matches that share neither of those landmarks trade partners that are just as alike, for as long as
+  they come to share more landmarks, or else cross fewer. A copy between two deleted passages, or two
+  new ones, counts as farther away. With one on just one side, it loses a tie.
 - Of two groups that tie, the earlier is the one with fewer passages above it in both versions
   together, and then in the old one.
 - A run steps over a passage with no words even if that has a partner. Such a passage is listed by

@@ -99,8 +99,10 @@ A **landmark** is either end of the document, or a passage with words that has a
 **section** is what lies between the same two landmarks in both versions. Passages with no words are
 listed, but play no part in how the others are matched.
 
-Where the landmarks leave a choice of copy, each passage of the section is paired with the one in its
-place, if that gives pairs that are just as alike.
+A clause that stays within its section keeps that section's copy, even if it was swapped with another
+or edited too. But a partner that is more alike comes first, wherever it stands. Where the landmarks
+leave a choice of copy, each passage of the section is paired with the one in its place, if that gives
+pairs that are just as alike.
 
 ## Split and merged passages
 A **run** is one or more consecutive passages of a version. It steps over passages with no words,
@@ -154,6 +156,11 @@ That is the whole list. A change of guillemets, low quotation marks, dashes or c
   an edited passage with more than ten parts. They are priced as the pairs and smaller groups in them.
 - **A break beside punctuation that stands alone** can change the words, since each passage is read
   by itself. Cutting "yes — no" before the dash moves it from one word to the other, which is an edit.
+- **Where two copies fit equally well,** as identical neighbors do, the choice is a guess, which goes
+  by their order. If [H] [A] [A] [Z] loses an A, the first is kept, whichever was finished.
+- **A heading is a landmark like any other.** So a clause that crossed a landmark is given the copy
+  that has fewest to cross. If it crossed several, or its neighbors were deleted, that can be a copy
+  under another heading.
 - **Groups don't help to tell identical passages apart,** since those are paired before any group is
   found. If only a group beside it shows which copy is which, the wrong one can be paired. That can
   change a fee, or keep a group from forming.

@@ -11,6 +11,7 @@ import ./matching { Matching, pairs_keep_it_sound }
 import ./runs { Runs, all_words }
 import ./sections
 import ./similar { Threshold }
+import ./trades
 import ./words { Word, spells_each }
 
 // Ties a passage to its partner, which is a position in the other version.
@@ -183,19 +184,24 @@ fn match_worded(
   }
 
   if exact_groups.is_redivided(old_texts, new_texts) {
-    in_place = exact_groups.match_in_place(old_texts, new_texts)
-    proof exact_matches_are_kept(in_place, in_place, old_texts, new_texts)
-    return in_place
+    redivided = exact_groups.match_in_place(old_texts, new_texts)
+    proof exact_matches_are_kept(redivided, redivided, old_texts, new_texts)
+    return redivided
   }
 
   // The pairs that the texts alone decide go first, and then serve as landmarks for the others. An
   // edited passage never takes the partner of an identical one.
   unique = copies.pair_unique(old_texts, new_texts)
   clear_edits = similar.find_clear_pairs(old_texts, new_texts, unique, threshold)
-  var draft = copy unique
-  draft.pair_all(clear_edits)
-  draft.pair_all(sections.pairs_in_place(draft, old_texts, new_texts, threshold))
-  copied = copies.pair_around(unique, draft, old_texts, new_texts)
+  var clear = copy unique
+  clear.pair_all(clear_edits)
+  in_place = sections.pairs_in_place(clear, old_texts, new_texts, threshold)
+  var copied = copies.pair_around(
+    unique,
+    draft_copies(clear, in_place, old_texts, new_texts),
+    old_texts,
+    new_texts,
+  )
 
   // The groups that the texts alone decide are landmarks too, but it takes a trial to find them.
   // There's no need to go again if there are none, or if the trial had no tie to settle.
@@ -210,9 +216,35 @@ fn match_worded(
     if guided.has_groups() { matching = guided }
   }
 
+  // Only now is it known which copies the edits need. A trade can free passages that form a group,
+  // so the steps are taken again, with the traded matches to settle their ties.
+  if trades.improve(matching, clear, clear_groups, old_texts, new_texts) is some(traded) {
+    hints = in_place + traded
+    draft = landmarks(unique, hints, [], old_texts, new_texts)
+    copied = copies.pair_around(unique, draft, old_texts, new_texts)
+    matching = copy copied
+    _ = match_rest(edit matching, hints, clear_edits, old_texts, new_texts, threshold)
+  }
+
   proof exact_matches_are_kept(matching, copied, old_texts, new_texts)
   proof same_passages_are_paired(copied, old_texts, new_texts)
   matching
+}
+
+// Adds the repeated passages to the clear pairs. They trade before any group is looked for, since
+// the wrong copy could keep one from forming.
+fn draft_copies(
+  clear: Matching,
+  in_place: [Group],
+  old_texts: [List<Word>],
+  new_texts: [List<Word>],
+) -> Matching {
+  proved require copies.fits(clear, old_texts, new_texts)
+
+  var draft = landmarks(clear, in_place, [], old_texts, new_texts)
+  copies.pair_repeated(edit draft, old_texts, new_texts)
+  traded = trades.improve(draft, clear, [], old_texts, new_texts) else return draft
+  landmarks(clear, traded, [], old_texts, new_texts)
 }
 
 // Adds the exact groups, and then the edits. Returns the groups that needed no tie broken.

@@ -64,6 +64,25 @@ test "a section is only paired in place if that is just as alike" {
   expect origins("a b|c d|a b|c d|z", "a x|c x|a b|c x|z|a b") == "new 1~50 2 3~50 4 0*"
 }
 
+test "a clause that crossed a landmark keeps its section, though its rival is only as alike" {
+  expect origins("h|a b c 1|z|i|u|a b c 2|y", "i|a b c 3|u|y") == "3 5~75* 4 6"
+}
+
+test "a clause that crossed a landmark keeps its section, if it was split or merged" {
+  expect origins("h|a b|z|i|u|a b|y", "i|a|b|u|y") == "3 5* 5* 4 6"
+  expect origins("h|a|b|z|i|u|a|b|y", "i|a b|u|y") == "4 6+7* 5 8"
+  expect origins("h|a|b|z|i|u|a|b|y", "h|a b|z|i|a|b|u|y") == "0 1+2 3 4 6 7 5* 8"
+}
+
+test "a copy that was deleted with its neighbors counts as farther away" {
+  expect origins("h|a|z|i|u|v|w|a|y", "i|a|u|v|w|y") == "3 7* 4 5 6 8"
+  expect origins("h|a|i|u|a", "i|a|u") == "2 4* 3"
+}
+
+test "a moved block of repeated passages stays together, though a copy is nearer" {
+  expect origins("h|x|a|i|j|a|k|l|x|m", "h|i|j|k|l|x|m|x|a") == "0 3 4 6 7 8 9 1* 2*"
+}
+
 test "the same words in the same order are matched where they stand" {
   expect origins("a b c d e", "a b c|d e") == "0 0"
   expect origins("a b|c|d|e|f", "a|b c|d|e f") == "0+1 0+1 2 3+4"

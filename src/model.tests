@@ -12,6 +12,17 @@ fn random_text(edit rng: Rng) -> Text {
   List.filled_by(rng.below(9), _ => "w{rng.below(5)}").join(" ")
 }
 
+// These are alike, and can be joined into one another, so a version that repeats them has many
+// ties.
+const cells: List<Text> = ["a", "b", "a b", "b a", "a b c", "a b d", "c d e", "c", "f", "g", "h"]
+
+// The same few labels stand among the cells, in any order.
+fn random_cells(edit rng: Rng) -> List<Text> {
+  var texts = List.filled_by(rng.below(12), _ => cells[rng.below(cells.size)])
+  for n in 0..rng.below(6) { texts.insert(rng.below(texts.size + 1), "label{n}") }
+  texts
+}
+
 fn revise(edit rng: Rng, old_texts: [Text]) -> List<Text> {
   var texts = List<Text>()
   for text in old_texts {
@@ -85,8 +96,9 @@ pub fn random_job(seed: u64) -> Job {
   old_texts = List.filled_by(rng.below(12), _ => random_text(edit rng))
   var new_texts = revise(edit rng, old_texts)
   if rng.below(2) == 0 { new_texts = redivide_some(edit rng, new_texts) }
-  old_version = version_of(old_texts)
-  new_version = version_of(new_texts)
+  is_table = rng.below(3) == 0
+  old_version = version_of(if is_table { random_cells(edit rng) } else { old_texts })
+  new_version = version_of(if is_table { random_cells(edit rng) } else { new_texts })
   var assignments = List.filled_by(4, at => random_assignment(edit rng, at, old_version))
   rng.shuffle(edit assignments)
 
@@ -398,18 +410,10 @@ fn worded_matches(order: Order) -> List<(List<Text>, List<Text>)> {
   worded.map(change => (change.old_numbers(), change.new_numbers()))
 }
 
-// These are alike, and can be joined into one another, so a version that repeats them has many
-// ties.
-const cells: List<Text> = ["a", "b", "a b", "b a", "a b c", "a b d", "c d e", "c", "f", "g", "h"]
-
-fn random_cells(edit rng: Rng) -> List<Passage> {
-  version_of(List.filled_by(rng.below(12), _ => cells[rng.below(cells.size)]))
-}
-
 test "passages with no words change no match, fee or deadline, wherever they stand" (seed: u64) {
   var job = random_job(seed), rng = random.new(seed)
-  job.old_version = random_cells(edit rng)
-  job.new_version = random_cells(edit rng)
+  job.old_version = version_of(random_cells(edit rng))
+  job.new_version = version_of(random_cells(edit rng))
   job.assignments = List.filled_by(4, at => random_assignment(edit rng, at, job.old_version))
   without = amendment.amend(job).orders
 

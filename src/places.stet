@@ -9,8 +9,9 @@ import ./runs { Runs, Span }
 pub data Bearing { landmark: Size? = none, steps: Size = 0 }
 
 // `region` counts the landmarks above that didn't move, so it still places a passage whose
-// neighbors have both come from elsewhere.
-pub data Place { above: Bearing, below: Bearing, region: Size }
+// neighbors have both come from elsewhere. `itself` is the landmark that the passage is part of, if
+// any.
+pub data Place { above: Bearing, below: Bearing, region: Size, itself: Size? = none }
 
 pub fn of_old(matching: Matching) -> List<Place> {
   among(matching.new_of, matching.old_runs, matching.moves())
@@ -24,7 +25,12 @@ pub fn of_new(matching: Matching) -> List<Place> {
 
 // A run has the surroundings that it would have as one passage.
 pub fn of_span(all_places: [Place], span: Span) -> Place {
-  Place { ..all_places[span.start], below: all_places[span.end - 1].below }
+  (first, last) = (all_places[span.start], all_places[span.end - 1])
+  Place {
+    ..first,
+    below: last.below,
+    itself: if first.itself == last.itself { first.itself } else { none },
+  }
 }
 
 fn among(landmarks: [Size?], own_runs: Runs, moves: [Bool]) -> List<Place> {
@@ -32,7 +38,7 @@ fn among(landmarks: [Size?], own_runs: Runs, moves: [Bool]) -> List<Place> {
   below = bearings(landmarks.reversed()).reversed()
   var places = List<Place>(), region: Size = 0
   for at, landmark in landmarks {
-    places.push(Place { above: above[at], below: below[at], region })
+    places.push(Place { above: above[at], below: below[at], region, itself: landmark })
     if landmark is some(j) and own_runs.is_head(at) and not moves[j] { region += 1 }
   }
 
@@ -56,6 +62,11 @@ pub data Drift { unshared_landmarks: Int, offset: Int }
 pub Drift is Ordered
 
 pub fn drift(a: Place, b: Place) -> Drift {
+  // Nothing is nearer than the two sides of one landmark.
+  if a.itself is not none and a.itself == b.itself {
+    return Drift { unshared_landmarks: 0, offset: -1 }
+  }
+
   from_above = (a.above.steps - b.above.steps).abs()
   from_below = (a.below.steps - b.below.steps).abs()
   match (a.above.landmark == b.above.landmark, a.below.landmark == b.below.landmark) {

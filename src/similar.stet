@@ -155,6 +155,7 @@ pub type Side {
 data Use { passage: Size, count: Int }
 
 pub fn Side.new(texts: [List<Word>], partners: [Size?], take places: List<Place>) -> Side {
+  from texts
   require partners.size == texts.size
   claim result.is_indexed() and result.texts == texts
   claim result.is_free == partners.map(partner => partner is none)

@@ -6,6 +6,7 @@ import os
 import random
 import re
 import subprocess
+from collections import Counter
 
 rng = random.Random(1)
 vocabulary = [f"w{n}" for n in range(20_000)]
@@ -112,3 +113,20 @@ new = [words[:35]] + [words[at:at + 70] for at in range(35, len(words), 70)] + [
 printed = run(job_of(old, new))
 assert printed.count("0 unchanged, 0 moved, 0 edited, 1 new, 0 deleted, 1 regrouped\n") == 23
 assert re.findall(r"^Top-up to the minimum charge +(.*)$", printed, re.MULTILINE) == ["14.80"] * 23
+
+
+# A table of 6,000 rows has all its cells drawn again, so thousands of copies are out of their places.
+def table():
+    cells = [["Yes"], ["No"], ["Not", "applicable"]]
+    return [text for row in range(6_000) for text in [[f"row{row}"]] + rng.choices(cells, k=4)]
+
+
+old, new = table(), table()
+job = json.loads(job_of(old, new))
+del job["assignments"][1:]
+passages = json.loads(run(json.dumps(job), "--json"))["orders"][0]["passages"]
+for start in range(0, len(old), 5):
+    row = range(start, start + 5)
+    common = Counter(tuple(old[at]) for at in row) & Counter(tuple(new[at]) for at in row)
+    kept = [at for at in row if "was" in passages[at] and numbers(passages[at]["was"])[0] in row]
+    assert len(kept) == sum(common.values()), row

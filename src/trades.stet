@@ -1,0 +1,257 @@
+// Brings each repeated clause back to its own section.
+//
+// A stray is a pair or a group whose sides don't share the nearest landmark above or below. The
+// searches take the most similar match first, so one of those can have the copy that a later match
+// needs. Here they trade partners that are just as alike, for as long as that brings them nearer.
+import ./distance { Percent, similarity }
+import ./groups { Group }
+import ./matching { Matching }
+import ./runs { Span }
+import ./sections { Gap }
+import ./similar { Side }
+import ./words { Word }
+
+// Returns all the matches after trading, or none if there was no trade to make. `clear` has the
+// pairs that the texts alone decide.
+pub fn improve(
+  matching: Matching,
+  clear: Matching,
+  clear_groups: [Group],
+  old_texts: [List<Word>],
+  new_texts: [List<Word>],
+) -> List<Group>? {
+  matches = groups.of(matching)
+  var strays = strays_among(matches, clear)
+  if strays.is_empty() { return none }
+
+  // These show where their neighbors came from too.
+  var landmarks = copy clear
+  for group in clear_groups + without_choice(strays, matching, old_texts, new_texts) {
+    _ = groups.add_if_free(edit landmarks, old_texts, new_texts, group)
+  }
+
+  strays = strays_among(strays, landmarks)
+  (old_gaps, new_gaps) = sections.gaps(landmarks)
+  var olds = Version.new(old_texts, old_gaps, matching.new_of, strays.map(stray => stray.old_span))
+  var news = Version.new(new_texts, new_gaps, matching.old_of, strays.map(stray => stray.new_span))
+  var has_traded = false
+  while olds.trade(news) or news.trade(olds) { has_traded = true }
+  if not has_traded { return none }
+
+  before = Set.of(strays)
+  matches.filter(group => not before.has(group))
+    + List.filled_by(strays.size, k => Group { old_span: olds.spans[k], new_span: news.spans[k] })
+}
+
+fn strays_among(matches: [Group], landmarks: Matching) -> List<Group> {
+  (old_gaps, new_gaps) = sections.gaps(landmarks)
+  matches.filter(group => {
+    Group { old_span, new_span } = group
+    old_gaps[old_span.start].unshared_landmarks(new_gaps[new_span.start]) == 2
+      and landmarks.new_of[old_span.start..old_span.end].all(partner => partner is none)
+      and landmarks.old_of[new_span.start..new_span.end].all(partner => partner is none)
+  })
+}
+
+// Returns the identical pairs that have no other copy to trade for, in either version.
+fn without_choice(
+  strays: [Group],
+  matching: Matching,
+  old_texts: [List<Word>],
+  new_texts: [List<Word>],
+) -> List<Group> {
+  olds = open_copies(old_texts, holders(matching.new_of, strays.map(stray => stray.old_span)))
+  news = open_copies(new_texts, holders(matching.old_of, strays.map(stray => stray.new_span)))
+  strays.filter(stray => {
+    text = old_texts[stray.old_span.start]
+    olds.get(text) is some([_]) and news.get(text) is some([_])
+  })
+}
+
+// Who has a passage. A stray is named by its position among the others.
+type Holder = settled | nobody | stray(Size)
+
+fn holders(partners: [Size?], spans: [Span]) -> List<Holder> {
+  var found = partners.map(partner => if partner is none { Holder.nobody } else { Holder.settled })
+  for k, span in spans { found[span.start..span.end].fill(:stray(k)) }
+  found
+}
+
+fn open_copies(texts: [List<Word>], all_holders: [Holder]) -> Map<List<Word>, List<Size>> {
+  var copies = Map<List<Word>, List<Size>>()
+  for at, text in texts {
+    if all_holders[at] is not :settled { copies.get_or_insert(text, []).push(at) }
+  }
+
+  copies
+}
+
+// `spans` has this version's side of each stray. `copies` and `index` find the passages that aren't
+// settled, by their text and by their words. The index only counts words, so it has no places.
+type Version {
+  texts: [List<Word>],
+  gaps: List<Gap>,
+  handicaps: List<Int>,
+  spans: List<Span>,
+  holders: List<Holder>,
+  copies: Map<List<Word>, List<Size>>,
+  index: Side,
+}
+
+fn Version.new(
+  texts: [List<Word>],
+  take gaps: List<Gap>,
+  partners: [Size?],
+  take spans: List<Span>,
+) -> Version {
+  all_holders = holders(partners, spans)
+
+  // A passage is lone if it has no partner, and no stray is a copy of it.
+  wanted = Set.of(spans.flat_map(span => texts[span.start..span.end]))
+  is_lone = List.filled_by(texts.size, at => partners[at] is none and not wanted.has(texts[at]))
+  settled =
+    List.filled_by(texts.size, at => if all_holders[at] is :settled { partners[at] } else { none })
+  Version {
+    texts,
+    handicaps: handicaps(gaps, is_lone),
+    gaps,
+    spans,
+    copies: open_copies(texts, all_holders),
+    holders: all_holders,
+    index: Side.new(texts, settled, []),
+  }
+}
+
+// Text tends to be deleted or added in blocks. So a passage between two lone ones probably went
+// with them, and counts as one landmark farther away for each passage in its gap. With a lone one
+// on just one side, it only loses a tie. The handicaps are in halves of a landmark.
+fn handicaps(gaps: [Gap], is_lone: [Bool]) -> List<Int> {
+  var found = List<Int>()
+  for gap in gaps.chunks_by(each => each.number) {
+    flags = is_lone[found.size..found.size + gap.size]
+    var above = 0, below = flags.count(flag => flag)
+    for flag in flags {
+      below -= Int(flag)
+      found.push(if above > 0 and below > 0 { 2 * gap.size } else { Int(above + below > 0) })
+      above += Int(flag)
+    }
+  }
+
+  found
+}
+
+// How far apart a stray's sides are. Sharing a landmark counts for more than any number crossed.
+data Distance { unshared_landmarks: Int = 0, half_landmarks: Int = 0 }
+
+Distance is Ordered
+
+fn Distance.minus(self, other: Distance) -> Distance {
+  Distance {
+    unshared_landmarks: @unshared_landmarks - other.unshared_landmarks,
+    half_landmarks: @half_landmarks - other.half_landmarks,
+  }
+}
+
+// Gives each stray in turn the best trade for its side in this version. Returns true if there was
+// one. Each lowers the total of the strays' distances, so they come to an end.
+fn Version.trade(edit self, other: Version) -> Bool {
+  var has_traded = false
+  for k in 0..@spans.size {
+    offer = @best_offer(other, k) else continue
+    (own, holder) = (@spans[k], @holders[offer.start])
+    @give(own, holder)
+    @give(offer, :stray(k))
+    has_traded = true
+  }
+
+  has_traded
+}
+
+fn Version.give(edit self, span: Span, holder: Holder) {
+  @holders[span.start..span.end].fill(holder)
+  if holder is :stray(k) { @spans[k] = span }
+}
+
+fn Version.best_offer(self, other: Version, k: Size) -> Span? {
+  own = @spans[k]
+  var best: Span? = none, most = Distance {}
+  for start in @lookalikes(other, k) {
+    offer = Span { start, end: start + own.end - own.start }
+    if not @is_on_offer(offer) { continue }
+    rival: Size? = if @holders[start] is :stray(r) { r } else { none }
+    var gain = @gain(own, offer, other, k)
+    if rival is some(r) { gain = gain.minus(@gain(own, offer, other, r)) }
+    if gain <= most or not @are_as_alike(own, offer, other, k) { continue }
+    if rival is some(r) and not @are_as_alike(own, offer, other, r) { continue }
+    best = offer
+    most = gain
+  }
+
+  best
+}
+
+// Where a run may begin that is near the stray's other side, and as like it as its own is.
+fn Version.lookalikes(self, other: Version, k: Size) -> List<Size> {
+  (own, partner) = (@spans[k], other.words_in(other.spans[k]))
+  home = other.gaps[other.spans[k].start]
+  text = @texts[own.start]
+  if text == partner or own != Span.of(own.start) {
+    return @nearest(@copies.get(text) else panic("a stray's passages aren't settled"), home)
+  }
+
+  score = similarity(text, partner)
+  var found = List<Size>()
+  for at, common in @index.count_common_words(partner) {
+    if common * 100 >= score * max(partner.size, @texts[at].size) { found.push(at) }
+  }
+
+  @nearest(found, home)
+}
+
+// Trying every copy would take minutes for a table that has thousands of the same cell.
+const neighbors_tried = 8
+
+// Of these positions, which are in order, returns those that share a landmark with a gap of the
+// other version, and their neighbors on each side.
+fn Version.nearest(self, positions: [Size], home: Gap) -> List<Size> {
+  var found = List<Size>()
+  for number in [home.from_above, home.from_below] {
+    start = positions.partition_point(at => @gaps[at].number < number)
+    end = positions.partition_point(at => @gaps[at].number <= number)
+    found.extend(positions[..start].last_items(neighbors_tried))
+    found.extend(positions[start..].first_items(end - start + neighbors_tried))
+  }
+
+  found
+}
+
+// Returns true if nobody has any of these passages, or they are the whole side of a stray.
+fn Version.is_on_offer(self, span: Span) -> Bool {
+  if @holders[span.start] is :stray(k) { return @spans[k] == span }
+  span.end <= @holders.size and @holders[span.start..span.end].all(holder => holder is :nobody)
+}
+
+// How much nearer to the stray's other side the offer is than `own`.
+fn Version.gain(self, own: Span, offer: Span, other: Version, k: Size) -> Distance {
+  partner = other.spans[k].start
+  @distance(own.start, other, partner).minus(@distance(offer.start, other, partner))
+}
+
+// This has to be the same from either version, or the trades could go on forever.
+fn Version.distance(self, at: Size, other: Version, partner: Size) -> Distance {
+  (gap, other_gap) = (@gaps[at], other.gaps[partner])
+  Distance {
+    unshared_landmarks: gap.unshared_landmarks(other_gap),
+    half_landmarks: 2 * gap.landmarks_crossed(other_gap)
+      + @handicaps[at]
+      + other.handicaps[partner],
+  }
+}
+
+fn Version.are_as_alike(self, a: Span, b: Span, other: Version, k: Size) -> Bool {
+  if @texts[a.start..a.end] == @texts[b.start..b.end] { return true }
+  partner = other.words_in(other.spans[k])
+  similarity(@words_in(a), partner) == similarity(@words_in(b), partner)
+}
+
+fn Version.words_in(self, span: Span) -> List<Word> { runs.join(span.run(@texts), @texts) }
