@@ -6,7 +6,7 @@ import ./report
 import ./samples { full_timer, job_of }
 
 // As in "a0 a1 a2".
-fn series(stem: Str, count: Size) -> Text { List.filled_by(count, n => "{stem}{n}").join(" ") }
+pub fn series(stem: Str, count: Size) -> Text { List.filled_by(count, n => "{stem}{n}").join(" ") }
 
 // A, B, C, D and G stand for texts of 60 words each, which have no word in common. A' is A with one
 // word replaced, and so on.
