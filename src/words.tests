@@ -85,6 +85,47 @@ test "spaces between a word and its punctuation don't count" (
   expect split(tight.join(" ")) == tight
 }
 
+const enclosures: List<(Text, Text)> = [("«", "»"), ("‹", "›"), ("(", ")"), ("[", "]")]
+
+// Words, ellipses and quotations within quotations. Each word is "w", and each _ may be a space.
+fn random_phrase(edit rng: random.Rng, depth: Int) -> Text {
+  parts = List.filled_by(rng.between(1, 3), _ => match rng.below(if depth > 0 { 6 } else { 4 }) {
+    0 => "…"
+    1 => "..."
+    2 => "w"
+    3 => "w,"
+    else => {
+      (opening, closing) = enclosures[rng.below(enclosures.size)]
+      inner = random_phrase(edit rng, depth - 1)
+      elision = if inner.contains("w") and rng.below(2) == 0 { "l’" } else { "" }
+      "{elision}{opening}_{inner}_{closing}"
+    }
+  })
+
+  parts.join(" ")
+}
+
+test "spaces inside guillemets or brackets change no word" (seed: u64) {
+  var rng = random.new(seed), spaced = ""
+  phrase = random_phrase(edit rng, 3)
+  for part in phrase.split('_') {
+    spaced.add(part)
+    if rng.below(3) > 0 { spaced.add(spaces[rng.below(spaces.size)]) }
+  }
+
+  expect split(spaced) == split(phrase.replace("_", ""))
+  expect split(spaced).size == max(phrase.count("w"), 1)
+}
+
+test "a mark that closes something doesn't join two words" {
+  expect split("das »Wort« und") == ["das", "»Wort«", "und"]
+  expect split("das Wort« und") == ["das", "Wort«", "und"]
+  expect split("»sag ›nie‹ 'ja'« und") == ["»sag", "›nie‹", "'ja'«", "und"]
+  expect split("das »[…] Hans'« und") == ["das»[…]", "Hans'«", "und"]
+  expect split("das »Wort …«, und") == ["das", "»Wort…«,", "und"]
+  expect split("de [10-20[ ans") == ["de", "[10-20[", "ans"]
+}
+
 test "a numeral is a word, even if it isn't written in digits" {
   numeral = each("½", "Ⅳ", "①")
   expect split("see {numeral} here") == ["see", numeral, "here"]
