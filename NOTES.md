@@ -33,7 +33,11 @@ All of these hold for passages that were split, merged or regrouped too.
   as one word.
 - Text that is written without spaces isn't refused, since a report may quote some.
 - A mark or symbol that stands alone is part of the word before it, so "4 %" is the same as "4%",
-  but "€ 5" differs from "€5". An opening bracket, «, ‹, „, ¿, ¡ or § is part of the word after it.
+  but "€ 5" differs from "€5". An opening bracket, «, ‹, „, ¿, ¡ or § is part of the word after it,
+  unless it is closed first, as in "[…]".
+- An opening mark at the end of a word joins it to the next only after an apostrophe, or if it is a
+  bracket beside an ellipsis. So "l'« acquis »" is one word, but "f( x )" is two and "f(x)" is one. A «
+  that closes a quotation begun with » in the same passage joins nothing.
 - Passages are paired by their text, never by their numbers. An identical partner comes first,
   then an exact group, and then the most similar pair or group.
 - An edit doesn't begin or end a redrawn section if the exact group with most words would take one of

@@ -9,23 +9,97 @@ import unicode
 pub fn split(text: Str) -> List<Text> {
   // Typography goes first, since an invisible character can keep an accent from its letter.
   normal = unicode.nfc(plain_typography(text))
-  var words = List<Text>(), prefix = ""
-  for piece in unicode.words(normal) {
-    if piece.chars.any(c => unicode.is_letter(c) or is_numeral(c)) {
-      words.push(prefix + piece)
-      prefix.clear()
-    } else if words.is_empty() or not prefix.is_empty() or is_opening(piece) {
-      prefix.add(piece)
-    } else {
-      words[words.size - 1].add(piece)
+  chars = "{unicode.words(normal).join(" ")} ".char_list()
+  var words = List<Text>(), pending = Pending {}, quotations = List<Char>()
+  for at, c in chars {
+    if c != ' ' {
+      pending.add(c, pending.role_of(chars, at, edit quotations))
+    } else if not pending.is_open() and (pending.has_word or not words.is_empty()) {
+      replace(edit pending, Pending {}).end(edit words)
     }
   }
 
-  if not prefix.is_empty() {
-    if words.is_empty() { words.push(prefix) } else { words[words.size - 1].add(prefix) }
-  }
-
+  pending.end(edit words)
   words
+}
+
+// A `leading` mark, such as §, belongs to what follows it, but has no closing mark to wait for.
+type Role = word | opening | closing | leading | other
+
+// What has been read since the last word ended. `unclosed` and `is_led` are about the marks after
+// its last letter or numeral.
+type Pending { text: Text = "", has_word: Bool = false, unclosed: Size = 0, is_led: Bool = false }
+
+fn Pending.is_open(self) -> Bool { @unclosed > 0 or @is_led }
+
+fn Pending.add(edit self, c: Char, role: Role) {
+  @text.push_char(c)
+  match role {
+    :word => {
+      @has_word = true
+      @unclosed = 0
+      @is_led = false
+    }
+    :opening => @unclosed += 1
+    :closing => if @unclosed > 0 { @unclosed -= 1 } else { @is_led = false }
+    :leading => if @unclosed == 0 { @is_led = true }
+    :other => {}
+  }
+}
+
+fn Pending.end(take self, edit words: List<Text>) {
+  if @text.is_empty() { return }
+  if @has_word or words.is_empty() { words.push(@text) } else { words[words.size - 1].add(@text) }
+}
+
+// `quotations` has the guillemets that would close the quotations that are open, innermost last.
+fn Pending.role_of(self, chars: [Char], at: Size, edit quotations: List<Char>) -> Role {
+  (before, c, after) = (chars[..at], chars[at], chars[at + 1..])
+  if unicode.is_letter(c) or is_numeral(c) { return :word }
+
+  // Most marks at the end of a word close something, as in "Wort«" and the range "[10-20[".
+  can_open = not @has_word or @is_open() or before.last() == '\''
+  match c {
+    '«' | '‹' => {
+      if quotations.last() == c and before.last() != ' ' { return close(edit quotations) }
+      if not can_open or begins_with_stop(after) { return :closing }
+      quotations.push(if c == '«' { '»' } else { '›' })
+      :opening
+    }
+    '»' | '›' => {
+      if quotations.last() == c { return close(edit quotations) }
+      if @has_word or after.first() == ' ' or begins_with_stop(after) { return :closing }
+
+      // German and Danish open a quotation with this mark, and put no space after it.
+      quotations.push(if c == '»' { '«' } else { '‹' })
+      :other
+    }
+    '„' | '‚' | '¿' | '¡' | '§' => if can_open { :leading } else { :other }
+    else => match unicode.category(c) {
+      :open_punctuation if can_open or ends_with_ellipsis(before) or begins_with_ellipsis(after) =>
+        :opening
+      :close_punctuation => :closing
+      else => :other
+    }
+  }
+}
+
+fn close(edit quotations: List<Char>) -> Role {
+  _ = quotations.pop()
+  :closing
+}
+
+// No quoted text begins with one of these, so a guillemet just before one closes a quotation.
+fn begins_with_stop(chars: [Char]) -> Bool {
+  chars is [',' | '.' | ';' | ':' | '!' | '?' | ')' | ']', ..] and not begins_with_ellipsis(chars)
+}
+
+fn begins_with_ellipsis(chars: [Char]) -> Bool {
+  chars.first_items(4).filter(c => c != ' ') is ['…', ..] | ['.', '.', ..]
+}
+
+fn ends_with_ellipsis(chars: [Char]) -> Bool {
+  chars.last() == '…' or chars.last_items(2) is ['.', '.']
 }
 
 // Undoes what differs between one tool's export of a text and another's.
@@ -46,11 +120,6 @@ fn plain_typography(text: Str) -> Text {
 
 fn is_numeral(c: Char) -> Bool {
   unicode.category(c) is :decimal_number | :letter_number | :other_number
-}
-
-fn is_opening(marks: Str) -> Bool {
-  last = marks.char_list().last() else return false
-  unicode.category(last) is :open_punctuation or last is '«' | '‹' | '¿' | '¡' | '§'
 }
 
 // The words of a passage, for claims. It covers the calls of `split` that return.

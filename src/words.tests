@@ -91,7 +91,7 @@ const enclosures: List<(Text, Text)> = [("«", "»"), ("‹", "›"), ("(", ")")
 fn random_phrase(edit rng: random.Rng, depth: Int) -> Text {
   parts = List.filled_by(rng.between(1, 3), _ => match rng.below(if depth > 0 { 6 } else { 4 }) {
     0 => "…"
-    1 => "..."
+    1 => if rng.below(2) == 0 { "..." } else { ". . ." }
     2 => "w"
     3 => "w,"
     else => {
@@ -117,12 +117,22 @@ test "spaces inside guillemets or brackets change no word" (seed: u64) {
   expect split(spaced).size == max(phrase.count("w"), 1)
 }
 
+test "a bracket between a word and an ellipsis may have spaces inside too" {
+  expect split("un[ … ]able so...( it )") == ["un[…]able", "so...(it)"]
+}
+
+test "« opens after an apostrophe, unless a quotation that began with » is still open" {
+  earlier = each("»Wort«", "fin »,", "« oui »(1)")
+  expect split("{earlier} l'« acquis »").last() == "l'«acquis»"
+}
+
 test "a mark that closes something doesn't join two words" {
   expect split("das »Wort« und") == ["das", "»Wort«", "und"]
   expect split("das Wort« und") == ["das", "Wort«", "und"]
   expect split("»sag ›nie‹ 'ja'« und") == ["»sag", "›nie‹", "'ja'«", "und"]
   expect split("das »[…] Hans'« und") == ["das»[…]", "Hans'«", "und"]
   expect split("das »Wort …«, und") == ["das", "»Wort…«,", "und"]
+  expect split("» Wort «, und") == ["»Wort«,", "und"]
   expect split("de [10-20[ ans") == ["de", "[10-20[", "ans"]
 }
 
