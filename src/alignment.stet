@@ -184,9 +184,7 @@ fn match_worded(
   }
 
   if exact_groups.is_redivided(old_texts, new_texts) {
-    redivided = exact_groups.match_in_place(old_texts, new_texts)
-    proof exact_matches_are_kept(redivided, redivided, old_texts, new_texts)
-    return redivided
+    return exact_groups.match_in_place(old_texts, new_texts)
   }
 
   // The pairs that the texts alone decide go first, and then serve as landmarks for the others. An

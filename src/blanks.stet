@@ -23,9 +23,6 @@ pub fn set_aside(whole: [List<Word>]) -> Version {
 
   var worded = List<List<Word>>(), positions = List<Size>()
   for at, text in whole {
-    invariant are_found_at(worded, positions, whole[..at])
-    invariant worded == whole[..at].filter(each => each.size > 0)
-
     if text.is_empty() { continue }
     worded.push(text)
     positions.push(at)

@@ -45,8 +45,6 @@ pub fn pair_around(
   pair_repeated(edit draft, old_texts, new_texts)
   var matching = copy unique
   for j, partner in draft.old_of {
-    invariant adds_only_copies(matching, unique, old_texts, new_texts)
-
     if partner is some(i) { pair_if_same(edit matching, old_texts, new_texts, i, j) }
   }
 

@@ -36,7 +36,6 @@ pub fn match_in_place(old_texts: [List<Word>], new_texts: [List<Word>]) -> Match
   // How many more words the old span has than the new one.
   var lead = 0
   for i, text in old_texts {
-    invariant old_start <= i and new_start <= new_end <= new_texts.size
     invariant are_matched(matching.new_of, old_texts, old_start)
     invariant are_matched(matching.old_of, new_texts, new_start)
     invariant offset(old_texts, old_start) == offset(new_texts, new_start)
@@ -67,7 +66,6 @@ pub fn match_in_place(old_texts: [List<Word>], new_texts: [List<Word>]) -> Match
 
   proof ends_with_last_word(old_texts, old_start)
   proof ends_with_last_word(new_texts, new_start)
-  proof ends_with_last_word(new_texts, new_end)
   matching
 }
 

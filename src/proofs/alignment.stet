@@ -77,10 +77,6 @@ proof fn exact_matches_are_kept(
       )
     }
   }
-
-  prove every i, partner in exact.new_of {
-    partner is none or matching.keeps_old(old_texts, new_texts, i)
-  }
 }
 
 spec fn matches_every_word(

@@ -128,6 +128,8 @@ proof fn match_is_restored(
     == text_of(worded.new_runs.members[j], news.worded)
 
   locating_keeps_text(olds, worded.old_runs.members[i], restored.old_runs.members[old_head])
+
+  // The same goes for the new run.
   locating_keeps_text(news, worded.new_runs.members[j], restored.new_runs.members[new_head])
 }
 
