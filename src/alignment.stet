@@ -245,10 +245,11 @@ fn draft_copies(
   landmarks(clear, traded, [], old_texts, new_texts)
 }
 
-// Adds the exact groups, and then the edits. Returns the groups that needed no tie broken.
+// Adds the exact groups, and then the edits. Returns the groups that needed no tie broken. The
+// hints are matches from an earlier trial, which serve as landmarks and win any tie.
 fn match_rest(
   edit matching: Matching,
-  clear_groups: [Group],
+  hints: [Group],
   clear_edits: [(Size, Size)],
   old_texts: [List<Word>],
   new_texts: [List<Word>],
@@ -259,28 +260,29 @@ fn match_rest(
   claim matching.extends(old matching) and matching.is_sound(old_texts, new_texts, threshold)
   claim edited_groups.leaves_no_edits(matching, old_texts, new_texts, threshold)
 
-  var known = landmarks(matching, clear_groups, clear_edits, old_texts, new_texts)
+  var known = landmarks(matching, hints, clear_edits, old_texts, new_texts)
   real_edits = exact_groups.left_alone(clear_edits, matching, old_texts, new_texts, known)
-  known = landmarks(matching, clear_groups, real_edits, old_texts, new_texts)
+  known = landmarks(matching, hints, real_edits, old_texts, new_texts)
   exact_groups.match_sections(edit matching, old_texts, new_texts, known)
-  known = landmarks(matching, clear_groups, clear_edits, old_texts, new_texts)
+
+  known = landmarks(matching, hints, clear_edits, old_texts, new_texts)
   exact = exact_groups.match_free(edit matching, old_texts, new_texts, known)
-  known = landmarks(matching, clear_groups, clear_edits, old_texts, new_texts)
+  known = landmarks(matching, hints, clear_edits, old_texts, new_texts)
   edited =
     edited_groups.match_free(edit matching, old_texts, new_texts, known, clear_edits, threshold)
   exact + edited
 }
 
-// The landmarks for a step are the matches so far, and those clear ones that they leave possible.
+// The landmarks for a step are the matches so far, and the others that they leave possible.
 fn landmarks(
   matching: Matching,
-  clear_groups: [Group],
+  hints: [Group],
   clear_edits: [(Size, Size)],
   old_texts: [List<Word>],
   new_texts: [List<Word>],
 ) -> Matching {
   var known = copy matching
-  for group in clear_groups + clear_edits.map(((i, j)) => Group.pair(i, j)) {
+  for group in hints + clear_edits.map(((i, j)) => Group.pair(i, j)) {
     _ = groups.add_if_free(edit known, old_texts, new_texts, group)
   }
 
