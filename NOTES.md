@@ -1,7 +1,12 @@
 # Notes
 
 ## Open questions
-None.
+- Does a repeated passage have "a clear partner" once it has been paired, as the same header above two
+  tables is? For a redrawn section it is taken to, so a table below such a header is matched where it
+  stands. Read strictly, that table would go to "the group with most words", and could be charged for.
+- Sections overlap when a clause is swapped with a landmark, since nothing marks a passage as a heading.
+  The clause is given the copy that crosses fewest landmarks, as below. Should a job be able to say
+  which passages are headings?
 
 ## Rules that must always hold
 1. I am paid for every word that I have translated, even if its passage is deleted.

@@ -150,12 +150,27 @@ That is the whole list. A change of guillemets, low quotation marks, dashes or c
 - **A second revision** is priced as a job of its own, from the version before it. It knows nothing
   of the first one's discounts, or of the deleted work that it paid for. So its amended fee isn't
   the total owed: add its change in fee to the earlier order. It earns a minimum charge of its own.
+- **Cutting text from a passage is priced as an edit,** though there is nothing new to translate. If a
+  finished passage loses its second half, the first is charged for as 50% alike. Likewise, adding text
+  to a passage is an edit of all of it. Either earns the minimum, even if it wasn't started.
+- **A discount can cover work that is no use.** The job doesn't say which words of a half-done passage
+  are done, so their share is discounted even if the edit removed them.
+- **A move elsewhere can make a redivision cost money,** and so can any other change. Identical
+  passages are then paired first, which can keep a group from forming. [A B] [A] [C] to [A] [B] [A C]
+  is only free by itself.
+- **A redrawn table can be charged for** if a word in its section changes too, or if one of its cells is
+  paired with an identical passage. The group with most words can then straddle two rows, and leave
+  cells out.
 - **Parts that aren't side by side** don't form one group. If a finished passage is cut in half and
   other text is put between the halves, it can be paid for twice, though none of its words changed.
 - **Edited text that is regrouped** from several passages to several doesn't form one group. Nor does
   an edited passage with more than ten parts. They are priced as the pairs and smaller groups in them.
 - **A break beside punctuation that stands alone** can change the words, since each passage is read
   by itself. Cutting "yes — no" before the dash moves it from one word to the other, which is an edit.
+- **Punctuation alone can earn the whole minimum.** Such a break does, and so does deleting a finished
+  passage of `* * *`, which is one word.
+- **Some spaces do count.** `f( x )` isn't the same as `f(x)`, nor `das » Wort « und` as
+  `das »Wort« und`.
 - **Where two copies fit equally well,** as identical neighbors do, the choice is a guess, which goes
   by their order. If [H] [A] [A] [Z] loses an A, the first is kept, whichever was finished.
 - **A heading is a landmark like any other.** So a clause that crossed a landmark is given the copy
@@ -166,6 +181,8 @@ That is the whole list. A change of guillemets, low quotation marks, dashes or c
   change a fee, or keep a group from forming.
 - **An added copy of finished text** is new, at the full rate. A band that starts at 100% is
   accepted, but never used.
+- **One large group widens every row of a printed order,** since its numbers are all listed. Merging
+  60 cells makes lines of over 200 characters.
 
 ## What is proved, and what is tested
 The proofs cover every call that returns orders, from the library or the command. They begin with
@@ -191,9 +208,8 @@ src/amendment.stet, and their terms are in src/rules.stet.
 
 **None of this proves that the right copy of a repeated text is paired.** If the translator has
 finished only one copy, the wrong choice can underpay or overpay, with all of the above still true.
-Among identical neighbors, such as table cells, the choice is a guess. It can also go wrong when
-passages are swapped within a section, or beside a passage with no words. [REVIEWS.md](REVIEWS.md)
-has those cases.
+That a clause keeps its section's copy, or its place, is only tested, on reports of known origin.
+Limits says where the choice is a guess.
 
 **Each order** is also proved to follow exactly from how the passages were matched:
 - Each side of a group is a run, and no passage is in two pairs or groups. A pair or a group is
@@ -222,14 +238,17 @@ language is missing or due later.
 **The proofs stop short of these,** which are only tested, by examples and mostly by plain models too:
 - Splitting a text into words, which `split` in src/words.stet defines. For rule 8, the same words
   are proved to cost nothing, but that the listed typography gives the same words is only tested.
-- Finding groups in a revision that changes words or their order too: that none is missed, which
-  goes first, the limit of ten parts and that each part belongs.
+- Finding groups in a revision that changes words or their order too: that none is missed, that a
+  redrawn section is matched where it stands, which goes first, the limit of ten parts and that each
+  part belongs.
 - That an exact group is as small as it can be.
 - Which partner a passage gets when several would do. A passage that is paired as moved is proved to
   be free, but among other changes a move can alter what is paired, and so the fee.
+- Rule 14, that passages with no words change no fee and no deadline. It is proved that the steps that
+  match the other passages are never given one.
 - Which passages are labeled as moved.
 - The rest of rule 12: that no minimum changes a relay's wait, an amended date or a list of passages.
-- That a good job is accepted, and that the searches for edits and groups end.
+- That a good job is accepted, and that the searches for edits, groups and nearer copies end.
 - That a circle of relays is refused, and the reason that any refusal gives.
 - Reading a job from JSON, the printed and JSON orders, and the exit codes.
 
@@ -245,3 +264,8 @@ Matching is quadratic in the number of changed passages: 30,000 edited ones took
 a tenth of them split. It is slowest when they all share their words: 10,000 table rows, each
 reworded the same way, took 33 s, and 3,000 reorderings of the same 40 words took 37 s. 6,000 cells,
 merged in pairs into the same edited text, took 7 s.
+A table of 24,000 repeated cells, all drawn again, took 3 s.
+
+**Very long passages or a low `min_similarity` are slow.** One word changed in a single passage of
+50,000 words took 16 s, and of 150,000 words 156 s. 3,000 rewritten passages of 70 words took under a
+second, but 29 s with a `min_similarity` of 30, and 167 s with 10.
