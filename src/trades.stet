@@ -3,7 +3,7 @@
 // A stray is a pair or a group whose sides don't share the nearest landmark above or below. The
 // searches take the most similar match first, so one of those can have the copy that a later match
 // needs. Here they trade partners that are just as alike, for as long as that brings them nearer.
-import ./distance { Percent, similarity }
+import ./distance { similarity }
 import ./groups { Group }
 import ./matching { Matching }
 import ./runs { Span }
