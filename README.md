@@ -48,6 +48,14 @@ fn main() {
 | `started` | Optional. The words done of others, by old number |
 | `relay` | Optional. The `language` that this one is translated from, and that text's `length_percent` of the original's (1 to 1000, 100 by default) |
 
+A whole job is refused, with the first reason found, if:
+- a passage number, a language, a finished passage or a band's start is given twice
+- progress names an unknown passage, has more words than the passage, or is both finished and started
+- a band that pays under 100% starts below `min_similarity`, where it could silently be missed
+- a relay language is missing, is due after the one that works from it, or leads round in a circle
+- a `minimum_charge` is negative, or has more than two decimal places
+- an amount or a date is too large to hold
+
 ## How it is priced
 The agreed fee is the old version's words at the rate. Then, for each passage:
 
@@ -55,13 +63,16 @@ The agreed fee is the old version's words at the rate. Then, for each passage:
 |-|-|-|
 | Unchanged or moved | Nothing | Carried over, at no charge |
 | Edited, finished | Nothing | The highest discount band that its similarity reaches, or else the full rate |
-| Edited, partly done | The words not done | That band for the share that was done, and the full rate for the rest |
+| Edited, partly done | The words not done | That band for the share that was done, rounded down to whole words, and the full rate for the rest |
 | Edited, not started | All its words | The full rate |
 | New | | The full rate |
 | Deleted | The words not done | |
 
-Similarity is 100% less the edit distance as a share of the longer passage, rounded down.
+Similarity is 100% less the edit distance as a share of the longer passage, rounded down, so an edit is
+at most 99% alike. A passage that is less alike than `min_similarity` is one deleted passage and one
+new one. A passage that was both moved and edited is priced as edited.
 
+Working days are Monday to Friday, except the job's holidays, and part of a day counts as a whole one.
 A language's own extra working days are the larger of:
 - the days that the charged words take, less the credited words
 - the days that the charged words alone take, less the days left. Those are the working days after
@@ -95,9 +106,11 @@ never raise a fee. Any other revision earns the minimum, even one that only dele
 ## Repeated text
 A translator may have done only one copy of a repeated text, so it matters which copy is which.
 
-A **landmark** is either end of the document, or a passage with words that has a clear partner. A
-**section** is what lies between the same two landmarks in both versions. Passages with no words are
-listed, but play no part in how the others are matched.
+A **landmark** is either end of the document, or a passage or group that has a clear partner, whether
+it is unchanged, edited or moved. For a redrawn section, a repeated passage is a landmark too once it
+is paired, as the same header above two tables is. A **section** is what lies between the same two
+landmarks in both versions. Passages with no words are listed, but play no part in how the others are
+matched.
 
 A clause that stays within its section keeps that section's copy, even if it was swapped with another
 or edited too. But a partner that is more alike comes first, wherever it stands. Where the landmarks
@@ -106,10 +119,11 @@ pairs that are just as alike.
 
 ## Split and merged passages
 A **run** is one or more consecutive passages of a version. It steps over passages with no words,
-which are never part of it. A **group** matches an old run with a new one. It is `split` (one passage
+which are listed by themselves, and may have partners of their own.
+A **group** matches an old run with a new one. It is `split` (one passage
 to several), `merged` (several to one) or `regrouped` (several to several).
 
-Passages are matched in three steps, each among those that are left:
+Passages are matched by their text, never by their numbers, in three steps, each among those left:
 1. Identical passages are paired.
 2. Runs with the same words form an exact group of any size, unless it can be cut into smaller exact
    matches. A section is matched where it stands if none of its passages is paired, and it has the
@@ -200,11 +214,10 @@ src/amendment.stet, and their terms are in src/rules.stet.
 | 5 | A discount is used only if some new passage or run is that similar to one that the translator had begun. The likeness may be to the part that wasn't done |
 | 6 | A deadline never comes forward. A relay language is never due before its source, and still has its own extra days after the source's new deadline |
 | 7 | The working days from the revision to the amended deadline are enough for the words that the order charges for. Unchanged text that is still to do isn't counted |
-| 9 | If the whole new version has the same words in the same order, however it is divided, no fee or deadline changes. But a break beside a lone dash or bullet can change the words, as Limits says |
-| 10 | An order lists each passage of either version exactly once |
-| 11 | A top-up never lowers the fee, and never takes the charges past the minimum |
-| 12 | No minimum changes an agreed fee, a credit, a "New version" line, a language's own extra days or another language's fee |
-| 13 | If an order carries over every word of the new version, and shows no work done on what was deleted, its fee doesn't rise |
+| 8 | If the whole new version has the same words in the same order, however it is divided, no fee or deadline changes. But a break beside a lone dash or bullet can change the words, as Limits says |
+| 9 | An order lists each passage of either version exactly once |
+| 10 | A top-up never lowers the fee, and never takes the charges past the minimum. No minimum changes an agreed fee, a credit, a "New version" line, a language's own extra days or another language's fee |
+| 11 | If an order carries over every word of the new version, and shows no work done on what was deleted, its fee doesn't rise |
 
 **None of this proves that the right copy of a repeated text is paired.** If the translator has
 finished only one copy, the wrong choice can underpay or overpay, with all of the above still true.
@@ -244,10 +257,10 @@ language is missing or due later.
 - That an exact group is as small as it can be.
 - Which partner a passage gets when several would do. A passage that is paired as moved is proved to
   be free, but among other changes a move can alter what is paired, and so the fee.
-- Rule 14, that passages with no words change no fee and no deadline. It is proved that the steps that
+- Rule 12, that passages with no words change no fee and no deadline. It is proved that the steps that
   match the other passages are never given one.
 - Which passages are labeled as moved.
-- The rest of rule 12: that no minimum changes a relay's wait, an amended date or a list of passages.
+- The rest of rule 10: that no minimum changes a relay's wait, an amended date or a list of passages.
 - That a good job is accepted, and that the searches for edits, groups and nearer copies end.
 - That a circle of relays is refused, and the reason that any refusal gives.
 - Reading a job from JSON, the printed and JSON orders, and the exit codes.

@@ -48,7 +48,7 @@ pub fn Change.new_numbers(self) -> List<Text> {
   if @number is some(number) { [number] } else { @numbers else [] }
 }
 
-// Rule 10 of NOTES.md: each passage of either version is accounted for exactly once.
+// Rule 9 of NOTES.md: each passage of either version is accounted for exactly once.
 pub spec fn lists_each_once(changes: [Change], job: Job) -> Bool {
   are_listed_once(job.old_version, changes.map(change => old_row(change)))
     and are_listed_once(job.new_version, changes.map(change => new_row(change)))

@@ -256,7 +256,7 @@ pub fn amend_fee(alignment: Alignment, done: [Size], tariff: Tariff) -> Fee fail
 }
 
 // A revision earns the minimum if it has words to translate, or deletes some that were translated.
-// No other may raise a fee (rules 3, 8, 9 and 13 of NOTES.md).
+// No other may raise a fee (rules 3, 8 and 11 of NOTES.md).
 fn earns_minimum(alignment: Alignment, done: [Size]) -> Bool {
   require done.size == alignment.old_entries.size
   claim result == not spares_all_work(alignment, done)

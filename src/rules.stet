@@ -213,12 +213,12 @@ spec fn fits_charged_words(
     >= deadlines.charged_work(fee) * assignment.tariff().length_percent
 }
 
-// Rule 9: the new version has the same words in the same order, however they are divided.
+// Rule 8: the new version has the same words in the same order, however they are divided.
 spec fn has_same_words(job: Job) -> Bool {
   all_words(texts_of(job.old_version)) == all_words(texts_of(job.new_version))
 }
 
-// Rule 11: a top-up never lowers the fee, and never takes the charges past the minimum.
+// Rule 10: a top-up never lowers the fee, and never takes the charges past the minimum.
 spec fn tops_up_within_minimum(fee: Fee, assignment: Assignment) -> Bool {
   paid_for_revision = fee.amended.units - (fee.agreed.units - fee.credit.units)
   fee.charged_cents()
@@ -226,7 +226,7 @@ spec fn tops_up_within_minimum(fee: Fee, assignment: Assignment) -> Bool {
     <= max(fee.charged_cents(), assignment.minimum_charge.units)
 }
 
-// Rule 13: if an order carries over every word of the new version, and shows no work done on what
+// Rule 11: if an order carries over every word of the new version, and shows no work done on what
 // was deleted, its fee doesn't rise.
 spec fn charges_nothing_for_cuts(order: Order) -> Bool {
   if only_cuts_unstarted_text(order) { order.fee.amended <= order.fee.agreed }
@@ -254,7 +254,7 @@ spec fn is_fair(fee: Fee, job: Job, assignment: Assignment) -> Bool {
     and tops_up_within_minimum(fee, assignment)
 }
 
-// Rule 12: whatever the minimums are, each order has the same credit, lines and own extra days, and
+// Rule 10: whatever the minimums are, each order has the same credit, lines and own extra days, and
 // its fee depends on no minimum but its own.
 pub proof fn minimum_changes_only_top_up(job: Job, other: Job, at: Size) {
   require differ_only_in_minimums(job, other), at < job.assignments.size
