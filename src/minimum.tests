@@ -2,13 +2,8 @@
 import ./amendment
 import ./job { Job, Relay }
 import ./pricing { Fee }
-import ./splits { revision, series, terms }
-import ./tariff { MinimumCharge, Money }
-
-fn with_minimum(minimum: MinimumCharge, take job: Job) -> Job {
-  job.assignments[0].minimum_charge = minimum
-  job
-}
+import ./samples { revision, series, terms, with_minimum }
+import ./tariff { Money }
 
 fn fee_of(job: Job, language: Size = 0) -> Fee { amendment.amend(job).orders[language].fee }
 
@@ -17,15 +12,8 @@ fn charges_and_top_up(job: Job, language: Size = 0) -> (Money, Money?) {
   (fee.charges.sum(charge => charge.amount), fee.top_up)
 }
 
-// The new version is "A|B", with one word of B replaced.
-fn one_word_replaced(old_version: Str, finished: [Text]) -> Job {
-  var job = revision(old_version, "A|B", finished)
-  job.new_version[1].text = job.new_version[1].text.replace("b30", "other")
-  job
-}
-
 test "one replaced word earns the minimum, and no more time" {
-  job = one_word_replaced("A|B", ["1", "2"])
+  job = revision("A|B", "A|B'", ["1", "2"])
   expect charges_and_top_up(job) == (2.40, none)
   expect terms(job) == "24.00 to 26.40, due 2027-01-18"
   expect charges_and_top_up(with_minimum(15, job)) == (2.40, 12.60)
@@ -70,13 +58,13 @@ test "taking out a passage earns the minimum only in a language that had begun i
 }
 
 test "an edit in a band that is free earns the whole minimum" {
-  var job = with_minimum(15, one_word_replaced("A|B", ["1", "2"]))
+  var job = with_minimum(15, revision("A|B", "A|B'", ["1", "2"]))
   job.assignments[0].discounts[0].pay_percent = 0
   expect charges_and_top_up(job) == (0, 15)
 }
 
 test "a relay's minimum is its own, and isn't scaled by its length" {
-  var job = one_word_replaced("A B", ["1"]), latvian = job.assignments[0]
+  var job = revision("A B", "A|B'", ["1"]), latvian = job.assignments[0]
   latvian.language = "lv"
   latvian.relay = Relay { language: "de", length_percent: 120 }
   latvian.minimum_charge = 15
@@ -128,7 +116,7 @@ test "spaces inside guillemets or brackets earn nothing" {
 }
 
 test "a minimum is refused just when the fee would be too large to hold" {
-  job = one_word_replaced("A|B", ["1", "2"])
+  job = revision("A|B", "A|B'", ["1", "2"])
   largest = Money.units(Int.max_value())
   expect fee_of(with_minimum(largest - 24, job)).amended == largest
   expect fee_of(with_minimum(largest - 23.99, job)) fails :in_language("de", :amount_too_large)

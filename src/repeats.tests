@@ -1,24 +1,7 @@
 // Whole orders for reports that repeat a clause or a cell. H1, Z1, H2 and Z2 are single words,
 // which open and close two sections.
 import ./amendment
-import ./job { Job }
-import ./splits { revision, terms }
-
-// The numbers of these passages.
-fn numbers(first: Size, last: Size) -> List<Text> {
-  List.filled_by(last + 1 - first, n => "{first + n}")
-}
-
-// For each passage or group of the new version, the old numbers, with a * if it moved, or "new".
-fn origins(job: Job) -> Text {
-  changes = amendment.amend(job).orders[0].passages.filter(change => change.kind is not :deleted)
-  labels = changes.map(change => {
-    if change.kind is :new { return "new" }
-    change.old_numbers().join("+") + if change.is_moved { "*" } else { "" }
-  })
-
-  labels.join(" ")
-}
+import ./samples { numbers, origins, revision, terms }
 
 test "a passage with no words doesn't say which copy of a clause is kept" {
   (old_version, finished) = each(("H1|A|||Z1|H2|A|Z2", 5), ("H1|A|Z1|H2||A|Z2", 3))
@@ -31,11 +14,11 @@ test "a passage with no words doesn't say which copy of a clause is kept" {
 test "a table of repeated cells is redrawn for nothing, beside an edit" {
   (cells, rows) = ("H1|A|B|A|A|A|B|Z1", "H1|A B|A A|A B|Z1")
   merged = revision("{cells}|G", "{rows}|G'", numbers(1, 9))
-  expect origins(merged) == "1 2+3 4+5 6+7 8 9"
+  expect origins(merged) == "1 2+3 4+5 6+7 8 9~98"
   expect terms(merged) == "84.40 to 86.80, due 2027-01-18"
 
   split = revision("{rows}|G", "{cells}|G'", numbers(1, 6))
-  expect origins(split) == "1 2 3 4 5 6"
+  expect origins(split) == "1 2 2 3 3 4 4 5 6~98"
   expect terms(split) == "84.40 to 86.80, due 2027-01-18"
 }
 
@@ -45,14 +28,14 @@ test "a table is matched where it stands, before the group with most words" {
     "H1|Yes Not applicable|Not applicable Not applicable|Z1|G'",
     numbers(1, 7),
   )
-  expect origins(job) == "1 2+3 4+5 6 7"
+  expect origins(job) == "1 2+3 4+5 6 7~98"
   expect terms(job) == "13.80 to 16.20, due 2027-01-18"
 }
 
 test "repeated clauses that are edited where they stand keep their places" {
   (finished, amended) = each((numbers(1, 3), "53.20"), (numbers(4, 6), "50.80"))
   job = revision("H1|A|B|A|B|Z1", "H1|A'|B'|A|B'|Z1", finished)
-  expect origins(job) == "1 2 3 4 5 6"
+  expect origins(job) == "1 2~98 3~98 4 5~98 6"
   expect terms(job) == "48.40 to {amended}, due 2027-01-18"
 }
 
@@ -60,7 +43,7 @@ test "swapped clauses keep their own section's copies" {
   (new_version, expected, amended) = each(
     ("H2|B|A|Z2", "5 7* 6 8", "48.80, due 2027-01-15"),
     ("H1|B|A|Z1", "1 3* 2 4", "24.40, due 2027-01-15"),
-    ("H1|A'|B|Z1|H2|B|A|Z2", "1 2 3 4 5 7* 6 8", "51.20, due 2027-01-18"),
+    ("H1|A'|B|Z1|H2|B|A|Z2", "1 2~98 3 4 5 7* 6 8", "51.20, due 2027-01-18"),
   )
   job = revision("H1|A|B|Z1|H2|A|B|Z2", new_version, numbers(1, 4))
   expect origins(job) == expected
@@ -69,6 +52,6 @@ test "swapped clauses keep their own section's copies" {
 
 test "a clause that is edited and swapped with a landmark keeps its own section's copy" {
   job = revision("H1|A|Z1|H2|B|A|Z2", "H2|A'|B|Z2", numbers(1, 3))
-  expect origins(job) == "4 6* 5 7"
+  expect origins(job) == "4 6~98* 5 7"
   expect terms(job) == "36.80 to 36.80, due 2027-01-15"
 }

@@ -1,8 +1,9 @@
-// Small jobs for the other tests.
+// Small jobs for the other tests, and short ways to read their orders.
 import random { Rng }
 import time { Date }
+import ./amendment
 import ./job { Assignment, Job, Passage }
-import ./tariff { Discount }
+import ./tariff { Discount, MinimumCharge }
 
 // January 4, 2027 is a Monday.
 pub fn january(day: time.Day) -> Date { Date { year: 2027, month: 1, day } }
@@ -47,6 +48,59 @@ pub fn job_of(old_version: Str, new_version: Str, take assignments: List<Assignm
     revised_on: january(7),
     assignments,
   }
+}
+
+// As in "a0 a1 a2".
+pub fn series(stem: Str, count: Size) -> Text { List.filled_by(count, n => "{stem}{n}").join(" ") }
+
+// A to E and G stand for texts of 60 words each, which have no word in common. A' is A with one
+// word replaced, and so on.
+fn spelled_out(version: Str) -> Text {
+  var text: Text = version
+  for name in ["A", "B", "C", "D", "E", "G"] {
+    words = series(name.lower_ascii(), 60)
+    text = text.replace("{name}'", words.replace("30", "30x")).replace(name, words)
+  }
+
+  text
+}
+
+// A job in that notation, for one full-timer who is due on January 15.
+pub fn revision(old_version: Str, new_version: Str, finished: [Text] = []) -> Job {
+  var german = full_timer("de", january(15))
+  german.finished = Set.of(finished)
+  job_of(spelled_out(old_version), spelled_out(new_version), [german])
+}
+
+// The numbers of these passages.
+pub fn numbers(first: Size, last: Size) -> List<Text> {
+  List.filled_by(last + 1 - first, n => "{first + n}")
+}
+
+pub fn with_minimum(minimum: MinimumCharge, take job: Job) -> Job {
+  job.assignments[0].minimum_charge = minimum
+  job
+}
+
+// As in "24.00 to 36.00, due 2027-01-18".
+pub fn terms(job: Job, language: Size = 0) -> Text {
+  order = amendment.amend(job).orders[language]
+  "{order.fee.agreed} to {order.fee.amended}, due {order.extension.amended_deadline}"
+}
+
+// Says where each new passage came from. "2+3~90*" is old passages 2 and 3, edited to be 90% alike
+// and moved. A passage with no partner is "new".
+pub fn origins(job: Job) -> Text {
+  changes = amendment.amend(job).orders[0].passages
+  labels = job.new_version.map(passage => {
+    change = changes.first_where(one => one.new_numbers().has(passage.number))
+      else panic("every passage is listed")
+    similarity = change.similarity else return "new"
+    edit_mark = if similarity == 100 { "" } else { "~{similarity}" }
+    "{change.old_numbers().join("+")}{edit_mark}{if change.is_moved { "*" } else { "" }}"
+  })
+
+  labels.join(" ")
 }
 
 // The typography that README.md lists, and what each character stands for.

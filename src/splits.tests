@@ -3,33 +3,7 @@ import json
 import ./amendment
 import ./job { Job, Relay }
 import ./report
-import ./samples { full_timer, job_of }
-
-// As in "a0 a1 a2".
-pub fn series(stem: Str, count: Size) -> Text { List.filled_by(count, n => "{stem}{n}").join(" ") }
-
-// A, B, C, D and G stand for texts of 60 words each, which have no word in common. A' is A with one
-// word replaced, and so on.
-fn spelled_out(version: Str) -> Text {
-  var text: Text = version
-  for name in ["A", "B", "C", "D", "G"] {
-    words = series(name.lower_ascii(), 60)
-    text = text.replace("{name}'", words.replace("30", "30x")).replace(name, words)
-  }
-
-  text
-}
-
-pub fn revision(old_version: Str, new_version: Str, finished: [Text]) -> Job {
-  var german = full_timer("de", samples.january(15))
-  german.finished = Set.of(finished)
-  job_of(spelled_out(old_version), spelled_out(new_version), [german])
-}
-
-pub fn terms(job: Job, language: Size = 0) -> Text {
-  order = amendment.amend(job).orders[language]
-  "{order.fee.agreed} to {order.fee.amended}, due {order.extension.amended_deadline}"
-}
+import ./samples { full_timer, revision, series, terms }
 
 fn summary(job: Job) -> Text { report.text(amendment.amend(job)).lines()[2] }
 
@@ -75,8 +49,7 @@ test "beside regrouped passages, only what is new is charged for" {
 }
 
 test "a split with an edit is priced as one edited passage, in each language" {
-  var job = revision("A B C", "A|B|C", ["1"])
-  job.new_version[1].text = job.new_version[1].text.replace("b30", "other")
+  var job = revision("A B C", "A|B'|C", ["1"])
   var latvian = full_timer("lv", samples.january(15))
   latvian.relay = Relay { language: "de", length_percent: 120 }
   latvian.started["1"] = 90
