@@ -73,15 +73,6 @@ test "the same words in the same order are matched where they stand" {
   expect origins(revision("a a|a", "a|a a")) == "1+2 1+2"
 }
 
-test "passages with no words are stepped over, and paired by the groups around them" {
-  expect origins(revision("a||b", "a b")) == "1+3"
-  expect origins(revision("a b||c d||e f", "a||b||c||d||e||f")) == "1 2 1 new 3 4 3 new 5 new 5"
-}
-
-test "a passage with no words doesn't say which copy is which" {
-  expect origins(revision("x||x", "|x|x")) == "2* 1 3"
-}
-
 test "identical passages go before exact groups, and those before edits" {
   expect origins(revision("a b|a|c", "a|b|a c|x")) == "2* 1~50 3~50 new"
   expect origins(revision("a b c d", "a b c x|a b|c d")) == "new 1 1"

@@ -128,36 +128,6 @@ test "a source that was due before the revision passes on its extra days, not th
     == [january(15), january(19)]
 }
 
-// The fee of a translator who has finished the first two passages.
-fn fee_after_two(old_version: Str, new_version: Str) -> tariff.Money {
-  amend(job_of(old_version, new_version, [finished("de", ["1", "2"])])).orders[0].fee.amended
-}
-
-test "a finished passage that is deleted is paid for, though a section with a copy of it moves" {
-  draft = "a|w x y z|b|c|d|e|S|w x y z|T"
-  expect fee_after_two(draft, "a|b|c|d|e|S|w x y z|T") == 15
-  expect fee_after_two(draft, "a|S|w x y z|T|b|c|d|e") == 15
-}
-
-test "edited neighbors say which copy of a passage was deleted or edited" {
-  draft = "a a 1|w x y z|b b 1|w x y z|c c 1"
-  expect fee_after_two(draft, "a a 2|b b 2|w x y z|c c 2") == 20
-  expect fee_after_two(draft, "a a 2|w x y q|b b 2|w x y z|c c 2") == 22
-}
-
-test "what is moved or inserted beside an edit doesn't change its price" {
-  draft = "a|w x y z|b|w x y z|c|d|e|M|N"
-  expect fee_after_two(draft, "a|w x y q|b|c|d|e|M|N") == 13
-  expect fee_after_two(draft, "a|M|w x y q|b|c|d|e|N") == 13
-  expect fee_after_two(draft, "a|M|w x y q|N|b|c|d|e") == 13
-  expect fee_after_two(draft, "a|two|more|w x y q|b|c|d|e|M|N") == 15
-}
-
-test "putting spaces around punctuation costs nothing" {
-  draft = "up by 4% today|il dit «oui»; bon"
-  expect fee_after_two(draft, "up by 4 % today|il dit « oui » ; bon") == 8
-}
-
 // On Thursday, January 7, the only passage's 4,000 words are replaced by quite different ones.
 fn replacement(new_words: Size, deadline: Date) -> Job {
   job_of("old ".repeat(4000), "new ".repeat(new_words), [full_timer("de", deadline)])
@@ -211,38 +181,4 @@ test "a deadline that has passed stays if no words are charged" {
   fee = amend(job).orders[0].fee
   expect fee.agreed == 36 and fee.amended == 24
   expect days_and_deadline(job) == (0, january(4))
-}
-
-// The order of a translator who has finished the first passage, and is due on January 15.
-fn order_after_one(old_version: Str, new_version: Str) -> Order {
-  german = Assignment { ..full_timer("de", january(15)), finished: Set.of(["1"]) }
-  amend(job_of(old_version, new_version, [german])).orders[0]
-}
-
-test "curling or straightening apostrophes changes neither fee nor deadline" {
-  straight = "L'Union soutient l'action de l'Agence"
-  curly = straight.replace("'", "\u{2019}")
-  for order in [order_after_one(straight, curly), order_after_one(curly, straight)] {
-    expect order.passages.map(change => change.kind) == [:unchanged]
-    expect order.fee.agreed == 1 and order.fee.amended == 1
-    expect order.extension.amended_deadline == january(15)
-  }
-}
-
-test "invisible characters, curly quotation marks and special hyphens cost nothing" {
-  order = order_after_one(
-    `The Commission funds "cross-border" work`,
-    "\u{feff}The Com\u{ad}mission funds \u{201c}cross\u{2011}border\u{201d} work|\u{200b}",
-  )
-  expect order.passages.map(change => change.kind) == [:unchanged, :new]
-  expect order.passages[1].bands.is_empty()
-  expect order.fee.agreed == 1 and order.fee.amended == 1
-  expect order.extension.amended_deadline == january(15)
-}
-
-test "a dash for a hyphen is an edit" {
-  order = order_after_one("The plan covers 2021-2027 only", "The plan covers 2021\u{2013}2027 only")
-  expect order.passages[0].kind is :edited and order.passages[0].similarity == 80
-  expect order.fee.agreed == 1 and order.fee.amended == 1.5
-  expect order.extension.amended_deadline == january(18)
 }

@@ -2,7 +2,7 @@
 import ./amendment
 import ./job { Job, Relay }
 import ./pricing { Fee }
-import ./samples { revision, series, terms, with_minimum }
+import ./samples { revision, terms, with_minimum }
 import ./tariff { Money }
 
 fn fee_of(job: Job, language: Size = 0) -> Fee { amendment.amend(job).orders[language].fee }
@@ -98,21 +98,6 @@ test "a revision that carries every word over earns no top-up" {
   job = with_minimum(15, revision("A B|C|D l'an|", new_version, ["1", "2"]))
   expect charges_and_top_up(job) == (0, none)
   expect terms(job) == "48.20 to 48.20, due 2027-01-15"
-}
-
-test "spaces inside guillemets or brackets earn nothing" {
-  (tight, spaced) =
-    each(("«[…] w»", "« […] w »"), ("«… w»", "« … w »"), ("[…] w", "[ … ] w"), ("l'«w»", "l'« w »"))
-  (before, quoted) = (series("v", 30), series("w", 30))
-  job = with_minimum(
-    15,
-    revision("{before} {tight.replace("w", quoted)}", "{before} {spaced.replace("w", quoted)}", [
-      "1",
-    ]),
-  )
-  passages = amendment.amend(job).orders[0].passages
-  expect passages.map(change => (change.kind, change.was?.words)) == [(:unchanged, 60)]
-  expect terms(job) == "12.00 to 12.00, due 2027-01-15"
 }
 
 test "a minimum is refused just when the fee would be too large to hold" {

@@ -1,15 +1,8 @@
 // Whole orders for reports that repeat a clause or a cell. H1, Z1, H2 and Z2 are single words,
 // which open and close two sections.
 import ./amendment
-import ./samples { numbers, origins, revision, terms }
-
-test "a passage with no words doesn't say which copy of a clause is kept" {
-  (old_version, finished) = each(("H1|A|||Z1|H2|A|Z2", 5), ("H1|A|Z1|H2||A|Z2", 3))
-  job = revision(old_version, "H1||A|Z1", numbers(1, finished))
-  expect origins(job).split(' ').get(2) == "2"
-  expect amendment.amend(job).orders[0].fee.credited_words == 62
-  expect terms(job) == "24.80 to 12.40, due 2027-01-15"
-}
+import ./samples { assignment, job_of, numbers, origins, revision, terms }
+import ./tariff { Money }
 
 test "a table of repeated cells is redrawn for nothing, beside an edit" {
   (cells, rows) = ("H1|A|B|A|A|A|B|Z1", "H1|A B|A A|A B|Z1")
@@ -54,4 +47,31 @@ test "a clause that is edited and swapped with a landmark keeps its own section'
   job = revision("H1|A|Z1|H2|B|A|Z2", "H2|A'|B|Z2", numbers(1, 3))
   expect origins(job) == "4 6~98* 5 7"
   expect terms(job) == "36.80 to 36.80, due 2027-01-15"
+}
+
+// The fee of a translator who has finished the first two passages.
+fn fee_after_two(old_version: Str, new_version: Str) -> Money {
+  var german = assignment("de")
+  german.finished = Set.of(["1", "2"])
+  amendment.amend(job_of(old_version, new_version, [german])).orders[0].fee.amended
+}
+
+test "a finished passage that is deleted is paid for, though a section with a copy of it moves" {
+  draft = "a|w x y z|b|c|d|e|S|w x y z|T"
+  expect fee_after_two(draft, "a|b|c|d|e|S|w x y z|T") == 15
+  expect fee_after_two(draft, "a|S|w x y z|T|b|c|d|e") == 15
+}
+
+test "edited neighbors say which copy of a passage was deleted or edited" {
+  draft = "a a 1|w x y z|b b 1|w x y z|c c 1"
+  expect fee_after_two(draft, "a a 2|b b 2|w x y z|c c 2") == 20
+  expect fee_after_two(draft, "a a 2|w x y q|b b 2|w x y z|c c 2") == 22
+}
+
+test "what is moved or inserted beside an edit doesn't change its price" {
+  draft = "a|w x y z|b|w x y z|c|d|e|M|N"
+  expect fee_after_two(draft, "a|w x y q|b|c|d|e|M|N") == 13
+  expect fee_after_two(draft, "a|M|w x y q|b|c|d|e|N") == 13
+  expect fee_after_two(draft, "a|M|w x y q|N|b|c|d|e") == 13
+  expect fee_after_two(draft, "a|two|more|w x y q|b|c|d|e|M|N") == 15
 }

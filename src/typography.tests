@@ -1,0 +1,60 @@
+// Whole orders for revisions that change spacing or typography.
+import ./amendment { Order }
+import ./samples { assignment, january, job_of, revision, series, terms, with_minimum }
+
+// The order of a translator who has finished the first passage, and is due on January 15.
+fn order_after_one(old_version: Str, new_version: Str) -> Order {
+  var german = samples.full_timer("de", january(15))
+  german.finished.add("1")
+  amendment.amend(job_of(old_version, new_version, [german])).orders[0]
+}
+
+test "curling or straightening apostrophes changes neither fee nor deadline" {
+  straight = "L'Union soutient l'action de l'Agence"
+  curly = straight.replace("'", "\u{2019}")
+  for order in [order_after_one(straight, curly), order_after_one(curly, straight)] {
+    expect order.passages.map(change => change.kind) == [:unchanged]
+    expect order.fee.agreed == 1 and order.fee.amended == 1
+    expect order.extension.amended_deadline == january(15)
+  }
+}
+
+test "invisible characters, curly quotation marks and special hyphens cost nothing" {
+  order = order_after_one(
+    `The Commission funds "cross-border" work`,
+    "\u{feff}The Com\u{ad}mission funds \u{201c}cross\u{2011}border\u{201d} work|\u{200b}",
+  )
+  expect order.passages.map(change => change.kind) == [:unchanged, :new]
+  expect order.passages[1].bands.is_empty()
+  expect order.fee.agreed == 1 and order.fee.amended == 1
+  expect order.extension.amended_deadline == january(15)
+}
+
+test "a dash for a hyphen is an edit" {
+  order = order_after_one("The plan covers 2021-2027 only", "The plan covers 2021\u{2013}2027 only")
+  expect order.passages[0].kind is :edited and order.passages[0].similarity == 80
+  expect order.fee.agreed == 1 and order.fee.amended == 1.5
+  expect order.extension.amended_deadline == january(18)
+}
+
+test "putting spaces around punctuation costs nothing" {
+  var german = assignment("de")
+  german.finished = Set.of(["1", "2"])
+  job = job_of("up by 4% today|il dit «oui»; bon", "up by 4 % today|il dit « oui » ; bon", [german])
+  expect amendment.amend(job).orders[0].fee.amended == 8
+}
+
+test "spaces inside guillemets or brackets earn nothing" {
+  (tight, spaced) =
+    each(("«[…] w»", "« […] w »"), ("«… w»", "« … w »"), ("[…] w", "[ … ] w"), ("l'«w»", "l'« w »"))
+  (before, quoted) = (series("v", 30), series("w", 30))
+  job = with_minimum(
+    15,
+    revision("{before} {tight.replace("w", quoted)}", "{before} {spaced.replace("w", quoted)}", [
+      "1",
+    ]),
+  )
+  passages = amendment.amend(job).orders[0].passages
+  expect passages.map(change => (change.kind, change.was?.words)) == [(:unchanged, 60)]
+  expect terms(job) == "12.00 to 12.00, due 2027-01-15"
+}
