@@ -1,4 +1,6 @@
-import ./samples { assignment, full_timer, january, job_of }
+import random
+import ./random_jobs { random_job }
+import ./samples { assignment, expect_as_agreed, full_timer, january, job_of }
 
 // Passage 1 is edited, 2 is deleted, 3 stays, 4 stays and 5 moves. There are five new words too.
 const first_draft = "a b c d|e f g|h|i|j k"
@@ -28,6 +30,18 @@ test "moving, renumbering and respacing change neither fee nor deadline" {
     amend(job_of(first_draft, "j  k|i|h|e f\ng|a b c d", [german])).orders else panic("one order")
   expect order.fee.amended == order.fee.agreed and order.fee.credit == 0
   expect order.extension.amended_deadline == german.deadline
+}
+
+test "a shuffled, renumbered and respaced version is accepted, and changes nothing" (seed: u64) {
+  var job = random_job(seed), rng = random.new(seed)
+  job.new_version = copy job.old_version
+  rng.shuffle(edit job.new_version)
+  for j, edit passage in job.new_version {
+    passage.number = "{j}"
+    passage.text = " {passage.text.replace(" ", "\u{a0}\n")}\t"
+  }
+
+  expect_as_agreed(job)
 }
 
 test "withdrawing the whole text pays for what was done, and keeps the deadline" {

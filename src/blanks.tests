@@ -1,5 +1,8 @@
-import ./amendment
-import ./samples { numbers, origins, revision, terms }
+import random { Rng }
+import ./amendment { Order }
+import ./job { Passage }
+import ./random_jobs { random_assignment, random_cells, random_job, version_of }
+import ./samples { numbers, origins, restyled, revision, terms }
 
 test "passages with no words are stepped over, and paired by the groups around them" {
   expect origins(revision("a||b", "a b")) == "1+3"
@@ -16,4 +19,34 @@ test "a passage with no words doesn't say which copy of a clause is kept" {
   expect origins(job).split(' ').get(2) == "2"
   expect amendment.amend(job).orders[0].fee.credited_words == 62
   expect terms(job) == "24.80 to 12.40, due 2027-01-15"
+}
+
+fn with_blanks(edit rng: Rng, version: [Passage]) -> List<Passage> {
+  var passages = copy version
+  for n in 0..rng.below(6) {
+    blank = Passage { number: "blank{n}", text: restyled(edit rng, " ") }
+    passages.insert(rng.below(passages.size + 1), blank)
+  }
+
+  passages
+}
+
+fn worded_matches(order: Order) -> List<(List<Text>, List<Text>)> {
+  worded = order.passages.filter(change => change.bands.size + (change.was?.words else 0) > 0)
+  worded.map(change => (change.old_numbers(), change.new_numbers()))
+}
+
+test "passages with no words change no match, fee or deadline, wherever they stand" (seed: u64) {
+  var job = random_job(seed), rng = random.new(seed)
+  job.old_version = version_of(random_cells(edit rng))
+  job.new_version = version_of(random_cells(edit rng))
+  job.assignments = List.filled_by(4, at => random_assignment(edit rng, at, job.old_version))
+  without = amendment.amend(job).orders
+
+  job.old_version = with_blanks(edit rng, job.old_version)
+  job.new_version = with_blanks(edit rng, job.new_version)
+  for at, order in amendment.amend(job).orders {
+    expect order.fee == without[at].fee and order.extension == without[at].extension
+    expect worded_matches(order) == worded_matches(without[at])
+  }
 }

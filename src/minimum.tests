@@ -2,6 +2,7 @@
 import ./amendment
 import ./job { Job, Relay }
 import ./pricing { Fee }
+import ./random_jobs { random_job }
 import ./samples { revision, terms, with_minimum }
 import ./tariff { Money }
 
@@ -105,4 +106,22 @@ test "a minimum is refused just when the fee would be too large to hold" {
   largest = Money.units(Int.max_value())
   expect fee_of(with_minimum(largest - 24, job)).amended == largest
   expect fee_of(with_minimum(largest - 23.99, job)) fails :in_language("de", :amount_too_large)
+}
+
+test "a minimum changes nothing but its own order's top-up and amended fee" (
+  seed: u64,
+  minimum_cents: u16,
+) {
+  var job = random_job(seed)
+  at = Int(seed % u64(job.assignments.size))
+  job.assignments[at].minimum_charge = 0
+  without = amendment.amend(job)
+  job.assignments[at].minimum_charge = Money.units(minimum_cents)
+  var amended = amendment.amend(job)
+  if amended.orders[at].fee.top_up.take() is some(top_up) {
+    expect top_up > 0
+    amended.orders[at].fee.amended -= top_up
+  }
+
+  expect amended == without
 }

@@ -1,6 +1,6 @@
 import json
 import ./job { Job }
-import ./model { random_job }
+import ./random_jobs { random_job }
 import ./samples { assignment, job_of }
 
 test "an order with no changes is short" {

@@ -88,6 +88,13 @@ pub fn terms(job: Job, language: Size = 0) -> Text {
   "{order.fee.agreed} to {order.fee.amended}, due {order.extension.amended_deadline}"
 }
 
+pub fn expect_as_agreed(job: Job) {
+  for at, order in amendment.amend(job).orders {
+    expect order.fee.amended == order.fee.agreed and order.fee.credit == 0
+    expect order.extension.amended_deadline == job.assignments[at].deadline
+  }
+}
+
 // Says where each new passage came from. "2+3~90*" is old passages 2 and 3, edited to be 90% alike
 // and moved. A passage with no partner is "new".
 pub fn origins(job: Job) -> Text {

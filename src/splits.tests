@@ -1,9 +1,11 @@
 // Whole orders for passages that were split, merged or regrouped.
 import json
+import random
 import ./amendment
 import ./job { Job, Relay }
+import ./random_jobs { random_job, redivide, version_of }
 import ./report
-import ./samples { full_timer, revision, series, terms }
+import ./samples { expect_as_agreed, full_timer, revision, series, terms }
 
 fn summary(job: Job) -> Text { report.text(amendment.amend(job)).lines()[2] }
 
@@ -128,4 +130,10 @@ test "progress is limited by a passage's own words, and not by its group's" {
   expect rows(job) == ["1+2|1|merged|60/120|0|120 carried over"]
   job.assignments[0].started[number] = 61
   expect amendment.amend(job) fails :in_language("de", :too_many_words_done(_, 60))
+}
+
+test "the same words are accepted however they are divided, and change nothing" (seed: u64) {
+  var job = random_job(seed), rng = random.new(seed)
+  job.new_version = version_of(redivide(edit rng, job.old_version.map(passage => passage.text)))
+  expect_as_agreed(job)
 }

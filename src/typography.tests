@@ -1,6 +1,9 @@
 // Whole orders for revisions that change spacing or typography.
+import random
 import ./amendment { Order }
-import ./samples { assignment, january, job_of, revision, series, terms, with_minimum }
+import ./job { Passage }
+import ./random_jobs { random_job }
+import ./samples { expect_as_agreed, january, job_of, restyled, revision, terms, with_minimum }
 
 // The order of a translator who has finished the first passage, and is due on January 15.
 fn order_after_one(old_version: Str, new_version: Str) -> Order {
@@ -38,7 +41,7 @@ test "a dash for a hyphen is an edit" {
 }
 
 test "putting spaces around punctuation costs nothing" {
-  var german = assignment("de")
+  var german = samples.assignment("de")
   german.finished = Set.of(["1", "2"])
   job = job_of("up by 4% today|il dit «oui»; bon", "up by 4 % today|il dit « oui » ; bon", [german])
   expect amendment.amend(job).orders[0].fee.amended == 8
@@ -47,7 +50,7 @@ test "putting spaces around punctuation costs nothing" {
 test "spaces inside guillemets or brackets earn nothing" {
   (tight, spaced) =
     each(("«[…] w»", "« […] w »"), ("«… w»", "« … w »"), ("[…] w", "[ … ] w"), ("l'«w»", "l'« w »"))
-  (before, quoted) = (series("v", 30), series("w", 30))
+  (before, quoted) = (samples.series("v", 30), samples.series("w", 30))
   job = with_minimum(
     15,
     revision("{before} {tight.replace("w", quoted)}", "{before} {spaced.replace("w", quoted)}", [
@@ -57,4 +60,20 @@ test "spaces inside guillemets or brackets earn nothing" {
   passages = amendment.amend(job).orders[0].passages
   expect passages.map(change => (change.kind, change.was?.words)) == [(:unchanged, 60)]
   expect terms(job) == "12.00 to 12.00, due 2027-01-15"
+}
+
+test "two exports that differ only in typography are accepted, and change nothing" (seed: u64) {
+  var job = random_job(seed), rng = random.new(seed)
+  job.new_version.clear()
+  for edit passage in job.old_version {
+    text = passage.text.replace("w0", "l'e\u{301}tat").replace("w1", `"co-op" -`)
+    passage.text = restyled(edit rng, text)
+    job.new_version.push(Passage { number: passage.number, text: restyled(edit rng, text) })
+    if rng.below(4) == 0 {
+      job.new_version.push(Passage { number: "{passage.number}a", text: restyled(edit rng, "") })
+    }
+  }
+
+  job.old_version.push(Passage { number: "blank", text: restyled(edit rng, "") })
+  expect_as_agreed(job)
 }
