@@ -3,7 +3,7 @@ import ./amendment
 import ./job { Job, Relay }
 import ./pricing { Fee }
 import ./random_jobs { random_job }
-import ./samples { revision, terms, with_minimum }
+import ./samples { revision, rows, terms, with_minimum }
 import ./tariff { Money }
 
 fn fee_of(job: Job, language: Size = 0) -> Fee { amendment.amend(job).orders[language].fee }
@@ -56,6 +56,26 @@ test "taking out a passage earns the minimum only in a language that had begun i
   expect terms(job) == "24.00 to 12.00, due 2027-01-15"
   expect charges_and_top_up(job, 1) == (0, 15)
   expect terms(job, 1) == "24.00 to 27.20, due 2027-01-15"
+}
+
+test "cutting half of a passage is an edit, which earns the minimum even if it wasn't started" {
+  finished = revision("A B", "A", ["1"])
+  expect rows(finished) == ["1|1|edited, 50% alike|120/120|0|60 at the full rate"]
+  expect terms(finished) == "24.00 to 36.00, due 2027-01-18"
+
+  unstarted = with_minimum(15, revision("A B", "A"))
+  expect charges_and_top_up(unstarted) == (12, 3)
+  expect terms(unstarted) == "24.00 to 15.00, due 2027-01-15"
+}
+
+test "taking out a row of stars earns the minimum only if it was done" {
+  done = with_minimum(15, revision("A|* * *|B", "A|B", ["1", "2", "3"]))
+  expect charges_and_top_up(done) == (0, 15)
+  expect terms(done) == "24.20 to 39.20, due 2027-01-15"
+
+  unstarted = with_minimum(15, revision("A|* * *|B", "A|B", ["1", "3"]))
+  expect charges_and_top_up(unstarted) == (0, none)
+  expect terms(unstarted) == "24.20 to 24.00, due 2027-01-15"
 }
 
 test "an edit in a band that is free earns the whole minimum" {

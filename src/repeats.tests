@@ -1,8 +1,8 @@
 // Whole orders for reports that repeat a clause or a cell. H1, Z1, H2 and Z2 are single words,
 // which open and close two sections.
 import ./amendment
-import ./samples { assignment, job_of, numbers, origins, revision, terms }
-import ./tariff { Money }
+import ./samples { assignment, job_of, numbers, origins, revision, rows, terms }
+import ./tariff { Discount, Money }
 
 test "a table of repeated cells is redrawn for nothing, beside an edit" {
   (cells, rows) = ("H1|A|B|A|A|A|B|Z1", "H1|A B|A A|A B|Z1")
@@ -23,6 +23,37 @@ test "a table is matched where it stands, before the group with most words" {
   )
   expect origins(job) == "1 2+3 4+5 6 7~98"
   expect terms(job) == "13.80 to 16.20, due 2027-01-18"
+}
+
+test "tables under the same header are each redrawn for nothing" {
+  n = "Not applicable"
+  job = revision(
+    "H1|Yes|{n}|{n}|{n}|H1|No|{n}|{n}|{n}|G",
+    "H1|Yes {n}|{n} {n}|H1|No {n}|{n} {n}|G'",
+    numbers(1, 11),
+  )
+  expect rows(job) == [
+    "2+3|2|merged|3/3|0|3 carried over",
+    "4+5|3|merged|4/4|0|4 carried over",
+    "7+8|5|merged|3/3|0|3 carried over",
+    "9+10|6|merged|4/4|0|4 carried over",
+    "11|7|edited, 98% alike|60/60|0|60 at 20% (95%+ alike)",
+  ]
+  expect terms(job) == "15.20 to 17.60, due 2027-01-18"
+}
+
+test "of two identical neighbors the first is kept, whichever was finished" {
+  (finished, amended) = each((numbers(2, 2), "12.40"), (numbers(3, 3), "24.40"))
+  job = revision("H1|A|A|Z1", "H1|A|Z1", finished)
+  expect origins(job) == "1 2 4"
+  expect terms(job) == "24.40 to {amended}, due 2027-01-15"
+}
+
+test "an added copy of finished text is new, even with a band from 100%" {
+  var job = revision("A", "A|A", ["1"])
+  job.assignments[0].discounts.push(Discount { min_similarity: 100, pay_percent: 0 })
+  expect rows(job) == ["-|2|new|-|-|60 at the full rate"]
+  expect terms(job) == "12.00 to 24.00, due 2027-01-18"
 }
 
 test "repeated clauses that are edited where they stand keep their places" {

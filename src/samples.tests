@@ -3,6 +3,7 @@ import random { Rng }
 import time { Date }
 import ./amendment
 import ./job { Assignment, Job, Passage }
+import ./report
 import ./tariff { Discount, MinimumCharge }
 
 // January 4, 2027 is a Monday.
@@ -86,6 +87,15 @@ pub fn with_minimum(minimum: MinimumCharge, take job: Job) -> Job {
 pub fn terms(job: Job, language: Size = 0) -> Text {
   order = amendment.amend(job).orders[language]
   "{order.fee.agreed} to {order.fee.amended}, due {order.extension.amended_deadline}"
+}
+
+// The printed table of passages, with a "|" between its cells.
+pub fn rows(job: Job, language: Size = 0) -> List<Text> {
+  printed = report.text(amendment.amend(job))
+  tables = printed.split_text("\n\n").filter(section => section.starts_with("Old"))
+  tables[language].lines()[1..].map(line => {
+    line.split_text("  ").filter(cell => not cell.is_blank()).map(cell => cell.trim()).join("|")
+  })
 }
 
 pub fn expect_as_agreed(job: Job) {

@@ -5,18 +5,9 @@ import ./amendment
 import ./job { Job, Relay }
 import ./random_jobs { random_job, redivide, version_of }
 import ./report
-import ./samples { expect_as_agreed, full_timer, revision, series, terms }
+import ./samples { expect_as_agreed, full_timer, numbers, origins, revision, rows, series, terms }
 
 fn summary(job: Job) -> Text { report.text(amendment.amend(job)).lines()[2] }
-
-// The printed table of passages, with a "|" between its cells.
-fn rows(job: Job, language: Size = 0) -> List<Text> {
-  printed = report.text(amendment.amend(job))
-  tables = printed.split_text("\n\n").filter(section => section.starts_with("Old"))
-  tables[language].lines()[1..].map(line => {
-    line.split_text("  ").filter(cell => not cell.is_blank()).map(cell => cell.trim()).join("|")
-  })
-}
 
 test "cutting a finished passage in three costs nothing" {
   job = revision("A B C", "A|B|C", ["1"])
@@ -106,6 +97,25 @@ test "if only the breaks changed, an identical passage elsewhere doesn't spoil a
   expect terms(job) == "48.00 to 48.00, due 2027-01-15"
   expect rows(job)
     == ["1|1+2|split|120/120|0|120 carried over", "2+3|3|merged|120/120|0|120 carried over"]
+}
+
+test "if anything moved too, an identical passage does spoil a group" {
+  in_order = revision("A B|A|C|D|E", "A|B|A C|D|E", numbers(1, 5))
+  expect terms(in_order) == "72.00 to 72.00, due 2027-01-15"
+
+  swapped = revision("A B|A|C|D|E", "A|B|A C|E|D", numbers(1, 5))
+  expect origins(swapped) == "2* 1~50 3~50 5* 4"
+  expect terms(swapped) == "72.00 to 108.00, due 2027-01-18"
+}
+
+test "a break after a lone dash is free, but one before it is an edit" {
+  after = revision("A — B", "A —|B", ["1"])
+  expect rows(after) == ["1|1+2|split|120/120|0|120 carried over"]
+  expect terms(after) == "24.00 to 24.00, due 2027-01-15"
+
+  before = revision("A — B", "A|— B", ["1"])
+  expect rows(before) == ["1|1+2|split, 98% alike|120/120|0|120 at 20% (95%+ alike)"]
+  expect terms(before) == "24.00 to 28.80, due 2027-01-18"
 }
 
 test "groups are counted last, by kind" {

@@ -62,6 +62,12 @@ test "spaces inside guillemets or brackets earn nothing" {
   expect terms(job) == "12.00 to 12.00, due 2027-01-15"
 }
 
+test "spaces inside a bracket that follows a word are an edit" {
+  job = revision("A f(x)", "A f( x )", ["1"])
+  expect samples.rows(job) == ["1|1|edited, 96% alike|61/61|0|62 at 20% (95%+ alike)"]
+  expect terms(job) == "12.20 to 14.68, due 2027-01-18"
+}
+
 test "two exports that differ only in typography are accepted, and change nothing" (seed: u64) {
   var job = random_job(seed), rng = random.new(seed)
   job.new_version.clear()
