@@ -190,7 +190,7 @@ fn match_worded(
   // The pairs that the texts alone decide go first, and then serve as landmarks for the others. An
   // edited passage never takes the partner of an identical one.
   unique = copies.pair_unique(old_texts, new_texts)
-  clear_edits = similar.find_clear_pairs(old_texts, new_texts, unique, threshold)
+  clear_edits = similar.find_clear_edits(old_texts, new_texts, unique, threshold)
   var clear = copy unique
   clear.pair_all(clear_edits)
   in_place = sections.pairs_in_place(clear, old_texts, new_texts, threshold)
@@ -256,7 +256,7 @@ fn match_rest(
   threshold: Threshold,
 ) -> List<Group> {
   proved require matching.is_sound(old_texts, new_texts, 100)
-  proved require edited_groups.are_alike(clear_edits, old_texts, new_texts, threshold)
+  proved require edited_groups.pairs_reach(clear_edits, old_texts, new_texts, threshold)
   claim matching.extends(old matching) and matching.is_sound(old_texts, new_texts, threshold)
   claim edited_groups.leaves_no_edits(matching, old_texts, new_texts, threshold)
 

@@ -1,4 +1,4 @@
-// The library's entry point: `amend` takes a job, and returns each language's amended order.
+// Takes a job through matching, pricing and timing, to each language's amended order.
 part rules, proofs/amendment
 
 import json { Json }

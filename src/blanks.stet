@@ -10,15 +10,16 @@ import ./runs { Runs, all_words, is_run, rises, text_of }
 import ./similar
 import ./words { Word }
 
-// `worded` has the passages with words, and `positions` says where each is in the whole version.
-pub type Version {
+// A version without its blanks. `worded` has the passages with words, and `positions` says where
+// each is in the whole version.
+pub type Sifted {
   pub readonly whole: [List<Word>],
   pub readonly worded: List<List<Word>>,
   positions: List<Size>,
 }
   claim are_found_at(@worded, @positions, @whole)
 
-pub fn set_aside(whole: [List<Word>]) -> Version {
+pub fn set_aside(whole: [List<Word>]) -> Sifted {
   claim result.whole == whole and result.worded == whole.filter(text => text.size > 0)
 
   var worded = List<List<Word>>(), positions = List<Size>()
@@ -28,11 +29,11 @@ pub fn set_aside(whole: [List<Word>]) -> Version {
     positions.push(at)
   }
 
-  Version { whole, worded, positions }
+  Sifted { whole, worded, positions }
 }
 
 // Returns the same pairs and groups, by their positions in the whole versions.
-pub fn put_back(worded: Matching, olds: Version, news: Version) -> Matching {
+pub fn put_back(worded: Matching, olds: Sifted, news: Sifted) -> Matching {
   proved require copies.fits(worded, olds.worded, news.worded)
   claim restores(result, worded, olds, news, news.worded.size)
   claim every threshold: Int {
@@ -61,7 +62,7 @@ pub fn put_back(worded: Matching, olds: Version, news: Version) -> Matching {
   matching
 }
 
-fn Version.locate(self, run: [Size]) -> List<Size> {
+fn Sifted.locate(self, run: [Size]) -> List<Size> {
   proved require rises(run), run.all(k => k < @worded.size)
   claim @locates(run, result)
   claim rises(result)

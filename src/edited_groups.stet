@@ -20,11 +20,11 @@ pub fn match_free(
   old_texts: [List<Word>],
   new_texts: [List<Word>],
   landmarks: Matching,
-  clear_pairs: [(Size, Size)],
+  clear_edits: [(Size, Size)],
   threshold: Threshold,
 ) -> List<Group> {
   proved require matching.is_sound(old_texts, new_texts, threshold)
-  proved require are_alike(clear_pairs, old_texts, new_texts, threshold)
+  proved require pairs_reach(clear_edits, old_texts, new_texts, threshold)
   claim matching.extends(old matching) and matching.is_sound(old_texts, new_texts, threshold)
   claim leaves_no_edits(matching, old_texts, new_texts, threshold)
 
@@ -33,7 +33,7 @@ pub fn match_free(
     invariant matching.extends(old matching) and matching.is_sound(old_texts, new_texts, threshold)
 
     var draft = copy matching
-    draft.pair_all(similar.still_clear(clear_pairs, matching))
+    draft.pair_all(similar.still_clear(clear_edits, matching))
     draft.pair_all(similar.find_pairs(old_texts, new_texts, draft, landmarks, threshold))
 
     outcome = challenge(draft, matching, old_texts, new_texts, landmarks, threshold)
@@ -50,7 +50,7 @@ pub fn match_free(
   }
 }
 
-pub spec fn are_alike(
+pub spec fn pairs_reach(
   pairs: [(Size, Size)],
   old_texts: [List<Word>],
   new_texts: [List<Word>],
@@ -103,14 +103,8 @@ fn challenge(
   }
 
   search = Search {
-    old_version: Version.new(
-      Side.new(old_texts, earlier.new_of, places.of_old(landmarks)),
-      old_scores,
-    ),
-    new_version: Version.new(
-      Side.new(new_texts, earlier.old_of, places.of_new(landmarks)),
-      new_scores,
-    ),
+    olds: RunFinder.new(Side.new(old_texts, earlier.new_of, places.of_old(landmarks)), old_scores),
+    news: RunFinder.new(Side.new(new_texts, earlier.old_of, places.of_new(landmarks)), new_scores),
     threshold,
   }
 
@@ -152,16 +146,16 @@ fn best_broken(span: Span, other: Span, partners: [Size?], scores: [Percent]) ->
   best
 }
 
-type Search { old_version: Version, new_version: Version, threshold: Threshold }
+type Search { olds: RunFinder, news: RunFinder, threshold: Threshold }
 
 // A passage's score is the similarity of its pair in the draft, or 0. The free runs are in order of
 // their words.
-type Version { side: Side, scores: [Percent], free_runs: List<FreeRun> }
+type RunFinder { side: Side, scores: [Percent], free_runs: List<FreeRun> }
 
 // `score` is the highest of its passages'.
 data FreeRun { span: Span, parts: Int, words: Int, score: Percent }
 
-fn Version.new(take side: Side, scores: [Percent]) -> Version {
+fn RunFinder.new(take side: Side, scores: [Percent]) -> RunFinder {
   worded = Span { start: 0, end: side.texts.size }.run(side.texts)
   var free_runs = List<FreeRun>()
   for k, start in worded {
@@ -177,7 +171,7 @@ fn Version.new(take side: Side, scores: [Percent]) -> Version {
   }
 
   free_runs.sort_by_int(run => run.words)
-  Version { side, scores, free_runs }
+  RunFinder { side, scores, free_runs }
 }
 
 type Shape = split | merged
@@ -186,8 +180,8 @@ type Shape = split | merged
 // from.
 fn Search.best_bid(self, matching: Matching, shape: Shape, at: Size) -> Bid? {
   is_split = shape is :split
-  own = if is_split { @old_version } else { @new_version }
-  other = if is_split { @new_version } else { @old_version }
+  own = if is_split { @olds } else { @news }
+  other = if is_split { @news } else { @olds }
   if (if is_split { matching.new_of[at] } else { matching.old_of[at] }) is not none { return none }
 
   text = own.side.texts[at]
@@ -202,9 +196,7 @@ fn Search.best_bid(self, matching: Matching, shape: Shape, at: Size) -> Bid? {
     }
 
     if not bid.matters(best) { continue }
-    if not bid.group.is_free(matching, @old_version.side.texts, @new_version.side.texts) {
-      continue
-    }
+    if not bid.group.is_free(matching, @olds.side.texts, @news.side.texts) { continue }
 
     parts = run.span.run(other.side.texts)
     score = similarity(text, runs.join(parts, other.side.texts))
@@ -230,7 +222,7 @@ fn all_belong(text: [Word], parts: [Size], texts: [List<Word>]) -> Bool {
 
 // Lists the runs that may be `least` alike to the text, and more than their own score, each with
 // the most that its similarity could be. The best hope comes first.
-fn Version.hopes(self, text: [Word], least: Int) -> List<(FreeRun, Int)> {
+fn RunFinder.hopes(self, text: [Word], least: Int) -> List<(FreeRun, Int)> {
   // Leaving a part out costs at most its unedited words, less its inserted ones. So if all the
   // parts belong, the run is less than half as long again as the text.
   start = @free_runs.partition_point(run => run.words * 100 < text.size * least)
@@ -255,7 +247,7 @@ fn Version.hopes(self, text: [Word], least: Int) -> List<(FreeRun, Int)> {
 }
 
 // Lowers the hopes by those words of the sample that each run lacks. The sample is from the text.
-fn Version.narrow(
+fn RunFinder.narrow(
   self,
   edit hopes: List<(FreeRun, Int)>,
   text: [Word],

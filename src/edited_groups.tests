@@ -41,15 +41,15 @@ test "challenging the drafts finds the same matches as ranking them all" (seed: 
   }
 }
 
-test "knowing the clear pairs changes no match" (seed: u64) {
+test "knowing the clear edits changes no match" (seed: u64) {
   var rng = random.new(seed)
   for _ in 0..20 {
     old_texts = random_texts(edit rng, rng.between(2, 12), 5)
     new_texts = random_texts(edit rng, rng.between(2, 12), 5)
     empty = Matching.new(old_texts.size, new_texts.size)
-    clear_pairs = similar.find_clear_pairs(old_texts, new_texts, empty, 30)
+    clear_edits = similar.find_clear_edits(old_texts, new_texts, empty, 30)
     var quick = copy empty, plain = copy empty
-    _ = match_free(edit quick, old_texts, new_texts, empty, clear_pairs, 30)
+    _ = match_free(edit quick, old_texts, new_texts, empty, clear_edits, 30)
     _ = match_free(edit plain, old_texts, new_texts, empty, [], 30)
     expect quick == plain
   }

@@ -206,7 +206,8 @@ pub fn amend_fee(alignment: Alignment, done: [Size], tariff: Tariff) -> Fee fail
   // Whatever the revision, the fee is never less than the price of the work that was done.
   claim if succeeds { result.amended.units >= tariff.cents(done.sum(), 100) }
 
-  // A revision that only moves passages costs nothing.
+  // A revision that keeps every word costs nothing, whether it moves, splits or merges passages, or
+  // adds or deletes blank ones.
   claim if succeeds and alignment.keeps_everything() {
     result.amended == result.agreed
       and result.credited_words == 0

@@ -93,9 +93,9 @@ pub fn find_pairs(
   pairs
 }
 
-// Returns pairs that need no tie broken: neither text is in the other version, and each is more
+// Returns edits that need no tie broken: neither text is in the other version, and each is more
 // like its partner than like any other passage that is still free.
-pub fn find_clear_pairs(
+pub fn find_clear_edits(
   old_texts: [List<Word>],
   new_texts: [List<Word>],
   matching: Matching,
@@ -127,14 +127,14 @@ pub fn find_clear_pairs(
   pairs
 }
 
-// Returns those of the clear pairs that needn't be looked for again, now that groups have taken
+// Returns those of the clear edits that needn't be looked for again, now that groups have taken
 // some passages. Each was clear without the pairs before it, so once one of those has left a
 // passage behind, the rest may have a rival.
-pub fn still_clear(clear_pairs: [(Size, Size)], matching: Matching) -> List<(Size, Size)> {
-  claim every pair in result { clear_pairs.has(pair) }
+pub fn still_clear(clear_edits: [(Size, Size)], matching: Matching) -> List<(Size, Size)> {
+  claim every pair in result { clear_edits.has(pair) }
 
   var pairs = List<(Size, Size)>()
-  for (i, j) in clear_pairs {
+  for (i, j) in clear_edits {
     is_free = matching.new_of[i] is none
     if is_free != (matching.old_of[j] is none) { break }
     if is_free { pairs.push((i, j)) }

@@ -51,6 +51,6 @@ test "the chain finds the same pairs as ranking them all" (seed: u64, threshold:
 test "a pair is clear only if neither passage has a rival or a copy" {
   old_texts: List<List<Word>> = [[1, 1, 2], [3, 3, 2], [3, 3, 4], [5, 5, 2]]
   new_texts: List<List<Word>> = [[3, 3, 9], [5, 5, 9], [5, 5, 2], [1, 1, 9]]
-  expect find_clear_pairs(old_texts, new_texts, Matching.new(4, 4), 50) == [(0, 3)]
-  expect find_clear_pairs(new_texts, old_texts, Matching.new(4, 4), 50) == [(3, 0)]
+  expect find_clear_edits(old_texts, new_texts, Matching.new(4, 4), 50) == [(0, 3)]
+  expect find_clear_edits(new_texts, old_texts, Matching.new(4, 4), 50) == [(3, 0)]
 }

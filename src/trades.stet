@@ -32,8 +32,8 @@ pub fn improve(
 
   strays = strays_among(strays, landmarks)
   (old_gaps, new_gaps) = sections.gaps(landmarks)
-  var olds = Version.new(old_texts, old_gaps, matching.new_of, strays.map(stray => stray.old_span))
-  var news = Version.new(new_texts, new_gaps, matching.old_of, strays.map(stray => stray.new_span))
+  var olds = Market.new(old_texts, old_gaps, matching.new_of, strays.map(stray => stray.old_span))
+  var news = Market.new(new_texts, new_gaps, matching.old_of, strays.map(stray => stray.new_span))
   var has_traded = false
   while olds.trade(news) or news.trade(olds) { has_traded = true }
   if not has_traded { return none }
@@ -88,7 +88,7 @@ fn open_copies(texts: [List<Word>], all_holders: [Holder]) -> Map<List<Word>, Li
 
 // `spans` has this version's side of each stray. `copies` and `index` find the passages that aren't
 // settled, by their text and by their words. The index only counts words, so it has no places.
-type Version {
+type Market {
   texts: [List<Word>],
   gaps: List<Gap>,
   handicaps: List<Int>,
@@ -98,12 +98,12 @@ type Version {
   index: Side,
 }
 
-fn Version.new(
+fn Market.new(
   texts: [List<Word>],
   take gaps: List<Gap>,
   partners: [Size?],
   take spans: List<Span>,
-) -> Version {
+) -> Market {
   all_holders = holders(partners, spans)
 
   // A passage is lone if it has no partner, and no stray is a copy of it.
@@ -111,7 +111,7 @@ fn Version.new(
   is_lone = List.filled_by(texts.size, at => partners[at] is none and not wanted.has(texts[at]))
   settled =
     List.filled_by(texts.size, at => if all_holders[at] is :settled { partners[at] } else { none })
-  Version {
+  Market {
     texts,
     handicaps: handicaps(gaps, is_lone),
     gaps,
@@ -154,7 +154,7 @@ fn Distance.minus(self, other: Distance) -> Distance {
 
 // Gives each stray in turn the best trade for its side in this version. Returns true if there was
 // one. Each lowers the total of the strays' distances, so they come to an end.
-fn Version.trade(edit self, other: Version) -> Bool {
+fn Market.trade(edit self, other: Market) -> Bool {
   var has_traded = false
   for k in 0..@spans.size {
     offer = @best_offer(other, k) else continue
@@ -167,12 +167,12 @@ fn Version.trade(edit self, other: Version) -> Bool {
   has_traded
 }
 
-fn Version.give(edit self, span: Span, holder: Holder) {
+fn Market.give(edit self, span: Span, holder: Holder) {
   @holders[span.start..span.end].fill(holder)
   if holder is :stray(k) { @spans[k] = span }
 }
 
-fn Version.best_offer(self, other: Version, k: Size) -> Span? {
+fn Market.best_offer(self, other: Market, k: Size) -> Span? {
   own = @spans[k]
   var best: Span? = none, most = Distance {}
   for start in @lookalikes(other, k) {
@@ -191,7 +191,7 @@ fn Version.best_offer(self, other: Version, k: Size) -> Span? {
 }
 
 // Where a run may begin that is near the stray's other side, and as like it as its own is.
-fn Version.lookalikes(self, other: Version, k: Size) -> List<Size> {
+fn Market.lookalikes(self, other: Market, k: Size) -> List<Size> {
   (own, partner) = (@spans[k], other.words_in(other.spans[k]))
   home = other.gaps[other.spans[k].start]
   text = @texts[own.start]
@@ -213,7 +213,7 @@ const neighbors_tried = 8
 
 // Of these positions, which are in order, returns those that share a landmark with a gap of the
 // other version, and their neighbors on each side.
-fn Version.nearest(self, positions: [Size], home: Gap) -> List<Size> {
+fn Market.nearest(self, positions: [Size], home: Gap) -> List<Size> {
   var found = List<Size>()
   for number in [home.from_above, home.from_below] {
     start = positions.partition_point(at => @gaps[at].number < number)
@@ -226,19 +226,19 @@ fn Version.nearest(self, positions: [Size], home: Gap) -> List<Size> {
 }
 
 // Returns true if nobody has any of these passages, or they are the whole side of a stray.
-fn Version.is_on_offer(self, span: Span) -> Bool {
+fn Market.is_on_offer(self, span: Span) -> Bool {
   if @holders[span.start] is :stray(k) { return @spans[k] == span }
   span.end <= @holders.size and @holders[span.start..span.end].all(holder => holder is :nobody)
 }
 
 // How much nearer to the stray's other side the offer is than `own`.
-fn Version.gain(self, own: Span, offer: Span, other: Version, k: Size) -> Distance {
+fn Market.gain(self, own: Span, offer: Span, other: Market, k: Size) -> Distance {
   partner = other.spans[k].start
   @distance(own.start, other, partner).minus(@distance(offer.start, other, partner))
 }
 
 // This has to be the same from either version, or the trades could go on forever.
-fn Version.distance(self, at: Size, other: Version, partner: Size) -> Distance {
+fn Market.distance(self, at: Size, other: Market, partner: Size) -> Distance {
   (gap, other_gap) = (@gaps[at], other.gaps[partner])
   Distance {
     unshared_landmarks: gap.unshared_landmarks(other_gap),
@@ -248,10 +248,10 @@ fn Version.distance(self, at: Size, other: Version, partner: Size) -> Distance {
   }
 }
 
-fn Version.are_as_alike(self, a: Span, b: Span, other: Version, k: Size) -> Bool {
+fn Market.are_as_alike(self, a: Span, b: Span, other: Market, k: Size) -> Bool {
   if @texts[a.start..a.end] == @texts[b.start..b.end] { return true }
   partner = other.words_in(other.spans[k])
   similarity(@words_in(a), partner) == similarity(@words_in(b), partner)
 }
 
-fn Version.words_in(self, span: Span) -> List<Word> { runs.join(span.run(@texts), @texts) }
+fn Market.words_in(self, span: Span) -> List<Word> { runs.join(span.run(@texts), @texts) }

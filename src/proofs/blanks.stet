@@ -10,12 +10,12 @@ spec fn are_found_at(worded: [List<Word>], positions: [Size], whole: [List<Word>
     and every at, text in whole { text.size == 0 or positions.has(at) }
 }
 
-spec fn Version.locates(self, run: [Size], located: [Size]) -> Bool {
+spec fn Sifted.locates(self, run: [Size], located: [Size]) -> Bool {
   located.size == run.size
     and every n, k in run { k < @positions.size and located[n] == @positions[k] }
 }
 
-proof fn locating_keeps_text(version: Version, run: [Size], located: [Size]) {
+proof fn locating_keeps_text(version: Sifted, run: [Size], located: [Size]) {
   require version.locates(run, located)
   decreases run.size
   claim text_of(located, version.whole) == text_of(run, version.worded)
@@ -30,8 +30,8 @@ proof fn locating_keeps_text(version: Version, run: [Size], located: [Size]) {
 pub spec fn restores(
   matching: Matching,
   worded: Matching,
-  olds: Version,
-  news: Version,
+  olds: Sifted,
+  news: Sifted,
   count: Int,
 ) -> Bool {
   copies.fits(matching, olds.whole, news.whole)
@@ -52,8 +52,8 @@ pub proof fn putting_back_loses_nothing(
   whole: Matching,
   restored: Matching,
   worded: Matching,
-  olds: Version,
-  news: Version,
+  olds: Sifted,
+  news: Sifted,
   threshold: Int,
 ) {
   require restores(restored, worded, olds, news, news.worded.size), threshold > 0
@@ -101,8 +101,8 @@ pub proof fn putting_back_loses_nothing(
 proof fn match_is_restored(
   restored: Matching,
   worded: Matching,
-  olds: Version,
-  news: Version,
+  olds: Sifted,
+  news: Sifted,
   i: Size,
   j: Size,
 ) {

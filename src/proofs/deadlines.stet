@@ -1,35 +1,6 @@
 // Lemmas about counting working days.
 part of deadlines
 
-// A relay language isn't due before its source and gets at least its days, so it stays no earlier.
-pub proof fn extending_keeps_order(
-  calendar: Calendar,
-  revised_on: Date,
-  source_deadline: Date,
-  source_days: Size,
-  deadline: Date,
-  days: Size,
-) {
-  require source_deadline.day_number() <= deadline.day_number(), source_days <= days
-  claim if calendar.extend(source_deadline, revised_on, source_days) is some(source_date)
-      and calendar.extend(deadline, revised_on, days) is some(date) {
-    source_date.day_number() <= date.day_number()
-  }
-
-  if calendar.extend(source_deadline, revised_on, source_days) is some(source_date)
-      and calendar.extend(deadline, revised_on, days) is some(date) {
-    source_start = max(source_deadline.day_number(), revised_on.day_number())
-    start = max(deadline.day_number(), revised_on.day_number())
-    longer_span_has_more(
-      calendar,
-      source_start,
-      start,
-      date.day_number(),
-      source_date.day_number() - 1,
-    )
-  }
-}
-
 proof fn longer_span_has_more(calendar: Calendar, early: Int, start: Int, end: Int, late: Int) {
   decreases late - early
   claim calendar.working_days(early, late) >= 0
