@@ -4,8 +4,9 @@ import ./groups { Group }
 import ./places { Drift }
 import ./runs { Span }
 
-// What a group's texts say for it. The lowest goes first.
-pub type Rank = (Int, Int)
+// What a group's texts say for it: the highest score goes first, and then the fewest parts. An
+// exact group scores its words, and its parts don't count. An edited one scores its similarity.
+pub data Rank { score: Int, parts: Int = 0 }
 
 // A bid is tied if it was chosen over another of the same rank.
 pub data Bid { group: Group, rank: Rank, drift: Drift, is_tied: Bool = false }
@@ -14,9 +15,9 @@ pub data Bid { group: Group, rank: Rank, drift: Drift, is_tied: Bool = false }
 // bids for a repeated run would have to be made again each time that one of them won.
 fn Bid.beats(self, other: Bid) -> Bool { @key() < other.key() }
 
-fn Bid.key(self) -> (Rank, Drift, Int, Int, Int) {
-  old_span = @group.old_span
-  (@rank, @drift, old_span.start + @group.new_span.start, old_span.start, old_span.end)
+fn Bid.key(self) -> (Int, Int, Drift, Int, Int, Int) {
+  Group { old_span, new_span } = @group
+  (-@rank.score, @rank.parts, @drift, old_span.start + new_span.start, old_span.start, old_span.end)
 }
 
 // Returns false if the best bid so far would stay as it is.

@@ -3,7 +3,7 @@
 //
 // The pairs are found first, as a draft. A group then has to be more similar than the pair of each
 // of its passages, which rules out most runs without comparing their words.
-import ./bids { Auction, Bid }
+import ./bids { Auction, Bid, Rank }
 import ./distance { Percent, edit_distance, percent_alike, similarity }
 import ./groups { Group }
 import ./matching { Matching, pairs_keep_it_sound }
@@ -113,7 +113,7 @@ fn challenge(
   for j in 0..new_texts.size { auction.offer(search.best_bid(matching, :merged, j)) }
 
   var outcome = Outcome { clear: auction.clear_groups() }, unsettled = 0
-  while auction.next() is some(bid) and -bid.rank.0 > unsettled {
+  while auction.next() is some(bid) and bid.rank.score > unsettled {
     Group { old_span, new_span } = bid.group
     if groups.add_if_free(edit matching, old_texts, new_texts, bid.group) {
       outcome.settled.push(bid.group)
@@ -191,7 +191,7 @@ fn Search.best_bid(self, matching: Matching, shape: Shape, at: Size) -> Bid? {
     (old_span, new_span) = if is_split { (Span.of(at), run.span) } else { (run.span, Span.of(at)) }
     var bid = Bid {
       group: Group { old_span, new_span },
-      rank: (-hope, run.parts),
+      rank: Rank { score: hope, parts: run.parts },
       drift: drift(own.side.places[at], places.of_span(other.side.places, run.span)),
     }
 
@@ -200,7 +200,7 @@ fn Search.best_bid(self, matching: Matching, shape: Shape, at: Size) -> Bid? {
 
     parts = run.span.run(other.side.texts)
     score = similarity(text, runs.join(parts, other.side.texts))
-    bid.rank.0 = -score
+    bid.rank.score = score
     if score < least or score <= run.score or not bid.matters(best) { continue }
     if all_belong(text, parts, other.side.texts) { best = bids.better(best, bid) }
   }

@@ -30,7 +30,7 @@ test "challenging the drafts finds the same matches as ranking them all" (seed: 
         if not is_allowed(olds, news) { continue }
         score = similarity(olds.flat_map(text => text), news.flat_map(text => text))
         if score < threshold { continue }
-        rank = (-score, olds.size + news.size)
+        rank = Rank { score, parts: olds.size + news.size }
         ranked.push(ranking.bid(Group { old_span, new_span }, rank, landmarks))
       }
     }

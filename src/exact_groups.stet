@@ -1,7 +1,7 @@
 // Matches runs that have the same words, but are divided into passages differently.
 part proofs/exact_groups
 
-import ./bids { Auction, Bid }
+import ./bids { Auction, Bid, Rank }
 import ./groups { Group }
 import ./matching { Matching }
 import ./places { Place, drift }
@@ -177,7 +177,8 @@ fn Search.best_bid(self, matching: Matching, i: Size) -> Bid? {
     (group, words) = smallest_match(matching, @old_texts, @new_texts, i, j) else continue
     old_place = places.of_span(@old_places, group.old_span)
     new_place = places.of_span(@new_places, group.new_span)
-    best = bids.better(best, Bid { group, rank: (-words, 0), drift: drift(old_place, new_place) })
+    bid = Bid { group, rank: Rank { score: words }, drift: drift(old_place, new_place) }
+    best = bids.better(best, bid)
   }
 
   best

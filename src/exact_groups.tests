@@ -23,7 +23,8 @@ test "bidding finds the same groups as ranking them all" (seed: u64) {
       if text != words_in(new_span, new_texts) { continue }
       new_breaks = breaks_in(new_span, new_texts)
       if breaks_in(old_span, old_texts).any(at => new_breaks.has(at)) { continue }
-      ranked.push(ranking.bid(Group { old_span, new_span }, (-text.size, 0), landmarks))
+      rank = Rank { score: text.size }
+      ranked.push(ranking.bid(Group { old_span, new_span }, rank, landmarks))
     }
   }
 

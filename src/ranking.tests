@@ -60,7 +60,7 @@ pub fn taken_in_order(
 ) -> Matching {
   ranked = all_bids.sorted_by(one => {
     (was, now) = (one.group.old_span, one.group.new_span)
-    (one.rank, one.drift, was.start + now.start, was.start, was.end)
+    (-one.rank.score, one.rank.parts, one.drift, was.start + now.start, was.start, was.end)
   })
 
   var matching = copy earlier
