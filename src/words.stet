@@ -9,31 +9,63 @@ import unicode
 pub fn split(text: Str) -> List<Text> {
   // Typography goes first, since an invisible character can keep an accent from its letter.
   normal = unicode.nfc(plain_typography(text))
-  chars = "{unicode.words(normal).join(" ")} ".char_list()
-  var words = List<Text>(), pending = Pending {}, quotations = List<Char>()
+  chars = unicode.words(normal).join(" ").char_list()
+  var reader = Reader {}
   for at, c in chars {
-    if c != ' ' {
-      pending.add(c, pending.role_of(chars, at, edit quotations))
-    } else if not pending.is_open() and (pending.has_word or not words.is_empty()) {
-      replace(edit pending, Pending {}).end(edit words)
+    if c == ' ' {
+      reader.add_space()
+    } else {
+      reader.add(c, reader.role_of(c, Context { before: chars[..at], after: chars[at + 1..] }))
     }
   }
 
-  pending.end(edit words)
-  words
+  reader.end_word()
+  take reader.words
 }
 
-// A `leading` mark, such as §, belongs to what follows it, but has no closing mark to wait for.
-type Role = word | opening | closing | leading | other
+// `pending` is what has been read since the last word ended. `unclosed` and `is_led` are about the
+// marks after its last letter or numeral.
+type Reader {
+  words: List<Text> = [],
+  pending: Text = "",
+  has_word: Bool = false,
+  unclosed: Size = 0,
+  is_led: Bool = false,
+  closers: List<Char> = [],  // the guillemets that would end the open quotations, innermost last
+}
 
-// What has been read since the last word ended. `unclosed` and `is_led` are about the marks after
-// its last letter or numeral.
-type Pending { text: Text = "", has_word: Bool = false, unclosed: Size = 0, is_led: Bool = false }
+// What a character does in its text.
+type Role =
+  | word  // a letter or a numeral
+  | opening  // a bracket, which goes with the next word unless it's closed first
+  | opening_quote(closer: Char)  // « or ‹, which does the same
+  | inward_quote(closer: Char)  // » or › that begins a quotation, as in German and Danish
+  | closing_quote  // the guillemet that ends the innermost quotation
+  | closing  // any other closing mark
+  | leading  // goes with the next word, as § does, and needs no closing mark
+  | other
 
-fn Pending.is_open(self) -> Bool { @unclosed > 0 or @is_led }
+// The rest of the passage on each side of a character, with single spaces.
+data Context { before: [Char], after: [Char] }
 
-fn Pending.add(edit self, c: Char, role: Role) {
-  @text.push_char(c)
+// Returns true if the last marks read belong to a word that is still to come.
+fn Reader.awaits_word(self) -> Bool { @unclosed > 0 or @is_led }
+
+fn Reader.add_space(edit self) {
+  // Marks at the start of a passage have no earlier word to join, so they wait for the first.
+  has_begun = @has_word or not @words.is_empty()
+  if has_begun and not @awaits_word() { @end_word() }
+}
+
+fn Reader.end_word(edit self) {
+  if @pending.is_empty() { return }
+  text = replace(edit @pending, "")
+  if @has_word or @words.is_empty() { @words.push(text) } else { @words[@words.size - 1].add(text) }
+  @has_word = false
+}
+
+fn Reader.add(edit self, c: Char, role: Role) {
+  @pending.push_char(c)
   match role {
     :word => {
       @has_word = true
@@ -41,52 +73,63 @@ fn Pending.add(edit self, c: Char, role: Role) {
       @is_led = false
     }
     :opening => @unclosed += 1
-    :closing => if @unclosed > 0 { @unclosed -= 1 } else { @is_led = false }
+    :opening_quote(closer) => {
+      @closers.push(closer)
+      @unclosed += 1
+    }
+    :inward_quote(closer) => @closers.push(closer)  // No space follows, so there is none to bridge.
+    :closing_quote => {
+      _ = @closers.pop()
+      @close_mark()
+    }
+    :closing => @close_mark()
     :leading => if @unclosed == 0 { @is_led = true }
     :other => {}
   }
 }
 
-fn Pending.end(take self, edit words: List<Text>) {
-  if @text.is_empty() { return }
-  if @has_word or words.is_empty() { words.push(@text) } else { words[words.size - 1].add(@text) }
+fn Reader.close_mark(edit self) {
+  if @unclosed > 0 { @unclosed -= 1 } else { @is_led = false }
 }
 
-// `quotations` has the guillemets that would close the quotations that are open, innermost last.
-fn Pending.role_of(self, chars: [Char], at: Size, edit quotations: List<Char>) -> Role {
-  (before, c, after) = (chars[..at], chars[at], chars[at + 1..])
+fn Reader.role_of(self, c: Char, context: Context) -> Role {
   if unicode.is_letter(c) or is_numeral(c) { return :word }
-
-  // Most marks at the end of a word close something, as in "Wort«" and the range "[10-20[".
-  can_open = not @has_word or @is_open() or before.last() == '\''
   match c {
-    '«' | '‹' => {
-      if quotations.last() == c and before.last() != ' ' { return close(edit quotations) }
-      if not can_open or begins_with_stop(after) { return :closing }
-      quotations.push(if c == '«' { '»' } else { '›' })
-      :opening
-    }
-    '»' | '›' => {
-      if quotations.last() == c { return close(edit quotations) }
-      if @has_word or after.first() == ' ' or begins_with_stop(after) { return :closing }
-
-      // German and Danish open a quotation with this mark, and put no space after it.
-      quotations.push(if c == '»' { '«' } else { '‹' })
-      :other
-    }
-    '„' | '‚' | '¿' | '¡' | '§' => if can_open { :leading } else { :other }
+    '«' => @role_of_left_guillemet(c, '»', context)
+    '‹' => @role_of_left_guillemet(c, '›', context)
+    '»' => @role_of_right_guillemet(c, '«', context)
+    '›' => @role_of_right_guillemet(c, '‹', context)
+    '„' | '‚' | '¿' | '¡' | '§' => if @can_open(context) { :leading } else { :other }
     else => match unicode.category(c) {
-      :open_punctuation if can_open or ends_with_ellipsis(before) or begins_with_ellipsis(after) =>
-        :opening
+      :open_punctuation if @can_open(context) or context.has_ellipsis() => :opening
       :close_punctuation => :closing
       else => :other
     }
   }
 }
 
-fn close(edit quotations: List<Char>) -> Role {
-  _ = quotations.pop()
-  :closing
+// Most marks at the end of a word close something, as in "Wort«" and the range "[10-20[". One after
+// an apostrophe doesn't, as in "l'« acquis »".
+fn Reader.can_open(self, context: Context) -> Bool {
+  not @has_word or @awaits_word() or context.before.last() == '\''
+}
+
+fn Reader.role_of_left_guillemet(self, c: Char, mirrored: Char, context: Context) -> Role {
+  if @closers.last() == c and context.before.last() != ' ' { return :closing_quote }
+  opens = @can_open(context) and not begins_with_stop(context.after)
+  if opens { :opening_quote(mirrored) } else { :closing }
+}
+
+// Languages that open a quotation with this mark put no space after it.
+fn Reader.role_of_right_guillemet(self, c: Char, mirrored: Char, context: Context) -> Role {
+  if @closers.last() == c { return :closing_quote }
+  opens = not @has_word and context.after.first() != ' ' and not begins_with_stop(context.after)
+  if opens { :inward_quote(mirrored) } else { :closing }
+}
+
+// A bracket beside an ellipsis opens even inside a word, as in "un[…]able".
+fn Context.has_ellipsis(self) -> Bool {
+  ends_with_ellipsis(@before) or begins_with_ellipsis(@after)
 }
 
 // No quoted text begins with one of these, so a guillemet just before one closes a quotation.
