@@ -8,7 +8,7 @@ import ./edited_groups
 import ./exact_groups
 import ./groups { Group }
 import ./matching { Matching, pairs_keep_it_sound }
-import ./runs { Runs, all_words }
+import ./runs { Runs, all_words, have_words }
 import ./sections
 import ./similar { Threshold }
 import ./trades
@@ -175,7 +175,7 @@ fn match_worded(
   new_texts: [List<Word>],
   threshold: Threshold,
 ) -> Matching {
-  proved require old_texts.all(text => text.size > 0), new_texts.all(text => text.size > 0)
+  proved require have_words(old_texts), have_words(new_texts)
   claim result.is_sound(old_texts, new_texts, threshold)
     and result.keeps_copies(old_texts, new_texts)
   claim edited_groups.leaves_no_edits(result, old_texts, new_texts, threshold)
@@ -205,8 +205,7 @@ fn match_worded(
   // There's no need to go again if there are none, or if the trial had no tie to settle.
   var matching = copy copied
   clear_groups = match_rest(edit matching, [], clear_edits, old_texts, new_texts, threshold)
-  if not clear_groups.is_empty()
-      and matching != landmarks(copied, clear_groups, clear_edits, old_texts, new_texts) {
+  if not clear_groups.is_empty() and matching != landmarks(copied, clear_groups, clear_edits) {
     var guided = copy copied
     _ = match_rest(edit guided, clear_groups, clear_edits, old_texts, new_texts, threshold)
 
@@ -218,7 +217,7 @@ fn match_worded(
   // so the steps are taken again, with the traded matches to settle their ties.
   if trades.improve(matching, clear, clear_groups, old_texts, new_texts) is some(traded) {
     hints = in_place + traded
-    draft = landmarks(unique, hints, [], old_texts, new_texts)
+    draft = landmarks(unique, hints, [])
     copied = copies.pair_around(unique, draft, old_texts, new_texts)
     matching = copy copied
     _ = match_rest(edit matching, hints, clear_edits, old_texts, new_texts, threshold)
@@ -239,10 +238,10 @@ fn draft_copies(
 ) -> Matching {
   proved require copies.fits(clear, old_texts, new_texts)
 
-  var draft = landmarks(clear, in_place, [], old_texts, new_texts)
+  var draft = landmarks(clear, in_place, [])
   copies.pair_repeated(edit draft, old_texts, new_texts)
   traded = trades.improve(draft, clear, [], old_texts, new_texts) else return draft
-  landmarks(clear, traded, [], old_texts, new_texts)
+  landmarks(clear, traded, [])
 }
 
 // Adds the exact groups, and then the edits. Returns the groups that needed no tie broken. The
@@ -255,35 +254,30 @@ fn match_rest(
   new_texts: [List<Word>],
   threshold: Threshold,
 ) -> List<Group> {
+  proved require have_words(old_texts), have_words(new_texts)
   proved require matching.is_sound(old_texts, new_texts, 100)
   proved require edited_groups.pairs_reach(clear_edits, old_texts, new_texts, threshold)
   claim matching.extends(old matching) and matching.is_sound(old_texts, new_texts, threshold)
   claim edited_groups.leaves_no_edits(matching, old_texts, new_texts, threshold)
 
-  var known = landmarks(matching, hints, clear_edits, old_texts, new_texts)
+  var known = landmarks(matching, hints, clear_edits)
   real_edits = exact_groups.left_alone(clear_edits, matching, old_texts, new_texts, known)
-  known = landmarks(matching, hints, real_edits, old_texts, new_texts)
+  known = landmarks(matching, hints, real_edits)
   exact_groups.match_sections(edit matching, old_texts, new_texts, known)
 
-  known = landmarks(matching, hints, clear_edits, old_texts, new_texts)
+  known = landmarks(matching, hints, clear_edits)
   exact = exact_groups.match_free(edit matching, old_texts, new_texts, known)
-  known = landmarks(matching, hints, clear_edits, old_texts, new_texts)
+  known = landmarks(matching, hints, clear_edits)
   edited =
     edited_groups.match_free(edit matching, old_texts, new_texts, known, clear_edits, threshold)
   exact + edited
 }
 
 // The landmarks for a step are the matches so far, and the others that they leave possible.
-fn landmarks(
-  matching: Matching,
-  hints: [Group],
-  clear_edits: [(Size, Size)],
-  old_texts: [List<Word>],
-  new_texts: [List<Word>],
-) -> Matching {
+fn landmarks(matching: Matching, hints: [Group], clear_edits: [(Size, Size)]) -> Matching {
   var known = copy matching
   for group in hints + clear_edits.map(((i, j)) => Group.pair(i, j)) {
-    _ = groups.add_if_free(edit known, old_texts, new_texts, group)
+    _ = groups.add_if_free(edit known, group)
   }
 
   known

@@ -1,5 +1,6 @@
 // Passages with no words play no part in how the others are matched. So they are set aside first,
-// and put back when that is done.
+// and no search for edits or groups ever sees one. Putting them back is what makes a run step over
+// them.
 part proofs/blanks
 
 import ./copies

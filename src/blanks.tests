@@ -1,7 +1,9 @@
 import random { Rng }
+import ./alignment
 import ./amendment { Order }
 import ./job { Passage }
 import ./random_jobs { random_assignment, random_cells, random_job, version_of }
+import ./ranking { random_texts }
 import ./samples { numbers, origins, restyled, revision, terms }
 
 test "passages with no words are stepped over, and paired by the groups around them" {
@@ -48,5 +50,42 @@ test "passages with no words change no match, fee or deadline, wherever they sta
   for at, order in amendment.amend(job).orders {
     expect order.fee == without[at].fee and order.extension == without[at].extension
     expect worded_matches(order) == worded_matches(without[at])
+  }
+}
+
+// The runs of each pair or group that has words, by their positions among the passages with words.
+fn worded_runs(
+  old_texts: [List<Word>],
+  new_texts: [List<Word>],
+  threshold: Int,
+) -> List<(List<Int>, List<Int>)> {
+  aligned = alignment.align(old_texts, new_texts, threshold)
+  var found = List<(List<Int>, List<Int>)>()
+  for j, entry in aligned.new_entries {
+    if entry.words > 0 and entry.link is some(link) {
+      old_run = among_worded(aligned.old_runs.members[link.partner], old_texts)
+      found.push((old_run, among_worded(aligned.new_runs.members[j], new_texts)))
+    }
+  }
+
+  found
+}
+
+fn among_worded(run: [Size], texts: [List<Word>]) -> List<Int> {
+  run.map(at => texts[..at].count(text => text.size > 0))
+}
+
+test "the searches find the same runs when blanks stand among them" (seed: u64) {
+  var rng = random.new(seed)
+  for _ in 0..20 {
+    (max_words, different_words) = (rng.between(2, 12), rng.between(2, 6))
+    var old_texts = random_texts(edit rng, max_words, different_words)
+    var new_texts = random_texts(edit rng, max_words, different_words)
+    threshold = rng.between(1, 80)
+    without = worded_runs(old_texts, new_texts, threshold)
+
+    for _ in 0..rng.below(6) { old_texts.insert(rng.below(old_texts.size + 1), []) }
+    for _ in 0..rng.below(6) { new_texts.insert(rng.below(new_texts.size + 1), []) }
+    expect worded_runs(old_texts, new_texts, threshold) == without
   }
 }

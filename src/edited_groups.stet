@@ -8,7 +8,7 @@ import ./distance { Percent, edit_distance, percent_alike, similarity }
 import ./groups { Group }
 import ./matching { Matching, pairs_keep_it_sound }
 import ./places { drift }
-import ./runs { Span }
+import ./runs { Span, have_words }
 import ./similar { Side, Threshold }
 import ./words { Word }
 
@@ -23,6 +23,7 @@ pub fn match_free(
   clear_edits: [(Size, Size)],
   threshold: Threshold,
 ) -> List<Group> {
+  proved require have_words(old_texts), have_words(new_texts)
   proved require matching.is_sound(old_texts, new_texts, threshold)
   proved require pairs_reach(clear_edits, old_texts, new_texts, threshold)
   claim matching.extends(old matching) and matching.is_sound(old_texts, new_texts, threshold)
@@ -115,7 +116,7 @@ fn challenge(
   var outcome = Outcome { clear: auction.clear_groups() }, unsettled = 0
   while auction.next() is some(bid) and bid.rank.score > unsettled {
     Group { old_span, new_span } = bid.group
-    if groups.add_if_free(edit matching, old_texts, new_texts, bid.group) {
+    if groups.add_if_free(edit matching, bid.group) {
       outcome.settled.push(bid.group)
       unsettled = max(unsettled, best_broken(old_span, new_span, draft.new_of, old_scores))
       unsettled = max(unsettled, best_broken(new_span, old_span, draft.old_of, new_scores))
@@ -153,20 +154,18 @@ type Search { olds: RunFinder, news: RunFinder, threshold: Threshold }
 type RunFinder { side: Side, scores: [Percent], free_runs: List<FreeRun> }
 
 // `score` is the highest of its passages'.
-data FreeRun { span: Span, parts: Int, words: Int, score: Percent }
+data FreeRun { span: Span, words: Int, score: Percent }
 
 fn RunFinder.new(take side: Side, scores: [Percent]) -> RunFinder {
-  worded = Span { start: 0, end: side.texts.size }.run(side.texts)
   var free_runs = List<FreeRun>()
-  for k, start in worded {
-    var run = FreeRun { span: Span.of(start), parts: 0, words: 0, score: 0 }
-    for at in worded[k..].first_items(max_parts) {
+  for start in 0..side.texts.size {
+    var run = FreeRun { span: Span.of(start), words: 0, score: 0 }
+    for at in start..min(start + max_parts, side.texts.size) {
       if not side.is_free[at] { break }
       run.span.end = at + 1
-      run.parts += 1
       run.words += side.texts[at].size
       run.score = max(run.score, scores[at])
-      if run.parts > 1 { free_runs.push(run) }
+      if run.span.size() > 1 { free_runs.push(run) }
     }
   }
 
@@ -191,18 +190,15 @@ fn Search.best_bid(self, matching: Matching, shape: Shape, at: Size) -> Bid? {
     (old_span, new_span) = if is_split { (Span.of(at), run.span) } else { (run.span, Span.of(at)) }
     var bid = Bid {
       group: Group { old_span, new_span },
-      rank: Rank { score: hope, parts: run.parts },
+      rank: Rank { score: hope, parts: run.span.size() },
       drift: drift(own.side.places[at], places.of_span(other.side.places, run.span)),
     }
 
-    if not bid.matters(best) { continue }
-    if not bid.group.is_free(matching, @olds.side.texts, @news.side.texts) { continue }
-
-    parts = run.span.run(other.side.texts)
-    score = similarity(text, runs.join(parts, other.side.texts))
+    if not bid.matters(best) or not bid.group.is_free(matching) { continue }
+    score = similarity(text, run.span.words(other.side.texts))
     bid.rank.score = score
     if score < least or score <= run.score or not bid.matters(best) { continue }
-    if all_belong(text, parts, other.side.texts) { best = bids.better(best, bid) }
+    if all_belong(text, run.span.positions(), other.side.texts) { best = bids.better(best, bid) }
   }
 
   best

@@ -23,10 +23,10 @@ test "challenging the drafts finds the same matches as ranking them all" (seed: 
     threshold = rng.between(1, 80)
 
     var ranked = List<Bid>()
-    for old_span in free_spans(old_texts, landmarks.new_of) {
-      for new_span in free_spans(new_texts, landmarks.old_of) {
-        olds = old_span.run(old_texts).map(i => old_texts[i])
-        news = new_span.run(new_texts).map(j => new_texts[j])
+    for old_span in free_spans(landmarks.new_of) {
+      for new_span in free_spans(landmarks.old_of) {
+        olds = old_texts[old_span.start..old_span.end]
+        news = new_texts[new_span.start..new_span.end]
         if not is_allowed(olds, news) { continue }
         score = similarity(olds.flat_map(text => text), news.flat_map(text => text))
         if score < threshold { continue }
@@ -37,7 +37,7 @@ test "challenging the drafts finds the same matches as ranking them all" (seed: 
 
     var found = copy landmarks
     _ = match_free(edit found, old_texts, new_texts, landmarks, [], threshold)
-    expect found == ranking.taken_in_order(ranked, landmarks, old_texts, new_texts)
+    expect found == ranking.taken_in_order(ranked, landmarks)
   }
 }
 

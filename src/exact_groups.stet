@@ -5,7 +5,7 @@ import ./bids { Auction, Bid, Rank }
 import ./groups { Group }
 import ./matching { Matching }
 import ./places { Place, drift }
-import ./runs { Span, all_words }
+import ./runs { Span, all_words, have_words }
 import ./words { Word }
 
 // Returns true if the versions have the same words in the same order, with some break between
@@ -16,19 +16,18 @@ pub fn is_redivided(old_texts: [List<Word>], new_texts: [List<Word>]) -> Bool {
   old_texts.flat_map(text => text) == new_texts.flat_map(text => text) and old_texts != new_texts
 }
 
-// Of the first `count` passages, each has a partner unless it has no words.
-pub spec fn are_matched(partners: [Size?], texts: [List<Word>], count: Int) -> Bool {
-  every at, text in texts {
-    if at < count and text.size > 0 { partners.get(at) is some(some(_)) }
-  }
+// Each of the first `count` passages has a partner.
+pub spec fn are_matched(partners: [Size?], count: Int) -> Bool {
+  every at in 0..count { partners.get(at) is some(some(_)) }
 }
 
 // Matches two versions that have the same words, by cutting them wherever both have a break.
 pub fn match_in_place(old_texts: [List<Word>], new_texts: [List<Word>]) -> Matching {
+  proved require have_words(old_texts), have_words(new_texts)
   proved require all_words(old_texts) == all_words(new_texts)
   claim result.is_sound(old_texts, new_texts, 100)
-  claim are_matched(result.new_of, old_texts, old_texts.size)
-  claim are_matched(result.old_of, new_texts, new_texts.size)
+  claim are_matched(result.new_of, old_texts.size)
+  claim are_matched(result.old_of, new_texts.size)
 
   var matching = Matching.new(old_texts.size, new_texts.size)
   var old_start: Size = 0, new_start: Size = 0, new_end: Size = 0
@@ -36,13 +35,12 @@ pub fn match_in_place(old_texts: [List<Word>], new_texts: [List<Word>]) -> Match
   // How many more words the old span has than the new one.
   var lead = 0
   for i, text in old_texts {
-    invariant are_matched(matching.new_of, old_texts, old_start)
-    invariant are_matched(matching.old_of, new_texts, new_start)
+    invariant are_matched(matching.new_of, old_start)
+    invariant are_matched(matching.old_of, new_start)
     invariant offset(old_texts, old_start) == offset(new_texts, new_start)
     invariant lead == offset(old_texts, i) - offset(new_texts, new_end) and lead <= 0
     invariant lead < 0 or offset(old_texts, old_start) == offset(old_texts, i)
 
-    if text.is_empty() { continue }
     lead += text.size
     while lead > 0 {
       invariant lead == offset(old_texts, i + 1) - offset(new_texts, new_end)
@@ -54,7 +52,7 @@ pub fn match_in_place(old_texts: [List<Word>], new_texts: [List<Word>]) -> Match
     if lead == 0 {
       proof span_is_a_slice(old_texts, old_start, i + 1)
       proof span_is_a_slice(new_texts, new_start, new_end)
-      groups.add(edit matching, old_texts, new_texts, Group {
+      groups.add(edit matching, Group {
         old_span: Span { start: old_start, end: i + 1 },
         new_span: Span { start: new_start, end: new_end },
       })
@@ -77,6 +75,7 @@ pub fn match_sections(
   new_texts: [List<Word>],
   landmarks: Matching,
 ) {
+  proved require have_words(old_texts), have_words(new_texts)
   proved require matching.is_sound(old_texts, new_texts, 100)
   claim matching.extends(old matching) and matching.is_sound(old_texts, new_texts, 100)
 
@@ -111,14 +110,13 @@ pub fn match_free(
   new_texts: [List<Word>],
   landmarks: Matching,
 ) -> List<Group> {
+  proved require have_words(old_texts), have_words(new_texts)
   proved require matching.is_sound(old_texts, new_texts, 100)
   claim matching.extends(old matching) and matching.is_sound(old_texts, new_texts, 100)
 
   var starts = Map<Word, List<Size>>()
   for j, text in new_texts {
-    if matching.old_of[j] is none and text.first() is some(word) {
-      starts.get_or_insert(word, []).push(j)
-    }
+    if matching.old_of[j] is none { starts.get_or_insert(text[0], []).push(j) }
   }
 
   search = Search {
@@ -133,7 +131,7 @@ pub fn match_free(
   for i in 0..old_texts.size { auction.offer(search.best_bid(matching, i)) }
   clear = auction.clear_groups()
   while auction.next() is some(bid) {
-    if bid.group.is_free(matching, old_texts, new_texts) {
+    if bid.group.is_free(matching) {
       groups.add_checked(edit matching, old_texts, new_texts, bid.group, 100)
     } else {
       auction.offer(search.best_bid(matching, bid.group.old_span.start))
@@ -152,6 +150,7 @@ pub fn left_alone(
   new_texts: [List<Word>],
   landmarks: Matching,
 ) -> List<(Size, Size)> {
+  proved require have_words(old_texts), have_words(new_texts)
   proved require matching.is_sound(old_texts, new_texts, 100)
 
   if edits.is_empty() { return [] }
@@ -173,7 +172,7 @@ type Search {
 fn Search.best_bid(self, matching: Matching, i: Size) -> Bid? {
   if matching.new_of[i] is not none { return none }
   var best: Bid? = none
-  for j in try @starts.get(try @old_texts[i].first()) {
+  for j in try @starts.get(@old_texts[i][0]) {
     (group, words) = smallest_match(matching, @old_texts, @new_texts, i, j) else continue
     old_place = places.of_span(@old_places, group.old_span)
     new_place = places.of_span(@new_places, group.new_span)
@@ -198,12 +197,12 @@ fn smallest_match(
   // The words that are left of the last passage that each run has taken in.
   var old_left: [Word] = [], new_left: [Word] = []
   loop {
-    while old_left.is_empty() {
+    if old_left.is_empty() {
       old_left = try free_text(old_texts, matching.new_of, old_end)
       old_end += 1
     }
 
-    while new_left.is_empty() {
+    if new_left.is_empty() {
       new_left = try free_text(new_texts, matching.old_of, new_end)
       new_end += 1
     }
@@ -220,8 +219,8 @@ fn smallest_match(
   (Group { old_span, new_span: Span { start: j, end: new_end } }, words)
 }
 
-// Returns none where a run can't go on: after the last passage, or at one whose words are matched.
+// Returns none where a run can't go on: after the last passage, or at one that has a partner.
 fn free_text(texts: [List<Word>], partners: [Size?], at: Size) -> [Word]? {
-  if at == texts.size or (partners[at] is not none and not texts[at].is_empty()) { return none }
+  if at == texts.size or partners[at] is not none { return none }
   texts[at]
 }

@@ -7,7 +7,7 @@ fn words_in(span: Span, texts: [List<Word>]) -> List<Word> {
 
 // How many of the span's words come before each break inside it.
 fn breaks_in(span: Span, texts: [List<Word>]) -> List<Int> {
-  span.run(texts)[1..].map(at => words_in(Span { ..span, end: at }, texts).size)
+  span.positions()[1..].map(at => words_in(Span { ..span, end: at }, texts).size)
 }
 
 test "bidding finds the same groups as ranking them all" (seed: u64) {
@@ -17,8 +17,8 @@ test "bidding finds the same groups as ranking them all" (seed: u64) {
   landmarks = random_pairs(edit rng, old_texts.size, new_texts.size)
 
   var ranked = List<Bid>()
-  for old_span in free_spans(old_texts, landmarks.new_of) {
-    for new_span in free_spans(new_texts, landmarks.old_of) {
+  for old_span in free_spans(landmarks.new_of) {
+    for new_span in free_spans(landmarks.old_of) {
       text = words_in(old_span, old_texts)
       if text != words_in(new_span, new_texts) { continue }
       new_breaks = breaks_in(new_span, new_texts)
@@ -30,5 +30,5 @@ test "bidding finds the same groups as ranking them all" (seed: u64) {
 
   var found = copy landmarks
   _ = match_free(edit found, old_texts, new_texts, landmarks)
-  expect found == ranking.taken_in_order(ranked, landmarks, old_texts, new_texts)
+  expect found == ranking.taken_in_order(ranked, landmarks)
 }

@@ -1,7 +1,7 @@
 // A group matches a run of the old version with a run of the new one.
 import ./distance { percent_alike, similarity }
 import ./matching { Matching }
-import ./runs { Span, all_words }
+import ./runs { Span, all_words, have_words }
 import ./words { Word }
 
 // With one passage in each version, this is just a pair.
@@ -23,44 +23,37 @@ pub fn of(matching: Matching) -> List<Group> {
   found
 }
 
-pub fn Group.is_free(
-  self,
-  matching: Matching,
-  old_texts: [List<Word>],
-  new_texts: [List<Word>],
-) -> Bool {
-  @old_span.run(old_texts).all(i => matching.new_of[i] is none)
-    and @new_span.run(new_texts).all(j => matching.old_of[j] is none)
+pub fn Group.is_free(self, matching: Matching) -> Bool {
+  matching.new_of[@old_span.start..@old_span.end].all(partner => partner is none)
+    and matching.old_of[@new_span.start..@new_span.end].all(partner => partner is none)
 }
 
-pub fn add(
-  edit matching: Matching,
-  old_texts: [List<Word>],
-  new_texts: [List<Word>],
-  group: Group,
-) {
+pub fn add(edit matching: Matching, group: Group) {
   claim matching.extends(old matching)
-  claim is_matched(group.old_span, matching.new_of, old_texts)
-  claim is_matched(group.new_span, matching.old_of, new_texts)
-  claim every threshold: Int {
-    if (old matching).is_sound(old_texts, new_texts, threshold)
+  claim every i, partner in (old matching).new_of {
+    (matching.new_of[i] is none) == (partner is none and not group.old_span.has(i))
+  }
+
+  claim every j, partner in (old matching).old_of {
+    (matching.old_of[j] is none) == (partner is none and not group.new_span.has(j))
+  }
+
+  claim every old_texts: List<List<Word>>, new_texts: List<List<Word>>, threshold: Int {
+    if have_words(old_texts)
+        and have_words(new_texts)
+        and (old matching).is_sound(old_texts, new_texts, threshold)
         and group.reaches(old_texts, new_texts, threshold) {
       matching.is_sound(old_texts, new_texts, threshold)
     }
   }
 
-  matching.group(group.old_span.run(old_texts), group.new_span.run(new_texts))
+  matching.group(group.old_span.positions(), group.new_span.positions())
 }
 
 // Returns false, and adds nothing, if one of the group's passages has a partner already.
-pub fn add_if_free(
-  edit matching: Matching,
-  old_texts: [List<Word>],
-  new_texts: [List<Word>],
-  group: Group,
-) -> Bool {
-  if not group.is_free(matching, old_texts, new_texts) { return false }
-  add(edit matching, old_texts, new_texts, group)
+pub fn add_if_free(edit matching: Matching, group: Group) -> Bool {
+  if not group.is_free(matching) { return false }
+  add(edit matching, group)
   true
 }
 
@@ -72,13 +65,13 @@ pub fn add_checked(
   group: Group,
   threshold: Int,
 ) {
+  proved require have_words(old_texts), have_words(new_texts)
   proved require matching.is_sound(old_texts, new_texts, threshold)
   claim matching.extends(old matching) and matching.is_sound(old_texts, new_texts, threshold)
 
-  old_text = runs.join(group.old_span.run(old_texts), old_texts)
-  new_text = runs.join(group.new_span.run(new_texts), new_texts)
+  (old_text, new_text) = (group.old_span.words(old_texts), group.new_span.words(new_texts))
   if similarity(old_text, new_text) < threshold { panic("a search only proposes similar runs") }
-  add(edit matching, old_texts, new_texts, group)
+  add(edit matching, group)
 }
 
 pub spec fn Group.reaches(
@@ -93,11 +86,4 @@ pub spec fn Group.reaches(
       all_words(old_texts[@old_span.start..@old_span.end]),
       all_words(new_texts[@new_span.start..@new_span.end]),
     ) >= threshold
-}
-
-// Each of the span's passages has a partner, unless it has no words.
-pub spec fn is_matched(span: Span, partners: [Size?], texts: [List<Word>]) -> Bool {
-  every at, text in texts {
-    if span.has(at) and text.size > 0 { partners.get(at) is some(some(_)) }
-  }
 }

@@ -7,11 +7,11 @@ import ./places { Place }
 import ./runs { Span }
 import ./words { Word }
 
-// With so few different words, there are many ties and overlaps. Some passages are empty.
+// With so few different words, there are many ties and overlaps.
 pub fn random_texts(edit rng: Rng, max_words: Size, different_words: Size) -> List<List<Word>> {
   var texts = List<List<Word>>()
   for _ in 0..rng.between(1, 12) {
-    texts.push(List.filled_by(rng.between(0, max_words), _ => Word(rng.below(different_words))))
+    texts.push(List.filled_by(rng.between(1, max_words), _ => Word(rng.below(different_words))))
   }
 
   texts
@@ -28,13 +28,11 @@ pub fn random_pairs(edit rng: Rng, old_count: Size, new_count: Size) -> Matching
 }
 
 // Every run of passages that have no partner.
-pub fn free_spans(texts: [List<Word>], partners: [Size?]) -> List<Span> {
+pub fn free_spans(partners: [Size?]) -> List<Span> {
   var spans = List<Span>()
-  for start in 0..texts.size {
-    for last in start..texts.size {
-      span = Span { start, end: last + 1 }
-      if texts[start].is_empty() or texts[last].is_empty() { continue }
-      if span.run(texts).all(at => partners[at] is none) { spans.push(span) }
+  for start in 0..partners.size {
+    for end in start + 1..=partners.size {
+      if partners[start..end].all(partner => partner is none) { spans.push(Span { start, end }) }
     }
   }
 
@@ -52,12 +50,7 @@ pub fn bid(group: Group, rank: Rank, landmarks: Matching) -> Bid {
   Bid { group, rank, drift: places.drift(old_place, new_place) }
 }
 
-pub fn taken_in_order(
-  all_bids: [Bid],
-  earlier: Matching,
-  old_texts: [List<Word>],
-  new_texts: [List<Word>],
-) -> Matching {
+pub fn taken_in_order(all_bids: [Bid], earlier: Matching) -> Matching {
   ranked = all_bids.sorted_by(one => {
     (was, now) = (one.group.old_span, one.group.new_span)
     (-one.rank.score, one.rank.parts, one.drift, was.start + now.start, was.start, was.end)
@@ -65,9 +58,7 @@ pub fn taken_in_order(
 
   var matching = copy earlier
   for one in ranked {
-    if one.group.is_free(matching, old_texts, new_texts) {
-      groups.add(edit matching, old_texts, new_texts, one.group)
-    }
+    if one.group.is_free(matching) { groups.add(edit matching, one.group) }
   }
 
   matching

@@ -8,6 +8,8 @@ pub data Span { start: Size, end: Size }
 
 pub fn Span.of(at: Size) -> Span { Span { start: at, end: at + 1 } }
 
+pub fn Span.size(self) -> Int { @end - @start }
+
 pub fn Span.has(self, at: Int) -> Bool { @start <= at < @end }
 
 // The positions rise, each passage has words, and no passage with words is skipped.
@@ -26,26 +28,30 @@ pub spec fn rises(run: [Size]) -> Bool {
   }
 }
 
-// Returns the positions of the passages that have words.
-pub fn Span.run(self, texts: [List<Word>]) -> List<Size> {
+// No passage is blank, so every span is a run. src/blanks.stet sees to that for the searches.
+pub spec fn have_words(texts: [List<Word>]) -> Bool { texts.all(text => text.size > 0) }
+
+pub fn Span.positions(self) -> List<Size> {
+  require @start <= @end
+  claim result.size == @end - @start and rises(result)
+  claim every at: Size { result.has(at) == @has(at) }
+  claim every texts: List<List<Word>> {
+    if @end <= texts.size { text_of(result, texts) == all_words(texts[@start..@end]) }
+  }
+
+  var positions = List<Size>()
+  for at in @start..@end { positions.push(at) }
+  positions
+}
+
+// Returns the words of its passages, as if they were one.
+pub fn Span.words(self, texts: [List<Word>]) -> List<Word> {
   require @start <= @end <= texts.size
-  claim result.is_empty() or is_run(result, texts)
-  claim every at in result { @has(at) }
-  claim every at, text in texts {
-    if @has(at) and text.size > 0 { result.has(at) }
-  }
+  claim result == all_words(texts[@start..@end])
 
-  claim text_of(result, texts) == all_words(texts[@start..@end])
-
-  var run = List<Size>()
-  for at in @start..@end {
-    invariant rises(run) and every k in run { @start <= k < at and texts[k].size > 0 }
-    invariant every k in @start..at { texts[k].size == 0 or run.has(k) }
-
-    if not texts[at].is_empty() { run.push(at) }
-  }
-
-  run
+  var joined = List<Word>()
+  for text in texts[@start..@end] { joined.extend(text) }
+  joined
 }
 
 // The words of these passages, as if they were one.

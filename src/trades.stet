@@ -27,7 +27,7 @@ pub fn improve(
   // These show where their neighbors came from too.
   var landmarks = copy clear
   for group in clear_groups + without_choice(strays, matching, old_texts, new_texts) {
-    _ = groups.add_if_free(edit landmarks, old_texts, new_texts, group)
+    _ = groups.add_if_free(edit landmarks, group)
   }
 
   strays = strays_among(strays, landmarks)
@@ -48,8 +48,7 @@ fn strays_among(matches: [Group], landmarks: Matching) -> List<Group> {
   matches.filter(group => {
     Group { old_span, new_span } = group
     old_gaps[old_span.start].unshared_landmarks(new_gaps[new_span.start]) == 2
-      and landmarks.new_of[old_span.start..old_span.end].all(partner => partner is none)
-      and landmarks.old_of[new_span.start..new_span.end].all(partner => partner is none)
+      and group.is_free(landmarks)
   })
 }
 
@@ -176,7 +175,7 @@ fn Market.best_offer(self, other: Market, k: Size) -> Span? {
   own = @spans[k]
   var best: Span? = none, most = Distance {}
   for start in @lookalikes(other, k) {
-    offer = Span { start, end: start + own.end - own.start }
+    offer = Span { start, end: start + own.size() }
     if not @is_on_offer(offer) { continue }
     rival: Size? = if @holders[start] is :stray(r) { r } else { none }
     var gain = @gain(own, offer, other, k)
@@ -192,7 +191,7 @@ fn Market.best_offer(self, other: Market, k: Size) -> Span? {
 
 // Where a run may begin that is near the stray's other side, and as like it as its own is.
 fn Market.lookalikes(self, other: Market, k: Size) -> List<Size> {
-  (own, partner) = (@spans[k], other.words_in(other.spans[k]))
+  (own, partner) = (@spans[k], other.spans[k].words(other.texts))
   home = other.gaps[other.spans[k].start]
   text = @texts[own.start]
   if text == partner or own != Span.of(own.start) {
@@ -250,8 +249,6 @@ fn Market.distance(self, at: Size, other: Market, partner: Size) -> Distance {
 
 fn Market.are_as_alike(self, a: Span, b: Span, other: Market, k: Size) -> Bool {
   if @texts[a.start..a.end] == @texts[b.start..b.end] { return true }
-  partner = other.words_in(other.spans[k])
-  similarity(@words_in(a), partner) == similarity(@words_in(b), partner)
+  partner = other.spans[k].words(other.texts)
+  similarity(a.words(@texts), partner) == similarity(b.words(@texts), partner)
 }
-
-fn Market.words_in(self, span: Span) -> List<Word> { runs.join(span.run(@texts), @texts) }

@@ -84,8 +84,8 @@ spec fn matches_every_word(
   old_texts: [List<Word>],
   new_texts: [List<Word>],
 ) -> Bool {
-  exact_groups.are_matched(matching.new_of, old_texts, old_texts.size)
-    and exact_groups.are_matched(matching.old_of, new_texts, new_texts.size)
+  exact_groups.are_matched(matching.new_of, old_texts.size)
+    and exact_groups.are_matched(matching.old_of, new_texts.size)
 }
 
 // The same passages are all paired, in any order, and however often a text is repeated.
