@@ -30,40 +30,18 @@ pub fn match_in_place(old_texts: [List<Word>], new_texts: [List<Word>]) -> Match
   claim are_matched(result.old_of, new_texts.size)
 
   var matching = Matching.new(old_texts.size, new_texts.size)
-  var old_start: Size = 0, new_start: Size = 0, new_end: Size = 0
+  var i: Size = 0, j: Size = 0
+  while smallest_match(matching, old_texts, new_texts, i, j) is some((group, _)) {
+    invariant are_matched(matching.new_of, i) and are_matched(matching.old_of, j)
+    invariant are_free_and_same_from(matching, old_texts, new_texts, i, j)
 
-  // How many more words the old span has than the new one.
-  var lead = 0
-  for i, text in old_texts {
-    invariant are_matched(matching.new_of, old_start)
-    invariant are_matched(matching.old_of, new_start)
-    invariant offset(old_texts, old_start) == offset(new_texts, new_start)
-    invariant lead == offset(old_texts, i) - offset(new_texts, new_end) and lead <= 0
-    invariant lead < 0 or offset(old_texts, old_start) == offset(old_texts, i)
-
-    lead += text.size
-    while lead > 0 {
-      invariant lead == offset(old_texts, i + 1) - offset(new_texts, new_end)
-
-      lead -= new_texts[new_end].size
-      new_end += 1
-    }
-
-    if lead == 0 {
-      proof span_is_a_slice(old_texts, old_start, i + 1)
-      proof span_is_a_slice(new_texts, new_start, new_end)
-      groups.add(edit matching, Group {
-        old_span: Span { start: old_start, end: i + 1 },
-        new_span: Span { start: new_start, end: new_end },
-      })
-
-      old_start = i + 1
-      new_start = new_end
-    }
+    proof splits_at(old_texts, i, group.old_span.end)
+    proof splits_at(new_texts, j, group.new_span.end)
+    groups.add(edit matching, group)
+    i = group.old_span.end
+    j = group.new_span.end
   }
 
-  proof ends_with_last_word(old_texts, old_start)
-  proof ends_with_last_word(new_texts, new_start)
   matching
 }
 
@@ -192,11 +170,28 @@ fn smallest_match(
   i: Size,
   j: Size,
 ) -> (Group, Int)? {
+  claim if result is some((group, _)) {
+    group.old_span.start == i
+      and group.new_span.start == j
+      and i < group.old_span.end <= old_texts.size
+      and j < group.new_span.end <= new_texts.size
+      and all_words(old_texts[i..group.old_span.end]) == all_words(new_texts[j..group.new_span.end])
+  }
+
+  claim if result is none and are_free_and_same_from(matching, old_texts, new_texts, i, j) {
+    i == old_texts.size or j == new_texts.size
+  }
+
   var old_end = i, new_end = j, words = 0
 
   // The words that are left of the last passage that each run has taken in.
   var old_left: [Word] = [], new_left: [Word] = []
+  spec var common: List<Word> = []
   loop {
+    invariant has_read(old_texts, i, old_end, common + old_left)
+    invariant has_read(new_texts, j, new_end, common + new_left)
+    invariant old_left.size + new_left.size > 0 or (old_end == i and new_end == j)
+
     if old_left.is_empty() {
       old_left = try free_text(old_texts, matching.new_of, old_end)
       old_end += 1
@@ -207,10 +202,13 @@ fn smallest_match(
       new_end += 1
     }
 
+    proof splits_at(old_texts, i, old_end)
+    proof splits_at(new_texts, j, new_end)
     step = min(old_left.size, new_left.size)
     if old_left[..step] != new_left[..step] { return none }
     words += step
     if old_left.size == new_left.size { break }
+    spec common = common + old_left[..step]
     old_left = old_left[step..]
     new_left = new_left[step..]
   }
