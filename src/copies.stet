@@ -95,6 +95,14 @@ fn pair_adjacent(edit matching: Matching, old_texts: [List<Word>], new_texts: [L
 // Something that two passages' places can have in common.
 type Clue = landmark_above | landmark_below | region
 
+fn Clue.at(self, place: Place) -> Size {
+  match self {
+    :landmark_above => place.gap.above.in_new
+    :landmark_below => place.gap.below.in_new
+    :region => place.region
+  }
+}
+
 // Among the free passages that agree on the clue, pairs the copies that are in the same order.
 fn pair_in_order(
   edit matching: Matching,
@@ -105,8 +113,9 @@ fn pair_in_order(
   proved require fits(matching, old_texts, new_texts)
   claim adds_only_copies(matching, old matching, old_texts, new_texts)
 
-  old_groups = free_groups(matching.new_of, places.of_old(matching), clue)
-  new_groups = free_groups(matching.old_of, places.of_new(matching), clue)
+  (old_places, new_places) = places.among(matching)
+  old_groups = places.free_by(old_places, place => clue.at(place))
+  new_groups = places.free_by(new_places, place => clue.at(place))
   for key, news in new_groups {
     olds = old_groups.get(key) else continue
     for change in diff.items(olds.map(i => old_texts[i]), news.map(j => new_texts[j])) {
@@ -115,21 +124,6 @@ fn pair_in_order(
       }
     }
   }
-}
-
-fn free_groups(partners: [Size?], all_places: [Place], clue: Clue) -> Map<Size?, List<Size>> {
-  var groups = Map<Size?, List<Size>>()
-  for at, place in all_places {
-    key: Size? = match clue {
-      :landmark_above => place.above.landmark
-      :landmark_below => place.below.landmark
-      :region => place.region
-    }
-
-    if partners[at] is none { groups.get_or_insert(key, []).push(at) }
-  }
-
-  groups
 }
 
 // What's left has moved, often in a block, so each search starts after the last partner.

@@ -103,9 +103,10 @@ fn challenge(
     }
   }
 
+  (old_places, new_places) = places.among(landmarks)
   search = Search {
-    olds: RunFinder.new(Side.new(old_texts, earlier.new_of, places.of_old(landmarks)), old_scores),
-    news: RunFinder.new(Side.new(new_texts, earlier.old_of, places.of_new(landmarks)), new_scores),
+    olds: RunFinder.new(Side.new(old_texts, earlier.new_of, old_places), old_scores),
+    news: RunFinder.new(Side.new(new_texts, earlier.old_of, new_places), new_scores),
     threshold,
   }
 

@@ -97,14 +97,8 @@ pub fn match_free(
     if matching.old_of[j] is none { starts.get_or_insert(text[0], []).push(j) }
   }
 
-  search = Search {
-    old_texts,
-    new_texts,
-    old_places: places.of_old(landmarks),
-    new_places: places.of_new(landmarks),
-    starts,
-  }
-
+  (old_places, new_places) = places.among(landmarks)
+  search = Search { old_texts, new_texts, old_places, new_places, starts }
   var auction = Auction.new()
   for i in 0..old_texts.size { auction.offer(search.best_bid(matching, i)) }
   clear = auction.clear_groups()

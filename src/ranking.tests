@@ -3,7 +3,7 @@ import random { Rng }
 import ./bids { Bid, Rank }
 import ./groups { Group }
 import ./matching { Matching }
-import ./places { Place }
+import ./places { Gap, Place }
 import ./runs { Span }
 import ./words { Word }
 
@@ -40,13 +40,19 @@ pub fn free_spans(partners: [Size?]) -> List<Span> {
 }
 
 fn place(all_places: [Place], span: Span) -> Place {
-  first = all_places[span.start]
-  Place { above: first.above, below: all_places[span.end - 1].below, region: first.region }
+  (first, last) = (all_places[span.start], all_places[span.end - 1])
+  Place {
+    gap: Gap { above: first.gap.above, below: last.gap.below },
+    steps_above: first.steps_above,
+    steps_below: last.steps_below,
+    region: first.region,
+  }
 }
 
 pub fn bid(group: Group, rank: Rank, landmarks: Matching) -> Bid {
-  old_place = place(places.of_old(landmarks), group.old_span)
-  new_place = place(places.of_new(landmarks), group.new_span)
+  (old_places, new_places) = places.among(landmarks)
+  old_place = place(old_places, group.old_span)
+  new_place = place(new_places, group.new_span)
   Bid { group, rank, drift: places.drift(old_place, new_place) }
 }
 

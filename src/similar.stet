@@ -44,8 +44,9 @@ pub fn find_pairs(
     }
   }
 
-  var old_side = Side.new(old_texts, matching.new_of, places.of_old(landmarks))
-  var new_side = Side.new(new_texts, matching.old_of, places.of_new(landmarks))
+  (old_places, new_places) = places.among(landmarks)
+  var old_side = Side.new(old_texts, matching.new_of, old_places)
+  var new_side = Side.new(new_texts, matching.old_of, new_places)
   var pairs = List<(Size, Size)>()
   for first in 0..old_texts.size {
     invariant is_searching(old_side, new_side, old_texts, new_texts, matching, pairs)
@@ -109,8 +110,9 @@ pub fn find_clear_edits(
       and not old_texts.has(new_texts[pair.1])
   }
 
-  var old_side = Side.new(old_texts, matching.new_of, places.of_old(matching))
-  var new_side = Side.new(new_texts, matching.old_of, places.of_new(matching))
+  (old_places, new_places) = places.among(matching)
+  var old_side = Side.new(old_texts, matching.new_of, old_places)
+  var new_side = Side.new(new_texts, matching.old_of, new_places)
   in_old = Set.of(old_texts)
   in_new = Set.of(new_texts)
   var pairs = List<(Size, Size)>()

@@ -7,8 +7,7 @@ fn plain_pairs(
   matching: Matching,
   threshold: Threshold,
 ) -> List<(Size, Size)> {
-  old_places = places.of_old(matching)
-  new_places = places.of_new(matching)
+  (old_places, new_places) = places.among(matching)
   var ranked = List<(Int, Drift, Size, Size)>()
   for j, new_text in new_texts {
     for i, old_text in old_texts {

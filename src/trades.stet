@@ -6,8 +6,8 @@
 import ./distance { similarity }
 import ./groups { Group }
 import ./matching { Matching }
+import ./places { Drift, Gap, Landmark, Place }
 import ./runs { Span }
-import ./sections { Gap }
 import ./similar { Side }
 import ./words { Word }
 
@@ -30,10 +30,12 @@ pub fn improve(
     _ = groups.add_if_free(edit landmarks, group)
   }
 
-  strays = strays_among(strays, landmarks)
-  (old_gaps, new_gaps) = sections.gaps(landmarks)
-  var olds = Market.new(old_texts, old_gaps, matching.new_of, strays.map(stray => stray.old_span))
-  var news = Market.new(new_texts, new_gaps, matching.old_of, strays.map(stray => stray.new_span))
+  (old_places, new_places) = places.among(landmarks)
+  strays.retain(stray => is_stray(stray, landmarks, old_places, new_places))
+  (old_spans, new_spans) =
+    (strays.map(stray => stray.old_span), strays.map(stray => stray.new_span))
+  var olds = Market.new(old_texts, old_places, matching.new_of, old_spans, is_old: true)
+  var news = Market.new(new_texts, new_places, matching.old_of, new_spans, is_old: false)
   var has_traded = false
   while olds.trade(news) or news.trade(olds) { has_traded = true }
   if not has_traded { return none }
@@ -44,12 +46,13 @@ pub fn improve(
 }
 
 fn strays_among(matches: [Group], landmarks: Matching) -> List<Group> {
-  (old_gaps, new_gaps) = sections.gaps(landmarks)
-  matches.filter(group => {
-    Group { old_span, new_span } = group
-    old_gaps[old_span.start].unshared_landmarks(new_gaps[new_span.start]) == 2
-      and group.is_free(landmarks)
-  })
+  (old_places, new_places) = places.among(landmarks)
+  matches.filter(group => is_stray(group, landmarks, old_places, new_places))
+}
+
+fn is_stray(group: Group, landmarks: Matching, old_places: [Place], new_places: [Place]) -> Bool {
+  (was, now) = (old_places[group.old_span.start].gap, new_places[group.new_span.start].gap)
+  was.unshared_landmarks(now) == 2 and group.is_free(landmarks)
 }
 
 // Returns the identical pairs that have no other copy to trade for, in either version.
@@ -88,6 +91,7 @@ fn open_copies(texts: [List<Word>], all_holders: [Holder]) -> Map<List<Word>, Li
 // `spans` has this version's side of each stray. `copies` and `index` find the passages that aren't
 // settled, by their text and by their words. The index only counts words, so it has no places.
 type Market {
+  is_old: Bool,
   texts: [List<Word>],
   gaps: List<Gap>,
   handicaps: List<Int>,
@@ -99,10 +103,12 @@ type Market {
 
 fn Market.new(
   texts: [List<Word>],
-  take gaps: List<Gap>,
+  own_places: [Place],
   partners: [Size?],
   take spans: List<Span>,
+  is_old: Bool,
 ) -> Market {
+  gaps = places.gaps(own_places)
   all_holders = holders(partners, spans)
 
   // A passage is lone if it has no partner, and no stray is a copy of it.
@@ -111,6 +117,7 @@ fn Market.new(
   settled =
     List.filled_by(texts.size, at => if all_holders[at] is :settled { partners[at] } else { none })
   Market {
+    is_old,
     texts,
     handicaps: handicaps(gaps, is_lone),
     gaps,
@@ -126,7 +133,7 @@ fn Market.new(
 // on just one side, it only loses a tie. The handicaps are in halves of a landmark.
 fn handicaps(gaps: [Gap], is_lone: [Bool]) -> List<Int> {
   var found = List<Int>()
-  for gap in gaps.chunks_by(each => each.number) {
+  for gap in gaps.chunks_by(each => each.above) {
     flags = is_lone[found.size..found.size + gap.size]
     var above = 0, below = flags.count(flag => flag)
     for flag in flags {
@@ -139,20 +146,8 @@ fn handicaps(gaps: [Gap], is_lone: [Bool]) -> List<Int> {
   found
 }
 
-// How far apart a stray's sides are. Sharing a landmark counts for more than any number crossed.
-data Distance { unshared_landmarks: Int = 0, half_landmarks: Int = 0 }
-
-Distance is Ordered
-
-fn Distance.minus(self, other: Distance) -> Distance {
-  Distance {
-    unshared_landmarks: @unshared_landmarks - other.unshared_landmarks,
-    half_landmarks: @half_landmarks - other.half_landmarks,
-  }
-}
-
 // Gives each stray in turn the best trade for its side in this version. Returns true if there was
-// one. Each lowers the total of the strays' distances, so they come to an end.
+// one. Each lowers the total of the strays' drifts, so they come to an end.
 fn Market.trade(edit self, other: Market) -> Bool {
   var has_traded = false
   for k in 0..@spans.size {
@@ -173,7 +168,7 @@ fn Market.give(edit self, span: Span, holder: Holder) {
 
 fn Market.best_offer(self, other: Market, k: Size) -> Span? {
   own = @spans[k]
-  var best: Span? = none, most = Distance {}
+  var best: Span? = none, most = Drift {}
   for start in @lookalikes(other, k) {
     offer = Span { start, end: start + own.size() }
     if not @is_on_offer(offer) { continue }
@@ -214,14 +209,18 @@ const neighbors_tried = 8
 // other version, and their neighbors on each side.
 fn Market.nearest(self, positions: [Size], home: Gap) -> List<Size> {
   var found = List<Size>()
-  for number in [home.from_above, home.from_below] {
-    start = positions.partition_point(at => @gaps[at].number < number)
-    end = positions.partition_point(at => @gaps[at].number <= number)
+  for number in [@number_of(home.above), @number_of(home.below) - 1] {
+    start = positions.partition_point(at => @number_of(@gaps[at].above) < number)
+    end = positions.partition_point(at => @number_of(@gaps[at].above) <= number)
     found.extend(positions[..start].last_items(neighbors_tried))
     found.extend(positions[start..].first_items(end - start + neighbors_tried))
   }
 
   found
+}
+
+fn Market.number_of(self, landmark: Landmark) -> Int {
+  if @is_old { landmark.in_old } else { landmark.in_new }
 }
 
 // Returns true if nobody has any of these passages, or they are the whole side of a stray.
@@ -231,19 +230,18 @@ fn Market.is_on_offer(self, span: Span) -> Bool {
 }
 
 // How much nearer to the stray's other side the offer is than `own`.
-fn Market.gain(self, own: Span, offer: Span, other: Market, k: Size) -> Distance {
+fn Market.gain(self, own: Span, offer: Span, other: Market, k: Size) -> Drift {
   partner = other.spans[k].start
-  @distance(own.start, other, partner).minus(@distance(offer.start, other, partner))
+  @drift(own.start, other, partner).minus(@drift(offer.start, other, partner))
 }
 
-// This has to be the same from either version, or the trades could go on forever.
-fn Market.distance(self, at: Size, other: Market, partner: Size) -> Distance {
+// The offset is in halves of a landmark. It has to be the same from either version, or the trades
+// could go on forever.
+fn Market.drift(self, at: Size, other: Market, partner: Size) -> Drift {
   (gap, other_gap) = (@gaps[at], other.gaps[partner])
-  Distance {
+  Drift {
     unshared_landmarks: gap.unshared_landmarks(other_gap),
-    half_landmarks: 2 * gap.landmarks_crossed(other_gap)
-      + @handicaps[at]
-      + other.handicaps[partner],
+    offset: 2 * gap.landmarks_crossed(other_gap) + @handicaps[at] + other.handicaps[partner],
   }
 }
 
