@@ -9,9 +9,10 @@ import ./words { Word }
 pub fn pair_unique(old_texts: [List<Word>], new_texts: [List<Word>]) -> Matching {
   claim has_only_copies(result, old_texts, new_texts)
 
-  old_positions = positions_by_text(old_texts)
   var matching = Matching.new(old_texts.size, new_texts.size)
-  for text, positions in positions_by_text(new_texts) {
+  old_positions = free_by_text(old_texts, matching.new_of)
+  new_positions = free_by_text(new_texts, matching.old_of)
+  for text, positions in new_positions {
     invariant has_only_copies(matching, old_texts, new_texts)
 
     if positions is [j] and old_positions.get(text) is some([i]) {
@@ -22,9 +23,13 @@ pub fn pair_unique(old_texts: [List<Word>], new_texts: [List<Word>]) -> Matching
   matching
 }
 
-fn positions_by_text(texts: [List<Word>]) -> Map<List<Word>, List<Size>> {
+// Lists the positions of each text's copies that have no partner.
+pub fn free_by_text(texts: [List<Word>], partners: [Size?]) -> Map<List<Word>, List<Size>> {
   var positions = Map<List<Word>, List<Size>>()
-  for at, text in texts { positions.get_or_insert(text, []).push(at) }
+  for at, text in texts {
+    if partners[at] is none { positions.get_or_insert(text, []).push(at) }
+  }
+
   positions
 }
 

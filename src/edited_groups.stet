@@ -7,9 +7,10 @@ import ./bids { Auction, Bid, Rank }
 import ./distance { Percent, edit_distance, percent_alike, similarity }
 import ./groups { Group }
 import ./matching { Matching, pairs_keep_it_sound }
-import ./places { drift }
+import ./places { Place, drift }
 import ./runs { Span, have_words }
-import ./similar { Side, Threshold }
+import ./similar { Threshold }
+import ./word_index { WordIndex }
 import ./words { Word }
 
 const max_parts = 10
@@ -105,8 +106,8 @@ fn challenge(
 
   (old_places, new_places) = places.among(landmarks)
   search = Search {
-    olds: RunFinder.new(Side.new(old_texts, earlier.new_of, old_places), old_scores),
-    news: RunFinder.new(Side.new(new_texts, earlier.old_of, new_places), new_scores),
+    olds: RunFinder.new(WordIndex.new(old_texts, earlier.new_of), old_places, old_scores),
+    news: RunFinder.new(WordIndex.new(new_texts, earlier.old_of), new_places, new_scores),
     threshold,
   }
 
@@ -150,28 +151,37 @@ fn best_broken(span: Span, other: Span, partners: [Size?], scores: [Percent]) ->
 
 type Search { olds: RunFinder, news: RunFinder, threshold: Threshold }
 
-// A passage's score is the similarity of its pair in the draft, or 0. The free runs are in order of
-// their words.
-type RunFinder { side: Side, scores: [Percent], free_runs: List<FreeRun> }
+// Finds the runs of one version that a passage of the other may match. A passage's score is the
+// similarity of its pair in the draft, or 0. The free runs are in order of their words.
+type RunFinder {
+  index: WordIndex,
+  places: List<Place>,
+  scores: [Percent],
+  free_runs: List<FreeRun>,
+}
 
 // `score` is the highest of its passages'.
 data FreeRun { span: Span, words: Int, score: Percent }
 
-fn RunFinder.new(take side: Side, scores: [Percent]) -> RunFinder {
+fn RunFinder.new(
+  take index: WordIndex,
+  take own_places: List<Place>,
+  scores: [Percent],
+) -> RunFinder {
   var free_runs = List<FreeRun>()
-  for start in 0..side.texts.size {
+  for start in 0..index.texts.size {
     var run = FreeRun { span: Span.of(start), words: 0, score: 0 }
-    for at in start..min(start + max_parts, side.texts.size) {
-      if not side.is_free[at] { break }
+    for at in start..min(start + max_parts, index.texts.size) {
+      if not index.is_free[at] { break }
       run.span.end = at + 1
-      run.words += side.texts[at].size
+      run.words += index.texts[at].size
       run.score = max(run.score, scores[at])
       if run.span.size() > 1 { free_runs.push(run) }
     }
   }
 
   free_runs.sort_by_int(run => run.words)
-  RunFinder { side, scores, free_runs }
+  RunFinder { index, places: own_places, scores, free_runs }
 }
 
 type Shape = split | merged
@@ -184,7 +194,7 @@ fn Search.best_bid(self, matching: Matching, shape: Shape, at: Size) -> Bid? {
   other = if is_split { @news } else { @olds }
   if (if is_split { matching.new_of[at] } else { matching.old_of[at] }) is not none { return none }
 
-  text = own.side.texts[at]
+  text = own.index.texts[at]
   least = max(@threshold, own.scores[at] + 1)
   var best: Bid? = none
   for (run, hope) in other.hopes(text, least) {
@@ -192,14 +202,14 @@ fn Search.best_bid(self, matching: Matching, shape: Shape, at: Size) -> Bid? {
     var bid = Bid {
       group: Group { old_span, new_span },
       rank: Rank { score: hope, parts: run.span.size() },
-      drift: drift(own.side.places[at], places.of_span(other.side.places, run.span)),
+      drift: drift(own.places[at], places.of_span(other.places, run.span)),
     }
 
     if not bid.matters(best) or not bid.group.is_free(matching) { continue }
-    score = similarity(text, run.span.words(other.side.texts))
+    score = similarity(text, run.span.words(other.index.texts))
     bid.rank.score = score
     if score < least or score <= run.score or not bid.matters(best) { continue }
-    if all_belong(text, run.span.positions(), other.side.texts) { best = bids.better(best, bid) }
+    if all_belong(text, run.span.positions(), other.index.texts) { best = bids.better(best, bid) }
   }
 
   best
@@ -235,7 +245,7 @@ fn RunFinder.hopes(self, text: [Word], least: Int) -> List<(FreeRun, Int)> {
   // A close match can only lack a few words, and the rarest are the quickest to look for.
   may_lack = text.size * (100 - least) / 100
   if may_lack * 4 < text.size {
-    @narrow(edit hopes, text, @side.rarest_words(text, may_lack * 2 + 1), least)
+    @narrow(edit hopes, text, @index.rarest_words(text, may_lack * 2 + 1), least)
   }
 
   if not hopes.is_empty() { @narrow(edit hopes, text, text, least) }
@@ -251,12 +261,12 @@ fn RunFinder.narrow(
   sample: [Word],
   least: Int,
 ) {
-  in_common = @side.count_common_words(sample)
+  in_common = @index.count_common_words(sample)
   unsampled = text.size - sample.size
   hopes = hopes.filter_map(((run, _)) => {
     var common = unsampled
     for at in run.span.start..run.span.end {
-      if (in_common[at] + unsampled) * 3 < @side.texts[at].size { return none }
+      if (in_common[at] + unsampled) * 3 < @index.texts[at].size { return none }
       common += in_common[at]
     }
 

@@ -5,9 +5,10 @@
 // partners until it comes to such a pair (the nearest-neighbor chain algorithm).
 part proofs/similar
 
-import ./distance { Percent, percent_alike, similarity, words_in_common }
+import ./distance { Percent, percent_alike, similarity }
 import ./matching { Matching }
 import ./places { Drift, Place, drift }
+import ./word_index { WordIndex }
 import ./words { Word }
 
 // How similar two passages must be for one to count as an edit of the other.
@@ -45,23 +46,23 @@ pub fn find_pairs(
   }
 
   (old_places, new_places) = places.among(landmarks)
-  var old_side = Side.new(old_texts, matching.new_of, old_places)
-  var new_side = Side.new(new_texts, matching.old_of, new_places)
+  var old_side = Side { index: WordIndex.new(old_texts, matching.new_of), places: old_places }
+  var new_side = Side { index: WordIndex.new(new_texts, matching.old_of), places: new_places }
   var pairs = List<(Size, Size)>()
   for first in 0..old_texts.size {
     invariant is_searching(old_side, new_side, old_texts, new_texts, matching, pairs)
 
-    if not old_side.is_free[first] { continue }
+    if not old_side.index.is_free[first] { continue }
 
     // The chain alternates between the versions, and begins in the old one.
     var chain: List<Size> = [first]
     while chain.last() is some(last) {
       // Each earlier passage is paired, or has no partner left.
       invariant every k in 0..first {
-        not old_side.is_free[k] or new_side.has_no_partner(old_texts[k], threshold)
+        not old_side.index.is_free[k] or new_side.has_no_partner(old_texts[k], threshold)
       }
 
-      invariant if chain.is_empty() { not old_side.is_free[first] } else { chain[0] == first }
+      invariant if chain.is_empty() { not old_side.index.is_free[first] } else { chain[0] == first }
 
       is_old = chain.size % 2 == 1
       best = if is_old {
@@ -82,8 +83,8 @@ pub fn find_pairs(
         (i, j) = if is_old { (last, partner) } else { (partner, last) }
         proof distance.alike_both_ways(old_texts[i], new_texts[j])
         pairs.push((i, j))
-        old_side.is_free[i] = false
-        new_side.is_free[j] = false
+        old_side.index.mark_taken(i)
+        new_side.index.mark_taken(j)
         chain.truncate(chain.size - 2)
       } else {
         chain.push(partner)
@@ -111,8 +112,8 @@ pub fn find_clear_edits(
   }
 
   (old_places, new_places) = places.among(matching)
-  var old_side = Side.new(old_texts, matching.new_of, old_places)
-  var new_side = Side.new(new_texts, matching.old_of, new_places)
+  var old_side = Side { index: WordIndex.new(old_texts, matching.new_of), places: old_places }
+  var new_side = Side { index: WordIndex.new(new_texts, matching.old_of), places: new_places }
   in_old = Set.of(old_texts)
   in_new = Set.of(new_texts)
   var pairs = List<(Size, Size)>()
@@ -122,8 +123,8 @@ pub fn find_clear_edits(
     if in_old.has(new_texts[j]) { continue }
     if old_side.sole_best(new_texts[j], new_side.places[j], threshold) != i { continue }
     pairs.push((i, j))
-    old_side.is_free[i] = false
-    new_side.is_free[j] = false
+    old_side.index.mark_taken(i)
+    new_side.index.mark_taken(j)
   }
 
   pairs
@@ -145,52 +146,8 @@ pub fn still_clear(clear_edits: [(Size, Size)], matching: Matching) -> List<(Siz
   pairs
 }
 
-// One version's passages, with an index of the words in those that were free at the start.
-pub type Side {
-  pub readonly texts: [List<Word>],
-  pub readonly places: List<Place>,
-  pub readonly is_free: List<Bool>,
-  uses: Map<Word, List<Use>>,
-}
-  claim @is_indexed()
-
-data Use { passage: Size, count: Int }
-
-pub fn Side.new(texts: [List<Word>], partners: [Size?], take places: List<Place>) -> Side {
-  from texts
-  require partners.size == texts.size
-  claim result.is_indexed() and result.texts == texts
-  claim result.is_free == partners.map(partner => partner is none)
-
-  is_free = partners.map(partner => partner is none)
-  var uses = Map<Word, List<Use>>()
-  for passage, text in texts {
-    invariant has_no_negative_count(uses)
-    invariant every k in 0..passage { not is_free[k] or indexes(uses, k, texts[k]) }
-
-    if not is_free[passage] { continue }
-    counts = word_counts(text)
-    for word, count in counts {
-      invariant has_no_negative_count(uses)
-      invariant every k in 0..passage { not is_free[k] or indexes(uses, k, texts[k]) }
-      invariant every each in text {
-        _rest.has(each) or has_use(uses, each, passage, text.count_of(each))
-      }
-
-      uses.get_or_insert(word, []).push(Use { passage, count })
-    }
-  }
-
-  Side { texts, places, is_free, uses }
-}
-
-fn word_counts(text: [Word]) -> Map<Word, Int> {
-  claim every word: Word { (result.get(word) else 0) == text.count_of(word) }
-
-  var counts = Map<Word, Int>()
-  for word in text { counts.increment(word) }
-  counts
-}
+// One version, as a search for pairs sees it.
+type Side { index: WordIndex, places: List<Place> }
 
 // The better partner is the more similar, then the nearer, and then the earlier. The chain only
 // ends because there are no ties, and because a pair ranks the same from either version.
@@ -203,7 +160,7 @@ fn Candidate.beats(self, other: Candidate) -> Bool {
 // Returns the free passage that is the best partner for a text that stands at `place`.
 fn Side.best_partner(self, text: [Word], place: Place, threshold: Threshold) -> Size? {
   claim if result is some(passage) {
-    passage < @texts.size and percent_alike(text, @texts[passage]) >= threshold
+    passage < @index.texts.size and percent_alike(text, @index.texts[passage]) >= threshold
   }
 
   claim if result is none { @has_no_partner(text, threshold) }
@@ -211,7 +168,7 @@ fn Side.best_partner(self, text: [Word], place: Place, threshold: Threshold) -> 
   var best: Candidate? = none
   for hope in @hopes(text, place, threshold) {
     if best is some(leader) and leader.beats(hope) { continue }
-    actual = Candidate { ..hope, similarity: similarity(text, @texts[hope.passage]) }
+    actual = Candidate { ..hope, similarity: similarity(text, @index.texts[hope.passage]) }
     if actual.similarity < threshold { continue }
     if best is some(leader) and leader.beats(actual) { continue }
     best = actual
@@ -223,7 +180,7 @@ fn Side.best_partner(self, text: [Word], place: Place, threshold: Threshold) -> 
 // Returns the free passage that is most like the text, unless another is just as like it.
 fn Side.sole_best(self, text: [Word], place: Place, threshold: Threshold) -> Size? {
   claim if result is some(passage) {
-    passage < @texts.size and percent_alike(text, @texts[passage]) >= threshold
+    passage < @index.texts.size and percent_alike(text, @index.texts[passage]) >= threshold
   }
 
   var best: Size? = none, highest = threshold - 1
@@ -231,7 +188,7 @@ fn Side.sole_best(self, text: [Word], place: Place, threshold: Threshold) -> Siz
     invariant highest >= threshold - 1
 
     if hope.similarity < highest or (hope.similarity == highest and best is none) { continue }
-    actual = similarity(text, @texts[hope.passage])
+    actual = similarity(text, @index.texts[hope.passage])
     if actual < highest { continue }
     best = if actual > highest { hope.passage } else { none }
     highest = actual
@@ -244,22 +201,22 @@ fn Side.sole_best(self, text: [Word], place: Place, threshold: Threshold) -> Siz
 // could be: a word can only go unedited if both texts have it. The best hope comes first, so that
 // most of the others never need an edit distance.
 fn Side.hopes(self, text: [Word], place: Place, threshold: Threshold) -> List<Candidate> {
-  claim every passage, other in @texts {
-    if @is_free[passage] and is_edit(text, other, threshold) {
+  claim every passage, other in @index.texts {
+    if @index.is_free[passage] and is_edit(text, other, threshold) {
       result.any(hope => hope.passage == passage)
     }
   }
 
-  in_common = @count_common_words(text)
+  in_common = @index.count_common_words(text)
   var hopes = List<Candidate>()
   for passage, common in in_common {
     // The two shortcuts below skip no passage that is alike enough.
-    prove if @is_free[passage] and is_edit(text, @texts[passage], threshold) {
-      common > 0 and common * 100 >= threshold * max(text.size, @texts[passage].size)
+    prove if @index.is_free[passage] and is_edit(text, @index.texts[passage], threshold) {
+      common > 0 and common * 100 >= threshold * max(text.size, @index.texts[passage].size)
     }
 
-    if common == 0 or not @is_free[passage] { continue }
-    longer = max(text.size, @texts[passage].size)
+    if common == 0 or not @index.is_free[passage] { continue }
+    longer = max(text.size, @index.texts[passage].size)
     if common * 100 < threshold * longer { continue }
     hope = Candidate {
       passage,
@@ -272,57 +229,4 @@ fn Side.hopes(self, text: [Word], place: Place, threshold: Threshold) -> List<Ca
   }
 
   hopes
-}
-
-// Returns this many of the text's words, those that the fewest passages have.
-pub fn Side.rarest_words(self, text: [Word], count: Size) -> List<Word> {
-  var ranked = text.map(word => (@uses.get(word)?.size else 0, word))
-  ranked.sort_by_int(((passages, _)) => passages)
-  ranked.first_items(count).map(((_, word)) => word)
-}
-
-// Returns how many words each free passage shares with the text.
-pub fn Side.count_common_words(self, text: [Word]) -> List<Int> {
-  claim result.size == @texts.size
-  claim every passage, other in @texts {
-    if @is_free[passage] and text != other {
-      percent_alike(text, other) * max(text.size, other.size) <= result[passage] * 100
-    }
-  }
-
-  counts = word_counts(text)
-  var in_common = List.filled(@texts.size, 0)
-  for word, count in counts {
-    invariant in_common.size == @texts.size
-    invariant every passage, other in @texts {
-      if @is_free[passage] {
-        in_common[passage] + words_in_common(_rest.keys(), text, other)
-          >= words_in_common(counts.keys(), text, other)
-      }
-    }
-
-    uses = @uses.get(word) else continue
-    spec before = in_common
-    for at, use in uses {
-      invariant in_common.size == before.size
-      invariant every k in 0..before.size { in_common[k] >= before[k] }
-      invariant every seen in uses[..at] {
-        seen.passage < before.size
-          and in_common[seen.passage] >= before[seen.passage] + min(count, seen.count)
-      }
-
-      in_common[use.passage] += min(count, use.count)
-    }
-  }
-
-  prove every other in @texts {
-    if text != other {
-      percent_alike(text, other) * max(text.size, other.size)
-        <= words_in_common(counts.keys(), text, other) * 100
-    }
-  } by {
-    distance.alike_needs_common_words(counts.keys(), text, other)
-  }
-
-  in_common
 }

@@ -3,12 +3,13 @@
 // A stray is a pair or a group whose sides don't share the nearest landmark above or below. The
 // searches take the most similar match first, so one of those can have the copy that a later match
 // needs. Here they trade partners that are just as alike, for as long as that brings them nearer.
+import ./copies
 import ./distance { similarity }
 import ./groups { Group }
 import ./matching { Matching }
 import ./places { Drift, Gap, Landmark, Place }
 import ./runs { Span }
-import ./similar { Side }
+import ./word_index { WordIndex }
 import ./words { Word }
 
 // Returns all the matches after trading, or none if there was no trade to make. `clear` has the
@@ -62,12 +63,21 @@ fn without_choice(
   old_texts: [List<Word>],
   new_texts: [List<Word>],
 ) -> List<Group> {
-  olds = open_copies(old_texts, holders(matching.new_of, strays.map(stray => stray.old_span)))
-  news = open_copies(new_texts, holders(matching.old_of, strays.map(stray => stray.new_span)))
+  old_partners = settled(matching.new_of, strays.map(stray => stray.old_span))
+  new_partners = settled(matching.old_of, strays.map(stray => stray.new_span))
+  olds = copies.free_by_text(old_texts, old_partners)
+  news = copies.free_by_text(new_texts, new_partners)
   strays.filter(stray => {
     text = old_texts[stray.old_span.start]
     olds.get(text) is some([_]) and news.get(text) is some([_])
   })
+}
+
+// Returns the partners that no trade can change, which is all but those in the strays' spans.
+fn settled(partners: [Size?], spans: [Span]) -> List<Size?> {
+  var kept = copy partners
+  for span in spans { kept[span.start..span.end].fill(none) }
+  kept
 }
 
 // Who has a passage. A stray is named by its position among the others.
@@ -79,17 +89,8 @@ fn holders(partners: [Size?], spans: [Span]) -> List<Holder> {
   found
 }
 
-fn open_copies(texts: [List<Word>], all_holders: [Holder]) -> Map<List<Word>, List<Size>> {
-  var copies = Map<List<Word>, List<Size>>()
-  for at, text in texts {
-    if all_holders[at] is not :settled { copies.get_or_insert(text, []).push(at) }
-  }
-
-  copies
-}
-
-// `spans` has this version's side of each stray. `copies` and `index` find the passages that aren't
-// settled, by their text and by their words. The index only counts words, so it has no places.
+// The passages of one version that can be traded. `spans` has this version's side of each stray.
+// `copies` and `index` find the passages that aren't settled, by their text and by their words.
 type Market {
   is_old: Bool,
   texts: [List<Word>],
@@ -98,7 +99,7 @@ type Market {
   spans: List<Span>,
   holders: List<Holder>,
   copies: Map<List<Word>, List<Size>>,
-  index: Side,
+  index: WordIndex,
 }
 
 fn Market.new(
@@ -109,22 +110,20 @@ fn Market.new(
   is_old: Bool,
 ) -> Market {
   gaps = places.gaps(own_places)
-  all_holders = holders(partners, spans)
 
   // A passage is lone if it has no partner, and no stray is a copy of it.
   wanted = Set.of(spans.flat_map(span => texts[span.start..span.end]))
   is_lone = List.filled_by(texts.size, at => partners[at] is none and not wanted.has(texts[at]))
-  settled =
-    List.filled_by(texts.size, at => if all_holders[at] is :settled { partners[at] } else { none })
+  settled_partners = settled(partners, spans)
   Market {
     is_old,
     texts,
     handicaps: handicaps(gaps, is_lone),
     gaps,
     spans,
-    copies: open_copies(texts, all_holders),
-    holders: all_holders,
-    index: Side.new(texts, settled, []),
+    copies: copies.free_by_text(texts, settled_partners),
+    holders: holders(partners, spans),
+    index: WordIndex.new(texts, settled_partners),
   }
 }
 
