@@ -167,13 +167,18 @@ fn Market.give(edit self, span: Span, holder: Holder) {
 
 fn Market.best_offer(self, other: Market, k: Size) -> Span? {
   own = @spans[k]
+  own_drift = @drift(own, other, k)
   var best: Span? = none, most = Drift {}
   for start in @lookalikes(other, k) {
     offer = Span { start, end: start + own.size() }
     if not @is_on_offer(offer) { continue }
     rival: Size? = if @holders[start] is :stray(r) { r } else { none }
-    var gain = @gain(own, offer, other, k)
-    if rival is some(r) { gain = gain.minus(@gain(own, offer, other, r)) }
+    var gain = own_drift.minus(@drift(offer, other, k))
+    if rival is some(r) {
+      loss = @drift(own, other, r).minus(@drift(offer, other, r))
+      gain = gain.minus(loss)
+    }
+
     if gain <= most or not @are_as_alike(own, offer, other, k) { continue }
     if rival is some(r) and not @are_as_alike(own, offer, other, r) { continue }
     best = offer
@@ -228,15 +233,10 @@ fn Market.is_on_offer(self, span: Span) -> Bool {
   span.end <= @holders.size and @holders[span.start..span.end].all(holder => holder is :nobody)
 }
 
-// How much nearer to the stray's other side the offer is than `own`.
-fn Market.gain(self, own: Span, offer: Span, other: Market, k: Size) -> Drift {
-  partner = other.spans[k].start
-  @drift(own.start, other, partner).minus(@drift(offer.start, other, partner))
-}
-
-// The offset is in halves of a landmark. It has to be the same from either version, or the trades
-// could go on forever.
-fn Market.drift(self, at: Size, other: Market, partner: Size) -> Drift {
+// How far the span is from the stray's other side, with an offset in halves of a landmark. This has
+// to be the same from either version, or the trades could go on forever.
+fn Market.drift(self, span: Span, other: Market, k: Size) -> Drift {
+  (at, partner) = (span.start, other.spans[k].start)
   (gap, other_gap) = (@gaps[at], other.gaps[partner])
   Drift {
     unshared_landmarks: gap.unshared_landmarks(other_gap),
