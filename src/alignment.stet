@@ -263,7 +263,7 @@ fn match_rest(
   var known = landmarks(matching, hints, clear_edits)
   real_edits = exact_groups.left_alone(clear_edits, matching, old_texts, new_texts, known)
   known = landmarks(matching, hints, real_edits)
-  exact_groups.match_sections(edit matching, old_texts, new_texts, known)
+  sections.match_redrawn(edit matching, old_texts, new_texts, known)
 
   known = landmarks(matching, hints, clear_edits)
   exact = exact_groups.match_free(edit matching, old_texts, new_texts, known)

@@ -45,41 +45,6 @@ pub fn match_in_place(old_texts: [List<Word>], new_texts: [List<Word>]) -> Match
   matching
 }
 
-// Matches each section where it stands, if its passages are all free and it has the same words in
-// both versions.
-pub fn match_sections(
-  edit matching: Matching,
-  old_texts: [List<Word>],
-  new_texts: [List<Word>],
-  landmarks: Matching,
-) {
-  proved require have_words(old_texts), have_words(new_texts)
-  proved require matching.is_sound(old_texts, new_texts, 100)
-  claim matching.extends(old matching) and matching.is_sound(old_texts, new_texts, 100)
-
-  var starts: List<(Size, Size)> = [(0, 0)], ends = Set<(Size, Size)>()
-  ends.add((old_texts.size, new_texts.size))
-  for landmark in groups.of(landmarks) {
-    starts.push((landmark.old_span.end, landmark.new_span.end))
-    ends.add((landmark.old_span.start, landmark.new_span.start))
-  }
-
-  for start in starts {
-    // A landmark that is still free may lie inside a larger section, so this reads on past it.
-    var at = start, found = List<Group>()
-    while smallest_match(matching, old_texts, new_texts, at.0, at.1) is some((group, _)) {
-      found.push(group)
-      at = (group.old_span.end, group.new_span.end)
-      if not ends.has(at) { continue }
-      for exact in found {
-        groups.add_checked(edit matching, old_texts, new_texts, exact, 100)
-      }
-
-      found.clear()
-    }
-  }
-}
-
 // Adds the exact groups among the passages that are still free, those with most words first.
 // Returns the ones that needed no tie broken.
 pub fn match_free(
@@ -157,7 +122,7 @@ fn Search.best_bid(self, matching: Matching, i: Size) -> Bid? {
 
 // Reads on from these two passages until both versions come to a break together. If they were free
 // and the same that far, it returns the group and how many words that has.
-fn smallest_match(
+pub fn smallest_match(
   matching: Matching,
   old_texts: [List<Word>],
   new_texts: [List<Word>],

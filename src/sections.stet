@@ -1,8 +1,10 @@
 // A section is what lies between the same two landmarks in both versions. This finds the sections
-// that were edited where they stand.
+// that were edited or redrawn where they stand.
+import ./exact_groups { smallest_match }
 import ./groups { Group }
 import ./matching { Matching }
 import ./places
+import ./runs { have_words }
 import ./similar { Threshold }
 import ./words { Word }
 
@@ -48,4 +50,40 @@ fn repeats_any(section: [List<Word>], texts: [List<Word>]) -> Bool {
   var counts = Map<List<Word>, Int>()
   for text in section { counts.increment(text) }
   texts.any(text => counts.get(text) != 1)
+}
+
+// Matches each section where it stands, if its passages are all free and it has the same words in
+// both versions. Comparing gaps wouldn't find them all, since a landmark that is only expected, and
+// still free, may lie inside one. So this reads on from each landmark while the words agree, and
+// has a section wherever both versions come to another.
+pub fn match_redrawn(
+  edit matching: Matching,
+  old_texts: [List<Word>],
+  new_texts: [List<Word>],
+  landmarks: Matching,
+) {
+  proved require have_words(old_texts), have_words(new_texts)
+  proved require matching.is_sound(old_texts, new_texts, 100)
+  claim matching.extends(old matching) and matching.is_sound(old_texts, new_texts, 100)
+
+  var starts: List<(Size, Size)> = [(0, 0)], ends = Set<(Size, Size)>()
+  ends.add((old_texts.size, new_texts.size))
+  for landmark in groups.of(landmarks) {
+    starts.push((landmark.old_span.end, landmark.new_span.end))
+    ends.add((landmark.old_span.start, landmark.new_span.start))
+  }
+
+  for start in starts {
+    var at = start, found = List<Group>()
+    while smallest_match(matching, old_texts, new_texts, at.0, at.1) is some((group, _)) {
+      found.push(group)
+      at = (group.old_span.end, group.new_span.end)
+      if not ends.has(at) { continue }
+      for exact in found {
+        groups.add_checked(edit matching, old_texts, new_texts, exact, 100)
+      }
+
+      found.clear()
+    }
+  }
 }
