@@ -8,6 +8,7 @@ import ./changes { Change }
 import ./deadlines { Calendar }
 import ./distance { percent_alike }
 import ./job { Assignment, Job, Passage, Problem, Relay, texts_of }
+import ./matcher
 import ./pricing { Fee }
 import ./relay
 import ./runs { all_words, is_run, text_of, total_of }
@@ -98,7 +99,7 @@ fn align_versions(job: Job) -> Alignment {
   var vocabulary = Vocabulary.new()
   old_texts = encode_version(edit vocabulary, job.old_version)
   new_texts = encode_version(edit vocabulary, job.new_version)
-  aligned = alignment.align(old_texts, new_texts, job.min_similarity)
+  aligned = matcher.align(old_texts, new_texts, job.min_similarity)
   proof alignment.numbering_changes_nothing(
     aligned,
     vocabulary.spellings(),

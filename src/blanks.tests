@@ -1,7 +1,7 @@
 import random { Rng }
-import ./alignment
 import ./amendment { Order }
 import ./job { Passage }
+import ./matcher
 import ./random_jobs { random_assignment, random_cells, random_job, version_of }
 import ./ranking { random_texts }
 import ./samples { numbers, origins, restyled, revision, terms }
@@ -59,7 +59,7 @@ fn worded_runs(
   new_texts: [List<Word>],
   threshold: Int,
 ) -> List<(List<Int>, List<Int>)> {
-  aligned = alignment.align(old_texts, new_texts, threshold)
+  aligned = matcher.align(old_texts, new_texts, threshold)
   var found = List<(List<Int>, List<Int>)>()
   for j, entry in aligned.new_entries {
     if entry.words > 0 and entry.link is some(link) {
