@@ -78,24 +78,6 @@ pub fn match_free(
   clear
 }
 
-// Returns the edits whose passages `match_free` wouldn't take. Only those can begin or end a
-// section, since a passage can pass for a clear edit of the one that it was merged into.
-pub fn left_alone(
-  edits: [(Size, Size)],
-  matching: Matching,
-  old_texts: [List<Word>],
-  new_texts: [List<Word>],
-  landmarks: Matching,
-) -> List<(Size, Size)> {
-  proved require have_words(old_texts), have_words(new_texts)
-  proved require matching.is_sound(old_texts, new_texts, 100)
-
-  if edits.is_empty() { return [] }
-  var trial = copy matching
-  _ = match_free(edit trial, old_texts, new_texts, landmarks)
-  edits.filter(((i, j)) => trial.new_of[i] is none and trial.old_of[j] is none)
-}
-
 // `starts` has the new passages that were free at first, by the word that they begin with.
 type Search {
   old_texts: [List<Word>],

@@ -11,6 +11,8 @@ pub fn Group.pair(i: Size, j: Size) -> Group {
   Group { old_span: Span.of(i), new_span: Span.of(j) }
 }
 
+pub fn of_pairs(pairs: [(Size, Size)]) -> List<Group> { pairs.map(((i, j)) => Group.pair(i, j)) }
+
 // Lists the pairs and groups, in the new version's order.
 pub fn of(matching: Matching) -> List<Group> {
   var found = List<Group>()
@@ -55,6 +57,13 @@ pub fn add_if_free(edit matching: Matching, group: Group) -> Bool {
   if not group.is_free(matching) { return false }
   add(edit matching, group)
   true
+}
+
+// Returns the matching with each of these groups in turn, if its passages are still free.
+pub fn added_to(matching: Matching, wanted: [Group]) -> Matching {
+  var extended = copy matching
+  for group in wanted { _ = add_if_free(edit extended, group) }
+  extended
 }
 
 // Adds a group that a search proposes. The searches aren't proved, so this measures it again.

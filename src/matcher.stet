@@ -10,8 +10,8 @@ import ./exact_groups
 import ./groups { Group }
 import ./matching { Matching, pairs_keep_it_sound }
 import ./runs { Runs, all_words, have_words }
-import ./sections
 import ./similar { Threshold }
+import ./steps { Comparison, Pass }
 import ./trades
 import ./words { Word }
 
@@ -35,7 +35,9 @@ pub fn align(old_texts: [List<Word>], new_texts: [List<Word>], threshold: Thresh
   aligned
 }
 
-// Matches two versions whose passages all have words.
+// Matches two versions whose passages all have words. One pass through src/steps.stet matches them
+// all, but it can find out too late how a tie should have been settled. So up to two more passes
+// take the same steps, with what was found as their hints.
 fn match_worded(
   old_texts: [List<Word>],
   new_texts: [List<Word>],
@@ -53,100 +55,56 @@ fn match_worded(
     return exact_groups.match_in_place(old_texts, new_texts)
   }
 
-  // The pairs that the texts alone decide go first, and then serve as landmarks for the others. An
-  // edited passage never takes the partner of an identical one.
-  unique = copies.pair_unique(old_texts, new_texts)
-  clear_edits = similar.find_clear_edits(old_texts, new_texts, unique, threshold)
-  var clear = copy unique
-  clear.pair_all(clear_edits)
-  in_place = sections.pairs_in_place(clear, old_texts, new_texts, threshold)
-  var copied = copies.pair_around(
-    unique,
-    draft_copies(clear, in_place, old_texts, new_texts),
-    old_texts,
-    new_texts,
-  )
+  comparison = Comparison.new(old_texts, new_texts, threshold)
+  var pass = first_pass(comparison)
+  clear_groups = pass.clear_groups  // A later pass's groups may owe their lead to its hints.
+  if pass_with_groups(comparison, pass) is some(better) { pass = better }
+  if pass_with_trades(comparison, pass.matching, clear_groups) is some(better) { pass = better }
 
-  // The groups that the texts alone decide are landmarks too, but it takes a trial to find them.
-  // There's no need to go again if there are none, or if the trial had no tie to settle.
-  var matching = copy copied
-  clear_groups = match_rest(edit matching, [], clear_edits, old_texts, new_texts, threshold)
-  if not clear_groups.is_empty() and matching != landmarks(copied, clear_groups, clear_edits) {
-    var guided = copy copied
-    _ = match_rest(edit guided, clear_groups, clear_edits, old_texts, new_texts, threshold)
-
-    // Groups mustn't sway an order that ends up with none.
-    if guided.has_groups() { matching = guided }
-  }
-
-  // Only now is it known which copies the edits need. A trade can free passages that form a group,
-  // so the steps are taken again, with the traded matches to settle their ties.
-  if trades.improve(matching, clear, clear_groups, old_texts, new_texts) is some(traded) {
-    hints = in_place + traded
-    draft = landmarks(unique, hints, [])
-    copied = copies.pair_around(unique, draft, old_texts, new_texts)
-    matching = copy copied
-    _ = match_rest(edit matching, hints, clear_edits, old_texts, new_texts, threshold)
-  }
-
-  proof exact_matches_are_kept(matching, copied, old_texts, new_texts)
-  proof same_passages_are_paired(copied, old_texts, new_texts)
-  matching
+  proof exact_matches_are_kept(pass.matching, pass.identical, old_texts, new_texts)
+  proof same_passages_are_paired(pass.identical, old_texts, new_texts)
+  pass.matching
 }
 
-// Adds the repeated passages to the clear pairs. They trade before any group is looked for, since
-// the wrong copy could keep one from forming.
-fn draft_copies(
-  clear: Matching,
-  in_place: [Group],
-  old_texts: [List<Word>],
-  new_texts: [List<Word>],
-) -> Matching {
-  proved require copies.fits(clear, old_texts, new_texts)
+// The repeated passages trade before any group is looked for, since the wrong copy could keep one
+// from forming.
+fn first_pass(comparison: Comparison) -> Pass {
+  claim comparison.is_finished(result)
 
-  var draft = landmarks(clear, in_place, [])
+  Comparison { old_texts, new_texts, clear, in_place, .. } = comparison
+  var draft = groups.added_to(clear, in_place)
   copies.pair_repeated(edit draft, old_texts, new_texts)
-  traded = trades.improve(draft, clear, [], old_texts, new_texts) else return draft
-  landmarks(clear, traded, [])
-}
-
-// Adds the exact groups, and then the edits. Returns the groups that needed no tie broken. The
-// hints are matches from an earlier trial, which serve as landmarks and win any tie.
-fn match_rest(
-  edit matching: Matching,
-  hints: [Group],
-  clear_edits: [(Size, Size)],
-  old_texts: [List<Word>],
-  new_texts: [List<Word>],
-  threshold: Threshold,
-) -> List<Group> {
-  proved require have_words(old_texts), have_words(new_texts)
-  proved require matching.is_sound(old_texts, new_texts, 100)
-  proved require edited_groups.pairs_reach(clear_edits, old_texts, new_texts, threshold)
-  claim matching.extends(old matching) and matching.is_sound(old_texts, new_texts, threshold)
-  claim edited_groups.leaves_no_edits(matching, old_texts, new_texts, threshold)
-
-  var known = landmarks(matching, hints, clear_edits)
-  real_edits = exact_groups.left_alone(clear_edits, matching, old_texts, new_texts, known)
-  known = landmarks(matching, hints, real_edits)
-  sections.match_redrawn(edit matching, old_texts, new_texts, known)
-
-  known = landmarks(matching, hints, clear_edits)
-  exact = exact_groups.match_free(edit matching, old_texts, new_texts, known)
-  known = landmarks(matching, hints, clear_edits)
-  edited =
-    edited_groups.match_free(edit matching, old_texts, new_texts, known, clear_edits, threshold)
-  exact + edited
-}
-
-// The landmarks for a step are the matches so far, and the others that they leave possible.
-fn landmarks(matching: Matching, hints: [Group], clear_edits: [(Size, Size)]) -> Matching {
-  var known = copy matching
-  for group in hints + clear_edits.map(((i, j)) => Group.pair(i, j)) {
-    _ = groups.add_if_free(edit known, group)
+  if trades.improve(draft, old_texts, new_texts, clear) is some(traded) {
+    draft = groups.added_to(clear, traded)
   }
 
-  known
+  comparison.finish(comparison.pair_identical(draft))
+}
+
+// The clear groups are landmarks too, but it took a pass to find them. Returns none if the first
+// pass stands.
+fn pass_with_groups(comparison: Comparison, first: Pass) -> Pass? {
+  proved require comparison.is_finished(first)
+  claim if result is some(pass) { comparison.is_finished(pass) }
+
+  if first.clear_groups.is_empty() { return none }
+  had_tie = first.matching != comparison.landmarks(first.identical, first.clear_groups)
+  if not had_tie { return none }
+
+  // Groups mustn't sway an order that ends up with none.
+  pass = comparison.finish(first.identical, hints: first.clear_groups)
+  if pass.matching.has_groups() { pass } else { none }
+}
+
+// Only a whole matching shows which copies the edits need. A trade can free passages that form a
+// group, so all three steps are taken again. Returns none if there is no trade to make.
+fn pass_with_trades(comparison: Comparison, matching: Matching, clear_groups: [Group]) -> Pass? {
+  claim if result is some(pass) { comparison.is_finished(pass) }
+
+  Comparison { old_texts, new_texts, unique, clear, in_place, .. } = comparison
+  traded = try trades.improve(matching, old_texts, new_texts, clear, clear_groups)
+  hints = in_place + traded
+  comparison.finish(comparison.pair_identical(groups.added_to(unique, hints)), hints)
 }
 
 fn measure(matching: Matching, old_texts: [List<Word>], new_texts: [List<Word>]) -> Alignment {

@@ -12,24 +12,22 @@ import ./runs { Span }
 import ./word_index { WordIndex }
 import ./words { Word }
 
-// Returns all the matches after trading, or none if there was no trade to make. `clear` has the
-// pairs that the texts alone decide.
+// Returns all the matches after trading, or none if there was no trade to make. `clear` and
+// `clear_groups` have the matches that the texts alone decide.
 pub fn improve(
   matching: Matching,
-  clear: Matching,
-  clear_groups: [Group],
   old_texts: [List<Word>],
   new_texts: [List<Word>],
+  clear: Matching,
+  clear_groups: [Group] = [],
 ) -> List<Group>? {
   matches = groups.of(matching)
   var strays = strays_among(matches, clear)
   if strays.is_empty() { return none }
 
   // These show where their neighbors came from too.
-  var landmarks = copy clear
-  for group in clear_groups + without_choice(strays, matching, old_texts, new_texts) {
-    _ = groups.add_if_free(edit landmarks, group)
-  }
+  forced = without_choice(strays, matching, old_texts, new_texts)
+  landmarks = groups.added_to(clear, clear_groups + forced)
 
   (old_places, new_places) = places.among(landmarks)
   strays.retain(stray => is_stray(stray, landmarks, old_places, new_places))
