@@ -35,8 +35,6 @@ pub fn match_in_place(old_texts: [List<Word>], new_texts: [List<Word>]) -> Match
     invariant are_matched(matching.new_of, i) and are_matched(matching.old_of, j)
     invariant are_free_and_same_from(matching, old_texts, new_texts, i, j)
 
-    proof splits_at(old_texts, i, group.old_span.end)
-    proof splits_at(new_texts, j, group.new_span.end)
     groups.add(edit matching, group)
     i = group.old_span.end
     j = group.new_span.end
