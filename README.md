@@ -1,16 +1,75 @@
 # Source Text Changed Again
 
-A library, with a small command, that amends translators' purchase orders and deadlines when a
-document is revised mid-job. It aligns the two versions by word edit distance, and prices each
-language on that translator's progress, rate and discount bands.
+This is a library, with a small command, for a language service whose document is revised while it is
+being translated. You give it both versions, and each translator's terms and progress. It works out
+which passages were moved, edited, added or deleted, and returns each language's amended fee and
+deadline. Finished work is always paid for, deleted text that nobody started is credited, and a
+passage that merely moved costs nothing extra.
 
-    stet build
-    tmp/main examples/report.json           # prints the orders in examples/report.txt
-    tmp/main --json examples/report.json    # the same as JSON, with unchanged passages too
+## A first order
+These commands build the program and price a small job. Its translator has finished only passage 1.
 
-With no file, it reads standard input. It exits with 1 if the job is refused, 2 for a wrong option
-or a file that can't be read, and 3 if output was lost.
+```sh
+stet build
+tmp/main <<'END'
+{
+  "revised_on": "2027-01-07",
+  "old_version": [
+    {"number": "1", "text": "Landings fell by 4% in 2025."},
+    {"number": "2", "text": "The pilot scheme will end in June."},
+    {"number": "3", "text": "Member States supplied the data."}
+  ],
+  "new_version": [
+    {"number": "1", "text": "Landings fell by 6% in 2025."},
+    {"number": "2", "text": "Member States supplied the data."},
+    {"number": "3", "text": "Several ports have asked for aid until the spring."}
+  ],
+  "assignments": [{
+    "language": "de",
+    "translator": "Jonas Weber",
+    "purchase_order": "PO-1041",
+    "rate": 0.20,
+    "discounts": [{"min_similarity": 75, "pay_percent": 50}],
+    "words_per_day": 2000,
+    "deadline": "2027-01-15",
+    "finished": ["1"]
+  }]
+}
+END
+```
 
+They print this order. The edit to the finished passage is paid at half the rate, the new passage is
+paid in full, and the deleted one is credited, since it wasn't started.
+
+```text
+Amended order PO-1041: de, Jonas Weber
+Source revised on 2027-01-07. EUR 0.2000 a word
+Passages: 1 unchanged, 0 moved, 1 edited, 1 new, 1 deleted
+
+Old  New  Change             Done  Credited  Words by band
+1    1    edited, 83% alike   6/6         0  6 at 50% (75%+ alike)
+-    3    new                   -         -  9 at the full rate
+2    -    deleted             0/7         7  -
+
+                                  Words    EUR
+Agreed fee                           18   3.60
+Credit for work not done              7  -1.40
+New version, carried over             5   0.00
+New version, at 50% (75%+ alike)      6   0.60
+New version, at the full rate         9   1.80
+Amended fee                               4.60
+
+Deadline: 2027-01-18, was 2027-01-15 (1 working day more)
+```
+
+To read the job from a file, name it, as in `tmp/main examples/report.json`. With `--json`, the
+orders are printed as JSON, and list the unchanged passages too. The command exits with 1 if the job
+is refused, with 2 for a wrong option or a file that can't be read, and with 3 if output was lost.
+
+Before you rely on an order, read the [limits](#limits), and
+[what is proved and what is only tested](#what-is-proved-and-what-is-tested).
+
+## The library
 To use the library, run `stet add DIR service/amend` in your project, where DIR is this folder. Then
 build or decode a `Job`, and pass it to `orders`, which does no input or output.
 [amend.stet](amend.stet) lists all that a caller can use.
@@ -29,7 +88,8 @@ fn main() {
 ```
 
 ## The job
-[examples/report.json](examples/report.json) is a whole one. An unknown field is refused.
+A job has the fields below, and an unknown field is refused. [examples/report.json](examples/report.json)
+has two languages, one of them a relay, and [examples/report.txt](examples/report.txt) has their orders.
 
 | Field | Meaning |
 |-|-|
@@ -83,9 +143,9 @@ A relay language also gets all the extra working days of the language that it wo
 
 ## The minimum charge
 An order's **charges** are the sum of its "New version" lines, as rounded. If they come to less than
-the assignment's `minimum_charge`, the difference is a **top-up**, which is added to the amended fee.
-The credit plays no part in that comparison, and is still given in full. A relay's `length_percent`
-doesn't scale the minimum. With a minimum of 15.00:
+the assignment's `minimum_charge`, even to 0.00, the difference is a **top-up**, which is added to the
+amended fee. The credit plays no part in that comparison, and is still given in full. A relay's
+`length_percent` doesn't scale the minimum. With a minimum of 15.00:
 
                                    Words     EUR
     Agreed fee                       120   24.00
@@ -107,10 +167,10 @@ never raise a fee. Any other revision earns the minimum, even one that only dele
 A translator may have done only one copy of a repeated text, so it matters which copy is which.
 
 A **landmark** is either end of the document, or a passage or group that has a clear partner, whether
-it is unchanged, edited or moved. For a redrawn section, a repeated passage is a landmark too once it
-is paired, as the same header above two tables is. A **section** is what lies between the same two
-landmarks in both versions. Passages with no words are listed, but play no part in how the others are
-matched.
+it is unchanged, edited or moved. A **section** is what lies between the same two landmarks in both
+versions, and it is **redrawn** if only the breaks between its passages changed. For a redrawn
+section, a repeated passage is a landmark too once it is paired, as the same header above two tables
+is. Passages with no words are listed, but play no part in how the others are matched.
 
 A clause that stays within its section keeps that section's copy, even if it was swapped with another
 or edited too. But a partner that is more alike comes first, wherever it stands. Where the landmarks
@@ -119,9 +179,9 @@ pairs that are just as alike.
 
 ## Split and merged passages
 A **run** is one or more consecutive passages of a version. It steps over passages with no words,
-which are listed by themselves, and may have partners of their own.
-A **group** matches an old run with a new one. It is `split` (one passage
-to several), `merged` (several to one) or `regrouped` (several to several).
+which are listed by themselves, and may have partners of their own. A **group** matches an old run
+with a new one. It is `split` (one passage to several), `merged` (several to one) or `regrouped`
+(several to several).
 
 Passages are matched by their text, never by their numbers, in three steps, each among those left:
 1. Identical passages are paired.
@@ -159,46 +219,74 @@ Words are counted and compared as if both versions had first been changed like t
 That is the whole list. A change of guillemets, low quotation marks, dashes or case is an edit.
 
 ## Limits
-- **Text written without spaces,** such as Chinese, is accepted, but each unspaced run of it counts
-  as one word. A whole passage can be priced as one word, and the order gives no warning.
-- **A second revision** is priced as a job of its own, from the version before it. It knows nothing
-  of the first one's discounts, or of the deleted work that it paid for. So its amended fee isn't
-  the total owed: add its change in fee to the earlier order. It earns a minimum charge of its own.
+The ones that you are most likely to meet come first.
+
+### Edits and later revisions
 - **Cutting text from a passage is priced as an edit,** though there is nothing new to translate. If a
   finished passage loses its second half, the first is charged for as 50% alike. Likewise, adding text
   to a passage is an edit of all of it. Either earns the minimum, even if it wasn't started.
+- **A second revision** is priced as a job of its own, from the version before it. It knows nothing
+  of the first one's discounts, or of the deleted work that it paid for. So its amended fee isn't
+  the total owed: add its change in fee to the earlier order. It earns a minimum charge of its own.
+- **An added copy of finished text** is new, at the full rate. A band that starts at 100% is
+  accepted, but never used.
 - **A discount can cover work that is no use.** The job doesn't say which words of a half-done passage
   are done, so their share is discounted even if the edit removed them.
+
+### Passages that are divided differently
 - **A move elsewhere can make a redivision cost money,** and so can any other change. Identical
   passages are then paired first, which can keep a group from forming. [A B] [A] [C] to [A] [B] [A C]
   is only free by itself.
 - **A redrawn table can be charged for** if a word in its section changes too, or if one of its cells is
   paired with an identical passage. The group with most words can then straddle two rows, and leave
   cells out.
-- **Parts that aren't side by side** don't form one group. If a finished passage is cut in half and
-  other text is put between the halves, it can be paid for twice, though none of its words changed.
 - **Edited text that is regrouped** from several passages to several doesn't form one group. Nor does
   an edited passage with more than ten parts. They are priced as the pairs and smaller groups in them.
+- **Parts that aren't side by side** don't form one group. If a finished passage is cut in half and
+  other text is put between the halves, it can be paid for twice, though none of its words changed.
+- **One large group widens every row of a printed order,** since its numbers are all listed. Merging
+  60 cells makes lines of over 200 characters.
+
+### Which copy of a repeated text is which
+- **Where two copies fit equally well,** as identical neighbors do, the choice is a guess, which goes
+  by their order. If [H] [A] [A] [Z] loses an A, the first is kept, whichever was finished.
+- **A job doesn't mark its headings,** so a heading is a landmark like any other. A clause that crossed
+  a landmark is given the copy that has fewest to cross. If it crossed several, or its neighbors were
+  deleted, that can be a copy under another heading.
+- **Groups don't help to tell identical passages apart,** since those are paired before any group is
+  found. If only a group beside it shows which copy is which, the wrong one can be paired. That can
+  change a fee, or keep a group from forming.
+
+### Words and punctuation
 - **A break beside punctuation that stands alone** can change the words, since each passage is read
   by itself. Cutting "yes — no" before the dash moves it from one word to the other, which is an edit.
 - **Punctuation alone can earn the whole minimum.** Such a break does, and so does deleting a finished
   passage of `* * *`, which is one word.
 - **Some spaces do count.** `f( x )` isn't the same as `f(x)`, nor `das » Wort « und` as
   `das »Wort« und`.
-- **Where two copies fit equally well,** as identical neighbors do, the choice is a guess, which goes
-  by their order. If [H] [A] [A] [Z] loses an A, the first is kept, whichever was finished.
-- **A heading is a landmark like any other.** So a clause that crossed a landmark is given the copy
-  that has fewest to cross. If it crossed several, or its neighbors were deleted, that can be a copy
-  under another heading.
-- **Groups don't help to tell identical passages apart,** since those are paired before any group is
-  found. If only a group beside it shows which copy is which, the wrong one can be paired. That can
-  change a fee, or keep a group from forming.
-- **An added copy of finished text** is new, at the full rate. A band that starts at 100% is
-  accepted, but never used.
-- **One large group widens every row of a printed order,** since its numbers are all listed. Merging
-  60 cells makes lines of over 200 characters.
+- **Text written without spaces,** such as Chinese, is accepted, but each unspaced run of it counts
+  as one word. A whole passage can be priced as one word, and the order gives no warning.
+
+### Speed
+An ordinary job takes seconds at most. test/large.py prices 5,000 passages (300,000 words) in 23
+languages, in a second or two for each run. 3,000 lightly edited passages of 70 words took 0.5 s, or
+1 s if each was split as well.
+
+- **Matching is quadratic in the number of changed passages.** 30,000 edited ones took 21 s, or 23 s
+  with a tenth of them split.
+- **It is slowest when they all share their words.** 10,000 table rows, each reworded the same way,
+  took 33 s, and 3,000 reorderings of the same 40 words took 37 s. 6,000 cells, merged in pairs into
+  the same edited text, took 7 s. A table of 24,000 repeated cells, all drawn again, took 3 s.
+- **A low `min_similarity` is slow.** 3,000 rewritten passages of 70 words took under a second, but
+  29 s with a `min_similarity` of 30, and 167 s with 10.
+- **Very long passages are slow.** One word changed in a single passage of 50,000 words took 16 s, and
+  of 150,000 words 156 s. 100 wholly rewritten passages of 2,000 words took 130 s.
 
 ## What is proved, and what is tested
+It is proved that each fee and deadline follows exactly from how the passages were matched, and that
+finished work is always paid for. How a text is split into words, and which match is chosen when
+several would do, are only tested.
+
 The proofs cover every call that returns orders, from the library or the command. They begin with
 each passage's words, and end before the orders are printed. The claims are on `amend` in
 src/amendment.stet, and their terms are in src/rules.stet.
@@ -270,15 +358,18 @@ edits never stops partway along a chain, and that each match from the searches f
 or reaches `min_similarity`. The proofs of the alignment rely on those checks. If one failed, the
 call would panic and return no orders.
 
-test/large.py prices 5,000 passages (300,000 words) in 23 languages, in a second or two for each
-run. 3,000 lightly edited passages of 70 words took 0.5 s, or 1 s if each was split as well.
+## Finding your way in the code
+src/amendment.stet takes a job through these stages.
 
-Matching is quadratic in the number of changed passages: 30,000 edited ones took 21 s, or 23 s with
-a tenth of them split. It is slowest when they all share their words: 10,000 table rows, each
-reworded the same way, took 33 s, and 3,000 reorderings of the same 40 words took 37 s. 6,000 cells,
-merged in pairs into the same edited text, took 7 s.
-A table of 24,000 repeated cells, all drawn again, took 3 s.
+| Stage | Where it is in src/ |
+|-|-|
+| Checking the job | job.stet |
+| Splitting passages into words | words.stet |
+| Matching the versions | matcher.stet sets the blank passages aside, and makes up to three passes through steps.stet. Its result is defined in alignment.stet |
+| Working out fees | pricing.stet and tariff.stet |
+| Working out deadlines | deadlines.stet and relay.stet |
+| Listing the changes | changes.stet, whose list report.stet prints with the rest of the order |
 
-**Very long passages or a low `min_similarity` are slow.** One word changed in a single passage of
-50,000 words took 16 s, and of 150,000 words 156 s. 3,000 rewritten passages of 70 words took under a
-second, but 29 s with a `min_similarity` of 30, and 167 s with 10.
+Each .tests file is named for a module or a subject. Their shared helpers are in samples.tests,
+random_jobs.tests and ranking.tests, and the slow model of fees and deadlines is in model.tests. To
+check a change, run `stet prove --thorough` and then `stet test --thorough --scripts`.

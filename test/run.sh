@@ -25,6 +25,12 @@ diff "$examples/report.txt" out
 expect_exit 0 "$PROGRAM" --json < "$examples/report.json"
 expect_text out '"amended_deadline": "2027-01-20"'
 
+# README.md's first job prints the order that is shown below it.
+readme="$(dirname "$0")/../README.md"
+sed -n '/^{$/,/^}$/p' "$readme" > first.json
+expect_exit 0 "$PROGRAM" < first.json
+sed -n '/^Amended order/,/^Deadline:/p' "$readme" | diff - out
+
 echo '{}' > empty.json
 expect_exit 1 "$PROGRAM" empty.json
 expect_text err old_version
