@@ -7,7 +7,7 @@ import ./copies
 import ./distance
 import ./edited_groups
 import ./matching { Matching }
-import ./runs { Runs, all_words, is_run, rises, text_of }
+import ./runs { all_words, is_run, rises, text_of }
 import ./similar
 import ./words { Word }
 
